@@ -1,0 +1,3 @@
+# Callers Who Call Back
+
+A call center simulator, as a library for a staffing tool in C++. SPEC.md has the brief.

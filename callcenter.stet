@@ -1,0 +1,1 @@
+// Simulates a call center whose unresolved customers call again.
