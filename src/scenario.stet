@@ -1,0 +1,81 @@
+// What the staffing tool supplies: skills, routing rules, agents, shifts and demand.
+//
+// Times are whole seconds from the start of the run. Skills, agents, profiles and problems are
+// named by their positions in the Scenario's lists. The fields have plain types, because a broken
+// `where` would stop the host's call without saying which item was wrong. validation.stet says.
+
+// The latest time and the longest duration, which is about 136 years. It keeps totals within 64
+// bits.
+export const max_seconds = 4_294_967_295
+
+pub data Scenario {
+  // The same scenario with the same seed always gives the same run.
+  seed: u64,
+  // The run covers the seconds from 0 up to, but not including, this one.
+  horizon: Int,
+  skills: List<Skill>,
+  agents: List<Agent>,
+  profiles: List<Profile>,
+  // They may be in any order.
+  problems: List<Problem>,
+}
+
+// A kind of work. Each skill has one line of callers, and these are its routing rules.
+pub data Skill {
+  // An agent with the skill may answer once any of these admits them.
+  rings: List<Ring>,
+  // With none, this line offers no callbacks.
+  callback: CallbackRule? = none,
+}
+
+// Admits the agents of at least `min_level`, once a caller has waited `after` seconds.
+pub data Ring { after: Int, min_level: Int }
+
+pub data CallbackRule {
+  // A caller who has waited this long is offered a callback.
+  offer_after: Int,
+  // The time that an agent loses when the customer doesn't pick up.
+  no_answer_seconds: Int,
+}
+
+pub data Agent { abilities: List<Ability>, shifts: List<Shift> }
+
+// A skill that an agent has. A higher level is better.
+pub data Ability { skill: Int, level: Int }
+
+// An agent takes calls from `start` up to, but not including, `end`.
+pub data Shift { start: Int, end: Int }
+
+// One underlying problem, which one customer has.
+pub data Problem { first_call_at: Int, profile: Int }
+
+// A kind of problem, and how the customers who have it behave. Chances are from 0 to 1.
+pub data Profile {
+  // The skills that a call needs, in order. Each step after the first is a transfer.
+  route: List<Step>,
+  // How long the customer holds in one line before hanging up.
+  patience: Spread,
+  // The share of their remaining patience that they lose with each repeat call, from 0 to 1.
+  patience_loss: F64 = 0.0,
+  accept_callback_chance: F64 = 0.0,
+  miss_callback_chance: F64 = 0.0,
+  // The chance that a call which completes its route fixes the problem.
+  fix_chance: F64 = 1.0,
+  // What they do after hanging up, or missing their callback.
+  after_no_service: Comeback = Comeback {},
+  // What they do after a complete call that didn't fix the problem.
+  after_no_fix: Comeback = Comeback {},
+  // They give up after this many calls, including the first.
+  max_calls: Int = 1,
+}
+
+pub data Step { skill: Int, talk: Spread }
+
+// How likely a customer is to call again, and how long after the last call ended.
+pub data Comeback { chance: F64 = 0.0, delay: Spread = :fixed(0) }
+
+// A distribution of seconds. An exponential one is given by its mean.
+pub type Spread = fixed(Int) | uniform(Bounds) | exponential(Int)
+
+// Both ends are included.
+pub data Bounds { low: Int, high: Int }
