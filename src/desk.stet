@@ -1,0 +1,36 @@
+// Says when one agent is free, from their shifts and the call that they're on.
+
+import ./scenario { Shift }
+
+pub data Desk {
+  // These are in order both by start and by end, so that they can be searched.
+  shifts: List<Shift>,
+  busy_until: Int = 0,
+}
+
+// The shifts may be in any order, and may overlap.
+pub fn Desk.new(shifts: [Shift]) -> Desk {
+  claim every shift in result.shifts { shifts.has(shift) }
+
+  var ordered = List<Shift>()
+  for shift in shifts.sorted_by(each => each.start) {
+    is_covered = ordered.last() is some(last) and shift.end <= last.end
+    if not is_covered { ordered.push(shift) }
+  }
+
+  Desk { shifts: ordered }
+}
+
+// Returns when the agent became free, or when they next will be, or none if their shifts are over.
+// The answer never moves earlier as time passes or as they take calls.
+pub fn Desk.free_from(self, now: Int) -> Int? {
+  claim if result is some(from) and from <= now { @is_free(now) }
+
+  earliest = max(now, @busy_until)
+  shift = try @shifts.get(@shifts.partition_point(each => each.end <= earliest))
+  max(shift.start, @busy_until)
+}
+
+pub spec fn Desk.is_free(self, now: Int) -> Bool {
+  @busy_until <= now and any shift in @shifts { shift.start <= now < shift.end }
+}
