@@ -1,0 +1,99 @@
+// One skill's line of callers, and the record of everyone who has stood in it.
+//
+// A callback is only a mark on a wait. There's no second queue, so there's no place to lose.
+
+// One call's time in one line.
+pub data Wait { call: Int, joined_at: Int, offer: Offer, status: WaitStatus }
+
+// What came of offering a callback.
+pub type Offer = not_offered | declined | accepted
+
+// The number is when it happened. A callback is answered when an agent dials it.
+pub type WaitStatus = waiting | answered(Int) | abandoned(Int)
+
+pub fn Wait.left_at(self) -> Int? {
+  match @status {
+    :waiting => none
+    :answered(at) | :abandoned(at) => at
+  }
+}
+
+pub type Line {
+  // A wait's position here is its place in line, and never changes.
+  pub readonly waits: List<Wait> = [],
+  front: Size = 0,
+  latest: Int = 0,
+}
+  claim is_served_in_turn(@waits)
+  claim no_callback_is_dropped(@waits)
+  claim @front <= @waits.size
+  claim every place in 0..@front { @waits[place].status is not :waiting }
+  claim if @front < @waits.size { @waits[@front].status is :waiting }
+  claim every wait in @waits {
+    if wait.left_at() is some(at) { at <= @latest }
+  }
+
+// Nobody is answered until everyone who joined before them has been answered or has hung up.
+pub spec fn is_served_in_turn(waits: [Wait]) -> Bool {
+  every later in 0..waits.size {
+    every earlier in 0..later {
+      if waits[later].status is :answered(at) {
+        waits[earlier].left_at() is some(left) and left <= at
+      }
+    }
+  }
+}
+
+pub spec fn no_callback_is_dropped(waits: [Wait]) -> Bool {
+  every wait in waits {
+    if wait.offer is :accepted { wait.status is not :abandoned(_) }
+  }
+}
+
+pub fn Line.new() -> Line { Line {} }
+
+// Returns whoever has waited the longest, on the phone or for a callback.
+pub fn Line.first(self) -> Wait? { @waits.get(@front) }
+
+// Says whether this caller is still waiting on the phone.
+pub fn Line.is_holding(self, place: Int) -> Bool {
+  @waits[place].status is :waiting and @waits[place].offer is not :accepted
+}
+
+// Adds a call at the back, and returns its place.
+pub fn Line.join(edit self, call: Int, now: Int) -> Int {
+  claim result == old @waits.size
+  claim @waits
+    == old @waits + [Wait { call, joined_at: now, offer: :not_offered, status: :waiting }]
+
+  @waits.push(Wait { call, joined_at: now, offer: :not_offered, status: :waiting })
+  @waits.size - 1
+}
+
+pub fn Line.record_offer(edit self, place: Int, offer: Offer) {
+  require @is_holding(place)
+  claim @waits == (old @waits).with_item_at(place, Wait { ..(old @waits)[place], offer })
+  claim @front == old @front
+
+  @waits[place].offer = offer
+}
+
+pub fn Line.answer_first(edit self, now: Int) {
+  require @first() is not none and now >= @latest
+
+  @latest = now
+  @waits[@front].status = :answered(now)
+  @front = first_waiting(@waits, @front)
+}
+
+pub fn Line.abandon(edit self, place: Int, now: Int) {
+  require @is_holding(place) and now >= @latest
+
+  @latest = now
+  @waits[place].status = :abandoned(now)
+  @front = first_waiting(@waits, @front)
+}
+
+fn first_waiting(waits: [Wait], from: Size) -> Size {
+  from + (waits[from..].find_where(wait => wait.status is :waiting) else (waits.size - from))
+}
