@@ -1,0 +1,60 @@
+import ./scenario { Bounds, Step }
+
+fn varied_profile() -> Profile {
+  Profile {
+    route: [Step { skill: 0, talk: :uniform(Bounds { low: 10, high: 20 }) }],
+    patience: :exponential(300),
+    accept_callback_chance: 0.6,
+    miss_callback_chance: 0.1,
+    fix_chance: 0.8,
+    after_no_service: Comeback { chance: 0.7, delay: :fixed(5) },
+    after_no_fix: Comeback { chance: 0.3, delay: :fixed(9) },
+    max_calls: 3,
+  }
+}
+
+test "many customers behave as their profile says" {
+  profile = varied_profile()
+  scripts = List.filled_by(20_000, problem => Script.draw(profile, 7, problem, 1))
+  stages = scripts.map(script => script.stages[0])
+
+  // Each tolerance is about four standard errors.
+  expect (stages.sum(stage => stage.patience) / stages.size - 300).abs() <= 9
+  expect (stages.count(stage => stage.patience > 300) - 7345).abs() <= 280
+  expect (stages.count(stage => stage.accepts_callback) - 12_000).abs() <= 280
+  expect (stages.count(stage => stage.misses_callback) - 2000).abs() <= 170
+  expect (scripts.count(script => script.is_fixed) - 16_000).abs() <= 230
+  expect (scripts.count(script => script.delay_after_no_service == 5) - 14_000).abs() <= 260
+  expect (scripts.count(script => script.delay_after_no_fix == 9) - 6000).abs() <= 260
+
+  talks = stages.map(stage => stage.talk)
+  expect talks.min() == 10 and talks.max() == 20
+}
+
+test "patience shrinks with each repeat call" {
+  profile = Profile { ..varied_profile(), patience: :fixed(400), patience_loss: 0.25 }
+  expect [1, 2, 3].map(attempt => Script.draw(profile, 0, 0, attempt).stages[0].patience)
+    == [400, 300, 225]
+}
+
+test "nobody comes back after their last call" (seed: u64) {
+  script = Script.draw(varied_profile(), seed, 0, 3)
+  expect script.delay_after_no_service is none and script.delay_after_no_fix is none
+}
+
+test "a talk and a delay last at least a second" {
+  profile = Profile {
+    ..varied_profile(),
+    route: [Step { skill: 0, talk: :fixed(0) }],
+    after_no_service: Comeback { chance: 1.0, delay: :exponential(0) },
+  }
+
+  script = Script.draw(profile, 0, 0, 1)
+  expect script.stages[0].talk == 1 and script.delay_after_no_service == 1
+}
+
+test "the seed, the problem and the attempt each change the draw" {
+  (seed, problem, attempt) = each((u64(1), 0, 1), (u64(0), 1, 1), (u64(0), 0, 2))
+  expect Script.draw(varied_profile(), seed, problem, attempt)
+    != Script.draw(varied_profile(), 0, 0, 1)
+}
