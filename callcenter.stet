@@ -1,1 +1,55 @@
 // Simulates a call center whose unresolved customers call again.
+
+import ./src/center { Center }
+import ./src/ledger { Call, History, Ledger, is_each_counted_once }
+import ./src/line { Line, Wait, is_served_in_turn, no_callback_is_dropped }
+import ./src/roster { Roster, Talk, is_one_at_a_time, is_skilled_and_on_shift }
+import ./src/scenario { Scenario }
+import ./src/validation { Invalid, validate }
+
+// All that happened in one simulation. It never changes, and keeps nothing of the host's.
+pub type Run { horizon: Int, ledger: Ledger, lines: List<Line>, roster: Roster }
+
+// Runs the scenario up to its horizon.
+export fn simulate_center(scenario: Scenario) -> Run fails Invalid {
+  claim if succeeds {
+    every talk in result.talks() { is_skilled_and_on_shift(talk, scenario.agents) }
+  }
+
+  claim if succeeds { result.histories().size == scenario.problems.size }
+
+  validate(scenario)
+  var center = Center(scenario)
+  while center.advance() {}
+  Run {
+    horizon: scenario.horizon,
+    ledger: center.ledger,
+    lines: center.lines,
+    roster: center.roster,
+  }
+}
+
+// Every call, in the order that it was dialed. Waits and talks name a call by its position here.
+export fn Run.calls(self) -> [Call] {
+  claim is_each_counted_once(result, @histories().size)
+
+  @ledger.calls
+}
+
+// What became of each problem, in the scenario's order.
+export fn Run.histories(self) -> [History] { @ledger.histories }
+
+// All that the agents did, in the order that they started it.
+export fn Run.talks(self) -> [Talk] {
+  claim is_one_at_a_time(result)
+
+  @roster.talks
+}
+
+// Everyone who stood in a skill's line, in the order that they joined, or none if there's no such
+// skill.
+export fn Run.waits(self, skill: Int) -> [Wait]? {
+  claim if result is some(waits) { is_served_in_turn(waits) and no_callback_is_dropped(waits) }
+
+  (try @lines.get(skill)).waits
+}

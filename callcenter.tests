@@ -1,0 +1,87 @@
+import ./src/samples { agent_with, one_desk, open_skill }
+import ./src/scenario { Comeback, Profile, Ring, Step }
+
+fn Run.answer_times(self) -> List<Int?> { @calls().map(call => call.answered_at) }
+
+// Each call needs skill 0 and then skill 1, and each skill has one agent.
+fn with_transfer(first_calls: [Int]) -> Scenario {
+  var scenario = one_desk(first_calls)
+  scenario.skills.push(open_skill())
+  scenario.agents.push(agent_with([1]))
+  scenario.profiles[0].route.push(Step { skill: 1, talk: :fixed(300) })
+  scenario
+}
+
+test "a caller is answered at the last second of their patience, and no later" {
+  run = simulate_center(one_desk([40, 0, 39]))
+  expect run.calls().map(call => call.problem) == [1, 2, 0]
+  expect run.answer_times() == [0, none, 100]
+  expect run.histories().map(history => history.fate)
+    == [:resolved(200), :resolved(100), :gave_up(99)]
+}
+
+test "an idle novice answers as soon as the ring widens" {
+  var scenario = one_desk([5])
+  scenario.skills[0].rings = [Ring { after: 0, min_level: 2 }, Ring { after: 30, min_level: 1 }]
+  expect simulate_center(scenario).answer_times() == [35]
+}
+
+test "an agent with two skills takes whoever has waited the longest" {
+  var scenario = one_desk([0, 60, 50])
+  scenario.skills.push(open_skill())
+  scenario.agents = [agent_with([0, 1])]
+  scenario.profiles.push(Profile {
+    ..scenario.profiles[0],
+    route: [Step { skill: 1, talk: :fixed(5) }],
+  })
+
+  scenario.problems[2].profile = 1
+  expect simulate_center(scenario).talks().map(talk => (talk.skill, talk.start))
+    == [(0, 0), (1, 100), (0, 105)]
+}
+
+test "a transfer is the same call, and may be abandoned in its second line" {
+  run = simulate_center(with_transfer([0, 50]))
+  expect run.talks().map(talk => (talk.call, talk.agent)) == [(0, 0), (1, 0), (0, 1)]
+  expect run.calls().map(call => (call.transfers, call.outcome)) == [(1, :fixed), (1, :abandoned)]
+  expect run.calls().map(call => call.ended_at) == [400, 260]
+}
+
+test "patience from the first line doesn't run out in the second" {
+  var scenario = with_transfer([0])
+  scenario.profiles[0].patience = :fixed(150)
+  scenario.agents[1] = agent_with([1], start: 200)
+  expect simulate_center(scenario).histories()[0].fate == :resolved(500)
+}
+
+test "an abandoned call becomes tomorrow's demand" {
+  var scenario = Scenario {
+    ..one_desk([0, 1]),
+    horizon: 100_000,
+    agents: [agent_with([0], end: 100_000)],
+  }
+
+  scenario.profiles[0].after_no_service = Comeback { chance: 1.0, delay: :fixed(86_400) }
+  scenario.profiles[0].max_calls = 2
+  run = simulate_center(scenario)
+  expect run.calls()[2].dialed_at == 86_461 and run.calls()[2].reason is :after_abandoning
+  expect run.histories()[1] == History { calls: 2, abandoned_calls: 1, fate: :resolved(86_561) }
+}
+
+test "a customer whose problem is never fixed stops at max_calls" {
+  var scenario = one_desk([0])
+  scenario.profiles[0].fix_chance = 0.0
+  scenario.profiles[0].after_no_fix = Comeback { chance: 1.0, delay: :fixed(10) }
+  scenario.profiles[0].max_calls = 3
+  expect simulate_center(scenario).histories() == [History { calls: 3, fate: :gave_up(320) }]
+}
+
+test "calls that the horizon cuts off stay in progress" {
+  run = simulate_center(one_desk([900, 940]))
+  expect run.calls().map(call => call.outcome) == [:in_progress, :in_progress]
+  expect run.answer_times() == [900, none]
+  expect run.histories().all(history => history.fate is :open)
+}
+
+expect simulate_center(one_desk([-1])) fails Invalid { fault: :outside_run, .. }
+expect simulate_center(one_desk([])).waits(1) is none

@@ -1,0 +1,174 @@
+// Runs a scenario, jumping from each second when something happens to the next.
+
+import ./customer { Script, Stage }
+import ./ledger { Ledger, Outcome }
+import ./line { Line, Wait }
+import ./roster { Roster }
+import ./scenario { Scenario }
+
+pub type Center {
+  scenario: read Scenario,
+  pub ledger: Ledger,
+  // There's one for each skill.
+  pub lines: List<Line>,
+  pub roster: Roster,
+  // The calls in progress, by their positions in the ledger.
+  callers: Map<Int, Caller> = Map(),
+  timers: Heap<Timer>,
+  now: Int = 0,
+}
+
+// `step` is how far the call has come along its route, and `place` is its place in that step's
+// line.
+type Caller { script: Script, step: Int, place: Int }
+
+fn Caller.stage(self) -> Stage { @script.stages[@step] }
+
+type Timer { at: Int, event: Event }
+
+type Event = talk_ends(Int) | dials(Int) | patience_ends(Hold)
+
+// Names one step of one call, since its timers may go off after it's been answered.
+type Hold { call: Int, step: Int }
+
+// The order of things within one second. A caller who can be answered at the very second that
+// their patience ends is answered.
+type Phase = finishing | dialing | answering | hanging_up
+
+// The last number breaks ties, by the earlier call or the problem that was listed first.
+fn Timer.order(self) -> (Int, Int, Int) {
+  match @event {
+    :talk_ends(call) => (@at, Int(Phase.finishing), call)
+    :dials(problem) => (@at, Int(Phase.dialing), problem)
+    :patience_ends(hold) => (@at, Int(Phase.hanging_up), hold.call)
+  }
+}
+
+fn is_sooner(a: Timer, b: Timer) -> Bool { a.order() < b.order() }
+
+// When the first caller in a skill's line can be answered.
+type Opening { at: Int, skill: Int, wait: Wait }
+
+// If several lines want the same agent, whoever has waited the longest wins.
+fn Opening.order(self) -> (Int, Int, Int) { (@at, @wait.joined_at, @wait.call) }
+
+fn Opening.comes_before(self, timer: Timer) -> Bool {
+  (@at, Int(Phase.answering), 0) < timer.order()
+}
+
+// The scenario has to be valid.
+pub fn Center.new(scenario: Scenario) -> Center {
+  var first_calls = List<Timer>()
+  for index, problem in scenario.problems {
+    first_calls.push(Timer { at: problem.first_call_at, event: :dials(index) })
+  }
+
+  Center {
+    scenario,
+    ledger: Ledger(scenario.problems.size),
+    lines: List.filled(scenario.skills.size, Line()),
+    roster: Roster(scenario.skills, scenario.agents),
+    timers: Heap.of(first_calls, is_sooner),
+  }
+}
+
+// Makes the next thing happen. Returns false if nothing more does before the horizon.
+pub fn Center.advance(edit self) -> Bool {
+  next_timer = @timers.peek().map(timer => copy timer)
+  if @next_opening() is some(opening)
+      and (next_timer.map(timer => opening.comes_before(timer)) else true) {
+    if opening.at >= @scenario.horizon { return false }
+    @now = opening.at
+    @answer(opening.skill, opening.wait)
+    return true
+  }
+
+  timer = @timers.pop(is_sooner) else return false
+  if timer.at >= @scenario.horizon { return false }
+  @now = timer.at
+  match timer.event {
+    :talk_ends(call) => @finish_talk(call)
+    :dials(problem) => @dial(problem)
+    :patience_ends(hold) => if @is_holding(hold) { @hang_up(hold.call) }
+  }
+
+  true
+}
+
+// Only the first in each line matters, since any agent who may answer the others may answer them.
+fn Center.next_opening(edit self) -> Opening? {
+  var soonest: Opening? = none
+  for skill, line in @lines {
+    wait = line.first() else continue
+    at = @roster.next_opening(skill, wait.joined_at, @now) else continue
+    opening = Opening { at, skill, wait }
+    if opening.order() <= (soonest else opening).order() { soonest = opening }
+  }
+
+  soonest
+}
+
+fn Center.dial(edit self, problem: Int) {
+  call = @ledger.dial(problem, @now)
+  profile = @scenario.profiles[@scenario.problems[problem].profile]
+  script = Script.draw(profile, @scenario.seed, problem, @ledger.calls[call].attempt)
+  place = @join_line(Hold { call, step: 0 }, script.stages[0])
+  @callers[call] = Caller { script, step: 0, place }
+}
+
+fn Center.join_line(edit self, hold: Hold, stage: Stage) -> Int {
+  @set_timer(stage.patience, :patience_ends(hold))
+  @lines[stage.skill].join(hold.call, @now)
+}
+
+fn Center.answer(edit self, skill: Int, wait: Wait) {
+  seconds = @caller(wait.call).stage().talk
+  _ = @roster.assign(wait.call, skill, wait.joined_at, @now, seconds)
+    else panic("an opening has a free agent")
+  @lines[skill].answer_first(@now)
+  @ledger.record_answer(wait.call, @now)
+  @set_timer(seconds, :talk_ends(wait.call))
+}
+
+fn Center.finish_talk(edit self, call: Int) {
+  caller = @caller(call)
+  step = caller.step + 1
+  stage = caller.script.stages.get(step)
+    else return @end_call(call, if caller.script.is_fixed { :fixed } else { :not_fixed })
+
+  @ledger.record_transfer(call)
+  place = @join_line(Hold { call, step }, stage)
+  @caller(call).step = step
+  @caller(call).place = place
+}
+
+fn Center.hang_up(edit self, call: Int) {
+  caller = @caller(call)
+  @lines[caller.stage().skill].abandon(caller.place, @now)
+  @end_call(call, :abandoned)
+}
+
+fn Center.end_call(edit self, call: Int, outcome: Outcome) {
+  caller = @callers.swap_remove(call) else panic("a call only ends once")
+  delay = match outcome {
+    :abandoned | :missed_callback => caller.script.delay_after_no_service
+    :not_fixed => caller.script.delay_after_no_fix
+    :fixed | :in_progress => none
+  }
+
+  @ledger.end(call, outcome, will_return: delay is not none, now: @now)
+  if delay is some(seconds) { @set_timer(seconds, :dials(@ledger.calls[call].problem)) }
+}
+
+fn Center.is_holding(self, hold: Hold) -> Bool {
+  caller = @callers.get(hold.call) else return false
+  caller.step == hold.step and @lines[caller.stage().skill].is_holding(caller.place)
+}
+
+fn Center.caller(self, call: Int) -> edit Caller {
+  @callers.get(call) else panic("a call in progress has a caller")
+}
+
+fn Center.set_timer(edit self, seconds: Int, event: Event) {
+  @timers.push(Timer { at: @now + seconds, event }, is_sooner)
+}
