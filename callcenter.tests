@@ -1,5 +1,5 @@
 import ./src/samples { agent_with, one_desk, open_skill }
-import ./src/scenario { Comeback, Profile, Ring, Step }
+import ./src/scenario { CallbackRule, Comeback, Profile, Ring, Step }
 
 fn Run.answer_times(self) -> List<Int?> { @calls().map(call => call.answered_at) }
 
@@ -74,6 +74,41 @@ test "a customer whose problem is never fixed stops at max_calls" {
   scenario.profiles[0].after_no_fix = Comeback { chance: 1.0, delay: :fixed(10) }
   scenario.profiles[0].max_calls = 3
   expect simulate_center(scenario).histories() == [History { calls: 3, fate: :gave_up(320) }]
+}
+
+// Customers of profile 0 accept a callback. Those of profile 1 decline, and hold for a long time.
+fn with_callbacks(first_calls: [Int], offer_after: Int) -> Scenario {
+  var scenario = one_desk(first_calls)
+  scenario.skills[0].callback = CallbackRule { offer_after, no_answer_seconds: 20 }
+  scenario.profiles.push(Profile { ..scenario.profiles[0], patience: :fixed(900) })
+  scenario.profiles[0].accept_callback_chance = 1.0
+  scenario
+}
+
+test "a callback keeps its place between two callers who hold" {
+  var scenario = with_callbacks([0, 1, 2, 3], 30)
+  scenario.problems[1].profile = 1
+  scenario.problems[3].profile = 1
+  run = simulate_center(scenario)
+  expect run.answer_times() == [0, 100, 200, 300]
+  expect run.lines[0].waits.map(wait => wait.offer)
+    == [:not_offered, :declined, :accepted, :declined]
+}
+
+test "an offer saves a caller at the last second of their patience, and no later" {
+  expect simulate_center(with_callbacks([0, 1], 60)).calls()[1].outcome is :fixed
+  expect simulate_center(with_callbacks([0, 1], 61)).calls()[1].outcome is :abandoned
+}
+
+test "a missed callback costs the agent time, and the customer calls again" {
+  var scenario = with_callbacks([0, 1], 30)
+  scenario.profiles[0].miss_callback_chance = 1.0
+  scenario.profiles[0].after_no_service = Comeback { chance: 1.0, delay: :fixed(50) }
+  scenario.profiles[0].max_calls = 2
+  run = simulate_center(scenario)
+  expect run.talks().map(talk => (talk.start, talk.end)) == [(0, 100), (100, 120), (170, 270)]
+  expect run.answer_times() == [0, none, 170]
+  expect run.calls()[2].reason is :after_missed_callback
 }
 
 test "calls that the horizon cuts off stay in progress" {

@@ -26,20 +26,22 @@ fn Caller.stage(self) -> Stage { @script.stages[@step] }
 
 type Timer { at: Int, event: Event }
 
-type Event = talk_ends(Int) | dials(Int) | patience_ends(Hold)
+// `dials` names a problem, and the others name a call.
+type Event = talk_ends(Int) | rings_out(Int) | dials(Int) | offer_due(Hold) | patience_ends(Hold)
 
 // Names one step of one call, since its timers may go off after it's been answered.
 type Hold { call: Int, step: Int }
 
-// The order of things within one second. A caller who can be answered at the very second that
-// their patience ends is answered.
-type Phase = finishing | dialing | answering | hanging_up
+// The order of things within one second. So at the very second that a caller's patience ends, they
+// may still be answered or be offered a callback.
+type Phase = finishing | dialing | answering | offering | hanging_up
 
 // The last number breaks ties, by the earlier call or the problem that was listed first.
 fn Timer.order(self) -> (Int, Int, Int) {
   match @event {
-    :talk_ends(call) => (@at, Int(Phase.finishing), call)
+    :talk_ends(call) | :rings_out(call) => (@at, Int(Phase.finishing), call)
     :dials(problem) => (@at, Int(Phase.dialing), problem)
+    :offer_due(hold) => (@at, Int(Phase.offering), hold.call)
     :patience_ends(hold) => (@at, Int(Phase.hanging_up), hold.call)
   }
 }
@@ -88,7 +90,9 @@ pub fn Center.advance(edit self) -> Bool {
   @now = timer.at
   match timer.event {
     :talk_ends(call) => @finish_talk(call)
+    :rings_out(call) => @end_call(call, :missed_callback)
     :dials(problem) => @dial(problem)
+    :offer_due(hold) => if @is_holding(hold) { @offer_callback(hold.call) }
     :patience_ends(hold) => if @is_holding(hold) { @hang_up(hold.call) }
   }
 
@@ -117,17 +121,41 @@ fn Center.dial(edit self, problem: Int) {
 }
 
 fn Center.join_line(edit self, hold: Hold, stage: Stage) -> Int {
+  if @scenario.skills[stage.skill].callback is some(rule) {
+    @set_timer(rule.offer_after, :offer_due(hold))
+  }
+
   @set_timer(stage.patience, :patience_ends(hold))
   @lines[stage.skill].join(hold.call, @now)
 }
 
+fn Center.offer_callback(edit self, call: Int) {
+  caller = @caller(call)
+  stage = caller.stage()
+  @lines[stage.skill].record_offer(
+    caller.place,
+    if stage.accepts_callback { :accepted } else { :declined },
+  )
+  if stage.accepts_callback { @ledger.record_callback(call) }
+}
+
 fn Center.answer(edit self, skill: Int, wait: Wait) {
-  seconds = @caller(wait.call).stage().talk
-  _ = @roster.assign(wait.call, skill, wait.joined_at, @now, seconds)
-    else panic("an opening has a free agent")
+  stage = @caller(wait.call).stage()
   @lines[skill].answer_first(@now)
-  @ledger.record_answer(wait.call, @now)
-  @set_timer(seconds, :talk_ends(wait.call))
+
+  if wait.offer is :accepted and stage.misses_callback {
+    rule = @scenario.skills[skill].callback else panic("only a line with a rule offers callbacks")
+    @occupy_agent(skill, wait, rule.no_answer_seconds, :rings_out(wait.call))
+  } else {
+    @ledger.record_answer(wait.call, @now)
+    @occupy_agent(skill, wait, stage.talk, :talk_ends(wait.call))
+  }
+}
+
+fn Center.occupy_agent(edit self, skill: Int, wait: Wait, seconds: Int, afterward: Event) {
+  talk = @roster.assign(wait.call, skill, wait.joined_at, @now, seconds)
+  if talk is none { panic("an opening has a free agent") }
+  @set_timer(seconds, afterward)
 }
 
 fn Center.finish_talk(edit self, call: Int) {
