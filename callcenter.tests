@@ -26,6 +26,13 @@ test "an idle novice answers as soon as the ring widens" {
   expect simulate_center(scenario).answer_times() == [35]
 }
 
+test "a novice who goes home before the ring widens leaves the call to the next shift" {
+  var scenario = one_desk([5])
+  scenario.skills[0].rings = [Ring { after: 30, min_level: 1 }]
+  scenario.agents = [agent_with([0], end: 35), agent_with([0], start: 50)]
+  expect simulate_center(scenario).answer_times() == [50]
+}
+
 test "an agent with two skills takes whoever has waited the longest" {
   var scenario = one_desk([0, 60, 50])
   scenario.skills.push(open_skill())

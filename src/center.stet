@@ -48,7 +48,7 @@ fn Timer.order(self) -> (Int, Int, Int) {
 
 fn is_sooner(a: Timer, b: Timer) -> Bool { a.order() < b.order() }
 
-// When the first caller in a skill's line can be answered.
+// The soonest that the first caller in a skill's line could be answered.
 type Opening { at: Int, skill: Int, wait: Wait }
 
 // If several lines want the same agent, whoever has waited the longest wins.
@@ -80,8 +80,9 @@ pub fn Center.advance(edit self) -> Bool {
   if @next_opening() is some(opening)
       and (next_timer.map(timer => opening.comes_before(timer)) else true) {
     if opening.at >= @scenario.horizon { return false }
-    @now = opening.at
-    @answer(opening.skill, opening.wait)
+
+    // A shift may end before a later opening comes, so the lines are looked at again then.
+    if opening.at > @now { @now = opening.at } else { @answer(opening.skill, opening.wait) }
     return true
   }
 
@@ -154,7 +155,7 @@ fn Center.answer(edit self, skill: Int, wait: Wait) {
 
 fn Center.occupy_agent(edit self, skill: Int, wait: Wait, seconds: Int, afterward: Event) {
   talk = @roster.assign(wait.call, skill, wait.joined_at, @now, seconds)
-  if talk is none { panic("an opening has a free agent") }
+  if talk is none { panic("an opening that has come has a free agent") }
   @set_timer(seconds, afterward)
 }
 

@@ -53,8 +53,8 @@ pub fn Roster.new(skills: [Skill], agents: [Agent]) -> Roster {
   }
 }
 
-// Returns the first second, from `now` on, when somebody can answer a caller who joined this
-// skill's line at `joined_at`, supposing that no other call is answered before then.
+// Returns `now` if somebody can answer a caller who joined this skill's line at `joined_at`.
+// Otherwise it returns a later second before which nobody can, or none if nobody ever will.
 pub fn Roster.next_opening(edit self, skill: Int, joined_at: Int, now: Int) -> Int? {
   var soonest: Int? = none
   for edit pool in @pools_by_skill[skill] {
