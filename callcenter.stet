@@ -1,6 +1,7 @@
 // Simulates a call center whose unresolved customers call again.
 
 import ./src/center { Center }
+import ./src/figures { CallFigures, Period, ProblemFigures, dialed_in }
 import ./src/ledger { Call, History, Ledger, is_each_counted_once }
 import ./src/line { Line, Wait, is_served_in_turn, no_callback_is_dropped }
 import ./src/roster { Roster, Talk, is_one_at_a_time, is_skilled_and_on_shift }
@@ -27,6 +28,29 @@ export fn simulate_center(scenario: Scenario) -> Run fails Invalid {
     lines: center.lines,
     roster: center.roster,
   }
+}
+
+// Returns the figures for the calls that were dialed in the period. A call is served in time if it
+// waits no more than `target_wait` seconds.
+export fn Run.by_call(self, period: Period, target_wait: Int) -> CallFigures {
+  spec dialed = @calls().filter(call => period.has(call.dialed_at))
+
+  claim result.offered == dialed.size
+  claim result.abandoned == dialed.count(call => call.outcome is :abandoned)
+  claim result.first_calls == dialed.count(call => call.reason is :new_problem)
+  claim result.adds_up()
+
+  CallFigures.of(dialed_in(@ledger.calls, period), target_wait, @horizon)
+}
+
+// Returns the figures for the problems whose first call was dialed in the period.
+export fn Run.by_problem(self, period: Period) -> ProblemFigures {
+  spec dialed = @calls().filter(call => period.has(call.dialed_at))
+
+  claim result.opened == dialed.count(call => call.reason is :new_problem)
+  claim result.opened == result.resolved + result.gave_up + result.still_open
+
+  ProblemFigures.of(dialed_in(@ledger.calls, period), @ledger.histories)
 }
 
 // Every call, in the order that it was dialed. Waits and talks name a call by its position here.

@@ -1,0 +1,128 @@
+// Adds up the service figures for a stretch of time, both by call and by problem.
+
+import ./ledger { Call, History, is_in_dialing_order }
+
+// The seconds from `from` up to, but not including, `until`.
+pub data Period { from: Int, until: Int }
+
+pub spec fn Period.has(self, second: Int) -> Bool { @from <= second < @until }
+
+// The calls that were dialed in a period, with all that came of them by the horizon.
+pub data CallFigures {
+  // Every call. A transfer or a callback is part of its call.
+  offered: Int,
+  // These two add up to `offered`.
+  first_calls: Int,
+  repeat_calls: Int,
+  // The repeat calls whose customer hung up the time before.
+  repeats_after_abandoning: Int,
+  // These five add up to `offered`.
+  fixed: Int,
+  not_fixed: Int,
+  abandoned: Int,
+  missed_callbacks: Int,
+  in_progress: Int,
+  // The calls that reached an agent within the target, and weren't lost after a transfer.
+  served_in_time: Int,
+  transferred: Int,
+  took_callback: Int,
+  // A call waits until it first reaches an agent, or ends, or the horizon comes. These cover every
+  // call, including abandoned ones and those that wait for a callback.
+  total_wait: Int,
+  longest_wait: Int,
+}
+
+// The problems whose first call was in a period, with all that came of them by the horizon.
+pub data ProblemFigures {
+  opened: Int = 0,
+  // These three add up to `opened`.
+  resolved: Int = 0,
+  gave_up: Int = 0,
+  still_open: Int = 0,
+  resolved_on_first_call: Int = 0,
+  // The problems that caused more than one call, and those that had any call abandoned.
+  called_again: Int = 0,
+  ever_abandoned: Int = 0,
+  // All of these problems' calls, even those after the period.
+  calls: Int = 0,
+  // From the first call to the fix, over the resolved problems.
+  total_seconds_to_resolve: Int = 0,
+}
+
+pub fn dialed_in(calls: [Call], period: Period) -> [Call] {
+  proved require is_in_dialing_order(calls)
+  claim result == calls.filter(call => period.has(call.dialed_at))
+
+  rest = calls[calls.partition_point(call => call.dialed_at < period.from)..]
+  rest[..rest.partition_point(call => call.dialed_at < period.until)]
+}
+
+pub fn CallFigures.of(calls: [Call], target_wait: Int, horizon: Int) -> CallFigures {
+  claim result.offered == calls.size
+  claim result.abandoned == calls.count(call => call.outcome is :abandoned)
+  claim result.first_calls == calls.count(call => call.reason is :new_problem)
+  claim result.adds_up()
+
+  waits = calls.map(call => first_wait(call, horizon))
+  CallFigures {
+    offered: calls.size,
+    first_calls: calls.count(call => call.reason is :new_problem),
+    repeat_calls: calls.count(call => call.reason is not :new_problem),
+    repeats_after_abandoning: calls.count(call => call.reason is :after_abandoning),
+    fixed: calls.count(call => call.outcome is :fixed),
+    not_fixed: calls.count(call => call.outcome is :not_fixed),
+    abandoned: calls.count(call => call.outcome is :abandoned),
+    missed_callbacks: calls.count(call => call.outcome is :missed_callback),
+    in_progress: calls.count(call => call.outcome is :in_progress),
+    served_in_time: calls.count(call => is_served_in_time(call, target_wait)),
+    transferred: calls.count(call => call.transfers > 0),
+    took_callback: calls.count(call => call.took_callback),
+    total_wait: waits.sum(),
+    longest_wait: waits.max() else 0,
+  }
+}
+
+// Every call is in the totals, and no abandoned call passes for good service.
+pub spec fn CallFigures.adds_up(self) -> Bool {
+  @offered == @first_calls + @repeat_calls
+    and @offered == @fixed + @not_fixed + @abandoned + @missed_callbacks + @in_progress
+    and @served_in_time + @abandoned <= @offered
+}
+
+fn first_wait(call: Call, horizon: Int) -> Int {
+  (call.answered_at else call.ended_at else horizon) - call.dialed_at
+}
+
+fn is_served_in_time(call: Call, target_wait: Int) -> Bool {
+  if call.outcome is :abandoned | :missed_callback { return false }
+  call.answered_at is some(at) and at - call.dialed_at <= target_wait
+}
+
+pub fn ProblemFigures.of(calls: [Call], histories: [History]) -> ProblemFigures {
+  claim result.opened == calls.count(call => call.reason is :new_problem)
+  claim result.opened == result.resolved + result.gave_up + result.still_open
+
+  var figures = ProblemFigures {}
+  for call in calls {
+    if call.reason is :new_problem { figures.add(histories[call.problem], call.dialed_at) }
+  }
+
+  figures
+}
+
+fn ProblemFigures.add(edit self, history: History, opened_at: Int) {
+  @opened += 1
+  @calls += history.calls
+  if history.calls > 1 { @called_again += 1 }
+  if history.abandoned_calls > 0 { @ever_abandoned += 1 }
+
+  match history.fate {
+    :open => @still_open += 1
+    :gave_up(_) => @gave_up += 1
+    :resolved(at) => {
+      @resolved += 1
+      @total_seconds_to_resolve += at - opened_at
+      if history.calls == 1 { @resolved_on_first_call += 1 }
+    }
+  }
+}

@@ -1,0 +1,107 @@
+import /callcenter { simulate_center }
+import /src/figures { CallFigures, Period, ProblemFigures }
+import /src/samples { one_desk, open_skill }
+import /src/scenario { CallbackRule, Comeback, Profile, Scenario, Step }
+import ./worlds { small_world }
+
+const whole_run = Period { from: 0, until: 1000 }
+
+// Problem 0 is answered at once, and fixed at 100.
+// Problem 1 hangs up at 70, calls again at 570, and is fixed at 670.
+// Problem 2 is called back at 100, and fixed at 200.
+// Problem 3 is answered at 300, is transferred to a line with no agents, and gives up at 460.
+// Problem 4 is talking at the horizon, and problem 5 is waiting.
+fn worked_example() -> Scenario {
+  var scenario = one_desk([0, 10, 20, 300, 950, 990])
+  scenario.skills[0].callback = CallbackRule { offer_after: 30, no_answer_seconds: 5 }
+  scenario.skills.push(open_skill())
+
+  plain = scenario.profiles[0]
+  comeback = Comeback { chance: 1.0, delay: :fixed(500) }
+  scenario.profiles.push(Profile { ..plain, after_no_service: comeback, max_calls: 2 })
+  scenario.profiles.push(Profile { ..plain, accept_callback_chance: 1.0 })
+  scenario.profiles.push(plain)
+  scenario.profiles[3].route.push(Step { skill: 1, talk: :fixed(1) })
+  for problem in 1..=3 { scenario.problems[problem].profile = problem }
+  scenario
+}
+
+test "the figures by call match a worked example" {
+  expect simulate_center(worked_example()).by_call(whole_run, 20) == CallFigures {
+    offered: 7,
+    first_calls: 6,
+    repeat_calls: 1,
+    repeats_after_abandoning: 1,
+    fixed: 3,
+    not_fixed: 0,
+    abandoned: 2,
+    missed_callbacks: 0,
+    in_progress: 2,
+    served_in_time: 3,
+    transferred: 1,
+    took_callback: 1,
+    total_wait: 60 + 80 + 10,
+    longest_wait: 80,
+  }
+}
+
+test "the figures by problem match a worked example" {
+  expect simulate_center(worked_example()).by_problem(whole_run) == ProblemFigures {
+    opened: 6,
+    resolved: 3,
+    gave_up: 1,
+    still_open: 2,
+    resolved_on_first_call: 2,
+    called_again: 1,
+    ever_abandoned: 2,
+    calls: 7,
+    total_seconds_to_resolve: 100 + 660 + 180,
+  }
+}
+
+test "a missed callback and a failed fix each have their own figure" {
+  var scenario = worked_example()
+  scenario.profiles[2].miss_callback_chance = 1.0
+  for edit profile in scenario.profiles { profile.fix_chance = 0.0 }
+  figures = simulate_center(scenario).by_call(whole_run, 999)
+  expect (figures.missed_callbacks, figures.not_fixed, figures.served_in_time) == (1, 2, 3)
+}
+
+test "a wait of exactly the target is in time" {
+  run = simulate_center(worked_example())
+  expect run.by_call(whole_run, 79).served_in_time == 3
+  expect run.by_call(whole_run, 80).served_in_time == 4
+}
+
+test "a repeat call belongs to its own period, and its problem to the first call's" {
+  run = simulate_center(worked_example())
+  later = Period { from: 570, until: 950 }
+  expect run.by_call(later, 20).offered == 1 and run.by_problem(later).opened == 0
+  expect run.by_problem(Period { from: 10, until: 20 }).calls == 2
+}
+
+test "a reversed period is empty" {
+  expect simulate_center(worked_example()).by_call(Period { from: 900, until: 5 }, 20).offered == 0
+}
+
+test "wherever a run is cut in two, each problem and each hang-up is in just one half" (
+  seed: u64,
+  cut: Int,
+) {
+  scenario = small_world(seed)
+  run = simulate_center(scenario)
+  halves = [
+    Period { from: Int.min_value(), until: cut },
+    Period { from: cut, until: Int.max_value() },
+  ]
+  expect halves.sum(half => run.by_problem(half).opened) == scenario.problems.size
+  expect halves.sum(half => run.by_problem(half).calls) == run.calls().size
+
+  var hang_ups = 0
+  for skill in 0..scenario.skills.size {
+    waits = run.waits(skill) else panic("every skill has a line")
+    hang_ups += waits.count(wait => wait.status is :abandoned(_))
+  }
+
+  expect halves.sum(half => run.by_call(half, 20).abandoned) == hang_ups
+}
