@@ -1,7 +1,7 @@
 // Simulates a call center whose unresolved customers call again.
 
 import ./src/center { Center }
-import ./src/figures { CallFigures, Period, ProblemFigures, dialed_in }
+import ./src/figures { CallFigures, LineFigures, Period, ProblemFigures, dialed_in, joined_in }
 import ./src/ledger { Call, History, Ledger, is_each_counted_once }
 import ./src/line { Line, Wait, is_served_in_turn, no_callback_is_dropped }
 import ./src/roster { Roster, Talk, is_one_at_a_time, is_skilled_and_on_shift }
@@ -51,6 +51,12 @@ export fn Run.by_problem(self, period: Period) -> ProblemFigures {
   claim result.opened == result.resolved + result.gave_up + result.still_open
 
   ProblemFigures.of(dialed_in(@ledger.calls, period), @ledger.histories)
+}
+
+// Returns the figures for those who joined a skill's line in the period, or none if there's no such
+// skill.
+export fn Run.by_line(self, skill: Int, period: Period, target_wait: Int) -> LineFigures? {
+  LineFigures.of(joined_in(try @waits(skill), period), target_wait, @horizon)
 }
 
 // Every call, in the order that it was dialed. Waits and talks name a call by its position here.

@@ -1,6 +1,7 @@
 // Adds up the service figures for a stretch of time, both by call and by problem.
 
 import ./ledger { Call, History, is_in_dialing_order }
+import ./line { Wait }
 
 // The seconds from `from` up to, but not including, `until`.
 pub data Period { from: Int, until: Int }
@@ -125,4 +126,41 @@ fn ProblemFigures.add(edit self, history: History, opened_at: Int) {
       if history.calls == 1 { @resolved_on_first_call += 1 }
     }
   }
+}
+
+// The waits that began in one skill's line in a period. A transferred call has one in each line.
+pub data LineFigures {
+  joined: Int,
+  // These three add up to `joined`. A callback is answered when an agent dials it.
+  answered: Int,
+  abandoned: Int,
+  still_waiting: Int,
+  answered_in_time: Int,
+  callbacks_offered: Int,
+  callbacks_accepted: Int,
+  // This covers every wait, up to the horizon.
+  total_wait: Int,
+}
+
+// A line's waits are in the order that they began.
+pub fn joined_in(waits: [Wait], period: Period) -> [Wait] {
+  rest = waits[waits.partition_point(wait => wait.joined_at < period.from)..]
+  rest[..rest.partition_point(wait => wait.joined_at < period.until)]
+}
+
+pub fn LineFigures.of(waits: [Wait], target_wait: Int, horizon: Int) -> LineFigures {
+  LineFigures {
+    joined: waits.size,
+    answered: waits.count(wait => wait.status is :answered(_)),
+    abandoned: waits.count(wait => wait.status is :abandoned(_)),
+    still_waiting: waits.count(wait => wait.status is :waiting),
+    answered_in_time: waits.count(wait => is_answered_in_time(wait, target_wait)),
+    callbacks_offered: waits.count(wait => wait.offer is not :not_offered),
+    callbacks_accepted: waits.count(wait => wait.offer is :accepted),
+    total_wait: waits.sum(wait => (wait.left_at() else horizon) - wait.joined_at),
+  }
+}
+
+fn is_answered_in_time(wait: Wait, target_wait: Int) -> Bool {
+  wait.status is :answered(at) and at - wait.joined_at <= target_wait
 }

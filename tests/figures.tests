@@ -1,5 +1,5 @@
 import /callcenter { simulate_center }
-import /src/figures { CallFigures, Period, ProblemFigures }
+import /src/figures { CallFigures, LineFigures, Period, ProblemFigures }
 import /src/samples { one_desk, open_skill }
 import /src/scenario { CallbackRule, Comeback, Profile, Scenario, Step }
 import ./worlds { small_world }
@@ -104,4 +104,26 @@ test "wherever a run is cut in two, each problem and each hang-up is in just one
   }
 
   expect halves.sum(half => run.by_call(half, 20).abandoned) == hang_ups
+}
+
+test "the figures by line match a worked example" {
+  run = simulate_center(worked_example())
+  expect run.by_line(0, whole_run, 20) == LineFigures {
+    joined: 7,
+    answered: 5,
+    abandoned: 1,
+    still_waiting: 1,
+    answered_in_time: 4,
+    callbacks_offered: 2,
+    callbacks_accepted: 1,
+    total_wait: 60 + 80 + 10,
+  }
+
+  expect run.by_line(2, whole_run, 20) is none
+}
+
+test "a transfer counts in its second line from when it joins" {
+  run = simulate_center(worked_example())
+  expect run.by_line(1, Period { from: 0, until: 400 }, 20)?.joined == 0
+  expect run.by_line(1, Period { from: 400, until: 401 }, 20)?.abandoned == 1
 }
