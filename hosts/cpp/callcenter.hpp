@@ -1,0 +1,204 @@
+// The C++20 interface. It owns memory and throws exceptions, and has none of the simulation's logic.
+// The generated callcenter.h describes every field.
+#pragma once
+
+#include <cstdint>
+#include <memory>
+#include <new>
+#include <optional>
+#include <span>
+#include <stdexcept>
+#include <string>
+#include <vector>
+
+// Without this, GCC warns about every class that holds one of the generated structs.
+#ifndef STET_HIDES_NOTHING
+#define STET_HIDES_NOTHING
+#endif
+#include "callcenter.h"
+
+namespace callcenter {
+
+using Ability = callcenter_Ability;
+using CallbackRule = callcenter_CallbackRule;
+using Comeback = callcenter_Comeback;
+using Problem = callcenter_Problem;
+using Ring = callcenter_Ring;
+using Shift = callcenter_Shift;
+using Spread = callcenter_Spread;
+using Step = callcenter_Step;
+
+using Call = callcenter_Call;
+using CallFigures = callcenter_CallFigures;
+using History = callcenter_History;
+using LineFigures = callcenter_LineFigures;
+using Period = callcenter_Period;
+using ProblemFigures = callcenter_ProblemFigures;
+using Talk = callcenter_Talk;
+using Wait = callcenter_Wait;
+
+inline Spread fixed(int64_t seconds) { return {.kind = callcenter_Spread_fixed, .fixed = seconds}; }
+
+inline Spread uniform(int64_t low, int64_t high) {
+  return {.kind = callcenter_Spread_uniform, .uniform = {.low = low, .high = high}};
+}
+
+inline Spread exponential(int64_t mean) {
+  return {.kind = callcenter_Spread_exponential, .exponential = mean};
+}
+
+struct Skill {
+  std::vector<Ring> rings = {{.after = 0, .min_level = INT64_MIN}};  // Anyone with the skill.
+  std::optional<CallbackRule> callback = {};
+};
+
+struct Agent {
+  std::vector<Ability> abilities = {};
+  std::vector<Shift> shifts = {};
+};
+
+struct Profile {
+  std::vector<Step> route = {};
+  Spread patience = {};
+  double patience_loss = 0;
+  double accept_callback_chance = 0;
+  double miss_callback_chance = 0;
+  double fix_chance = 1;
+  Comeback after_no_service = {};
+  Comeback after_no_fix = {};
+  int64_t max_calls = 1;
+};
+
+struct Scenario {
+  uint64_t seed = 0;
+  int64_t horizon = 0;
+  std::vector<Skill> skills = {};
+  std::vector<Agent> agents = {};
+  std::vector<Profile> profiles = {};
+  std::vector<Problem> problems = {};
+};
+
+struct InvalidScenario : std::invalid_argument {
+  callcenter_Invalid details;
+
+  InvalidScenario(const std::string &message, callcenter_Invalid invalid)
+      : std::invalid_argument(message), details(invalid) {}
+};
+
+// One finished simulation. It can be moved, and several threads may read it at once.
+class Run {
+ public:
+  // Throws InvalidScenario, or std::bad_alloc if memory runs out. The scenario needn't outlive this.
+  explicit Run(const Scenario &scenario) {
+    std::vector<callcenter_Skill> skills;
+    for (const Skill &skill : scenario.skills) skills.push_back(lend(skill));
+    std::vector<callcenter_Agent> agents;
+    for (const Agent &agent : scenario.agents) agents.push_back(lend(agent));
+    std::vector<callcenter_Profile> profiles;
+    for (const Profile &profile : scenario.profiles) profiles.push_back(lend(profile));
+
+    const callcenter_Scenario lent = {
+        .seed = scenario.seed,
+        .horizon = scenario.horizon,
+        .skills = lend_list<callcenter_SkillList>(skills),
+        .agents = lend_list<callcenter_AgentList>(agents),
+        .profiles = lend_list<callcenter_ProfileList>(profiles),
+        .problems = lend_list<callcenter_ProblemList>(scenario.problems),
+    };
+
+    callcenter_RunOrInvalid result;
+    check(callcenter_try_simulate_center(heap_.get(), &lent, &result));
+    if (result.kind == callcenter_RunOrInvalid_failed) {
+      callcenter_Text message;
+      check(callcenter_try_Invalid_message(heap_.get(), &result.failed, &message));
+      throw InvalidScenario(std::string(message.data, message.size), result.failed);
+    }
+    run_ = result.ok;
+  }
+
+  CallFigures by_call(Period period, int64_t target_wait) const {
+    CallFigures figures;
+    check(callcenter_try_Run_by_call(nullptr, &run_, &period, target_wait, &figures));
+    return figures;
+  }
+
+  ProblemFigures by_problem(Period period) const {
+    ProblemFigures figures;
+    check(callcenter_try_Run_by_problem(nullptr, &run_, &period, &figures));
+    return figures;
+  }
+
+  LineFigures by_line(int64_t skill, Period period, int64_t target_wait) const {
+    callcenter_LineFiguresOrNone figures;
+    check(callcenter_try_Run_by_line(nullptr, &run_, skill, &period, target_wait, &figures));
+    if (!figures.is_some) throw std::out_of_range("no such skill");
+    return figures.value;
+  }
+
+  // These point into the run, and are valid for as long as it is.
+  std::span<const Call> calls() const { return view<Call>(callcenter_Run_calls(&run_)); }
+  std::span<const Talk> talks() const { return view<Talk>(callcenter_Run_talks(&run_)); }
+
+  std::span<const History> histories() const {
+    return view<History>(callcenter_Run_histories(&run_));
+  }
+
+  std::span<const Wait> waits(int64_t skill) const {
+    const auto line = callcenter_Run_waits(&run_, skill);
+    if (!line.is_some) throw std::out_of_range("no such skill");
+    return view<Wait>(line.value);
+  }
+
+ private:
+  // A capacity of 0 tells the library that the list isn't its own, so it only reads it.
+  template <class List, class Item>
+  static List lend_list(const std::vector<Item> &items) {
+    return {.data = const_cast<Item *>(items.data()), .size = items.size(), .capacity = 0};
+  }
+
+  static callcenter_Skill lend(const Skill &skill) {
+    return {.rings = lend_list<callcenter_RingList>(skill.rings),
+            .callback = {.is_some = skill.callback.has_value(),
+                         .value = skill.callback.value_or(CallbackRule{})}};
+  }
+
+  static callcenter_Agent lend(const Agent &agent) {
+    return {.abilities = lend_list<callcenter_AbilityList>(agent.abilities),
+            .shifts = lend_list<callcenter_ShiftList>(agent.shifts)};
+  }
+
+  static callcenter_Profile lend(const Profile &profile) {
+    return {.route = lend_list<callcenter_StepList>(profile.route),
+            .patience = profile.patience,
+            .patience_loss = profile.patience_loss,
+            .accept_callback_chance = profile.accept_callback_chance,
+            .miss_callback_chance = profile.miss_callback_chance,
+            .fix_chance = profile.fix_chance,
+            .after_no_service = profile.after_no_service,
+            .after_no_fix = profile.after_no_fix,
+            .max_calls = profile.max_calls};
+  }
+
+  template <class Item, class Slice>
+  static std::span<const Item> view(Slice slice) {
+    return {slice.data, slice.size};
+  }
+
+  static void check(callcenter_TryStatus status) {
+    if (status == callcenter_OUT_OF_MEMORY) throw std::bad_alloc();
+    if (status != callcenter_RETURNED) throw std::runtime_error(callcenter_stopped());
+  }
+
+  // All of a run's memory is in its own heap, so freeing that frees the run.
+  struct FreeHeap {
+    void operator()(callcenter_Heap *heap) const {
+      callcenter_free_heap(heap);
+      delete heap;
+    }
+  };
+
+  std::unique_ptr<callcenter_Heap, FreeHeap> heap_{new callcenter_Heap{}};
+  callcenter_Run run_;
+};
+
+}  // namespace callcenter

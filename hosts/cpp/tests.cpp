@@ -1,0 +1,123 @@
+// Tests the built library through its C++ interface.
+#include <cstdio>
+#include <cstdlib>
+#include <future>
+
+#include "callcenter.hpp"
+
+using namespace callcenter;
+
+#define EXPECT(...) expect((__VA_ARGS__), #__VA_ARGS__, __LINE__)
+
+static void expect(bool holds, const char *text, int line) {
+  if (holds) return;
+  std::fprintf(stderr, "tests.cpp:%d: failed: %s\n", line, text);
+  std::exit(1);
+}
+
+// Problem 0 is transferred. Problem 1 is called back, isn't fixed, and calls again. Problem 2 misses
+// its callback. Problem 3 needs an agent who never comes, and hangs up twice.
+static Scenario worked_example() {
+  const Step front = {.skill = 0, .talk = fixed(100)};
+  return {
+      .horizon = 1000,
+      .skills = {{.callback = CallbackRule{.offer_after = 30, .no_answer_seconds = 7}}, {}, {}},
+      .agents = {{.abilities = {{.skill = 0, .level = 1}}, .shifts = {{.start = 0, .end = 1000}}},
+                 {.abilities = {{.skill = 1, .level = 1}}, .shifts = {{.start = 110, .end = 120}}}},
+      .profiles = {{.route = {front, {.skill = 1, .talk = uniform(50, 50)}}, .patience = fixed(60)},
+                   {.route = {front},
+                    .patience = fixed(60),
+                    .accept_callback_chance = 1,
+                    .fix_chance = 0,
+                    .after_no_fix = {.chance = 1, .delay = fixed(300)},
+                    .max_calls = 2},
+                   {.route = {front},
+                    .patience = fixed(60),
+                    .accept_callback_chance = 1,
+                    .miss_callback_chance = 1},
+                   {.route = {{.skill = 2, .talk = fixed(1)}},
+                    .patience = fixed(40),
+                    .patience_loss = 0.25,
+                    .after_no_service = {.chance = 1, .delay = fixed(10)},
+                    .max_calls = 2}},
+      .problems = {{0, 0}, {1, 1}, {2, 2}, {3, 3}},
+  };
+}
+
+static void every_setting_and_record_crosses_the_interface() {
+  const Run run(worked_example());
+
+  const CallFigures calls = run.by_call({0, 1000}, 20);
+  EXPECT(calls.offered == 6 && calls.repeat_calls == 2 && calls.served_in_time == 2);
+  EXPECT(calls.abandoned == 2 && calls.missed_callbacks == 1 && calls.transferred == 1);
+
+  const ProblemFigures problems = run.by_problem({0, 1000});
+  EXPECT(problems.opened == 4 && problems.resolved == 1 && problems.gave_up == 3);
+  EXPECT(run.by_line(0, {0, 1000}, 20).callbacks_accepted == 2);
+
+  EXPECT(run.histories()[0].fate.resolved == 160);
+  EXPECT(run.histories()[1].fate.gave_up == 600);
+  EXPECT(run.histories()[2].fate.gave_up == 207);
+  EXPECT(run.histories()[3].fate.gave_up == 83);
+  EXPECT(run.calls().back().reason == callcenter_Reason_after_no_fix);
+  EXPECT(run.talks().size() == 5 && run.talks()[2].agent == 1);
+  EXPECT(run.waits(0)[1].offer == callcenter_Offer_accepted);
+}
+
+static void a_bad_scenario_throws_and_names_the_item() {
+  Scenario scenario = worked_example();
+  scenario.agents[1].abilities[0].skill = 9;
+  try {
+    Run run(scenario);
+    EXPECT(!"it was accepted");
+  } catch (const InvalidScenario &invalid) {
+    EXPECT(std::string(invalid.what()) == "agent 1: it names a skill that doesn't exist");
+    EXPECT(invalid.details.fault == callcenter_Fault_unknown_skill);
+  }
+}
+
+static void an_empty_scenario_has_no_calls_and_no_lines() {
+  const Run run(Scenario{});
+  EXPECT(run.calls().empty() && run.by_call({INT64_MIN, INT64_MAX}, 20).offered == 0);
+  try {
+    run.waits(0);
+    EXPECT(!"it found a line");
+  } catch (const std::out_of_range &) {
+  }
+}
+
+static void a_run_survives_being_moved() {
+  std::vector<Run> runs;
+  for (int count = 0; count < 5; count++) runs.emplace_back(worked_example());
+  runs.erase(runs.begin());
+  for (const Run &run : runs) EXPECT(run.by_call({0, 1000}, 20).offered == 6);
+}
+
+static void a_seed_repeats_its_run_even_beside_other_threads() {
+  Scenario busy = worked_example();
+  busy.profiles[3].patience = exponential(100);
+  busy.problems.resize(20'000, {.first_call_at = 0, .profile = 3});
+  const Run shared(busy);
+
+  const auto matches_shared = [&](uint64_t seed) {
+    Scenario scenario = busy;
+    scenario.seed = seed;
+    const int64_t total_wait = Run(scenario).by_call({0, 1000}, 20).total_wait;
+    return total_wait == shared.by_call({0, 1000}, 20).total_wait;
+  };
+
+  std::vector<std::future<bool>> matches;
+  for (int at = 0; at < 4; at++) {
+    matches.push_back(std::async(std::launch::async, matches_shared, at % 2));
+  }
+  for (int at = 0; at < 4; at++) EXPECT(matches[at].get() == (at % 2 == 0));
+}
+
+int main() {
+  every_setting_and_record_crosses_the_interface();
+  a_bad_scenario_throws_and_names_the_item();
+  an_empty_scenario_has_no_calls_and_no_lines();
+  a_run_survives_being_moved();
+  a_seed_repeats_its_run_even_beside_other_threads();
+  std::puts("The C++ tests passed.");
+}

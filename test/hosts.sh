@@ -1,0 +1,19 @@
+#!/bin/sh
+set -eu
+# Builds the library, and runs its C++ callers. It runs in the package's folder.
+
+stet build --lib c callcenter.stet -o dist/c
+for part in rt try; do
+  cc -O2 -c "dist/c/callcenter_$part.c" -o "dist/c/callcenter_$part.o"
+done
+
+# Compiles hosts/cpp/NAME.cpp, with any further flags.
+compile() {
+  name=$1
+  shift
+  c++ -std=c++20 -Wall -Wextra -Werror -Idist/c "$@" "hosts/cpp/$name.cpp" \
+    dist/c/*.o dist/c/libcallcenter.a -pthread -o "dist/$name"
+}
+
+compile tests -O1
+dist/tests
