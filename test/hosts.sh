@@ -17,3 +17,6 @@ compile() {
 
 compile tests -O1
 dist/tests
+
+compile large_runs -O2
+dist/large_runs

@@ -1,19 +1,11 @@
 // Tests the built library through its C++ interface.
 #include <cstdio>
-#include <cstdlib>
 #include <future>
 
 #include "callcenter.hpp"
+#include "expect.hpp"
 
 using namespace callcenter;
-
-#define EXPECT(...) expect((__VA_ARGS__), #__VA_ARGS__, __LINE__)
-
-static void expect(bool holds, const char *text, int line) {
-  if (holds) return;
-  std::fprintf(stderr, "tests.cpp:%d: failed: %s\n", line, text);
-  std::exit(1);
-}
 
 // Problem 0 is transferred. Problem 1 is called back, isn't fixed, and calls again. Problem 2 misses
 // its callback. Problem 3 needs an agent who never comes, and hangs up twice.
