@@ -15,6 +15,9 @@ pub type Center {
   // The calls in progress, by their positions in the ledger.
   callers: Map<Int, Caller> = Map(),
   timers: Heap<Timer>,
+  // The first calls still to come, latest first. Only the next one is among the timers, which keeps
+  // that heap small.
+  first_calls: List<Timer>,
   now: Int = 0,
 }
 
@@ -65,12 +68,18 @@ pub fn Center.new(scenario: Scenario) -> Center {
     first_calls.push(Timer { at: problem.first_call_at, event: :dials(index) })
   }
 
+  first_calls.sort_by_int(timer => timer.at)
+  first_calls.reverse()
+  var timers = Heap<Timer>()
+  if first_calls.pop() is some(first) { timers.push(first, is_sooner) }
+
   Center {
     scenario,
     ledger: Ledger(scenario.problems.size),
     lines: List.filled(scenario.skills.size, Line()),
     roster: Roster(scenario.skills, scenario.agents),
-    timers: Heap.of(first_calls, is_sooner),
+    timers,
+    first_calls,
   }
 }
 
@@ -115,8 +124,11 @@ fn Center.next_opening(edit self) -> Opening? {
 
 fn Center.dial(edit self, problem: Int) {
   call = @ledger.dial(problem, @now)
+  attempt = @ledger.calls[call].attempt
+  if attempt == 1 and @first_calls.pop() is some(next) { @timers.push(next, is_sooner) }
+
   profile = @scenario.profiles[@scenario.problems[problem].profile]
-  script = Script.draw(profile, @scenario.seed, problem, @ledger.calls[call].attempt)
+  script = Script.draw(profile, @scenario.seed, problem, attempt)
   place = @join_line(Hold { call, step: 0 }, script.stages[0])
   @callers[call] = Caller { script, step: 0, place }
 }

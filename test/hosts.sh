@@ -20,3 +20,9 @@ dist/tests
 
 compile large_runs -O2
 dist/large_runs
+
+compile outage -O1
+dist/outage > dist/outage.txt
+
+# Each of the three plans counts the same 10,650 problems, however many calls they cause.
+test "$(grep -c "^Week.*| *10650 " dist/outage.txt)" = 3
