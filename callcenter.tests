@@ -1,5 +1,5 @@
 import ./src/samples { agent_with, one_desk, open_skill }
-import ./src/scenario { CallbackRule, Comeback, Profile, Ring, Step }
+import ./src/scenario { Bounds, CallbackRule, Comeback, Profile, Ring, Spread, Step, max_seconds }
 
 fn Run.answer_times(self) -> List<Int?> { @calls().map(call => call.answered_at) }
 
@@ -123,6 +123,36 @@ test "calls that the horizon cuts off stay in progress" {
   expect run.calls().map(call => call.outcome) == [:in_progress, :in_progress]
   expect run.answer_times() == [900, none]
   expect run.histories().all(history => history.fate is :open)
+}
+
+test "the shortest and longest times that are allowed lose no problem" {
+  spreads = [
+    Spread.fixed(0),
+    :uniform(Bounds { low: 0, high: max_seconds }),
+    :exponential(max_seconds),
+  ]
+  wait = each(0, max_seconds)
+  comeback = Comeback { chance: 1.0, delay: each(spreads) }
+
+  var scenario = Scenario { ..one_desk([0, 0, 1, max_seconds - 1]), horizon: max_seconds }
+  scenario.agents = [agent_with([0], end: max_seconds)]
+  scenario.skills[0].rings[0].after = wait
+  scenario.skills[0].callback = CallbackRule { offer_after: wait, no_answer_seconds: max_seconds }
+  scenario.profiles[0] = Profile {
+    route: [Step { skill: 0, talk: each(spreads) }],
+    patience: each(spreads),
+    accept_callback_chance: 0.5,
+    miss_callback_chance: 0.5,
+    fix_chance: 0.5,
+    after_no_service: comeback,
+    after_no_fix: comeback,
+    max_calls: 9,
+  }
+
+  run = simulate_center(scenario)
+  period = Period { from: 0, until: max_seconds }
+  expect run.by_problem(period).opened == 4
+  expect run.by_line(0, period, 20)?.joined == run.by_call(period, 20).offered
 }
 
 expect simulate_center(one_desk([-1])) fails Invalid { fault: :outside_run, .. }
