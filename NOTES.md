@@ -14,3 +14,15 @@
 4. A customer who accepts a callback keeps their place: nobody who joined the line later is answered first.
 5. Each problem is counted once, however many calls it causes.
 6. An abandoned call always stays in the figures, however short it was, and even if the problem is fixed later.
+
+## Other rules that a user would notice
+- Within one second, talks end, then calls are dialed, then answered, then offered callbacks, and last abandoned. So a caller with no patience is still answered if an agent is free.
+- Of two callers who joined lines in the same second, the call that was dialed first goes first. Calls in the same second are dialed in the order of the scenario's problems.
+- An agent's idle time starts at the end of their last call or the start of their shift, whichever is later. A tie goes to the agent who's listed first.
+- An agent finishes a call that runs past their shift. Shifts may overlap, and be in any order.
+- A talk, and the delay before calling again, each last at least a second. There's no separate wrap-up time.
+- A callback is offered at most once in each line, is dialed once, and never expires. A customer who's called back and then transferred holds in the next line like anyone else.
+- A transfer may go back to the same agent, if they have the next skill too.
+- A skill that no agent has is allowed, and its callers are never answered.
+- A problem whose first call is outside the run is refused, since it would be missing from the figures.
+- A period that ends before it begins is empty.

@@ -1,3 +1,93 @@
 # Callers Who Call Back
 
-A call center simulator, as a library for a staffing tool in C++. SPEC.md has the brief.
+A call center simulator, as a library for a staffing tool in C++. You give it shifts, skills, routing rules and demand. It queues callers, widens the eligible agents as waits grow, transfers calls, offers callbacks and sends unresolved customers back later. It counts service both by call and by underlying problem, so you can tell new demand from repeat attempts.
+
+## Build it
+
+You need Stet, and GCC with C++20. This builds the library and runs the demo, which compares three plans for the week of a network outage:
+
+```sh
+stet build --lib c callcenter.stet -o dist/c
+(cd dist/c && cc -O2 -c callcenter_rt.c callcenter_try.c)
+c++ -std=c++20 -Idist/c -Ihosts/cpp hosts/cpp/outage.cpp dist/c/*.o dist/c/libcallcenter.a -pthread -o dist/outage
+dist/outage
+```
+
+To ship the library, write `release` in place of `build`. The demo begins like this. The outage is over on Tuesday, but nearly half of Wednesday's calls are repeats:
+
+```text
+As staffed
+        calls  repeats  hung up  in time | problems resolved  gave up     open  one call
+Mon      1406       56       22      98% |     1350     1324       26        0       88%
+Tue      2721      171     1284      42% |     2550     2114      436        0       44%
+Wed      2619     1269      850      55% |     1350     1304       46        0       77%
+```
+
+## Call it
+
+```cpp
+#include <iostream>
+
+#include "callcenter.hpp"
+
+int main() {
+  using namespace callcenter;
+  constexpr int64_t day = 86'400;
+
+  // Two customers call one agent at once. The second hangs up, and tries again tomorrow.
+  const Run run({
+      .seed = 1,
+      .horizon = 2 * day,
+      .skills = {Skill{}},
+      .agents = {{.abilities = {{.skill = 0, .level = 1}}, .shifts = {{.start = 0, .end = 2 * day}}}},
+      .profiles = {{.route = {{.skill = 0, .talk = uniform(200, 400)}},
+                    .patience = fixed(60),
+                    .after_no_service = {.chance = 1, .delay = fixed(day)},
+                    .max_calls = 3}},
+      .problems = {{.first_call_at = 0, .profile = 0}, {.first_call_at = 0, .profile = 0}},
+  });
+
+  const Period both_days = {.from = 0, .until = 2 * day};
+  const CallFigures calls = run.by_call(both_days, /* target_wait */ 20);
+  const ProblemFigures problems = run.by_problem(both_days);
+
+  // Prints "3 calls, 1 abandoned, 2 problems, 2 resolved".
+  std::cout << calls.offered << " calls, " << calls.abandoned << " abandoned, "
+            << problems.opened << " problems, " << problems.resolved << " resolved\n";
+}
+```
+
+Times are whole seconds from the start of the run, up to about 136 years. Things name each other by their positions in the scenario's lists. A scenario that makes no sense throws `InvalidScenario`, which names the item at fault. [src/scenario.stet](src/scenario.stet) describes every setting.
+
+- A **skill** has one line. Its *rings* say which levels of agent may answer after how long a wait, and it may offer callbacks. The longest-waiting caller who can be answered gets the free, eligible agent with the highest level, and among equals the one who has been idle longest.
+- A **profile** is a kind of problem. It has a *route* of skills, with a transfer between each two, and says how patient its customers are and whether they come back. Nobody comes back unless `max_calls` is over 1.
+- A **problem** is one customer's first call. Their choices depend only on their profile, the seed and the problem's position, so you can change the staffing and meet the same customers. Add extra demand at the end of the list.
+
+| Ask a `Run` for | To get |
+|-|-|
+| `by_call(period, target_wait)` | The calls dialed in the period: first or repeat, how they ended, and their waits. The service level is `served_in_time / offered`, so abandoned calls count against it. |
+| `by_problem(period)` | The problems that first called in the period: resolved, given up or open, and the calls that they caused. |
+| `by_line(skill, period, target_wait)` | One skill's waits, including transfers into it. |
+| `calls()`, `histories()`, `talks()`, `waits(skill)` | Every call, problem, talk and wait, for your own dashboards. |
+
+[src/figures.stet](src/figures.stet) describes every figure. Calls and problems that the horizon cuts off are counted as in progress or open.
+
+A month with a million problems, 3,000 agents and 20 skills takes about 5 seconds and 400 MB. If an allocation fails, you get `std::bad_alloc`.
+
+## What's proved
+
+For every run that the library returns:
+
+- No agent's talks overlap. Each talk is for a skill that you gave its agent, and starts in one of their shifts.
+- Nobody in a line is answered until everyone ahead of them has been answered or has hung up. Accepting a callback doesn't change a caller's place, and they never hang up in that line afterward.
+- However many calls a problem has caused, exactly one is marked as new. A period's count of problems is the number of those calls in it, and equals the resolved, given up and open problems together.
+- A recorded call is never removed, and never changes once it has ended. `by_call` counts every call dialed in its period, and every abandoned one. Its totals add up, and the calls served in time never outnumber those that weren't abandoned.
+- The wait that's worked out for each level of agent is the shortest that any ring allows. That the routing then follows it is only tested.
+
+## What's only tested or checked
+
+- That the simulation records the right events at the right times, and that every problem does call. This covers the choice of agent and line, transfers, offers, hang-ups and comebacks. It's compared with a plain second-by-second model on 1,000 small scenarios, and with the Erlang A formula on long ones.
+- The other figures, the random draws, which scenarios are refused, and the C++ interface.
+- That a run finishes. The library checks its own indexes, sums and bookkeeping as it runs, and a failed check throws `std::runtime_error`.
+
+`test/hosts.sh` builds and runs the C++ tests and the demo.
