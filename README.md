@@ -81,7 +81,7 @@ For every run that the library returns:
 - No agent's talks overlap. Each talk is for a skill that you gave its agent, and starts in one of their shifts.
 - Nobody in a line is answered until everyone ahead of them has been answered or has hung up. Accepting a callback doesn't change a caller's place, and they never hang up in that line afterward.
 - However many calls a problem has caused, exactly one is marked as new. A period's count of problems is the number of those calls in it, and equals the resolved, given up and open problems together.
-- A recorded call is never removed, and never changes once it has ended. `by_call` counts every call dialed in its period, and every abandoned one. Its totals add up, and the calls served in time never outnumber those that weren't abandoned.
+- No operation on the ledger of calls removes a call, or changes one that has ended. `by_call` counts every call dialed in its period, and every abandoned one. Its totals add up, and the calls served in time never outnumber those that weren't abandoned.
 - The wait that's worked out for each level of agent is the shortest that any ring allows. That the routing then follows it is only tested.
 
 ## What's only tested or checked
