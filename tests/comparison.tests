@@ -1,5 +1,8 @@
-import /callcenter { simulate_center }
+import random
+import /callcenter { Run, simulate_center }
+import /src/figures { Period }
 import ./model { Model }
+import ./tally { tally_calls, tally_line, tally_problems }
 import ./worlds { small_world }
 
 fn expect_agreement(seed: u64) {
@@ -12,6 +15,22 @@ fn expect_agreement(seed: u64) {
   for skill in 0..scenario.skills.size {
     waits = run.waits(skill) else panic("every skill has a line")
     expect waits == model.waits.filter(entry => entry.0 == skill).map(entry => entry.1)
+  }
+
+  // The second period may be empty or reversed, or reach outside the run.
+  var rng = random.new(seed + 1)
+  from = rng.between(-2, scenario.horizon)
+  some_period = Period { from, until: from + rng.between(-2, scenario.horizon) }
+  for period in [Period { from: 0, until: scenario.horizon }, some_period] {
+    expect_same_figures(run, model, period, target_wait: rng.between(-1, 8))
+  }
+}
+
+fn expect_same_figures(run: Run, model: Model, period: Period, target_wait: Int) {
+  expect run.by_call(period, target_wait) == tally_calls(model, period, target_wait)
+  expect run.by_problem(period) == tally_problems(model, period)
+  for skill in 0..model.scenario.skills.size {
+    expect run.by_line(skill, period, target_wait) == tally_line(model, skill, period, target_wait)
   }
 }
 

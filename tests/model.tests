@@ -9,7 +9,7 @@ import /src/roster { Talk }
 import /src/scenario { Profile, Scenario, Spread, Step }
 
 pub type Model {
-  scenario: Scenario,
+  pub scenario: Scenario,
   pub calls: List<Call> = [],
   pub talks: List<Talk> = [],
   pub histories: List<History>,
@@ -34,6 +34,11 @@ pub fn Model.of(scenario: Scenario) -> Model {
   }
 
   model
+}
+
+// Says whether a problem's customer would call again after the horizon.
+pub fn Model.means_to_call(self, problem: Int) -> Bool {
+  @next_calls[problem].0 >= @scenario.horizon
 }
 
 fn seconds(spread: Spread) -> Int {
