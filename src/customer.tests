@@ -1,4 +1,4 @@
-import ./scenario { Bounds, Step }
+import ./scenario { Bounds, Step, max_seconds }
 
 fn varied_profile() -> Profile {
   Profile {
@@ -57,4 +57,71 @@ test "the seed, the problem and the attempt each change the draw" {
   (seed, problem, attempt) = each((u64(1), 0, 1), (u64(0), 1, 1), (u64(0), 0, 2))
   expect Script.draw(varied_profile(), seed, problem, attempt)
     != Script.draw(varied_profile(), 0, 0, 1)
+}
+
+test "no two calls share their luck, whatever their seeds, problems and attempts" {
+  // Two unrelated calls draw the same three numbers about once in 2^96 times.
+  any_length = Spread.uniform(Bounds { low: 1, high: max_seconds })
+  profile = Profile {
+    route: List.filled(2, Step { skill: 0, talk: any_length }),
+    patience: any_length,
+  }
+
+  var seen = Set<(Int, Int, Int)>()
+  for seed in 0..12 {
+    for problem in 0..300 {
+      for attempt in 1..=12 {
+        stages = Script.draw(profile, u64(seed), problem, attempt).stages
+        seen.add((stages[0].patience, stages[0].talk, stages[1].talk))
+      }
+    }
+  }
+
+  expect seen.size == 12 * 300 * 12
+}
+
+// Draws a call in which each of eleven choices is an even chance.
+fn coin_tosses(problem: Int, attempt: Int) -> List<Bool> {
+  coin = Spread.uniform(Bounds { low: 1, high: 2 })
+  comeback = Comeback { chance: 0.5, delay: :fixed(1) }
+  profile = Profile {
+    route: List.filled(2, Step { skill: 0, talk: coin }),
+    patience: coin,
+    accept_callback_chance: 0.5,
+    miss_callback_chance: 0.5,
+    fix_chance: 0.5,
+    after_no_service: comeback,
+    after_no_fix: comeback,
+    max_calls: 9,
+  }
+
+  script = Script.draw(profile, 7, problem, attempt)
+  var tosses: List<Bool> = [
+    script.is_fixed,
+    script.delay_after_no_service is none,
+    script.delay_after_no_fix is none,
+  ]
+  for stage in script.stages {
+    tosses.extend([
+      stage.patience == 1,
+      stage.talk == 1,
+      stage.accepts_callback,
+      stage.misses_callback,
+    ])
+  }
+
+  tosses
+}
+
+test "no choice predicts another, in the same call, the next call or the next customer's" {
+  samples = List.filled_by(4000, pair => {
+    coin_tosses(2 * pair, 1) + coin_tosses(2 * pair, 2) + coin_tosses(2 * pair + 1, 1)
+  })
+
+  // The tolerance is five standard errors, since there are 528 comparisons.
+  for later in 0..samples[0].size {
+    for earlier in 0..later {
+      expect (samples.count(tosses => tosses[earlier] == tosses[later]) - 2000).abs() <= 158
+    }
+  }
 }
