@@ -1,14 +1,14 @@
 import random
 import /callcenter { Run, simulate_center }
+import /src/customer { Script }
 import /src/figures { Period }
-import ./model { Model }
+import ./model { Model, certain_script }
 import ./tally { tally_calls, tally_line, tally_problems }
-import ./worlds { small_world }
+import ./worlds { left_to_chance, outage_world, small_world }
 
-fn expect_agreement(seed: u64) {
-  scenario = small_world(seed)
+fn expect_agreement(model: Model) {
+  scenario = model.scenario
   run = simulate_center(scenario)
-  model = Model.of(scenario)
   expect run.talks() == model.talks
   expect run.calls() == model.calls
   expect run.histories() == model.histories
@@ -18,7 +18,7 @@ fn expect_agreement(seed: u64) {
   }
 
   // The second period may be empty or reversed, or reach outside the run.
-  var rng = random.new(seed + 1)
+  var rng = random.new(scenario.seed + 1)
   from = rng.between(-2, scenario.horizon)
   some_period = Period { from, until: from + rng.between(-2, scenario.horizon) }
   for period in [Period { from: 0, until: scenario.horizon }, some_period] {
@@ -34,7 +34,17 @@ fn expect_same_figures(run: Run, model: Model, period: Period, target_wait: Int)
   }
 }
 
-test "the library agrees with the plain model" { expect_agreement(u64(each(0..1000))) }
+test "the library agrees with the plain model" {
+  expect_agreement(Model.of(small_world(u64(each(0..1000))), certain_script))
+}
+
+test "the library agrees with the plain model, when customers leave things to chance" {
+  expect_agreement(Model.of(left_to_chance(small_world(u64(each(0..500)))), Script.draw))
+}
+
+test "the library agrees with the plain model, through a longer run with an outage" {
+  expect_agreement(Model.of(outage_world(u64(each(0..4))), Script.draw))
+}
 
 test "taking callbacks changes nobody's turn, when everyone would have held" (seed: u64) {
   var holding = small_world(seed)

@@ -1,16 +1,21 @@
 // A slow, plain call center to compare the real one with. It visits every second, and tries every
 // caller against every agent. It shares the library's record types, and none of its code.
 //
-// It only handles customers who leave nothing to chance: fixed spreads, and chances of 0 or 1.
+// It's told where each call's choices come from. `certain_script` works them out for customers who
+// leave nothing to chance. For the others, it has to be given the library's own draws.
 
+import /src/customer { Script, Stage }
 import /src/ledger { Call, History, Outcome, Reason }
 import /src/line { Wait }
 import /src/roster { Talk }
-import /src/scenario { Profile, Scenario, Spread, Step }
+import /src/scenario { Comeback, Profile, Scenario, Spread }
 
 pub type Model {
   pub scenario: Scenario,
+  script_for: fn(Profile, u64, Int, Int) -> Script,
   pub calls: List<Call> = [],
+  // There's one for each call.
+  scripts: List<Script> = [],
   pub talks: List<Talk> = [],
   pub histories: List<History>,
   // All of the lines together, as a skill and a wait.
@@ -19,9 +24,13 @@ pub type Model {
   missed: Set<Int> = Set(),
 }
 
-pub fn Model.of(scenario: Scenario) -> Model {
+pub fn Model.of(
+  scenario: Scenario,
+  take script_for: fn(Profile, u64, Int, Int) -> Script,
+) -> Model {
   var model = Model {
     scenario,
+    script_for,
     histories: scenario.problems.map(_ => History {}),
     next_calls: scenario.problems.map(problem => (problem.first_call_at, Reason.new_problem)),
   }
@@ -41,20 +50,40 @@ pub fn Model.means_to_call(self, problem: Int) -> Bool {
   @next_calls[problem].0 >= @scenario.horizon
 }
 
+// Only for a profile with fixed spreads, and chances of 0 or 1.
+pub fn certain_script(profile: Profile, _seed: u64, _problem: Int, attempt: Int) -> Script {
+  var patience = F64(seconds(profile.patience))
+  for _ in 1..attempt { patience -= patience * profile.patience_loss }
+
+  has_calls_left = attempt < profile.max_calls
+  Script {
+    stages: profile.route.map(step => Stage {
+      skill: step.skill,
+      patience: patience.round().to_int() else panic("patience is a small number"),
+      talk: max(1, seconds(step.talk)),
+      accepts_callback: profile.accept_callback_chance == 1.0,
+      misses_callback: profile.miss_callback_chance == 1.0,
+    }),
+    is_fixed: profile.fix_chance == 1.0,
+    delay_after_no_service: certain_delay(profile.after_no_service, has_calls_left),
+    delay_after_no_fix: certain_delay(profile.after_no_fix, has_calls_left),
+  }
+}
+
+fn certain_delay(comeback: Comeback, has_calls_left: Bool) -> Int? {
+  if has_calls_left and comeback.chance == 1.0 { max(1, seconds(comeback.delay)) } else { none }
+}
+
 fn seconds(spread: Spread) -> Int {
   :fixed(count) = spread else panic("the model draws nothing")
   count
 }
 
-fn Model.profile(self, call: Int) -> Profile {
-  @scenario.profiles[@scenario.problems[@calls[call].problem].profile]
-}
-
-fn Model.step(self, call: Int) -> Step { @profile(call).route[@calls[call].transfers] }
+fn Model.stage(self, call: Int) -> Stage { @scripts[call].stages[@calls[call].transfers] }
 
 fn Model.join(edit self, call: Int, now: Int) {
   @waits.push(
-    (@step(call).skill, Wait { call, joined_at: now, offer: :not_offered, status: :waiting })
+    (@stage(call).skill, Wait { call, joined_at: now, offer: :not_offered, status: :waiting })
   )
 }
 
@@ -62,11 +91,11 @@ fn Model.finish_talks(edit self, now: Int) {
   for call in @talks.filter(talk => talk.end == now).map(talk => talk.call).sorted() {
     if @missed.has(call) {
       @end(call, :missed_callback, now)
-    } else if @calls[call].transfers + 1 < @profile(call).route.size {
+    } else if @calls[call].transfers + 1 < @scripts[call].stages.size {
       @calls[call].transfers += 1
       @join(call, now)
     } else {
-      @end(call, if @profile(call).fix_chance == 1.0 { :fixed } else { :not_fixed }, now)
+      @end(call, if @scripts[call].is_fixed { :fixed } else { :not_fixed }, now)
     }
   }
 }
@@ -76,6 +105,8 @@ fn Model.dial(edit self, now: Int) {
     if at != now { continue }
     @histories[problem].calls += 1
     @calls.push(Call { problem, attempt: @histories[problem].calls, reason, dialed_at: now })
+    profile = @scenario.profiles[@scenario.problems[problem].profile]
+    @scripts.push(@script_for(profile, @scenario.seed, problem, @histories[problem].calls))
     @join(@calls.size - 1, now)
   }
 }
@@ -111,8 +142,8 @@ fn Model.try_to_answer(edit self, index: Int, now: Int) {
   agent = @best_agent(skill, now - wait.joined_at, now) else return
   @waits[index].1.status = :answered(now)
 
-  var length = max(1, seconds(@step(wait.call).talk))
-  if wait.offer is :accepted and @profile(wait.call).miss_callback_chance == 1.0 {
+  var length = @stage(wait.call).talk
+  if wait.offer is :accepted and @stage(wait.call).misses_callback {
     @missed.add(wait.call)
     length = @scenario.skills[skill].callback?.no_answer_seconds else panic("no rule")
   } else if @calls[wait.call].transfers == 0 {
@@ -124,16 +155,13 @@ fn Model.try_to_answer(edit self, index: Int, now: Int) {
 
 fn Model.keep_waiting(edit self, index: Int, now: Int) {
   (skill, wait) = @waits[index]
-  profile = @profile(wait.call)
+  stage = @stage(wait.call)
   if @scenario.skills[skill].callback?.offer_after == now - wait.joined_at {
-    accepts = profile.accept_callback_chance == 1.0
-    @waits[index].1.offer = if accepts { :accepted } else { :declined }
-    if accepts { @calls[wait.call].took_callback = true }
+    @waits[index].1.offer = if stage.accepts_callback { :accepted } else { :declined }
+    if stage.accepts_callback { @calls[wait.call].took_callback = true }
   }
 
-  var patience = F64(seconds(profile.patience))
-  for _ in 1..@calls[wait.call].attempt { patience -= patience * profile.patience_loss }
-  if @waits[index].1.offer is not :accepted and F64(now - wait.joined_at) >= patience.round() {
+  if @waits[index].1.offer is not :accepted and now - wait.joined_at >= stage.patience {
     @waits[index].1.status = :abandoned(now)
     @histories[@calls[wait.call].problem].abandoned_calls += 1
     @end(wait.call, :abandoned, now)
@@ -145,17 +173,17 @@ fn Model.end(edit self, call: Int, outcome: Outcome, now: Int) {
   @calls[call].ended_at = now
 
   problem = @calls[call].problem
-  profile = @profile(call)
-  (comeback, reason) = match outcome {
-    :abandoned => (profile.after_no_service, Reason.after_abandoning)
-    :missed_callback => (profile.after_no_service, Reason.after_missed_callback)
-    else => (profile.after_no_fix, Reason.after_no_fix)
+  script = @scripts[call]
+  (delay, reason) = match outcome {
+    :abandoned => (script.delay_after_no_service, Reason.after_abandoning)
+    :missed_callback => (script.delay_after_no_service, Reason.after_missed_callback)
+    else => (script.delay_after_no_fix, Reason.after_no_fix)
   }
 
   if outcome is :fixed {
     @histories[problem].fate = :resolved(now)
-  } else if comeback.chance == 1.0 and @calls[call].attempt < profile.max_calls {
-    @next_calls[problem] = (now + max(1, seconds(comeback.delay)), reason)
+  } else if delay is some(later) {
+    @next_calls[problem] = (now + later, reason)
   } else {
     @histories[problem].fate = :gave_up(now)
   }

@@ -1,10 +1,12 @@
-// Makes small, crowded scenarios, in which many things happen in the same second.
+// Makes crowded scenarios, in which many things happen in the same second.
 
 import random { Rng }
 import /src/scenario {
-  Ability, Agent, CallbackRule, Comeback, Problem, Profile, Ring, Scenario, Shift, Skill, Step,
+  Ability, Agent, Bounds, CallbackRule, Comeback, Problem, Profile, Ring, Scenario, Shift, Skill,
+  Spread, Step,
 }
 
+// Its customers leave nothing to chance.
 pub fn small_world(seed: u64) -> Scenario {
   var rng = random.new(seed)
   skill_count = rng.between(1, 3)
@@ -20,6 +22,51 @@ pub fn small_world(seed: u64) -> Scenario {
       profile: rng.below(4),
     }),
   }
+}
+
+// Gives every profile spreads that vary, and chances between 0 and 1.
+pub fn left_to_chance(take scenario: Scenario) -> Scenario {
+  var rng = random.stream(scenario.seed, 1)
+  for edit profile in scenario.profiles {
+    for edit step in profile.route { step.talk = some_spread(4, edit rng) }
+    profile.patience = some_spread(10, edit rng)
+    profile.patience_loss = rng.float()
+    profile.accept_callback_chance = rng.float()
+    profile.miss_callback_chance = rng.float()
+    profile.fix_chance = rng.float()
+    profile.after_no_service = Comeback { chance: rng.float(), delay: some_spread(6, edit rng) }
+    profile.after_no_fix = Comeback { chance: rng.float(), delay: some_spread(6, edit rng) }
+  }
+
+  scenario
+}
+
+// 25 agents work eight days of 100 seconds, and a third of the problems come on the second day.
+pub fn outage_world(seed: u64) -> Scenario {
+  var rng = random.new(seed)
+  var agents = List.filled_by(25, _ => some_agent(4, edit rng))
+  for edit agent in agents {
+    agent.shifts = agent.shifts.flat_map(shift => List.filled_by(8, day => Shift {
+      start: shift.start + 100 * day,
+      end: shift.end + 100 * day,
+    }))
+  }
+
+  left_to_chance(Scenario {
+    seed,
+    horizon: 800,
+    skills: List.filled_by(4, _ => some_skill(edit rng)),
+    agents,
+    profiles: List.filled_by(8, _ => some_profile(4, edit rng)),
+    problems: List.filled_by(600, index => Problem {
+      first_call_at: if index % 3 == 0 { rng.between(110, 130) } else { rng.below(800) },
+      profile: rng.below(8),
+    }),
+  })
+}
+
+fn some_spread(mean: Int, edit rng: Rng) -> Spread {
+  if rng.chance(0.5) { :exponential(mean) } else { :uniform(Bounds { low: 0, high: 2 * mean }) }
 }
 
 fn some_skill(edit rng: Rng) -> Skill {
