@@ -18,6 +18,9 @@ compile() {
 compile tests -O1
 dist/tests
 
+compile out_of_memory -O1
+dist/out_of_memory
+
 compile large_runs -O2
 dist/large_runs
 
