@@ -3,7 +3,7 @@
 import ./src/center { Center }
 import ./src/figures { CallFigures, LineFigures, Period, ProblemFigures, dialed_in, joined_in }
 import ./src/ledger { Call, History, Ledger, is_each_counted_once }
-import ./src/line { Line, Wait, is_served_in_turn, no_callback_is_dropped }
+import ./src/line { Line, Wait, is_in_joining_order, is_served_in_turn, no_callback_is_dropped }
 import ./src/roster { Roster, Talk, is_one_at_a_time, is_skilled_and_on_shift }
 import ./src/scenario { Scenario }
 import ./src/validation { Invalid, validate }
@@ -56,6 +56,11 @@ export fn Run.by_problem(self, period: Period) -> ProblemFigures {
 // Returns the figures for those who joined a skill's line in the period, or none if there's no such
 // skill.
 export fn Run.by_line(self, skill: Int, period: Period, target_wait: Int) -> LineFigures? {
+  claim (result is none) == (@waits(skill) is none)
+  claim if result is some(figures) and @waits(skill) is some(waits) {
+    figures.accounts_for(waits.filter(wait => period.has(wait.joined_at)))
+  }
+
   LineFigures.of(joined_in(try @waits(skill), period), target_wait, @horizon)
 }
 
@@ -79,6 +84,7 @@ export fn Run.talks(self) -> [Talk] {
 // Everyone who stood in a skill's line, in the order that they joined, or none if there's no such
 // skill.
 export fn Run.waits(self, skill: Int) -> [Wait]? {
+  claim if result is some(waits) { is_in_joining_order(waits) }
   claim if result is some(waits) { is_served_in_turn(waits) and no_callback_is_dropped(waits) }
 
   (try @lines.get(skill)).waits

@@ -1,7 +1,7 @@
 // Adds up the service figures for a stretch of time, both by call and by problem.
 
 import ./ledger { Call, History, is_in_dialing_order }
-import ./line { Wait }
+import ./line { Wait, is_in_joining_order }
 
 // The seconds from `from` up to, but not including, `until`.
 pub data Period { from: Int, until: Int }
@@ -142,13 +142,17 @@ pub data LineFigures {
   total_wait: Int,
 }
 
-// A line's waits are in the order that they began.
 pub fn joined_in(waits: [Wait], period: Period) -> [Wait] {
+  proved require is_in_joining_order(waits)
+  claim result == waits.filter(wait => period.has(wait.joined_at))
+
   rest = waits[waits.partition_point(wait => wait.joined_at < period.from)..]
   rest[..rest.partition_point(wait => wait.joined_at < period.until)]
 }
 
 pub fn LineFigures.of(waits: [Wait], target_wait: Int, horizon: Int) -> LineFigures {
+  claim result.accounts_for(waits)
+
   LineFigures {
     joined: waits.size,
     answered: waits.count(wait => wait.status is :answered(_)),
@@ -159,6 +163,16 @@ pub fn LineFigures.of(waits: [Wait], target_wait: Int, horizon: Int) -> LineFigu
     callbacks_accepted: waits.count(wait => wait.offer is :accepted),
     total_wait: waits.sum(wait => (wait.left_at() else horizon) - wait.joined_at),
   }
+}
+
+// Every wait is in the totals, however short it was, and no hang-up passes for an answer.
+pub spec fn LineFigures.accounts_for(self, waits: [Wait]) -> Bool {
+  @joined == waits.size
+    and @abandoned == waits.count(wait => wait.status is :abandoned(_))
+    and @answered == waits.count(wait => wait.status is :answered(_))
+    and @joined == @answered + @abandoned + @still_waiting
+    and @answered_in_time <= @answered
+    and @callbacks_accepted <= @callbacks_offered <= @joined
 }
 
 fn is_answered_in_time(wait: Wait, target_wait: Int) -> Bool {

@@ -26,6 +26,8 @@ pub type Line {
 }
   claim is_served_in_turn(@waits)
   claim no_callback_is_dropped(@waits)
+  claim is_in_joining_order(@waits)
+  claim every method { keeps_places(old @waits, @waits) }
   claim @front <= @waits.size
   claim every place in 0..@front { @waits[place].status is not :waiting }
   claim if @front < @waits.size { @waits[@front].status is :waiting }
@@ -50,6 +52,21 @@ pub spec fn no_callback_is_dropped(waits: [Wait]) -> Bool {
   }
 }
 
+pub spec fn is_in_joining_order(waits: [Wait]) -> Bool {
+  every later in 0..waits.size {
+    every earlier in 0..later { waits[earlier].joined_at <= waits[later].joined_at }
+  }
+}
+
+// No wait is removed, moved or restarted, and one that's over is never rewritten.
+spec fn keeps_places(before: [Wait], after: [Wait]) -> Bool {
+  before.size <= after.size and every place, wait in before {
+    after[place].call == wait.call
+      and after[place].joined_at == wait.joined_at
+      and (wait.status is :waiting or after[place] == wait)
+  }
+}
+
 pub fn Line.new() -> Line { Line {} }
 
 // Returns whoever has waited the longest, on the phone or for a callback.
@@ -62,6 +79,7 @@ pub fn Line.is_holding(self, place: Int) -> Bool {
 
 // Adds a call at the back, and returns its place.
 pub fn Line.join(edit self, call: Int, now: Int) -> Int {
+  require if @waits.last() is some(last) { last.joined_at <= now }
   claim result == old @waits.size
   claim @waits
     == old @waits + [Wait { call, joined_at: now, offer: :not_offered, status: :waiting }]
