@@ -49,6 +49,16 @@ export fn Run.by_problem(self, period: Period) -> ProblemFigures {
 
   claim result.opened == dialed.count(call => call.reason is :new_problem)
   claim result.opened == result.resolved + result.gave_up + result.still_open
+  claim result.called_again == dialed.count(
+    first => first.reason is :new_problem
+      and @calls().count(call => call.problem == first.problem) > 1
+  )
+
+  // A hang-up stays in its problem's figures, whatever came of the problem later.
+  claim result.ever_abandoned == dialed.count(
+    first => first.reason is :new_problem
+      and @calls().count(call => call.problem == first.problem and call.outcome is :abandoned) > 0
+  )
 
   ProblemFigures.of(dialed_in(@ledger.calls, period), @ledger.histories)
 }
@@ -72,7 +82,11 @@ export fn Run.calls(self) -> [Call] {
 }
 
 // What became of each problem, in the scenario's order.
-export fn Run.histories(self) -> [History] { @ledger.histories }
+export fn Run.histories(self) -> [History] {
+  claim every problem, history in result { history.matches(@ledger.calls, problem) }
+
+  @ledger.histories
+}
 
 // All that the agents did, in the order that they started it.
 export fn Run.talks(self) -> [Talk] {

@@ -83,11 +83,11 @@ pub fn CallFigures.of(calls: [Call], target_wait: Int, horizon: Int) -> CallFigu
   }
 }
 
-// Every call is in the totals, and no abandoned call passes for good service.
+// Every call is in the totals, and no call that was lost passes for good service.
 pub spec fn CallFigures.adds_up(self) -> Bool {
   @offered == @first_calls + @repeat_calls
     and @offered == @fixed + @not_fixed + @abandoned + @missed_callbacks + @in_progress
-    and @served_in_time + @abandoned <= @offered
+    and @served_in_time + @abandoned + @missed_callbacks <= @offered
 }
 
 fn first_wait(call: Call, horizon: Int) -> Int {
@@ -102,6 +102,16 @@ fn is_served_in_time(call: Call, target_wait: Int) -> Bool {
 pub fn ProblemFigures.of(calls: [Call], histories: [History]) -> ProblemFigures {
   claim result.opened == calls.count(call => call.reason is :new_problem)
   claim result.opened == result.resolved + result.gave_up + result.still_open
+  claim result.called_again == calls.count(
+    call => call.reason is :new_problem
+      and histories.get(call.problem) is some(history)
+      and history.calls > 1
+  )
+  claim result.ever_abandoned == calls.count(
+    call => call.reason is :new_problem
+      and histories.get(call.problem) is some(history)
+      and history.abandoned_calls > 0
+  )
 
   var figures = ProblemFigures {}
   for call in calls {

@@ -35,6 +35,7 @@ pub type Ledger {
   next_reasons: List<Reason?>,
 }
   claim is_each_counted_once(@calls, @histories.size)
+  claim every problem, history in @histories { history.matches(@calls, problem) }
   claim every method { keeps_ended_calls(old @calls, @calls) }
   claim is_in_dialing_order(@calls)
   claim @next_reasons.size == @histories.size
@@ -49,6 +50,12 @@ pub spec fn is_each_counted_once(calls: [Call], problem_count: Int) -> Bool {
     calls.count(call => call.problem == problem and call.reason is :new_problem)
       == min(1, calls.count(call => call.problem == problem))
   }
+}
+
+pub spec fn History.matches(self, calls: [Call], problem: Int) -> Bool {
+  @calls == calls.count(call => call.problem == problem)
+    and @abandoned_calls
+      == calls.count(call => call.problem == problem and call.outcome is :abandoned)
 }
 
 pub spec fn is_in_dialing_order(calls: [Call]) -> Bool {
