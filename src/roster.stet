@@ -1,7 +1,7 @@
 // Gives calls to agents, and keeps the record of who talked to whom.
 
-import ./desk { Desk }
-import ./routing { Pool, has_skill, pools_for }
+import ./desk { Desk, covers, is_in_order }
+import ./routing { Pool, has_every_level, has_skill, is_eligible, pools_for }
 import ./scenario { Agent, Skill }
 
 // The time that an agent spent on one step of a call, or on a callback that nobody picked up.
@@ -10,10 +10,13 @@ pub data Talk { agent: Int, call: Int, skill: Int, start: Int, end: Int }
 
 pub type Roster {
   pub readonly agents: ProofOnly<List<Agent>>,
+  pub readonly skills: ProofOnly<List<Skill>>,
   // These are in the order that they started.
   pub readonly talks: List<Talk>,
   desks: List<Desk>,
   pools_by_skill: List<List<Pool>>,
+  // The pools forget the agents whose shifts are over, so time mustn't go back before this.
+  latest: Size = 0,
 }
   claim is_one_at_a_time(@talks)
   claim every talk in @talks { is_skilled_and_on_shift(talk, @agents) }
@@ -24,6 +27,25 @@ pub type Roster {
   }
   claim every skill, pools in @pools_by_skill {
     every pool in pools { pool.is_skilled(@agents, skill) }
+  }
+  claim @pools_by_skill.size == @skills.size
+  claim every agent, desk in @desks {
+    is_in_order(desk.shifts) and covers(desk.shifts, @agents[agent].shifts)
+  }
+  claim every agent, desk in @desks {
+    desk.busy_until == 0
+      or any talk in @talks { talk.agent == agent and talk.end == desk.busy_until }
+  }
+  claim every skill, pools in @pools_by_skill {
+    has_every_level(pools, @agents, skill, @skills[skill].rings)
+  }
+  claim every skill, pools in @pools_by_skill {
+    every pool in pools {
+      pool.is_ordered() and pool.follows(@agents, skill, @skills[skill].rings)
+    }
+  }
+  claim every skill, pools in @pools_by_skill {
+    every pool in pools { pool.misses_nobody(@agents, skill, @desks, @latest) }
   }
 
 pub spec fn is_one_at_a_time(talks: [Talk]) -> Bool {
@@ -39,11 +61,37 @@ pub spec fn is_skilled_and_on_shift(talk: Talk, agents: [Agent]) -> Bool {
     and any shift in agents[talk.agent].shifts { shift.start <= talk.start < shift.end }
 }
 
+// The agent is on shift and done with their talks, and the rings admit them for this caller.
+pub spec fn Roster.can_answer(self, agent: Int, skill: Int, joined_at: Int, second: Int) -> Bool {
+  0 <= agent < @agents.size
+    and 0 <= skill < @skills.size
+    and is_eligible(@agents[agent], skill, @skills[skill].rings, second - joined_at)
+    and (any shift in @agents[agent].shifts { shift.start <= second < shift.end })
+    and every talk in @talks { talk.agent != agent or talk.end <= second }
+}
+
+// `assign` and `next_opening` each claim to follow `can_answer` exactly, so this holds for them
+// too.
+pub proof fn waiting_longer_loses_no_agent(
+  roster: Roster,
+  agent: Int,
+  skill: Int,
+  joined_at: Int,
+  sooner: Int,
+  now: Int,
+) {
+  require sooner <= joined_at
+  claim if roster.can_answer(agent, skill, joined_at, now) {
+    roster.can_answer(agent, skill, sooner, now)
+  }
+}
+
 pub fn Roster.new(skills: [Skill], agents: [Agent]) -> Roster {
-  claim result.agents == agents
+  claim result.agents == agents and result.skills == skills and result.talks.is_empty()
 
   Roster {
     agents: proof_only(agents),
+    skills: proof_only(skills),
     talks: [],
     desks: agents.map(agent => Desk(agent.shifts)),
     pools_by_skill: List.filled_by(
@@ -56,8 +104,37 @@ pub fn Roster.new(skills: [Skill], agents: [Agent]) -> Roster {
 // Returns `now` if somebody can answer a caller who joined this skill's line at `joined_at`.
 // Otherwise it returns a later second before which nobody can, or none if nobody ever will.
 pub fn Roster.next_opening(edit self, skill: Int, joined_at: Int, now: Int) -> Int? {
+  require now >= @latest
+  claim if result is some(at) { at >= now }
+  claim if result == now {
+    any agent in 0..@agents.size { @can_answer(agent, skill, joined_at, now) }
+  }
+
+  claim every agent in 0..@agents.size {
+    every second: Int {
+      if now <= second and @can_answer(agent, skill, joined_at, second) {
+        result is some(at) and at <= second
+      }
+    }
+  }
+
+  @latest = now
   var soonest: Int? = none
-  for edit pool in @pools_by_skill[skill] {
+  for index, edit pool in @pools_by_skill[skill] {
+    invariant if soonest is some(at) { at > now }
+    invariant every done in (old @pools_by_skill)[skill][..index] {
+      every agent, desk in @desks {
+        every second: Int {
+          if now <= second
+              and joined_at + done.wait <= second
+              and desk.is_free(second)
+              and done.expects(agent, second) {
+            soonest is some(at) and at <= second
+          }
+        }
+      }
+    }
+
     first = pool.first_free(@desks, now) else continue
     opening = max(first.free_from, joined_at + pool.wait)
     if opening <= now { return now }
@@ -77,12 +154,18 @@ pub fn Roster.assign(
   now: Int,
   seconds: Int,
 ) -> Talk? {
-  require seconds >= 1
+  require seconds >= 1 and now >= @latest
+  claim if result is some(talk) { (old self).can_answer(talk.agent, skill, joined_at, now) }
+  claim every agent in 0..@agents.size {
+    if (old self).can_answer(agent, skill, joined_at, now) { result is not none }
+  }
+
   claim @talks == if result is some(talk) { old @talks + [talk] } else { old @talks }
   claim if result is some(talk) {
     talk.call == call and talk.skill == skill and talk.start == now and talk.end == now + seconds
   }
 
+  @latest = now
   agent = try @best_agent(skill, now - joined_at, now)
   talk = Talk { agent, call, skill, start: now, end: now + seconds }
   @desks[agent].busy_until = talk.end
@@ -91,11 +174,26 @@ pub fn Roster.assign(
 }
 
 fn Roster.best_agent(edit self, skill: Int, waited: Int, now: Int) -> Int? {
+  proved require now == @latest
   claim if result is some(agent) {
-    has_skill(@agents, agent, skill) and @desks[agent].is_free(now)
+    has_skill(@agents, agent, skill)
+      and @desks[agent].is_free(now)
+      and is_eligible(@agents[agent], skill, @skills[skill].rings, waited)
   }
 
-  for edit pool in @pools_by_skill[skill] {
+  claim every agent, desk in @desks {
+    if desk.is_free(now) and is_eligible(@agents[agent], skill, @skills[skill].rings, waited) {
+      result is not none
+    }
+  }
+
+  for index, edit pool in @pools_by_skill[skill] {
+    invariant every done in (old @pools_by_skill)[skill][..index] {
+      every agent, desk in @desks {
+        not (done.wait <= waited and desk.is_free(now) and done.expects(agent, now))
+      }
+    }
+
     if waited < pool.wait { continue }
     first = pool.first_free(@desks, now) else continue
     if first.free_from <= now { return first.agent }
