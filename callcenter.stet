@@ -1,5 +1,8 @@
 // Simulates a call center whose unresolved customers call again.
 
+import ./src/agreement {
+  counts_every_problem, every_problem_is_counted, first_calls_are_on_time, has_one_new_call_each,
+}
 import ./src/center { Center }
 import ./src/figures { CallFigures, LineFigures, Period, ProblemFigures, dialed_in, joined_in }
 import ./src/ledger { Call, History, Ledger, is_each_counted_once }
@@ -18,10 +21,21 @@ export fn simulate_center(scenario: Scenario) -> Run fails Invalid {
   }
 
   claim if succeeds { result.histories().size == scenario.problems.size }
+  claim if succeeds {
+    has_one_new_call_each(result.calls(), scenario.problems.size)
+  }
+
+  claim if succeeds { counts_every_problem(result.calls(), scenario.problems) }
+
+  claim if succeeds { first_calls_are_on_time(result.calls(), scenario.problems) }
 
   validate(scenario)
   var center = Center(scenario)
-  while center.advance() {}
+  while center.advance() {
+    invariant center.is_on_schedule()
+  }
+
+  proof every_problem_is_counted(center.ledger.calls, scenario.problems)
   Run {
     horizon: scenario.horizon,
     ledger: center.ledger,

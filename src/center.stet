@@ -1,5 +1,8 @@
 // Runs a scenario, jumping from each second when something happens to the next.
 
+part invariants
+
+import ./agreement { first_calls_are_on_time }
 import ./customer { Script, Stage }
 import ./ledger { Ledger, Outcome }
 import ./line { Line, Wait }
@@ -8,10 +11,10 @@ import ./scenario { Scenario }
 
 pub type Center {
   scenario: read Scenario,
-  pub ledger: Ledger,
+  pub readonly ledger: Ledger,
   // There's one for each skill.
-  pub lines: List<Line>,
-  pub roster: Roster,
+  pub readonly lines: List<Line>,
+  pub readonly roster: Roster,
   // The calls in progress, by their positions in the ledger.
   callers: Map<Int, Caller> = Map(),
   timers: Heap<Timer>,
@@ -20,6 +23,9 @@ pub type Center {
   first_calls: List<Timer>,
   now: Int = 0,
 }
+  claim every method except [caller, dial] {
+    if (old self).is_on_schedule() { @is_on_schedule() }
+  }
 
 // `step` is how far the call has come along its route, and `place` is its place in that step's
 // line.
@@ -63,15 +69,34 @@ fn Opening.comes_before(self, timer: Timer) -> Bool {
 
 // The scenario has to be valid.
 pub fn Center.new(scenario: Scenario) -> Center {
+  proved require scenario.starts_every_problem()
+  claim result.is_on_schedule()
+
   var first_calls = List<Timer>()
   for index, problem in scenario.problems {
+    invariant every other in 0..scenario.problems.size {
+      dials_for(first_calls, other) == Int(other < index)
+    }
+
+    invariant every timer in first_calls {
+      timer.event is :dials(other)
+        and 0 <= other < index
+        and timer.at == scenario.problems[other].first_call_at
+    }
+
     first_calls.push(Timer { at: problem.first_call_at, event: :dials(index) })
   }
 
   first_calls.sort_by_int(timer => timer.at)
   first_calls.reverse()
   var timers = Heap<Timer>()
-  if first_calls.pop() is some(first) { timers.push(first, is_sooner) }
+  prove every other in 0..scenario.problems.size { dials_for(first_calls, other) == 1 }
+  if first_calls.pop() is some(first) {
+    timers.push(first, is_sooner)
+    prove first.event is :dials(other)
+      and dials_for(timers.items(), other) == 1
+      and dials_for(first_calls, other) == 0
+  }
 
   Center {
     scenario,
@@ -85,6 +110,10 @@ pub fn Center.new(scenario: Scenario) -> Center {
 
 // Makes the next thing happen. Returns false if nothing more does before the horizon.
 pub fn Center.advance(edit self) -> Bool {
+  proved require @is_on_schedule()
+  claim result or every history in @ledger.histories { history.calls > 0 }
+
+  proof nobody_is_due_after_the_horizon(self)
   next_timer = @timers.peek().map(timer => copy timer)
   if @next_opening() is some(opening)
       and (next_timer.map(timer => opening.comes_before(timer)) else true) {
@@ -123,9 +152,24 @@ fn Center.next_opening(edit self) -> Opening? {
 }
 
 fn Center.dial(edit self, problem: Int) {
+  proved require @is_on_schedule_with(problem)
+    and @is_on_time(Timer { at: @now, event: :dials(problem) })
+  claim @is_on_schedule()
+
   call = @ledger.dial(problem, @now)
   attempt = @ledger.calls[call].attempt
-  if attempt == 1 and @first_calls.pop() is some(next) { @timers.push(next, is_sooner) }
+  prove (attempt == 1) == ((old @ledger).histories[problem].calls == 0)
+  prove (attempt == 1) == (@ledger.calls[call].reason is :new_problem)
+  prove first_calls_are_on_time(@ledger.calls, @scenario.problems)
+  if attempt == 1 and @first_calls.pop() is some(next) {
+    @timers.push(next, is_sooner)
+    prove next.event is :dials(other)
+      and dials_for(old @first_calls, other) == 1
+      and dials_for(@first_calls, other) == 0
+      and @ledger.histories[other].calls == 0
+  }
+
+  prove @is_on_schedule()
 
   profile = @scenario.profiles[@scenario.problems[problem].profile]
   script = Script.draw(profile, @scenario.seed, problem, attempt)
@@ -166,6 +210,8 @@ fn Center.answer(edit self, skill: Int, wait: Wait) {
 }
 
 fn Center.occupy_agent(edit self, skill: Int, wait: Wait, seconds: Int, afterward: Event) {
+  proved require afterward is :talk_ends(_) | :rings_out(_)
+
   talk = @roster.assign(wait.call, skill, wait.joined_at, @now, seconds)
   if talk is none { panic("an opening that has come has a free agent") }
   @set_timer(seconds, afterward)
@@ -211,5 +257,7 @@ fn Center.caller(self, call: Int) -> edit Caller {
 }
 
 fn Center.set_timer(edit self, seconds: Int, event: Event) {
+  proved require if event is :dials(problem) { @ledger.calls.any(call => call.problem == problem) }
+
   @timers.push(Timer { at: @now + seconds, event }, is_sooner)
 }

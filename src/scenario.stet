@@ -20,6 +20,10 @@ pub data Scenario {
   problems: List<Problem>,
 }
 
+pub spec fn Scenario.starts_every_problem(self) -> Bool {
+  every problem in @problems { 0 <= problem.first_call_at < @horizon }
+}
+
 // A kind of work. Each skill has one line of callers, and these are its routing rules.
 pub data Skill {
   // An agent with the skill may answer once any of these admits them.

@@ -29,6 +29,8 @@ export fn Invalid.message(self) -> Text {
 }
 
 pub fn validate(scenario: Scenario) fails Invalid {
+  claim if succeeds { scenario.starts_every_problem() }
+
   check_each(:horizon, [scenario.horizon], check_seconds)
   check_each(:skill, scenario.skills, check_skill)
   check_each(:agent, scenario.agents, agent => check_agent(agent, scenario.skills.size))

@@ -1,0 +1,71 @@
+// The rules that join a run's records to each other, and to its scenario.
+
+import ./figures { Period }
+import ./ledger { Call }
+import ./scenario { Problem }
+
+pub spec fn first_calls_are_on_time(calls: [Call], problems: [Problem]) -> Bool {
+  every call in calls {
+    0 <= call.problem < problems.size
+      and (call.reason is not :new_problem
+        or call.dialed_at == problems[call.problem].first_call_at)
+  }
+}
+
+// In every period, there's one new call for each problem that the scenario starts then.
+pub spec fn counts_every_problem(calls: [Call], problems: [Problem]) -> Bool {
+  every period: Period {
+    calls.count(call => call.reason is :new_problem and period.has(call.dialed_at))
+      == problems.count(problem => period.has(problem.first_call_at))
+  }
+}
+
+pub proof fn every_problem_is_counted(calls: [Call], problems: [Problem]) {
+  require first_calls_are_on_time(calls, problems) and has_one_new_call_each(calls, problems.size)
+  claim counts_every_problem(calls, problems)
+
+  prove every period: Period {
+    calls.count(call => call.reason is :new_problem and period.has(call.dialed_at))
+      == problems.count(problem => period.has(problem.first_call_at))
+  } by {
+    counts_first_problems(calls, problems, period, problems.size)
+  }
+}
+
+proof fn counts_first_problems(calls: [Call], problems: [Problem], period: Period, count: Int) {
+  require first_calls_are_on_time(calls, problems) and has_one_new_call_each(calls, problems.size)
+  require 0 <= count <= problems.size
+  claim calls.count(
+    call => call.problem < count and call.reason is :new_problem and period.has(call.dialed_at)
+  ) == problems[..count].count(problem => period.has(problem.first_call_at))
+
+  if count > 0 {
+    last = count - 1
+    counts_first_problems(calls, problems, period, last)
+    prove calls.count(
+      call => call.problem < count and call.reason is :new_problem and period.has(call.dialed_at)
+    )
+      == calls.count(
+        call => call.problem < last and call.reason is :new_problem and period.has(call.dialed_at)
+      )
+        + calls.count(
+          call => call.problem == last
+            and call.reason is :new_problem
+            and period.has(call.dialed_at)
+        )
+    prove calls.count(
+      call => call.problem == last and call.reason is :new_problem and period.has(call.dialed_at)
+    )
+      == if period.has(problems[last].first_call_at) {
+        calls.count(call => call.problem == last and call.reason is :new_problem)
+      } else {
+        0
+      }
+  }
+}
+
+pub spec fn has_one_new_call_each(calls: [Call], problem_count: Int) -> Bool {
+  every problem in 0..problem_count {
+    calls.count(call => call.problem == problem and call.reason is :new_problem) == 1
+  }
+}
