@@ -1,7 +1,8 @@
 // Simulates a call center whose unresolved customers call again.
 
 import ./src/agreement {
-  counts_every_problem, every_problem_is_counted, first_calls_are_on_time, has_one_new_call_each,
+  counts_every_problem, every_problem_is_counted, first_calls_are_on_time,
+  hang_ups_are_abandoned_calls, has_one_new_call_each,
 }
 import ./src/center { Center }
 import ./src/figures { CallFigures, LineFigures, Period, ProblemFigures, dialed_in, joined_in }
@@ -29,10 +30,12 @@ export fn simulate_center(scenario: Scenario) -> Run fails Invalid {
 
   claim if succeeds { first_calls_are_on_time(result.calls(), scenario.problems) }
 
+  claim if succeeds { hang_ups_are_abandoned_calls(result.lines, result.calls()) }
+
   validate(scenario)
   var center = Center(scenario)
   while center.advance() {
-    invariant center.is_on_schedule()
+    invariant center.is_on_schedule() and center.is_consistent()
   }
 
   proof every_problem_is_counted(center.ledger.calls, scenario.problems)

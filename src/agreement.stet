@@ -2,7 +2,24 @@
 
 import ./figures { Period }
 import ./ledger { Call }
+import ./line { Line }
 import ./scenario { Problem }
+
+// A hang-up in any line ends its call as abandoned at that second, and no other call is abandoned.
+pub spec fn hang_ups_are_abandoned_calls(lines: [Line], calls: [Call]) -> Bool {
+  (every line in lines {
+    every wait in line.waits {
+      0 <= wait.call < calls.size
+        and if wait.status is :abandoned(at) {
+          calls[wait.call].outcome is :abandoned and calls[wait.call].ended_at == at
+        } else {
+          true
+        }
+    }
+  }) and calls.count(call => call.outcome is :abandoned) == lines.sum(line => hang_ups(line))
+}
+
+pub spec fn hang_ups(line: Line) -> Int { line.waits.count(wait => wait.status is :abandoned(_)) }
 
 pub spec fn first_calls_are_on_time(calls: [Call], problems: [Problem]) -> Bool {
   every call in calls {

@@ -2,9 +2,9 @@
 
 part invariants
 
-import ./agreement { first_calls_are_on_time }
+import ./agreement { first_calls_are_on_time, hang_ups, hang_ups_are_abandoned_calls }
 import ./customer { Script, Stage }
-import ./ledger { Ledger, Outcome }
+import ./ledger { Call, Ledger, Outcome }
 import ./line { Line, Wait }
 import ./roster { Roster }
 import ./scenario { Scenario }
@@ -71,6 +71,7 @@ fn Opening.comes_before(self, timer: Timer) -> Bool {
 pub fn Center.new(scenario: Scenario) -> Center {
   proved require scenario.starts_every_problem()
   claim result.is_on_schedule()
+  claim result.is_consistent()
 
   var first_calls = List<Timer>()
   for index, problem in scenario.problems {
@@ -110,7 +111,8 @@ pub fn Center.new(scenario: Scenario) -> Center {
 
 // Makes the next thing happen. Returns false if nothing more does before the horizon.
 pub fn Center.advance(edit self) -> Bool {
-  proved require @is_on_schedule()
+  proved require @is_on_schedule() and @is_consistent()
+  claim @is_consistent()
   claim result or every history in @ledger.histories { history.calls > 0 }
 
   proof nobody_is_due_after_the_horizon(self)
@@ -129,7 +131,7 @@ pub fn Center.advance(edit self) -> Bool {
   @now = timer.at
   match timer.event {
     :talk_ends(call) => @finish_talk(call)
-    :rings_out(call) => @end_call(call, :missed_callback)
+    :rings_out(call) => @give_up_callback(call)
     :dials(problem) => @dial(problem)
     :offer_due(hold) => if @is_holding(hold) { @offer_callback(hold.call) }
     :patience_ends(hold) => if @is_holding(hold) { @hang_up(hold.call) }
@@ -140,6 +142,8 @@ pub fn Center.advance(edit self) -> Bool {
 
 // Only the first in each line matters, since any agent who may answer the others may answer them.
 fn Center.next_opening(edit self) -> Opening? {
+  claim if result is some(opening) { @lines.get(opening.skill)?.first() == opening.wait }
+
   var soonest: Opening? = none
   for skill, line in @lines {
     wait = line.first() else continue
@@ -154,7 +158,9 @@ fn Center.next_opening(edit self) -> Opening? {
 fn Center.dial(edit self, problem: Int) {
   proved require @is_on_schedule_with(problem)
     and @is_on_time(Timer { at: @now, event: :dials(problem) })
+  proved require @is_consistent()
   claim @is_on_schedule()
+  claim @is_consistent()
 
   call = @ledger.dial(problem, @now)
   attempt = @ledger.calls[call].attempt
@@ -175,9 +181,25 @@ fn Center.dial(edit self, problem: Int) {
   script = Script.draw(profile, @scenario.seed, problem, attempt)
   place = @join_line(Hold { call, step: 0 }, script.stages[0])
   @callers[call] = Caller { script, step: 0, place }
+  prove callers_are_in_line(@callers, @lines, @ledger.calls)
+  prove only_callers_wait(@lines, @callers)
+  prove every other: Int {
+    other == call or @is_with_agent(other) == (old self).is_with_agent(other)
+  }
+
+  prove @ends_only_talks()
+  prove @lines.sum(line => hang_ups(line)) == (old @lines).sum(line => hang_ups(line))
+  prove hang_ups_are_abandoned_calls(@lines, @ledger.calls)
 }
 
 fn Center.join_line(edit self, hold: Hold, stage: Stage) -> Int {
+  claim have_same_endings((old @timers).items(), @timers.items())
+  claim 0 <= stage.skill < @lines.size and result == (old @lines)[stage.skill].waits.size
+  claim identical(@lines, (old @lines).with_item_at(stage.skill, @lines[stage.skill]))
+  claim @lines[stage.skill].waits
+    == (old @lines)[stage.skill].waits
+      + [Wait { call: hold.call, joined_at: @now, offer: :not_offered, status: :waiting }]
+
   if @scenario.skills[stage.skill].callback is some(rule) {
     @set_timer(rule.offer_after, :offer_due(hold))
   }
@@ -187,6 +209,9 @@ fn Center.join_line(edit self, hold: Hold, stage: Stage) -> Int {
 }
 
 fn Center.offer_callback(edit self, call: Int) {
+  proved require @is_consistent()
+  claim @is_consistent()
+
   caller = @caller(call)
   stage = caller.stage()
   @lines[stage.skill].record_offer(
@@ -197,6 +222,9 @@ fn Center.offer_callback(edit self, call: Int) {
 }
 
 fn Center.answer(edit self, skill: Int, wait: Wait) {
+  proved require @is_consistent() and @lines.get(skill)?.first() == wait
+  claim @is_consistent()
+
   stage = @caller(wait.call).stage()
   @lines[skill].answer_first(@now)
 
@@ -218,6 +246,9 @@ fn Center.occupy_agent(edit self, skill: Int, wait: Wait, seconds: Int, afterwar
 }
 
 fn Center.finish_talk(edit self, call: Int) {
+  proved require @is_consistent() and @is_leaving_agent(call)
+  claim @is_consistent()
+
   caller = @caller(call)
   step = caller.step + 1
   stage = caller.script.stages.get(step)
@@ -227,15 +258,54 @@ fn Center.finish_talk(edit self, call: Int) {
   place = @join_line(Hold { call, step }, stage)
   @caller(call).step = step
   @caller(call).place = place
+  prove callers_are_in_line(@callers, @lines, @ledger.calls)
+  prove only_callers_wait(@lines, @callers)
+  prove every other: Int {
+    other == call or @is_with_agent(other) == (old self).is_with_agent(other)
+  }
+
+  prove @ends_only_talks()
+  prove @lines.sum(line => hang_ups(line)) == (old @lines).sum(line => hang_ups(line))
+  prove hang_ups_are_abandoned_calls(@lines, @ledger.calls)
+}
+
+fn Center.give_up_callback(edit self, call: Int) {
+  proved require @is_consistent() and @is_leaving_agent(call)
+  claim @is_consistent()
+
+  @end_call(call, :missed_callback)
 }
 
 fn Center.hang_up(edit self, call: Int) {
+  proved require @is_consistent()
+  claim @is_consistent()
+
   caller = @caller(call)
   @lines[caller.stage().skill].abandon(caller.place, @now)
   @end_call(call, :abandoned)
+  prove callers_are_in_line(@callers, @lines, @ledger.calls)
+  prove only_callers_wait(@lines, @callers)
+  prove every other: Int {
+    other == call or @is_with_agent(other) == (old self).is_with_agent(other)
+  }
+
+  prove @ends_only_talks()
+  prove @lines.sum(line => hang_ups(line)) == (old @lines).sum(line => hang_ups(line)) + 1
+  prove hang_ups_are_abandoned_calls(@lines, @ledger.calls)
 }
 
 fn Center.end_call(edit self, call: Int, outcome: Outcome) {
+  claim have_same_endings((old @timers).items(), @timers.items())
+  claim every other: Int {
+    @callers.get(other) == if other == call { none } else { (old @callers).get(other) }
+  }
+
+  claim @ledger.calls == (old @ledger.calls).with_item_at(call, Call {
+    ..(old @ledger.calls)[call],
+    outcome,
+    ended_at: @now,
+  })
+
   caller = @callers.swap_remove(call) else panic("a call only ends once")
   delay = match outcome {
     :abandoned | :missed_callback => caller.script.delay_after_no_service

@@ -61,3 +61,72 @@ proof fn nobody_is_due_after_the_horizon(center: Center) {
     prove center.first_calls.is_empty()
   }
 }
+
+// The callers, their timers, the lines, the ledger and the roster all tell the same story.
+pub spec fn Center.is_consistent(self) -> Bool {
+  callers_are_in_line(@callers, @lines, @ledger.calls)
+    and only_callers_wait(@lines, @callers)
+    and @ends_only_talks()
+    and hang_ups_are_abandoned_calls(@lines, @ledger.calls)
+}
+
+spec fn callers_are_in_line(callers: Map<Int, Caller>, lines: [Line], calls: [Call]) -> Bool {
+  every call: Int {
+    if callers.get(call) is some(caller) { caller.is_in_line(call, lines, calls) }
+  }
+}
+
+// The call is in progress at the caller's step, and the wait at their place is their own.
+spec fn Caller.is_in_line(self, call: Int, lines: [Line], calls: [Call]) -> Bool {
+  0 <= call < calls.size
+    and calls[call].outcome is :in_progress
+    and calls[call].transfers == @step
+    and @wait(lines) is some(wait)
+    and wait.call == call
+    and wait.status is not :abandoned(_)
+}
+
+spec fn Caller.wait(self, lines: [Line]) -> Wait? {
+  (try lines.get((try @script.stages.get(@step)).skill)).waits.get(@place)
+}
+
+// Whoever is still waiting is a caller, and that's the only place where they're waiting.
+spec fn only_callers_wait(lines: [Line], callers: Map<Int, Caller>) -> Bool {
+  every skill, line in lines {
+    every place, wait in line.waits {
+      if wait.status is :waiting {
+        callers.get(wait.call) is some(caller)
+          and caller.place == place
+          and caller.script.stages.get(caller.step) is some(stage)
+          and stage.skill == skill
+      }
+    }
+  }
+}
+
+// A timer only ends a talk that's under way, and only once.
+spec fn Center.ends_only_talks(self) -> Bool {
+  every call: Int {
+    endings_for(@timers.items(), call) <= Int(@is_with_agent(call))
+  }
+}
+
+// An agent is talking to them, or is calling them back.
+spec fn Center.is_with_agent(self, call: Int) -> Bool {
+  @callers.get(call) is some(caller)
+    and caller.wait(@lines) is some(wait)
+    and wait.status is :answered(_)
+}
+
+// The call's time with an agent is over, and no other timer will end it again.
+spec fn Center.is_leaving_agent(self, call: Int) -> Bool {
+  @is_with_agent(call) and endings_for(@timers.items(), call) == 0
+}
+
+spec fn endings_for(timers: [Timer], call: Int) -> Int {
+  timers.count(timer => timer.event is :talk_ends(ending) | :rings_out(ending) and ending == call)
+}
+
+spec fn have_same_endings(before: [Timer], after: [Timer]) -> Bool {
+  every call: Int { endings_for(after, call) == endings_for(before, call) }
+}

@@ -98,6 +98,10 @@ pub fn Line.record_offer(edit self, place: Int, offer: Offer) {
 
 pub fn Line.answer_first(edit self, now: Int) {
   require @first() is not none and now >= @latest
+  claim @waits == (old @waits).with_item_at(old @front, Wait {
+    ..(old @waits)[old @front],
+    status: :answered(now),
+  })
 
   @latest = now
   @waits[@front].status = :answered(now)
@@ -106,6 +110,8 @@ pub fn Line.answer_first(edit self, now: Int) {
 
 pub fn Line.abandon(edit self, place: Int, now: Int) {
   require @is_holding(place) and now >= @latest
+  claim @waits
+    == (old @waits).with_item_at(place, Wait { ..(old @waits)[place], status: :abandoned(now) })
 
   @latest = now
   @waits[place].status = :abandoned(now)
