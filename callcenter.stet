@@ -2,7 +2,7 @@
 
 import ./src/agreement {
   counts_every_problem, every_problem_is_counted, first_calls_are_on_time,
-  hang_ups_are_abandoned_calls, has_one_new_call_each,
+  hang_ups_are_abandoned_calls, has_one_new_call_each, has_one_wait_per_step, waits_from_dialing,
 }
 import ./src/center { Center }
 import ./src/figures { CallFigures, LineFigures, Period, ProblemFigures, dialed_in, joined_in }
@@ -32,10 +32,16 @@ export fn simulate_center(scenario: Scenario) -> Run fails Invalid {
 
   claim if succeeds { hang_ups_are_abandoned_calls(result.lines, result.calls()) }
 
+  claim if succeeds {
+    has_one_wait_per_step(result.lines, result.calls(), scenario)
+  }
+
+  claim if succeeds { waits_from_dialing(result.lines, result.calls(), scenario) }
+
   validate(scenario)
   var center = Center(scenario)
   while center.advance() {
-    invariant center.is_on_schedule() and center.is_consistent()
+    invariant center.is_on_schedule() and center.is_consistent() and center.follows_routes()
   }
 
   proof every_problem_is_counted(center.ledger.calls, scenario.problems)

@@ -3,7 +3,7 @@
 import ./figures { Period }
 import ./ledger { Call }
 import ./line { Line }
-import ./scenario { Problem }
+import ./scenario { Problem, Scenario, Step }
 
 // A hang-up in any line ends its call as abandoned at that second, and no other call is abandoned.
 pub spec fn hang_ups_are_abandoned_calls(lines: [Line], calls: [Call]) -> Bool {
@@ -20,6 +20,36 @@ pub spec fn hang_ups_are_abandoned_calls(lines: [Line], calls: [Call]) -> Bool {
 }
 
 pub spec fn hang_ups(line: Line) -> Int { line.waits.count(wait => wait.status is :abandoned(_)) }
+
+// A call has one wait for each step of its route that it has reached, in that step's line. So
+// accepting a callback neither adds a wait nor takes one away.
+pub spec fn has_one_wait_per_step(lines: [Line], calls: [Call], scenario: Scenario) -> Bool {
+  every index, call in calls {
+    every skill, line in lines {
+      waits_of(line, index) == visits(scenario.route_for(call.problem), call.transfers + 1, skill)
+    }
+  }
+}
+
+pub spec fn waits_of(line: Line, call: Int) -> Int { line.waits.count(wait => wait.call == call) }
+
+// Counts how many of a route's first steps need the skill.
+pub spec fn visits(route: [Step], steps: Int, skill: Int) -> Int {
+  route[..steps.clamp(0, route.size)].count(step => step.skill == skill)
+}
+
+// Every call has a wait in its first line that dates from the second when it was dialed.
+pub spec fn waits_from_dialing(lines: [Line], calls: [Call], scenario: Scenario) -> Bool {
+  every index, call in calls {
+    scenario.route_for(call.problem).first() is some(step)
+      and 0 <= step.skill < lines.size
+      and has_joined(lines[step.skill], index, call.dialed_at)
+  }
+}
+
+pub spec fn has_joined(line: Line, call: Int, second: Int) -> Bool {
+  any wait in line.waits { wait.call == call and wait.joined_at == second }
+}
 
 pub spec fn first_calls_are_on_time(calls: [Call], problems: [Problem]) -> Bool {
   every call in calls {

@@ -2,7 +2,10 @@
 
 part invariants
 
-import ./agreement { first_calls_are_on_time, hang_ups, hang_ups_are_abandoned_calls }
+import ./agreement {
+  first_calls_are_on_time, hang_ups, hang_ups_are_abandoned_calls, has_one_wait_per_step, visits,
+  waits_from_dialing, waits_of,
+}
 import ./customer { Script, Stage }
 import ./ledger { Call, Ledger, Outcome }
 import ./line { Line, Wait }
@@ -71,7 +74,7 @@ fn Opening.comes_before(self, timer: Timer) -> Bool {
 pub fn Center.new(scenario: Scenario) -> Center {
   proved require scenario.starts_every_problem()
   claim result.is_on_schedule()
-  claim result.is_consistent()
+  claim result.is_consistent() and result.follows_routes()
 
   var first_calls = List<Timer>()
   for index, problem in scenario.problems {
@@ -113,6 +116,7 @@ pub fn Center.new(scenario: Scenario) -> Center {
 pub fn Center.advance(edit self) -> Bool {
   proved require @is_on_schedule() and @is_consistent()
   claim @is_consistent()
+  claim if (old self).follows_routes() { @follows_routes() }
   claim result or every history in @ledger.histories { history.calls > 0 }
 
   proof nobody_is_due_after_the_horizon(self)
@@ -161,6 +165,7 @@ fn Center.dial(edit self, problem: Int) {
   proved require @is_consistent()
   claim @is_on_schedule()
   claim @is_consistent()
+  claim if (old self).follows_routes() { @follows_routes() }
 
   call = @ledger.dial(problem, @now)
   attempt = @ledger.calls[call].attempt
@@ -181,6 +186,13 @@ fn Center.dial(edit self, problem: Int) {
   script = Script.draw(profile, @scenario.seed, problem, attempt)
   place = @join_line(Hold { call, step: 0 }, script.stages[0])
   @callers[call] = Caller { script, step: 0, place }
+  prove every line in old @lines { waits_of(line, call) == 0 }
+  prove every skill in 0..@lines.size {
+    visits(profile.route, 1, skill) == Int(skill == profile.route[0].skill)
+  }
+
+  prove if (old self).follows_routes() { has_one_wait_per_step(@lines, @ledger.calls, @scenario) }
+  prove if (old self).follows_routes() { waits_from_dialing(@lines, @ledger.calls, @scenario) }
   prove callers_are_in_line(@callers, @lines, @ledger.calls)
   prove only_callers_wait(@lines, @callers)
   prove every other: Int {
@@ -211,6 +223,7 @@ fn Center.join_line(edit self, hold: Hold, stage: Stage) -> Int {
 fn Center.offer_callback(edit self, call: Int) {
   proved require @is_consistent()
   claim @is_consistent()
+  claim if (old self).follows_routes() { @follows_routes() }
 
   caller = @caller(call)
   stage = caller.stage()
@@ -224,6 +237,7 @@ fn Center.offer_callback(edit self, call: Int) {
 fn Center.answer(edit self, skill: Int, wait: Wait) {
   proved require @is_consistent() and @lines.get(skill)?.first() == wait
   claim @is_consistent()
+  claim if (old self).follows_routes() { @follows_routes() }
 
   stage = @caller(wait.call).stage()
   @lines[skill].answer_first(@now)
@@ -248,6 +262,7 @@ fn Center.occupy_agent(edit self, skill: Int, wait: Wait, seconds: Int, afterwar
 fn Center.finish_talk(edit self, call: Int) {
   proved require @is_consistent() and @is_leaving_agent(call)
   claim @is_consistent()
+  claim if (old self).follows_routes() { @follows_routes() }
 
   caller = @caller(call)
   step = caller.step + 1
@@ -272,6 +287,7 @@ fn Center.finish_talk(edit self, call: Int) {
 fn Center.give_up_callback(edit self, call: Int) {
   proved require @is_consistent() and @is_leaving_agent(call)
   claim @is_consistent()
+  claim if (old self).follows_routes() { @follows_routes() }
 
   @end_call(call, :missed_callback)
 }
@@ -279,6 +295,7 @@ fn Center.give_up_callback(edit self, call: Int) {
 fn Center.hang_up(edit self, call: Int) {
   proved require @is_consistent()
   claim @is_consistent()
+  claim if (old self).follows_routes() { @follows_routes() }
 
   caller = @caller(call)
   @lines[caller.stage().skill].abandon(caller.place, @now)

@@ -4,7 +4,7 @@
 // that differ only in staffing or routing meet the same customers, and can be compared fairly.
 
 import random
-import ./scenario { Comeback, Profile, Spread }
+import ./scenario { Comeback, Profile, Spread, Step }
 
 pub data Script {
   stages: List<Stage>,
@@ -13,6 +13,10 @@ pub data Script {
   // The seconds until they call again in each case, or none if they would give up.
   delay_after_no_service: Int?,
   delay_after_no_fix: Int?,
+}
+
+pub spec fn Script.follows(self, route: [Step]) -> Bool {
+  @stages.size == route.size and every index, stage in @stages { stage.skill == route[index].skill }
 }
 
 // One step of the route.
@@ -26,6 +30,8 @@ pub data Stage {
 
 // `attempt` is 1 for a problem's first call.
 pub fn Script.draw(profile: Profile, seed: u64, problem: Int, attempt: Int) -> Script {
+  claim result.follows(profile.route)
+
   var problem_rng = random.stream(seed, problem)
   var rng = random.stream(problem_rng.next(), attempt)
   patience_left = (1.0 - profile.patience_loss).pow(F64(attempt - 1))

@@ -1,4 +1,4 @@
-import ./scenario { Bounds, Step, max_seconds }
+import ./scenario { Bounds, max_seconds }
 
 fn varied_profile() -> Profile {
   Profile {

@@ -70,6 +70,25 @@ pub spec fn Center.is_consistent(self) -> Bool {
     and hang_ups_are_abandoned_calls(@lines, @ledger.calls)
 }
 
+// The lines hold the waits that each call's route asks for.
+pub spec fn Center.follows_routes(self) -> Bool {
+  scripts_follow_routes(@callers, @ledger.calls, @scenario)
+    and has_one_wait_per_step(@lines, @ledger.calls, @scenario)
+    and waits_from_dialing(@lines, @ledger.calls, @scenario)
+}
+
+spec fn scripts_follow_routes(
+  callers: Map<Int, Caller>,
+  calls: [Call],
+  scenario: Scenario,
+) -> Bool {
+  every call: Int {
+    if callers.get(call) is some(caller) {
+      0 <= call < calls.size and caller.script.follows(scenario.route_for(calls[call].problem))
+    }
+  }
+}
+
 spec fn callers_are_in_line(callers: Map<Int, Caller>, lines: [Line], calls: [Call]) -> Bool {
   every call: Int {
     if callers.get(call) is some(caller) { caller.is_in_line(call, lines, calls) }

@@ -24,6 +24,15 @@ pub spec fn Scenario.starts_every_problem(self) -> Bool {
   every problem in @problems { 0 <= problem.first_call_at < @horizon }
 }
 
+// It's empty if there's no such problem or profile.
+pub spec fn Scenario.route_for(self, problem: Int) -> [Step] {
+  if @problems.get(problem) is some(found) and @profiles.get(found.profile) is some(profile) {
+    profile.route
+  } else {
+    []
+  }
+}
+
 // A kind of work. Each skill has one line of callers, and these are its routing rules.
 pub data Skill {
   // An agent with the skill may answer once any of these admits them.
