@@ -2,7 +2,8 @@
 
 import ./src/agreement {
   counts_every_problem, every_problem_is_counted, first_calls_are_on_time,
-  hang_ups_are_abandoned_calls, has_one_new_call_each, has_one_wait_per_step, waits_from_dialing,
+  hang_ups_are_abandoned_calls, has_one_new_call_each, has_one_wait_per_step, talks_answer_waits,
+  talks_have_needed_skills, waits_from_dialing,
 }
 import ./src/center { Center }
 import ./src/figures { CallFigures, LineFigures, Period, ProblemFigures, dialed_in, joined_in }
@@ -21,26 +22,30 @@ export fn simulate_center(scenario: Scenario) -> Run fails Invalid {
     every talk in result.talks() { is_skilled_and_on_shift(talk, scenario.agents) }
   }
 
-  claim if succeeds { result.histories().size == scenario.problems.size }
   claim if succeeds {
-    has_one_new_call_each(result.calls(), scenario.problems.size)
+    talks_have_needed_skills(result.talks(), result.calls(), scenario)
   }
 
-  claim if succeeds { counts_every_problem(result.calls(), scenario.problems) }
-
-  claim if succeeds { first_calls_are_on_time(result.calls(), scenario.problems) }
-
-  claim if succeeds { hang_ups_are_abandoned_calls(result.lines, result.calls()) }
-
+  claim if succeeds { talks_answer_waits(result.talks(), result.lines, scenario) }
+  claim if succeeds { result.lines.size == scenario.skills.size }
   claim if succeeds {
     has_one_wait_per_step(result.lines, result.calls(), scenario)
   }
 
   claim if succeeds { waits_from_dialing(result.lines, result.calls(), scenario) }
+  claim if succeeds { hang_ups_are_abandoned_calls(result.lines, result.calls()) }
+  claim if succeeds { result.histories().size == scenario.problems.size }
+  claim if succeeds {
+    has_one_new_call_each(result.calls(), scenario.problems.size)
+  }
+
+  claim if succeeds { first_calls_are_on_time(result.calls(), scenario.problems) }
+  claim if succeeds { counts_every_problem(result.calls(), scenario.problems) }
 
   validate(scenario)
   var center = Center(scenario)
   while center.advance() {
+    invariant identical(center.scenario, scenario)
     invariant center.is_on_schedule() and center.is_consistent() and center.follows_routes()
   }
 
@@ -121,6 +126,8 @@ export fn Run.talks(self) -> [Talk] {
 // Everyone who stood in a skill's line, in the order that they joined, or none if there's no such
 // skill.
 export fn Run.waits(self, skill: Int) -> [Wait]? {
+  claim (result is not none) == (0 <= skill < @lines.size)
+  claim if result is some(waits) { waits == @lines[skill].waits }
   claim if result is some(waits) { is_in_joining_order(waits) }
   claim if result is some(waits) { is_served_in_turn(waits) and no_callback_is_dropped(waits) }
 

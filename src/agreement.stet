@@ -2,7 +2,9 @@
 
 import ./figures { Period }
 import ./ledger { Call }
-import ./line { Line }
+import ./line { Line, Wait }
+import ./roster { Talk }
+import ./routing { is_eligible }
 import ./scenario { Problem, Scenario, Step }
 
 // A hang-up in any line ends its call as abandoned at that second, and no other call is abandoned.
@@ -49,6 +51,39 @@ pub spec fn waits_from_dialing(lines: [Line], calls: [Call], scenario: Scenario)
 
 pub spec fn has_joined(line: Line, call: Int, second: Int) -> Bool {
   any wait in line.waits { wait.call == call and wait.joined_at == second }
+}
+
+// A call's first talk has the first skill on its route, its second talk the second, and so on.
+pub spec fn talks_have_needed_skills(talks: [Talk], calls: [Call], scenario: Scenario) -> Bool {
+  every index, talk in talks {
+    0 <= talk.call < calls.size
+      and scenario.route_for(calls[talk.call].problem).get(talks_of(talks[..index], talk.call))
+        is some(step)
+      and step.skill == talk.skill
+  }
+}
+
+pub spec fn talks_of(talks: [Talk], call: Int) -> Int { talks.count(talk => talk.call == call) }
+
+// Nobody reaches an agent except through the line, and after a wait that makes that agent eligible.
+pub spec fn talks_answer_waits(talks: [Talk], lines: [Line], scenario: Scenario) -> Bool {
+  every talk in talks {
+    0 <= talk.skill < lines.size
+      and any wait in lines[talk.skill].waits { answers(talk, wait, scenario) }
+  }
+}
+
+pub spec fn answers(talk: Talk, wait: Wait, scenario: Scenario) -> Bool {
+  wait.call == talk.call
+    and wait.status == :answered(talk.start)
+    and 0 <= talk.agent < scenario.agents.size
+    and 0 <= talk.skill < scenario.skills.size
+    and is_eligible(
+      scenario.agents[talk.agent],
+      talk.skill,
+      scenario.skills[talk.skill].rings,
+      talk.start - wait.joined_at,
+    )
 }
 
 pub spec fn first_calls_are_on_time(calls: [Call], problems: [Problem]) -> Bool {

@@ -3,8 +3,8 @@
 part invariants
 
 import ./agreement {
-  first_calls_are_on_time, hang_ups, hang_ups_are_abandoned_calls, has_one_wait_per_step, visits,
-  waits_from_dialing, waits_of,
+  first_calls_are_on_time, hang_ups, hang_ups_are_abandoned_calls, has_one_wait_per_step,
+  talks_answer_waits, talks_have_needed_skills, talks_of, visits, waits_from_dialing, waits_of,
 }
 import ./customer { Script, Stage }
 import ./ledger { Call, Ledger, Outcome }
@@ -13,7 +13,7 @@ import ./roster { Roster }
 import ./scenario { Scenario }
 
 pub type Center {
-  scenario: read Scenario,
+  pub readonly scenario: read Scenario,
   pub readonly ledger: Ledger,
   // There's one for each skill.
   pub readonly lines: List<Line>,
@@ -73,6 +73,7 @@ fn Opening.comes_before(self, timer: Timer) -> Bool {
 // The scenario has to be valid.
 pub fn Center.new(scenario: Scenario) -> Center {
   proved require scenario.starts_every_problem()
+  claim identical(result.scenario, scenario)
   claim result.is_on_schedule()
   claim result.is_consistent() and result.follows_routes()
 
@@ -117,6 +118,7 @@ pub fn Center.advance(edit self) -> Bool {
   proved require @is_on_schedule() and @is_consistent()
   claim @is_consistent()
   claim if (old self).follows_routes() { @follows_routes() }
+  claim identical(@scenario, old @scenario)
   claim result or every history in @ledger.histories { history.calls > 0 }
 
   proof nobody_is_due_after_the_horizon(self)

@@ -64,17 +64,31 @@ proof fn nobody_is_due_after_the_horizon(center: Center) {
 
 // The callers, their timers, the lines, the ledger and the roster all tell the same story.
 pub spec fn Center.is_consistent(self) -> Bool {
-  callers_are_in_line(@callers, @lines, @ledger.calls)
+  @lines.size == @scenario.skills.size
+    and callers_are_in_line(@callers, @lines, @ledger.calls)
     and only_callers_wait(@lines, @callers)
     and @ends_only_talks()
     and hang_ups_are_abandoned_calls(@lines, @ledger.calls)
 }
 
-// The lines hold the waits that each call's route asks for.
+// Each call has had the waits and the talks that its route asks for, as far as it has come.
 pub spec fn Center.follows_routes(self) -> Bool {
   scripts_follow_routes(@callers, @ledger.calls, @scenario)
     and has_one_wait_per_step(@lines, @ledger.calls, @scenario)
     and waits_from_dialing(@lines, @ledger.calls, @scenario)
+    and @has_one_talk_per_step()
+    and talks_have_needed_skills(@roster.talks, @ledger.calls, @scenario)
+    and @roster.agents == @scenario.agents
+    and @roster.skills == @scenario.skills
+    and talks_answer_waits(@roster.talks, @lines, @scenario)
+}
+
+spec fn Center.has_one_talk_per_step(self) -> Bool {
+  every call: Int {
+    if @callers.get(call) is some(caller) {
+      talks_of(@roster.talks, call) == caller.step + Int(@is_with_agent(call))
+    }
+  }
 }
 
 spec fn scripts_follow_routes(
