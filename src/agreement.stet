@@ -3,7 +3,7 @@
 import ./figures { Period }
 import ./ledger { Call }
 import ./line { Line, Wait }
-import ./roster { Talk }
+import ./roster { Roster, Talk }
 import ./routing { is_eligible }
 import ./scenario { Problem, Scenario, Step }
 
@@ -84,6 +84,17 @@ pub spec fn answers(talk: Talk, wait: Wait, scenario: Scenario) -> Bool {
       scenario.skills[talk.skill].rings,
       talk.start - wait.joined_at,
     )
+}
+
+// No agent can answer anyone who's waiting, whether they're first in line or not.
+pub spec fn leaves_nobody_waiting(roster: Roster, lines: [Line], second: Int) -> Bool {
+  every skill, line in lines {
+    every wait in line.waits {
+      every agent in 0..roster.agents.size {
+        wait.status is not :waiting or not roster.can_answer(agent, skill, wait.joined_at, second)
+      }
+    }
+  }
 }
 
 pub spec fn first_calls_are_on_time(calls: [Call], problems: [Problem]) -> Bool {

@@ -4,7 +4,8 @@ part invariants
 
 import ./agreement {
   first_calls_are_on_time, hang_ups, hang_ups_are_abandoned_calls, has_one_wait_per_step,
-  talks_answer_waits, talks_have_needed_skills, talks_of, visits, waits_from_dialing, waits_of,
+  leaves_nobody_waiting, talks_answer_waits, talks_have_needed_skills, talks_of, visits,
+  waits_from_dialing, waits_of,
 }
 import ./customer { Script, Stage }
 import ./ledger { Call, Ledger, Outcome }
@@ -134,6 +135,12 @@ pub fn Center.advance(edit self) -> Bool {
 
   timer = @timers.pop(is_sooner) else return false
   if timer.at >= @scenario.horizon { return false }
+  if timer.at < @now { panic("no timer is set in the past") }
+  prove if timer.event is :patience_ends(_) { leaves_nobody_waiting(old @roster, @lines, timer.at) }
+  prove @roster.agents == (old @roster).agents
+    and @roster.skills == (old @roster).skills
+    and @roster.talks == (old @roster).talks
+  prove if timer.event is :patience_ends(_) { leaves_nobody_waiting(@roster, @lines, timer.at) }
   @now = timer.at
   match timer.event {
     :talk_ends(call) => @finish_talk(call)
@@ -149,9 +156,24 @@ pub fn Center.advance(edit self) -> Bool {
 // Only the first in each line matters, since any agent who may answer the others may answer them.
 fn Center.next_opening(edit self) -> Opening? {
   claim if result is some(opening) { @lines.get(opening.skill)?.first() == opening.wait }
+  claim every second: Int {
+    if @now <= second and not leaves_nobody_waiting(old @roster, @lines, second) {
+      result is some(opening) and opening.at <= second
+    }
+  }
 
   var soonest: Opening? = none
   for skill, line in @lines {
+    invariant @roster.agents == (old @roster).agents
+      and @roster.skills == (old @roster).skills
+      and @roster.talks == (old @roster).talks
+    invariant if soonest is some(opening) { @lines.get(opening.skill)?.first() == opening.wait }
+    invariant every second: Int {
+      if @now <= second and not leaves_nobody_waiting(old @roster, @lines[..skill], second) {
+        soonest is some(opening) and opening.at <= second
+      }
+    }
+
     wait = line.first() else continue
     at = @roster.next_opening(skill, wait.joined_at, @now) else continue
     opening = Opening { at, skill, wait }
@@ -295,6 +317,8 @@ fn Center.give_up_callback(edit self, call: Int) {
 }
 
 fn Center.hang_up(edit self, call: Int) {
+  // Nobody hangs up while an agent is free to answer them, or anyone else.
+  proved require leaves_nobody_waiting(@roster, @lines, @now)
   proved require @is_consistent()
   claim @is_consistent()
   claim if (old self).follows_routes() { @follows_routes() }
