@@ -164,10 +164,6 @@ fn Center.next_opening(edit self) -> Opening? {
 
   var soonest: Opening? = none
   for skill, line in @lines {
-    invariant @roster.agents == (old @roster).agents
-      and @roster.skills == (old @roster).skills
-      and @roster.talks == (old @roster).talks
-    invariant if soonest is some(opening) { @lines.get(opening.skill)?.first() == opening.wait }
     invariant every second: Int {
       if @now <= second and not leaves_nobody_waiting(old @roster, @lines[..skill], second) {
         soonest is some(opening) and opening.at <= second

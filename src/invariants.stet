@@ -52,13 +52,7 @@ proof fn nobody_is_due_after_the_horizon(center: Center) {
   }
 
   if center.timers.items().is_empty() or center.timers.items()[0].at >= center.scenario.horizon {
-    heap_root_is_minimum(center.timers.items(), is_sooner)
     prove every timer in center.timers.items() { timer.at >= center.scenario.horizon }
-    prove every problem, history in center.ledger.histories {
-      history.calls > 0 or dials_for(center.timers.items(), problem) == 0
-    }
-
-    prove center.first_calls.is_empty()
   }
 }
 

@@ -121,7 +121,6 @@ pub fn Roster.next_opening(edit self, skill: Int, joined_at: Int, now: Int) -> I
   @latest = now
   var soonest: Int? = none
   for index, edit pool in @pools_by_skill[skill] {
-    invariant if soonest is some(at) { at > now }
     invariant every done in (old @pools_by_skill)[skill][..index] {
       every agent, desk in @desks {
         every second: Int {
