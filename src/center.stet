@@ -206,6 +206,8 @@ fn Center.dial(edit self, problem: Int) {
   script = Script.draw(profile, @scenario.seed, problem, attempt)
   place = @join_line(Hold { call, step: 0 }, script.stages[0])
   @callers[call] = Caller { script, step: 0, place }
+
+  // The route's first step accounts for the new wait.
   prove every line in old @lines { waits_of(line, call) == 0 }
   prove every skill in 0..@lines.size {
     visits(profile.route, 1, skill) == Int(skill == profile.route[0].skill)
@@ -213,6 +215,7 @@ fn Center.dial(edit self, problem: Int) {
 
   prove if (old self).follows_routes() { has_one_wait_per_step(@lines, @ledger.calls, @scenario) }
   prove if (old self).follows_routes() { waits_from_dialing(@lines, @ledger.calls, @scenario) }
+
   prove callers_are_in_line(@callers, @lines, @ledger.calls)
   prove only_callers_wait(@lines, @callers)
   prove every other: Int {
@@ -293,6 +296,7 @@ fn Center.finish_talk(edit self, call: Int) {
   place = @join_line(Hold { call, step }, stage)
   @caller(call).step = step
   @caller(call).place = place
+
   prove callers_are_in_line(@callers, @lines, @ledger.calls)
   prove only_callers_wait(@lines, @callers)
   prove every other: Int {
@@ -302,6 +306,24 @@ fn Center.finish_talk(edit self, call: Int) {
   prove @ends_only_talks()
   prove @lines.sum(line => hang_ups(line)) == (old @lines).sum(line => hang_ups(line))
   prove hang_ups_are_abandoned_calls(@lines, @ledger.calls)
+
+  // The route's next step accounts for the new wait.
+  spec followed = (old self).follows_routes()
+  spec route = @scenario.route_for(@ledger.calls[call].problem)
+  prove every skill in 0..@lines.size {
+    if followed {
+      visits(route, step + 1, skill) == visits(route, step, skill) + Int(skill == stage.skill)
+    }
+  }
+
+  prove if followed { has_one_wait_per_step(@lines, @ledger.calls, @scenario) }
+  prove if followed { waits_from_dialing(@lines, @ledger.calls, @scenario) }
+  prove if followed { talks_answer_waits(@roster.talks, @lines, @scenario) }
+  prove if followed {
+    talks_have_needed_skills(@roster.talks, @ledger.calls, @scenario)
+  }
+
+  prove if followed { @has_one_talk_per_step() }
 }
 
 fn Center.give_up_callback(edit self, call: Int) {
@@ -322,6 +344,7 @@ fn Center.hang_up(edit self, call: Int) {
   caller = @caller(call)
   @lines[caller.stage().skill].abandon(caller.place, @now)
   @end_call(call, :abandoned)
+
   prove callers_are_in_line(@callers, @lines, @ledger.calls)
   prove only_callers_wait(@lines, @callers)
   prove every other: Int {
