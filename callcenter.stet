@@ -2,8 +2,8 @@
 
 import ./src/agreement {
   counts_every_problem, every_problem_is_counted, first_calls_are_on_time,
-  hang_ups_are_abandoned_calls, has_one_new_call_each, has_one_wait_per_step, talks_answer_waits,
-  talks_have_needed_skills, waits_from_dialing,
+  hang_ups_are_abandoned_calls, has_one_new_call_each, has_one_talk_per_answer,
+  has_one_wait_per_step, talks_answer_waits, talks_have_needed_skills, waits_from_dialing,
 }
 import ./src/center { Center }
 import ./src/figures { CallFigures, LineFigures, Period, ProblemFigures, dialed_in, joined_in }
@@ -18,29 +18,32 @@ pub type Run { horizon: Int, ledger: Ledger, lines: List<Line>, roster: Roster }
 
 // Runs the scenario up to its horizon.
 export fn simulate_center(scenario: Scenario) -> Run fails Invalid {
+  // The talks agree with the agents, the routes and the lines.
   claim if succeeds {
     every talk in result.talks() { is_skilled_and_on_shift(talk, scenario.agents) }
   }
 
   claim if succeeds {
     talks_have_needed_skills(result.talks(), result.calls(), scenario)
+      and talks_answer_waits(result.talks(), result.lines, scenario)
+      and has_one_talk_per_answer(result.talks(), result.lines)
   }
 
-  claim if succeeds { talks_answer_waits(result.talks(), result.lines, scenario) }
-  claim if succeeds { result.lines.size == scenario.skills.size }
+  // The lines agree with the calls.
   claim if succeeds {
-    has_one_wait_per_step(result.lines, result.calls(), scenario)
+    result.lines.size == scenario.skills.size
+      and has_one_wait_per_step(result.lines, result.calls(), scenario)
+      and waits_from_dialing(result.lines, result.calls(), scenario)
+      and hang_ups_are_abandoned_calls(result.lines, result.calls())
   }
 
-  claim if succeeds { waits_from_dialing(result.lines, result.calls(), scenario) }
-  claim if succeeds { hang_ups_are_abandoned_calls(result.lines, result.calls()) }
-  claim if succeeds { result.histories().size == scenario.problems.size }
+  // The calls agree with the problems that were given.
   claim if succeeds {
-    has_one_new_call_each(result.calls(), scenario.problems.size)
+    result.histories().size == scenario.problems.size
+      and has_one_new_call_each(result.calls(), scenario.problems.size)
+      and first_calls_are_on_time(result.calls(), scenario.problems)
+      and counts_every_problem(result.calls(), scenario.problems)
   }
-
-  claim if succeeds { first_calls_are_on_time(result.calls(), scenario.problems) }
-  claim if succeeds { counts_every_problem(result.calls(), scenario.problems) }
 
   validate(scenario)
   var center = Center(scenario)

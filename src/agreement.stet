@@ -7,7 +7,7 @@ import ./roster { Roster, Talk }
 import ./routing { is_eligible }
 import ./scenario { Problem, Scenario, Step }
 
-// A hang-up in any line ends its call as abandoned at that second, and no other call is abandoned.
+// A hang-up in any line ends its call as abandoned at that second, and the two totals are equal.
 pub spec fn hang_ups_are_abandoned_calls(lines: [Line], calls: [Call]) -> Bool {
   (every line in lines {
     every wait in line.waits {
@@ -73,7 +73,15 @@ pub spec fn talks_answer_waits(talks: [Talk], lines: [Line], scenario: Scenario)
   }
 }
 
-pub spec fn answers(talk: Talk, wait: Wait, scenario: Scenario) -> Bool {
+// Each line has as many answered waits as its skill has talks, so no talk goes unrecorded.
+pub spec fn has_one_talk_per_answer(talks: [Talk], lines: [Line]) -> Bool {
+  every skill, line in lines {
+    talks.count(talk => talk.skill == skill)
+      == line.waits.count(wait => wait.status is :answered(_))
+  }
+}
+
+spec fn answers(talk: Talk, wait: Wait, scenario: Scenario) -> Bool {
   wait.call == talk.call
     and wait.status == :answered(talk.start)
     and 0 <= talk.agent < scenario.agents.size

@@ -3,9 +3,9 @@
 part invariants
 
 import ./agreement {
-  first_calls_are_on_time, hang_ups, hang_ups_are_abandoned_calls, has_one_wait_per_step,
-  leaves_nobody_waiting, talks_answer_waits, talks_have_needed_skills, talks_of, visits,
-  waits_from_dialing, waits_of,
+  first_calls_are_on_time, hang_ups, hang_ups_are_abandoned_calls, has_one_talk_per_answer,
+  has_one_wait_per_step, leaves_nobody_waiting, talks_answer_waits, talks_have_needed_skills,
+  talks_of, visits, waits_from_dialing, waits_of,
 }
 import ./customer { Script, Stage }
 import ./ledger { Call, Ledger, Outcome }

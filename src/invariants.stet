@@ -75,6 +75,7 @@ pub spec fn Center.follows_routes(self) -> Bool {
     and @roster.agents == @scenario.agents
     and @roster.skills == @scenario.skills
     and talks_answer_waits(@roster.talks, @lines, @scenario)
+    and has_one_talk_per_answer(@roster.talks, @lines)
 }
 
 spec fn Center.has_one_talk_per_step(self) -> Bool {
