@@ -12,8 +12,10 @@
 2. An agent only takes a call that they have the skill for, and only while on shift.
 3. Waiting longer never leaves a caller with fewer agents who may answer.
 4. A customer who accepts a callback keeps their place: nobody who joined the line later is answered first.
-5. Each problem is counted once, however many calls it causes.
+5. Each problem in the scenario is counted once, however many calls it causes.
 6. An abandoned call always stays in the figures, however short it was, and even if the problem is fixed later.
+7. Nobody hangs up while an agent who may answer them is free.
+8. Each call's choices are drawn independently, so no two customers share their luck.
 
 ## Other rules that a user would notice
 - Within one second, talks end, then calls are dialed, then answered, then offered callbacks, and last abandoned. So a caller with no patience is still answered if an agent is free.

@@ -76,18 +76,37 @@ A month with a million problems, 3,000 agents and 20 skills takes about 5 second
 
 ## What's proved
 
-For every run that the library returns:
+These hold for every run that the library returns. The claims are in [callcenter.stet](callcenter.stet), and [src/agreement.stet](src/agreement.stet) defines those that join one record to another.
+
+**Agents**
 
 - No agent's talks overlap. Each talk is for a skill that you gave its agent, and starts in one of their shifts.
-- Nobody in a line is answered until everyone ahead of them has been answered or has hung up. Accepting a callback doesn't change a caller's place, and they never hang up in that line afterward.
-- However many calls a problem has caused, exactly one is marked as new. A period's count of problems is the number of those calls in it, and equals the resolved, given up and open problems together.
-- No operation on the ledger of calls removes a call, or changes one that has ended. `by_call` counts every call dialed in its period, and every abandoned one. Its totals add up, and the calls served in time never outnumber those that weren't abandoned.
-- The wait that's worked out for each level of agent is the shortest that any ring allows. That the routing then follows it is only tested.
+- A call's talks have the skills on its route, in order. Each talk starts when that call's wait in that skill's line is answered, and its agent is one whom the rings admit after that wait. A line has as many answers as its skill has talks.
+- Waiting longer never leaves a caller with fewer agents. Asked for an agent, the routing finds one exactly when somebody is free, on shift and admitted by a ring. Nobody hangs up while there's such an agent for anyone in a line. Which agent it picks, and that it's asked at the first possible second, are only tested.
+
+**Lines and callbacks**
+
+- A line is in the order that its callers joined. Nobody in it is answered until everyone ahead of them has been answered or has hung up.
+- A call has one wait for the first step of its route and one for each transfer, each in that step's line, whether or not it takes a callback. Its first line has a wait that dates from when it was dialed. When a transfer joins its line is only tested.
+- No operation on a line removes, moves or restarts a wait. A caller who accepts a callback never hangs up in that line.
+
+**Problems**
+
+- Every problem that you give has exactly one call that's marked as new, dialed at the time that you gave. So `by_problem` counts just the problems that you started in its period, and that equals the resolved, given up and open problems together.
+- A history's numbers of calls and abandoned calls match the calls on record. So do `called_again` and `ever_abandoned`.
+
+**Abandoned calls**
+
+- A hang-up in any line ends its call as abandoned at that second, and there are as many abandoned calls as hang-ups. No operation on the ledger of calls removes a call, or changes one that has ended.
+- `by_call` counts every call dialed in its period, and every abandoned one. Its totals add up, and the calls served in time never outnumber those that weren't lost to a hang-up or a missed callback.
+- `by_line` counts every wait that began in its period, every answer and every hang-up, however short. Its totals add up, and those answered in time never outnumber those answered.
 
 ## What's only tested or checked
 
-- That the simulation records the right events at the right times, and that every problem does call. This covers the choice of agent and line, transfers, offers, hang-ups and comebacks. It's compared with a plain second-by-second model on 1,000 small scenarios, and with the Erlang A formula on long ones.
-- The other figures, the random draws, which scenarios are refused, and the C++ interface.
-- That a run finishes. The library checks its own indexes, sums and bookkeeping as it runs, and a failed check throws `std::runtime_error`.
+- **When things happen, and how a call ends.** This covers the choice of agent and line, and the times of answers, transfers, offers, hang-ups and comebacks. The records are compared with a plain second-by-second model on 1,000 small scenarios that leave nothing to chance, 500 with chance, and four of 600 problems. With chance, the model uses the library's own draws. Long runs are compared with the Erlang A formula.
+- **The other figures.** Every figure is compared with a plain tally of the model's records, on the same scenarios.
+- **The random draws.** Tests check their distributions, that no two calls share their luck, and that no choice predicts another.
+- **Which scenarios are refused, and the C++ interface.** One test makes each of the library's allocations fail in turn, in a run of 5,000 problems, and expects `std::bad_alloc` with nothing leaked.
+- **That a run finishes.** The proofs say nothing of one that doesn't. The library checks its own indexes, sums and bookkeeping as it runs, and a failed check throws `std::runtime_error`. The proofs rely on these checks, which are made at each event: time never goes back, only a caller who's holding hangs up, an ended call isn't changed, and a caller who's answered does get an agent.
 
 `test/hosts.sh` builds and runs the C++ tests and the demo.
