@@ -164,6 +164,7 @@ fn Center.next_opening(edit self) -> Opening? {
 
   var soonest: Opening? = none
   for skill, line in @lines {
+    // Nobody in the lines so far can be answered before `soonest`, wherever they stand.
     invariant every second: Int {
       if @now <= second and not leaves_nobody_waiting(old @roster, @lines[..skill], second) {
         soonest is some(opening) and opening.at <= second
