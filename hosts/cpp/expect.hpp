@@ -11,3 +11,13 @@ inline void expect(bool holds, const char *text, const char *file, int line) {
   std::fprintf(stderr, "%s:%d: failed: %s\n", file, line, text);
   std::exit(1);
 }
+
+template <class Exception, class Work>
+bool throws(Work work) {
+  try {
+    work();
+  } catch (const Exception &) {
+    return true;
+  }
+  return false;
+}

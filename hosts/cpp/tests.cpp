@@ -85,6 +85,18 @@ static void a_run_survives_being_moved() {
   for (const Run &run : runs) EXPECT(run.by_call({0, 1000}, 20).offered == 6);
 }
 
+// `for (const Call &call : Run(scenario).calls())` would free the run before the loop began.
+static void a_temporary_run_lends_no_records() {
+  const auto calls = []<class R>(R &&run) -> decltype(void(std::forward<R>(run).calls())) {};
+  EXPECT(!std::is_invocable_v<decltype(calls), Run>);
+}
+
+static void a_run_that_was_moved_from_answers_nothing() {
+  Run run(worked_example());
+  { const Run taker(std::move(run)); }
+  EXPECT(throws<std::logic_error>([&] { run.by_call({0, 1000}, 20); }));
+}
+
 static void a_seed_repeats_its_run_even_beside_other_threads() {
   Scenario busy = worked_example();
   busy.profiles[3].patience = exponential(100);
@@ -110,6 +122,8 @@ int main() {
   a_bad_scenario_throws_and_names_the_item();
   an_empty_scenario_has_no_calls_and_no_lines();
   a_run_survives_being_moved();
+  a_temporary_run_lends_no_records();
+  a_run_that_was_moved_from_answers_nothing();
   a_seed_repeats_its_run_even_beside_other_threads();
   std::puts("The C++ tests passed.");
 }
