@@ -1,6 +1,8 @@
 // Tests the built library through its C++ interface.
 #include <cstdio>
+#include <functional>
 #include <future>
+#include <utility>
 
 #include "callcenter.hpp"
 #include "expect.hpp"
@@ -85,16 +87,40 @@ static void a_run_survives_being_moved() {
   for (const Run &run : runs) EXPECT(run.by_call({0, 1000}, 20).offered == 6);
 }
 
+// How many of the four lists of records can be borrowed from an expression of this type.
+template <class Source>
+constexpr int lists_lent_by = requires { std::declval<Source>().calls(); } +
+                              requires { std::declval<Source>().talks(); } +
+                              requires { std::declval<Source>().histories(); } +
+                              requires { std::declval<Source>().waits(0); };
+
 // `for (const Call &call : Run(scenario).calls())` would free the run before the loop began.
 static void a_temporary_run_lends_no_records() {
-  const auto calls = []<class R>(R &&run) -> decltype(void(std::forward<R>(run).calls())) {};
-  EXPECT(!std::is_invocable_v<decltype(calls), Run>);
+  EXPECT(lists_lent_by<Run &> == 4 && lists_lent_by<const Run &> == 4);
+  EXPECT(lists_lent_by<Run> == 0 && lists_lent_by<const Run> == 0);
 }
 
-static void a_run_that_was_moved_from_answers_nothing() {
-  Run run(worked_example());
-  { const Run taker(std::move(run)); }
-  EXPECT(throws<std::logic_error>([&] { run.by_call({0, 1000}, 20); }));
+static void a_run_answers_only_while_it_owns_its_records() {
+  const std::function<int64_t(const Run &)> questions[] = {
+      [](const Run &run) { return run.by_call({0, 1000}, 20).total_wait; },
+      [](const Run &run) { return run.by_problem({0, 1000}).calls; },
+      [](const Run &run) { return run.by_line(0, {0, 1000}, 20).total_wait; },
+      [](const Run &run) { return run.calls().back().dialed_at; },
+      [](const Run &run) { return run.talks().back().end; },
+      [](const Run &run) { return run.histories().back().calls; },
+      [](const Run &run) { return run.waits(0).back().joined_at; },
+  };
+
+  for (const auto &ask : questions) {
+    Run first(worked_example());
+    const int64_t answer = ask(first);
+
+    Run second(std::move(first));
+    EXPECT(ask(second) == answer && throws<std::logic_error>([&] { ask(first); }));
+
+    first = std::move(second);
+    EXPECT(ask(first) == answer && throws<std::logic_error>([&] { ask(second); }));
+  }
 }
 
 static void a_seed_repeats_its_run_even_beside_other_threads() {
@@ -123,7 +149,7 @@ int main() {
   an_empty_scenario_has_no_calls_and_no_lines();
   a_run_survives_being_moved();
   a_temporary_run_lends_no_records();
-  a_run_that_was_moved_from_answers_nothing();
+  a_run_answers_only_while_it_owns_its_records();
   a_seed_repeats_its_run_even_beside_other_threads();
   std::puts("The C++ tests passed.");
 }
