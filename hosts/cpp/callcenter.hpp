@@ -85,7 +85,8 @@ struct InvalidScenario : std::invalid_argument {
       : std::invalid_argument(message), details(invalid) {}
 };
 
-// One finished simulation. It can be moved, and several threads may read it at once.
+// One finished simulation. Several threads may read it at once. It can be moved, and asking anything
+// of the one that was moved from throws std::logic_error.
 class Run {
  public:
   // Throws InvalidScenario, or std::bad_alloc if memory runs out. The scenario needn't outlive this.
@@ -118,38 +119,50 @@ class Run {
 
   CallFigures by_call(Period period, int64_t target_wait) const {
     CallFigures figures;
-    check(callcenter_try_Run_by_call(nullptr, &run_, &period, target_wait, &figures));
+    check(callcenter_try_Run_by_call(nullptr, handle(), &period, target_wait, &figures));
     return figures;
   }
 
   ProblemFigures by_problem(Period period) const {
     ProblemFigures figures;
-    check(callcenter_try_Run_by_problem(nullptr, &run_, &period, &figures));
+    check(callcenter_try_Run_by_problem(nullptr, handle(), &period, &figures));
     return figures;
   }
 
   LineFigures by_line(int64_t skill, Period period, int64_t target_wait) const {
     callcenter_LineFiguresOrNone figures;
-    check(callcenter_try_Run_by_line(nullptr, &run_, skill, &period, target_wait, &figures));
+    check(callcenter_try_Run_by_line(nullptr, handle(), skill, &period, target_wait, &figures));
     if (!figures.is_some) throw std::out_of_range("no such skill");
     return figures.value;
   }
 
   // These point into the run, and are valid for as long as it is.
-  std::span<const Call> calls() const { return view<Call>(callcenter_Run_calls(&run_)); }
-  std::span<const Talk> talks() const { return view<Talk>(callcenter_Run_talks(&run_)); }
+  std::span<const Call> calls() const & { return view<Call>(callcenter_Run_calls(handle())); }
+  std::span<const Talk> talks() const & { return view<Talk>(callcenter_Run_talks(handle())); }
 
-  std::span<const History> histories() const {
-    return view<History>(callcenter_Run_histories(&run_));
+  std::span<const History> histories() const & {
+    return view<History>(callcenter_Run_histories(handle()));
   }
 
-  std::span<const Wait> waits(int64_t skill) const {
-    const auto line = callcenter_Run_waits(&run_, skill);
+  std::span<const Wait> waits(int64_t skill) const & {
+    const auto line = callcenter_Run_waits(handle(), skill);
     if (!line.is_some) throw std::out_of_range("no such skill");
     return view<Wait>(line.value);
   }
 
+  // A temporary run may be freed before its records are read, so put it in a variable first.
+  void calls() const && = delete;
+  void talks() const && = delete;
+  void histories() const && = delete;
+  void waits(int64_t skill) const && = delete;
+
  private:
+  // A move takes the heap, and leaves run_ pointing into it.
+  const callcenter_Run *handle() const {
+    if (!heap_) throw std::logic_error("this run was moved from");
+    return &run_;
+  }
+
   // A capacity of 0 tells the library that the list isn't its own, so it only reads it.
   template <class List, class Item>
   static List lend_list(const std::vector<Item> &items) {
