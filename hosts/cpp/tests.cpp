@@ -70,6 +70,15 @@ static void a_bad_scenario_throws_and_names_the_item() {
   }
 }
 
+static void a_profile_has_to_give_its_patience() {
+  Scenario scenario = worked_example();
+  scenario.profiles[3] = {.route = {{.skill = 0, .talk = fixed(1)}}};
+  EXPECT(throws<InvalidScenario>([&] { Run run(scenario); }));
+
+  scenario.profiles[3].patience = fixed(0);
+  EXPECT(Run(scenario).by_call({0, 1000}, 20).abandoned == 1);
+}
+
 static void an_empty_scenario_has_no_calls_and_no_lines() {
   const Run run(Scenario{});
   EXPECT(run.calls().empty() && run.by_call({INT64_MIN, INT64_MAX}, 20).offered == 0);
@@ -146,6 +155,7 @@ static void a_seed_repeats_its_run_even_beside_other_threads() {
 int main() {
   every_setting_and_record_crosses_the_interface();
   a_bad_scenario_throws_and_names_the_item();
+  a_profile_has_to_give_its_patience();
   an_empty_scenario_has_no_calls_and_no_lines();
   a_run_survives_being_moved();
   a_temporary_run_lends_no_records();
