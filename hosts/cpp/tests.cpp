@@ -79,6 +79,40 @@ static void a_profile_has_to_give_its_patience() {
   EXPECT(Run(scenario).by_call({0, 1000}, 20).abandoned == 1);
 }
 
+// Says whether all of these customers are served. They queue for one agent, of the lowest level.
+static bool serves_everyone(const Profile &profile) {
+  const Run run({
+      .horizon = 1000,
+      .skills = {{.callback = CallbackRule{.offer_after = 30, .no_answer_seconds = 7}}},
+      .agents = {{.abilities = {{.skill = 0, .level = INT64_MIN}}, .shifts = {{0, 1000}}}},
+      .profiles = {profile},
+      .problems = std::vector<Problem>(99, {.first_call_at = 0, .profile = 0}),
+  });
+  return run.by_problem({0, 1000}).resolved_on_first_call == 99;
+}
+
+static void leaving_a_setting_out_never_silently_loses_customers() {
+  const Profile happy = {.route = {{.skill = 0, .talk = fixed(10)}},
+                         .patience = fixed(1000),
+                         .accept_callback_chance = 1};
+  EXPECT(serves_everyone(happy));
+
+  const auto is_safe_without = [&](auto setting) {
+    Profile profile = happy;
+    profile.*setting = Profile{}.*setting;
+    return throws<InvalidScenario>([&] { serves_everyone(profile); }) || serves_everyone(profile);
+  };
+  EXPECT(is_safe_without(&Profile::route));
+  EXPECT(is_safe_without(&Profile::patience));
+  EXPECT(is_safe_without(&Profile::accept_callback_chance));
+}
+
+static void leaving_a_setting_out_never_adds_demand() {
+  const Profile profile;
+  EXPECT(profile.max_calls == 1 && profile.patience_loss == 0);
+  EXPECT(profile.after_no_service.chance == 0 && profile.after_no_fix.chance == 0);
+}
+
 static void an_empty_scenario_has_no_calls_and_no_lines() {
   const Run run(Scenario{});
   EXPECT(run.calls().empty() && run.by_call({INT64_MIN, INT64_MAX}, 20).offered == 0);
@@ -156,6 +190,8 @@ int main() {
   every_setting_and_record_crosses_the_interface();
   a_bad_scenario_throws_and_names_the_item();
   a_profile_has_to_give_its_patience();
+  leaving_a_setting_out_never_silently_loses_customers();
+  leaving_a_setting_out_never_adds_demand();
   an_empty_scenario_has_no_calls_and_no_lines();
   a_run_survives_being_moved();
   a_temporary_run_lends_no_records();
