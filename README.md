@@ -60,7 +60,7 @@ int main() {
 Times are whole seconds from the start of the run, up to about 136 years. Things name each other by their positions in the scenario's lists. A scenario that makes no sense throws `InvalidScenario`, which names the item at fault. [src/scenario.stet](src/scenario.stet) describes every setting.
 
 - A **skill** has one line. Its *rings* say which levels of agent may answer after how long a wait, and it may offer callbacks. The longest-waiting caller who can be answered gets the free, eligible agent with the highest level, and among equals the one who has been idle longest.
-- A **profile** is a kind of problem. It has a *route* of skills, with a transfer between each two, and says how patient its customers are and whether they come back. Nobody comes back unless `max_calls` is over 1.
+- A **profile** is a kind of problem. It has a *route* of skills, with a transfer between each two, and says how patient its customers are and whether they come back. You have to give its `patience`, and nobody comes back unless `max_calls` is over 1.
 - A **problem** is one customer's first call. Their choices depend only on their profile, the seed and the problem's position, so you can change the staffing and meet the same customers. Add extra demand at the end of the list.
 
 | Ask a `Run` for | To get |

@@ -8,7 +8,7 @@ pub data Invalid { part: Part, index: Int, fault: Fault }
 pub type Part = horizon | skill | agent | profile | problem
 
 pub table Fault     | description: Str {
-  bad_seconds       | "a time or a duration is negative, or over max_seconds"
+  bad_seconds       | "a time or a duration is missing, negative or over max_seconds"
   bad_fraction      | "a chance or a share isn't from 0 to 1"
   reversed_bounds   | "a uniform spread's low is above its high"
   no_rings          | "it has no rings, so nobody could answer"

@@ -59,7 +59,7 @@ struct Agent {
 
 struct Profile {
   std::vector<Step> route = {};
-  Spread patience = {};
+  Spread patience = fixed(-1);  // This is refused, since no default would be a safe guess.
   double patience_loss = 0;
   double accept_callback_chance = 0;
   double miss_callback_chance = 0;
