@@ -24,6 +24,9 @@ dist/out_of_memory
 compile large_runs -O2
 dist/large_runs
 
+compile growth -O2
+dist/growth
+
 compile outage -O1
 dist/outage > dist/outage.txt
 

@@ -1,0 +1,65 @@
+// Checks that a call doesn't take much longer to simulate just because the center is bigger.
+#include <algorithm>
+#include <ctime>
+#include <random>
+
+#include "callcenter.hpp"
+#include "expect.hpp"
+
+using namespace callcenter;
+
+struct Sizes {
+  int64_t skills = 4, agents = 1000, levels = 2, problems = 20'000;
+};
+
+// Demand is a little more than the agents can meet, so most lines have somebody waiting.
+static Scenario crowded_center(Sizes sizes) {
+  Scenario scenario = {.horizon = 250 * sizes.problems / sizes.agents};
+  const Skill rules = {{{0, sizes.levels / 2}, {30, 0}}, CallbackRule{60, 20}};
+  scenario.skills.assign(sizes.skills, rules);
+  for (int64_t skill = 0; skill < sizes.skills; skill++) {
+    scenario.profiles.push_back({.route = {{skill, exponential(300)}},
+                                 .patience = exponential(240),
+                                 .accept_callback_chance = 0.5});
+  }
+
+  std::mt19937_64 random(1);
+  for (int64_t index = 0; index < sizes.agents; index++) {
+    Agent &agent = scenario.agents.emplace_back();
+    for (int64_t skill : {index, index + 1}) {
+      agent.abilities.push_back({skill % sizes.skills, int64_t(random() % sizes.levels)});
+    }
+    agent.shifts.push_back({0, scenario.horizon});
+  }
+
+  for (int64_t index = 0; index < sizes.problems; index++) {
+    scenario.problems.push_back({int64_t(random() % scenario.horizon), index % sizes.skills});
+  }
+  return scenario;
+}
+
+// It's processor time, and the best of five, so that a busy machine matters little.
+static double time_per_call(const Scenario &scenario) {
+  std::vector<double> times;
+  for (int trial = 0; trial < 5; trial++) {
+    const std::clock_t started = std::clock();
+    const Run run(scenario);
+    times.push_back(double(std::clock() - started) / run.calls().size());
+  }
+  return std::ranges::min(times);
+}
+
+// The limit leaves room for deeper heaps and more cache misses, but not for a scan at each event.
+static bool keeps_pace(const char *what, const Scenario &larger) {
+  const double slowdown = time_per_call(larger) / time_per_call(crowded_center({}));
+  std::printf("With %s, a call takes %.1f times as long.\n", what, slowdown);
+  return slowdown < 6;
+}
+
+int main() {
+  const bool verdicts[] = {
+      keeps_pace("a level for each agent", crowded_center({.levels = 1'000'000})),
+      keeps_pace("1,000 skills", crowded_center({.skills = 1000})),
+  };
+  for (bool has_kept_pace : verdicts) EXPECT(has_kept_pace);
+}
