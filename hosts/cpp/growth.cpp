@@ -9,7 +9,7 @@
 using namespace callcenter;
 
 struct Sizes {
-  int64_t skills = 4, agents = 1000, levels = 2, problems = 20'000;
+  int64_t skills = 4, agents = 1000, levels = 2, shifts = 1, problems = 20'000;
 };
 
 // Demand is a little more than the agents can meet, so most lines have somebody waiting.
@@ -29,7 +29,10 @@ static Scenario crowded_center(Sizes sizes) {
     for (int64_t skill : {index, index + 1}) {
       agent.abilities.push_back({skill % sizes.skills, int64_t(random() % sizes.levels)});
     }
-    agent.shifts.push_back({0, scenario.horizon});
+    for (int64_t shift = 0; shift < sizes.shifts; shift++) {
+      agent.shifts.push_back({scenario.horizon * shift / sizes.shifts,
+                              scenario.horizon * (shift + 1) / sizes.shifts});
+    }
   }
 
   for (int64_t index = 0; index < sizes.problems; index++) {
@@ -57,9 +60,22 @@ static bool keeps_pace(const char *what, const Scenario &larger) {
 }
 
 int main() {
+  Scenario unused_skills = crowded_center({});
+  unused_skills.skills.resize(3000);
+
+  Scenario outage = crowded_center({});
+  for (Problem &problem : outage.problems) problem.first_call_at = 0;
+
   const bool verdicts[] = {
       keeps_pace("a level for each agent", crowded_center({.levels = 1'000'000})),
       keeps_pace("1,000 skills", crowded_center({.skills = 1000})),
+      keeps_pace("3,000 unused skills", unused_skills),
+      keeps_pace("10,000 agents", crowded_center({.agents = 10'000})),
+      keeps_pace("a level for each of 20,000 agents",
+                 crowded_center({.agents = 20'000, .levels = 1'000'000})),
+      keeps_pace("20 shifts each", crowded_center({.shifts = 20})),
+      keeps_pace("ten times the problems", crowded_center({.problems = 200'000})),
+      keeps_pace("every call in one second", outage),
   };
   for (bool has_kept_pace : verdicts) EXPECT(has_kept_pace);
 }
