@@ -1,7 +1,7 @@
 // Gives calls to agents, and keeps the record of who talked to whom.
 
 import ./desk { Desk, covers, is_in_order }
-import ./routing { Pool, has_every_level, has_skill, is_eligible, pools_for }
+import ./routing { Pool, has_every_pool, has_skill, is_admitted_after, is_eligible, pools_for }
 import ./scenario { Agent, Skill }
 
 // The time that an agent spent on one step of a call, or on a callback that nobody picked up.
@@ -25,9 +25,6 @@ pub type Roster {
   claim every agent, desk in @desks {
     every shift in desk.shifts { @agents[agent].shifts.has(shift) }
   }
-  claim every skill, pools in @pools_by_skill {
-    every pool in pools { pool.is_skilled(@agents, skill) }
-  }
   claim @pools_by_skill.size == @skills.size
   claim every agent, desk in @desks {
     is_in_order(desk.shifts) and covers(desk.shifts, @agents[agent].shifts)
@@ -37,7 +34,7 @@ pub type Roster {
       or any talk in @talks { talk.agent == agent and talk.end == desk.busy_until }
   }
   claim every skill, pools in @pools_by_skill {
-    has_every_level(pools, @agents, skill, @skills[skill].rings)
+    has_every_pool(pools, @agents, skill, @skills[skill].rings)
   }
   claim every skill, pools in @pools_by_skill {
     every pool in pools {
@@ -45,7 +42,9 @@ pub type Roster {
     }
   }
   claim every skill, pools in @pools_by_skill {
-    every pool in pools { pool.misses_nobody(@agents, skill, @desks, @latest) }
+    every pool in pools {
+      pool.misses_nobody(@agents, skill, @skills[skill].rings, @desks, @latest)
+    }
   }
 
 pub spec fn is_one_at_a_time(talks: [Talk]) -> Bool {
@@ -86,6 +85,35 @@ pub proof fn waiting_longer_loses_no_agent(
   }
 }
 
+// The agent is free, and a pool that this wait has opened expects them to be.
+spec fn Roster.is_pooled(self, agent: Int, skill: Int, waited: Int, second: Int) -> Bool {
+  @desks[agent].is_free(second)
+    and any pool in @pools_by_skill[skill] { pool.wait <= waited and pool.expects(agent, second) }
+}
+
+proof fn whoever_can_answer_is_pooled(
+  roster: Roster,
+  agent: Int,
+  skill: Int,
+  joined_at: Int,
+  second: Int,
+) {
+  require roster.latest <= second and roster.can_answer(agent, skill, joined_at, second)
+  claim roster.is_pooled(agent, skill, second - joined_at, second)
+
+  prove roster.desks[agent].is_free(second)
+  prove has_every_pool(
+    roster.pools_by_skill[skill],
+    roster.agents,
+    skill,
+    roster.skills[skill].rings,
+  )
+  prove any pool in roster.pools_by_skill[skill] {
+    pool.wait <= second - joined_at
+      and is_admitted_after(roster.agents[agent], skill, roster.skills[skill].rings, pool.wait)
+  }
+}
+
 pub fn Roster.new(skills: [Skill], agents: [Agent]) -> Roster {
   claim result.agents == agents and result.skills == skills and result.talks.is_empty()
 
@@ -118,9 +146,20 @@ pub fn Roster.next_opening(edit self, skill: Int, joined_at: Int, now: Int) -> I
     }
   }
 
+  prove every agent in 0..@agents.size {
+    every second: Int {
+      if now <= second and @can_answer(agent, skill, joined_at, second) {
+        @is_pooled(agent, skill, second - joined_at, second)
+      }
+    }
+  } by {
+    whoever_can_answer_is_pooled(self, agent, skill, joined_at, second)
+  }
+
   @latest = now
   var soonest: Int? = none
   for index, edit pool in @pools_by_skill[skill] {
+    invariant identical(@pools_by_skill[skill][index..], (old @pools_by_skill)[skill][index..])
     invariant every done in (old @pools_by_skill)[skill][..index] {
       every agent, desk in @desks {
         every second: Int {
@@ -134,8 +173,13 @@ pub fn Roster.next_opening(edit self, skill: Int, joined_at: Int, now: Int) -> I
       }
     }
 
+    prove identical(pool, (old @pools_by_skill)[skill][index])
     first = pool.first_free(@desks, now) else continue
     opening = max(first.free_from, joined_at + pool.wait)
+    prove if opening <= now {
+      is_eligible(@agents[first.agent], skill, @skills[skill].rings, now - joined_at)
+    }
+
     if opening <= now { return now }
     soonest = min(opening, soonest else opening)
   }
@@ -174,6 +218,7 @@ pub fn Roster.assign(
 
 fn Roster.best_agent(edit self, skill: Int, waited: Int, now: Int) -> Int? {
   proved require now == @latest
+  claim 0 <= skill < @skills.size
   claim if result is some(agent) {
     has_skill(@agents, agent, skill)
       and @desks[agent].is_free(now)
@@ -187,12 +232,14 @@ fn Roster.best_agent(edit self, skill: Int, waited: Int, now: Int) -> Int? {
   }
 
   for index, edit pool in @pools_by_skill[skill] {
+    invariant identical(@pools_by_skill[skill][index..], (old @pools_by_skill)[skill][index..])
     invariant every done in (old @pools_by_skill)[skill][..index] {
       every agent, desk in @desks {
         not (done.wait <= waited and desk.is_free(now) and done.expects(agent, now))
       }
     }
 
+    prove identical(pool, (old @pools_by_skill)[skill][index])
     if waited < pool.wait { continue }
     first = pool.first_free(@desks, now) else continue
     if first.free_from <= now { return first.agent }

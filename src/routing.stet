@@ -33,104 +33,166 @@ pub fn wait_to_admit(rings: [Ring], level: Int) -> Int? {
   rings.filter(ring => ring.min_level <= level).min_by(ring => ring.after)?.after
 }
 
-// The agents who have one skill at one level. They may answer a caller who has waited `wait`.
-pub data Pool { level: Int, wait: Int, members: Heap<Member> }
+// The agents with one skill whom the rings admit once a caller has waited `wait`, and no sooner.
+// So a skill has no more pools than rings, however many levels its agents have.
+pub data Pool {
+  wait: Int,
+  // Those who were free when they were last looked at, with the best on top.
+  idle: Heap<Member>,
+  // The others, with whoever will be free first on top.
+  away: Heap<Member>,
+}
 
-// `free_from` may be out of date, since the agent may have taken a call from another pool or ended
-// a shift. It's never too late, so only the member on top of the heap needs to be corrected.
-pub data Member { free_from: Int, agent: Int }
+// `free_from` may be out of date, since the agent may have taken a call or ended a shift. It's
+// never too late, so only the member on top of a heap needs to be corrected.
+pub data Member { agent: Int, level: Int, free_from: Int }
 
 fn is_free_sooner(a: Member, b: Member) -> Bool { (a.free_from, a.agent) < (b.free_from, b.agent) }
+
+fn is_better(a: Member, b: Member) -> Bool {
+  if a.level == b.level { is_free_sooner(a, b) } else { a.level > b.level }
+}
 
 pub spec fn has_skill(agents: [Agent], agent: Int, skill: Int) -> Bool {
   0 <= agent < agents.size and any ability in agents[agent].abilities { ability.skill == skill }
 }
 
-pub spec fn Pool.is_skilled(self, agents: [Agent], skill: Int) -> Bool {
-  every member in @members.items() { has_skill(agents, member.agent, skill) }
+pub spec fn Pool.has(self, agent: Int, level: Int) -> Bool {
+  (any member in @idle.items() { member.agent == agent and member.level == level })
+    or any member in @away.items() { member.agent == agent and member.level == level }
 }
 
-pub spec fn Pool.has(self, agent: Int) -> Bool {
-  any member in @members.items() { member.agent == agent }
-}
-
-// The pool has only agents of its level, and opens exactly when the rings admit that level.
+// Each member has the skill at their level, and the rings admit them by the time the pool opens.
 pub spec fn Pool.follows(self, agents: [Agent], skill: Int, rings: [Ring]) -> Bool {
-  admits(rings, @level, @wait)
-    and (every ring in rings { @level < ring.min_level or @wait <= ring.after })
-    and every member in @members.items() {
-      0 <= member.agent < agents.size and level_of(agents[member.agent], skill) == @level
+  every agent: Int {
+    every level: Int {
+      if @has(agent, level) {
+        has_skill(agents, agent, skill)
+          and level_of(agents[agent], skill) == level
+          and admits(rings, level, @wait)
+      }
     }
+  }
+}
+
+// This is the shortest wait after which the rings admit the agent.
+pub spec fn is_admitted_after(agent: Agent, skill: Int, rings: [Ring], wait: Int) -> Bool {
+  is_eligible(agent, skill, rings, wait) and not is_eligible(agent, skill, rings, wait - 1)
 }
 
 // The agent is in the pool, and isn't thought to be busy at this second.
 pub spec fn Pool.expects(self, agent: Int, second: Int) -> Bool {
-  any member in @members.items() { member.agent == agent and member.free_from <= second }
+  is_expected(@idle.items(), agent, second) or is_expected(@away.items(), agent, second)
 }
 
-// The pool overlooks nobody of its level who is free at `now` or later.
-pub spec fn Pool.misses_nobody(self, agents: [Agent], skill: Int, desks: [Desk], now: Int) -> Bool {
+spec fn is_expected(members: [Member], agent: Int, second: Int) -> Bool {
+  any member in members { member.agent == agent and member.free_from <= second }
+}
+
+// The pool overlooks nobody who belongs in it and is free at `now` or later.
+pub spec fn Pool.misses_nobody(
+  self,
+  agents: [Agent],
+  skill: Int,
+  rings: [Ring],
+  desks: [Desk],
+  now: Int,
+) -> Bool {
   desks.size == agents.size and every agent, desk in desks {
     every second: Int {
-      if level_of(agents[agent], skill) == @level and now <= second and desk.is_free(second) {
+      if is_admitted_after(agents[agent], skill, rings, @wait)
+          and now <= second
+          and desk.is_free(second) {
         @expects(agent, second)
       }
     }
   }
 }
 
-pub spec fn Pool.is_ordered(self) -> Bool { is_heap(@members.items(), is_free_sooner) }
+pub spec fn Pool.is_ordered(self) -> Bool {
+  is_heap(@idle.items(), is_better) and is_heap(@away.items(), is_free_sooner)
+}
 
-// Each agent whom any ring admits has a pool for their level.
-pub spec fn has_every_level(pools: [Pool], agents: [Agent], skill: Int, rings: [Ring]) -> Bool {
+// Each agent whom a ring admits belongs in a pool that opens no later than that ring.
+pub spec fn has_every_pool(pools: [Pool], agents: [Agent], skill: Int, rings: [Ring]) -> Bool {
   every agent in agents {
-    if level_of(agent, skill) is some(level) and (any ring in rings { ring.min_level <= level }) {
-      any pool in pools { pool.level == level }
+    every ring in rings {
+      if level_of(agent, skill) is some(level) and ring.min_level <= level {
+        any pool in pools {
+          pool.wait <= ring.after and is_admitted_after(agent, skill, rings, pool.wait)
+        }
+      }
     }
   }
 }
 
-// Returns a skill's pools, with the highest level first.
+// Returns a skill's pools in the order that they open, which puts the highest levels first.
 pub fn pools_for(skill: Int, rings: [Ring], agents: [Agent]) -> List<Pool> {
-  claim every pool in result { pool.is_skilled(agents, skill) }
   claim every pool in result { pool.follows(agents, skill, rings) and pool.is_ordered() }
-  claim has_every_level(result, agents, skill, rings)
+  claim has_every_pool(result, agents, skill, rings)
   claim every pool in result {
     every index, agent in agents {
-      if level_of(agent, skill) == pool.level { pool.expects(index, 0) }
+      if is_admitted_after(agent, skill, rings, pool.wait) { pool.expects(index, 0) }
     }
   }
 
-  var levels = agents.filter_map(agent => level_in(skill, agent)).sorted()
-  levels.dedup()
+  admissions = agents.map(agent => admission_of(agent, skill, rings))
+  var waits = admissions.filter_map(admission => admission?.wait).sorted()
+  waits.dedup()
+  pools = waits.map(wait => Pool { wait, idle: Heap(), away: members_after(wait, admissions) })
+  prove every admission in admissions {
+    if admission is some(admitted) { waits.has(admitted.wait) }
+  }
 
-  var pools = List<Pool>()
-  for at, level in reverse levels {
-    invariant every done in levels[at..] {
-      if any ring in rings { ring.min_level <= done } {
-        any pool in pools { pool.level == done }
-      }
+  prove every admission in admissions {
+    if admission is some(admitted) {
+      any pool in pools { pool.wait == admitted.wait }
     }
+  }
 
-    wait = wait_to_admit(rings, level) else continue
-    pools.push(Pool { level, wait, members: members_at(skill, level, agents) })
+  prove every index, agent in agents {
+    every waited: Int {
+      is_eligible(agent, skill, rings, waited)
+        == (admissions[index] is some(admitted) and admitted.wait <= waited)
+    }
+  }
+
+  prove every index, agent in agents {
+    if admissions[index] is some(admitted) { is_admitted_after(agent, skill, rings, admitted.wait) }
   }
 
   pools
 }
 
-fn members_at(skill: Int, level: Int, agents: [Agent]) -> Heap<Member> {
-  claim every member in result.items() { has_skill(agents, member.agent, skill) }
+// An agent's level in a skill, and the wait after which its rings admit them.
+type Admission { level: Int, wait: Int }
+
+fn admission_of(agent: Agent, skill: Int, rings: [Ring]) -> Admission? {
+  claim if result is some(admission) { level_of(agent, skill) == admission.level }
+  claim every waited: Int {
+    is_eligible(agent, skill, rings, waited)
+      == (result is some(admission) and admission.wait <= waited)
+  }
+
+  level = try level_in(skill, agent)
+  Admission { level, wait: try wait_to_admit(rings, level) }
+}
+
+fn members_after(wait: Int, admissions: [Admission?]) -> Heap<Member> {
   claim is_heap(result.items(), is_free_sooner)
-  claim every member in result.items() { level_of(agents[member.agent], skill) == level }
-  claim every index, agent in agents {
-    if level_of(agent, skill) == level { result.items().has(Member { free_from: 0, agent: index }) }
+  claim every member in result.items() {
+    0 <= member.agent < admissions.size
+      and admissions[member.agent] == Admission { level: member.level, wait }
+  }
+
+  claim every agent, admission in admissions {
+    if admission?.wait == wait { is_expected(result.items(), agent, 0) }
   }
 
   var members = Heap<Member>()
-  for index, agent in agents {
-    if level_in(skill, agent) == level {
-      members.push(Member { free_from: 0, agent: index }, is_free_sooner)
+  for agent, admission in admissions {
+    if admission is some(admitted) and admitted.wait == wait {
+      members.push(Member { agent, level: admitted.level, free_from: 0 }, is_free_sooner)
     }
   }
 
@@ -143,33 +205,57 @@ fn level_in(skill: Int, agent: Agent) -> Int? {
   agent.abilities.first_where(ability => ability.skill == skill)?.level
 }
 
-// Returns the member who has been free the longest, or else who will be free first.
+// Returns the free member with the highest level, and among equals the one who has been free the
+// longest. If nobody is free, then nobody will be before the result's `free_from`.
 pub fn Pool.first_free(edit self, desks: [Desk], now: Int) -> Member? {
-  claim if result is some(first) { (old self).has(first.agent) }
-  claim if result is some(first) and first.free_from <= now { desks[first.agent].is_free(now) }
-  claim every member in @members.items() { (old self).has(member.agent) }
   proved require @is_ordered() and every desk in desks { is_in_order(desk.shifts) }
-  claim @is_ordered() and @level == old @level and @wait == old @wait
+  claim if result is some(first) { (old self).has(first.agent, first.level) }
+  claim if result is some(first) and first.free_from <= now { desks[first.agent].is_free(now) }
+  claim every agent: Int {
+    every level: Int { not @has(agent, level) or (old self).has(agent, level) }
+  }
 
-  // Correcting the pool loses nobody who will be free, and none of them is free before the result.
+  claim @is_ordered() and @wait == old @wait
+
+  // Correcting the pool loses nobody who will be free, and the result is free by the time they are.
   claim every agent, desk in desks {
     every second: Int {
       if now <= second and desk.is_free(second) and (old self).expects(agent, second) {
-        @expects(agent, second)
+        @expects(agent, second) and result is some(first) and first.free_from <= second
       }
     }
   }
 
-  claim every member in @members.items() {
-    result is some(first) and first.free_from <= member.free_from
-  }
-
   loop {
-    top = try @members.peek()
-    match desks[top.agent].free_from(now) {
-      none => @members.pop(is_free_sooner)
-      some(free_from) if free_from == top.free_from => return top
-      some(free_from) => @members.replace_first(Member { ..top, free_from }, is_free_sooner)
+    invariant @is_ordered()
+    invariant every agent, desk in desks {
+      every second: Int {
+        if now <= second and desk.is_free(second) and (old self).expects(agent, second) {
+          @expects(agent, second)
+        }
+      }
     }
+
+    if @away.peek() is some(due) and due.free_from <= now {
+      @away.pop(is_free_sooner)
+      @put_back(due, desks[due.agent].free_from(now), now)
+      continue
+    }
+
+    best = @idle.peek() else return try @away.peek()
+    free_from = desks[best.agent].free_from(now)
+    if free_from == best.free_from and best.free_from <= now { return best }
+    @idle.pop(is_better)
+    @put_back(best, free_from, now)
+  }
+}
+
+// An agent who will never be free again leaves the pool.
+fn Pool.put_back(edit self, member: Member, free_from: Int?, now: Int) {
+  corrected = Member { ..member, free_from: free_from else return }
+  if corrected.free_from <= now {
+    @idle.push(corrected, is_better)
+  } else {
+    @away.push(corrected, is_free_sooner)
   }
 }
