@@ -10,6 +10,7 @@ import ./agreement {
 import ./customer { Script, Stage }
 import ./ledger { Call, Ledger, Outcome }
 import ./line { Line, Wait }
+import ./openings { Opening, opens_sooner, watches }
 import ./roster { Roster }
 import ./scenario { Scenario }
 
@@ -25,6 +26,8 @@ pub type Center {
   // The first calls still to come, latest first. Only the next one is among the timers, which keeps
   // that heap small.
   first_calls: List<Timer>,
+  // There's one for the first caller in each line, unless nobody will ever answer them.
+  openings: Heap<Opening> = Heap(),
   now: Int = 0,
 }
   claim every method except [caller, dial] {
@@ -61,14 +64,8 @@ fn Timer.order(self) -> (Int, Int, Int) {
 
 fn is_sooner(a: Timer, b: Timer) -> Bool { a.order() < b.order() }
 
-// The soonest that the first caller in a skill's line could be answered.
-type Opening { at: Int, skill: Int, wait: Wait }
-
-// If several lines want the same agent, whoever has waited the longest wins.
-fn Opening.order(self) -> (Int, Int, Int) { (@at, @wait.joined_at, @wait.call) }
-
-fn Opening.comes_before(self, timer: Timer) -> Bool {
-  (@at, Int(Phase.answering), 0) < timer.order()
+fn Timer.comes_after(self, opening: Opening) -> Bool {
+  (opening.at, Int(Phase.answering), 0) < @order()
 }
 
 // The scenario has to be valid.
@@ -76,7 +73,7 @@ pub fn Center.new(scenario: Scenario) -> Center {
   proved require scenario.starts_every_problem()
   claim identical(result.scenario, scenario)
   claim result.is_on_schedule()
-  claim result.is_consistent() and result.follows_routes()
+  claim result.is_consistent() and result.follows_routes() and result.is_watchful()
 
   var first_calls = List<Timer>()
   for index, problem in scenario.problems {
@@ -116,20 +113,17 @@ pub fn Center.new(scenario: Scenario) -> Center {
 
 // Makes the next thing happen. Returns false if nothing more does before the horizon.
 pub fn Center.advance(edit self) -> Bool {
-  proved require @is_on_schedule() and @is_consistent()
-  claim @is_consistent()
+  proved require @is_on_schedule() and @is_consistent() and @is_watchful()
+  claim @is_consistent() and @is_watchful()
   claim if (old self).follows_routes() { @follows_routes() }
   claim identical(@scenario, old @scenario)
   claim result or every history in @ledger.histories { history.calls > 0 }
 
   proof nobody_is_due_after_the_horizon(self)
-  next_timer = @timers.peek().map(timer => copy timer)
-  if @next_opening() is some(opening)
-      and (next_timer.map(timer => opening.comes_before(timer)) else true) {
+  if @openings.peek() is some(opening)
+      and (@timers.peek().map(timer => timer.comes_after(opening)) else true) {
     if opening.at >= @scenario.horizon { return false }
-
-    // A shift may end before a later opening comes, so the lines are looked at again then.
-    if opening.at > @now { @now = opening.at } else { @answer(opening.skill, opening.wait) }
+    @try_opening()
     return true
   }
 
@@ -153,31 +147,37 @@ pub fn Center.advance(edit self) -> Bool {
   true
 }
 
-// Only the first in each line matters, since any agent who may answer the others may answer them.
-fn Center.next_opening(edit self) -> Opening? {
-  claim if result is some(opening) { @lines.get(opening.skill)?.first() == opening.wait }
-  claim every second: Int {
-    if @now <= second and not leaves_nobody_waiting(old @roster, @lines, second) {
-      result is some(opening) and opening.at <= second
-    }
+// Answers the next opening's caller, or else sets the time to look again.
+fn Center.try_opening(edit self) {
+  proved require @is_consistent() and @is_watchful()
+  claim @is_consistent()
+  claim if (old self).follows_routes() { @follows_routes() }
+  claim @is_watchful()
+
+  opening = @openings.pop(opens_sooner) else panic("there's an opening to try")
+  if opening.at < @now { panic("no opening is set in the past") }
+  @now = opening.at
+
+  wait = @lines[opening.skill].first() else return
+  if not opening.is_for(wait) { return }
+  at = @roster.next_opening(opening.skill, wait.joined_at, @now) else return
+  if at == @now {
+    @answer(opening.skill, wait)
+  } else {
+    @openings.push(Opening { ..opening, at }, opens_sooner)
   }
+}
 
-  var soonest: Opening? = none
-  for skill, line in @lines {
-    // Nobody in the lines so far can be answered before `soonest`, wherever they stand.
-    invariant every second: Int {
-      if @now <= second and not leaves_nobody_waiting(old @roster, @lines[..skill], second) {
-        soonest is some(opening) and opening.at <= second
-      }
-    }
+// Call this once each time that a line gets a new first caller. A second call would do no harm to
+// the result, but it would double the work of watching them.
+fn Center.watch_front(edit self, skill: Int) {
+  claim if (old self).is_watchful_except(skill) { @is_watchful() }
 
-    wait = line.first() else continue
-    at = @roster.next_opening(skill, wait.joined_at, @now) else continue
-    opening = Opening { at, skill, wait }
-    if opening.order() <= (soonest else opening).order() { soonest = opening }
-  }
-
-  soonest
+  wait = @lines[skill].first() else return
+  @openings.push(
+    Opening { at: @now, skill, call: wait.call, joined_at: wait.joined_at },
+    opens_sooner,
+  )
 }
 
 fn Center.dial(edit self, problem: Int) {
@@ -187,6 +187,7 @@ fn Center.dial(edit self, problem: Int) {
   claim @is_on_schedule()
   claim @is_consistent()
   claim if (old self).follows_routes() { @follows_routes() }
+  claim if (old self).is_watchful() { @is_watchful() }
 
   call = @ledger.dial(problem, @now)
   attempt = @ledger.calls[call].attempt
@@ -230,6 +231,7 @@ fn Center.dial(edit self, problem: Int) {
 
 fn Center.join_line(edit self, hold: Hold, stage: Stage) -> Int {
   claim have_same_endings((old @timers).items(), @timers.items())
+  claim if (old self).is_watchful() { @is_watchful() }
   claim 0 <= stage.skill < @lines.size and result == (old @lines)[stage.skill].waits.size
   claim identical(@lines, (old @lines).with_item_at(stage.skill, @lines[stage.skill]))
   claim @lines[stage.skill].waits
@@ -241,13 +243,16 @@ fn Center.join_line(edit self, hold: Hold, stage: Stage) -> Int {
   }
 
   @set_timer(stage.patience, :patience_ends(hold))
-  @lines[stage.skill].join(hold.call, @now)
+  place = @lines[stage.skill].join(hold.call, @now)
+  if @lines[stage.skill].is_first(place) { @watch_front(stage.skill) }
+  place
 }
 
 fn Center.offer_callback(edit self, call: Int) {
   proved require @is_consistent()
   claim @is_consistent()
   claim if (old self).follows_routes() { @follows_routes() }
+  claim if (old self).is_watchful() { @is_watchful() }
 
   caller = @caller(call)
   stage = caller.stage()
@@ -262,9 +267,12 @@ fn Center.answer(edit self, skill: Int, wait: Wait) {
   proved require @is_consistent() and @lines.get(skill)?.first() == wait
   claim @is_consistent()
   claim if (old self).follows_routes() { @follows_routes() }
+  claim if (old self).is_watchful_except(skill) { @is_watchful() }
 
   stage = @caller(wait.call).stage()
   @lines[skill].answer_first(@now)
+  @watch_front(skill)
+  prove if (old self).is_watchful_except(skill) { @is_watchful() }
 
   if wait.offer is :accepted and stage.misses_callback {
     rule = @scenario.skills[skill].callback else panic("only a line with a rule offers callbacks")
@@ -287,6 +295,7 @@ fn Center.finish_talk(edit self, call: Int) {
   proved require @is_consistent() and @is_leaving_agent(call)
   claim @is_consistent()
   claim if (old self).follows_routes() { @follows_routes() }
+  claim if (old self).is_watchful() { @is_watchful() }
 
   caller = @caller(call)
   step = caller.step + 1
@@ -331,6 +340,7 @@ fn Center.give_up_callback(edit self, call: Int) {
   proved require @is_consistent() and @is_leaving_agent(call)
   claim @is_consistent()
   claim if (old self).follows_routes() { @follows_routes() }
+  claim if (old self).is_watchful() { @is_watchful() }
 
   @end_call(call, :missed_callback)
 }
@@ -341,9 +351,13 @@ fn Center.hang_up(edit self, call: Int) {
   proved require @is_consistent()
   claim @is_consistent()
   claim if (old self).follows_routes() { @follows_routes() }
+  claim if (old self).is_watchful() { @is_watchful() }
 
   caller = @caller(call)
-  @lines[caller.stage().skill].abandon(caller.place, @now)
+  skill = caller.stage().skill
+  was_first = @lines[skill].is_first(caller.place)
+  @lines[skill].abandon(caller.place, @now)
+  if was_first { @watch_front(skill) }
   @end_call(call, :abandoned)
 
   prove callers_are_in_line(@callers, @lines, @ledger.calls)

@@ -56,6 +56,17 @@ proof fn nobody_is_due_after_the_horizon(center: Center) {
   }
 }
 
+// The first caller in each line will be looked at by the time that anyone can answer them.
+pub spec fn Center.is_watchful(self) -> Bool { @is_watchful_except(none) }
+
+spec fn Center.is_watchful_except(self, excused: Int?) -> Bool {
+  is_heap(@openings.items(), opens_sooner) and every skill, line in @lines {
+    if skill != excused and line.first() is some(wait) {
+      watches(@openings.items(), skill, wait.call, wait.joined_at, @roster, @now)
+    }
+  }
+}
+
 // The callers, their timers, the lines, the ledger and the roster all tell the same story.
 pub spec fn Center.is_consistent(self) -> Bool {
   @lines.size == @scenario.skills.size

@@ -72,6 +72,8 @@ pub fn Line.new() -> Line { Line {} }
 // Returns whoever has waited the longest, on the phone or for a callback.
 pub fn Line.first(self) -> Wait? { @waits.get(@front) }
 
+pub fn Line.is_first(self, place: Int) -> Bool { place == @front }
+
 // Says whether this caller is still waiting on the phone.
 pub fn Line.is_holding(self, place: Int) -> Bool {
   @waits[place].status is :waiting and @waits[place].offer is not :accepted

@@ -1,0 +1,42 @@
+// Says which line to look at next, so that an event doesn't have to look at them all.
+//
+// Only the first in each line matters, since any agent who may answer the others may answer them.
+
+import ./line { Line, Wait }
+import ./roster { Roster }
+
+// A caller who came to the front of a skill's line can't be answered before `at`. By then they may
+// have left, or their agent may have been taken, so it's only a time to look again.
+pub data Opening { at: Int, skill: Int, call: Int, joined_at: Int }
+
+pub fn Opening.is_for(self, wait: Wait) -> Bool {
+  @call == wait.call and @joined_at == wait.joined_at
+}
+
+// If several lines want the same agent, whoever has waited the longest wins.
+pub fn opens_sooner(a: Opening, b: Opening) -> Bool {
+  (a.at, a.joined_at, a.call) < (b.at, b.joined_at, b.call)
+}
+
+// The caller will be looked at by the time that anyone can answer them.
+pub spec fn watches(
+  openings: [Opening],
+  skill: Int,
+  call: Int,
+  joined_at: Int,
+  roster: Roster,
+  now: Int,
+) -> Bool {
+  every agent in 0..roster.agents.size {
+    every second: Int {
+      if now <= second and roster.can_answer(agent, skill, joined_at, second) {
+        any opening in openings {
+          opening.skill == skill
+            and opening.call == call
+            and opening.joined_at == joined_at
+            and opening.at <= second
+        }
+      }
+    }
+  }
+}
