@@ -18,6 +18,8 @@ pub type Run { horizon: Int, ledger: Ledger, lines: List<Line>, roster: Roster }
 
 // Runs the scenario up to its horizon.
 export fn simulate_center(scenario: Scenario) -> Run fails Invalid {
+  claim succeeds == scenario.is_valid()
+
   // The talks agree with the agents, the routes and the lines.
   claim if succeeds {
     every talk in result.talks() { is_skilled_and_on_shift(talk, scenario.agents) }

@@ -92,3 +92,57 @@ pub type Spread = fixed(Int) | uniform(Bounds) | exponential(Int)
 
 // Both ends are included.
 pub data Bounds { low: Int, high: Int }
+
+// These are exactly the scenarios that the library accepts.
+pub spec fn Scenario.is_valid(self) -> Bool {
+  is_seconds(@horizon)
+    and (every skill in @skills { skill.is_valid() })
+    and (every agent in @agents { agent.is_valid(@skills.size) })
+    and (every profile in @profiles { profile.is_valid(@skills.size) })
+    and (every problem in @problems { 0 <= problem.profile < @profiles.size })
+    and @starts_every_problem()
+}
+
+spec fn Skill.is_valid(self) -> Bool {
+  not @rings.is_empty()
+    and (every ring in @rings { is_seconds(ring.after) })
+    and if @callback is some(rule) {
+      is_seconds(rule.offer_after) and 1 <= rule.no_answer_seconds <= max_seconds
+    } else {
+      true
+    }
+}
+
+pub spec fn Agent.is_valid(self, skill_count: Int) -> Bool {
+  (every shift in @shifts { 0 <= shift.start < shift.end <= max_seconds })
+    and every index, ability in @abilities {
+      0 <= ability.skill < skill_count
+        and every earlier in @abilities[..index] { earlier.skill != ability.skill }
+    }
+}
+
+spec fn Profile.is_valid(self, skill_count: Int) -> Bool {
+  not @route.is_empty()
+    and (every step in @route { 0 <= step.skill < skill_count and step.talk.is_valid() })
+    and @patience.is_valid()
+    and is_fraction(@patience_loss)
+    and is_fraction(@accept_callback_chance)
+    and is_fraction(@miss_callback_chance)
+    and is_fraction(@fix_chance)
+    and @after_no_service.is_valid()
+    and @after_no_fix.is_valid()
+    and @max_calls >= 1
+}
+
+spec fn Comeback.is_valid(self) -> Bool { is_fraction(@chance) and @delay.is_valid() }
+
+spec fn Spread.is_valid(self) -> Bool {
+  match self {
+    :fixed(seconds) | :exponential(seconds) => is_seconds(seconds)
+    :uniform(bounds) => 0 <= bounds.low <= bounds.high <= max_seconds
+  }
+}
+
+spec fn is_seconds(seconds: Int) -> Bool { 0 <= seconds <= max_seconds }
+
+spec fn is_fraction(fraction: F64) -> Bool { 0.0 <= fraction <= 1.0 }

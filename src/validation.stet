@@ -29,7 +29,7 @@ export fn Invalid.message(self) -> Text {
 }
 
 pub fn validate(scenario: Scenario) fails Invalid {
-  claim if succeeds { scenario.starts_every_problem() }
+  claim succeeds == scenario.is_valid()
 
   check_each(:horizon, [scenario.horizon], check_seconds)
   check_each(:skill, scenario.skills, check_skill)
@@ -55,8 +55,14 @@ fn check_skill(skill: Skill) {
 }
 
 fn check_agent(agent: Agent, skill_count: Int) {
+  claim succeeds == agent.is_valid(skill_count)
+
   var seen = Set<Int>()
-  for ability in agent.abilities {
+  for index, ability in agent.abilities {
+    invariant every skill: Int {
+      seen.has(skill) == any earlier in agent.abilities[..index] { earlier.skill == skill }
+    }
+
     if not 0 <= ability.skill < skill_count { fail Fault.unknown_skill }
     if seen.has(ability.skill) { fail Fault.repeated_skill }
     seen.add(ability.skill)
