@@ -88,11 +88,23 @@ export fn Run.by_problem(self, period: Period) -> ProblemFigures {
       and @calls().count(call => call.problem == first.problem) > 1
   )
 
+  // A problem is resolved exactly when one of its calls fixed it.
+  claim result.resolved == dialed.count(
+    first => first.reason is :new_problem
+      and @calls().count(call => call.problem == first.problem and call.outcome is :fixed) > 0
+  )
+
   // A hang-up stays in its problem's figures, whatever came of the problem later.
   claim result.ever_abandoned == dialed.count(
     first => first.reason is :new_problem
       and @calls().count(call => call.problem == first.problem and call.outcome is :abandoned) > 0
   )
+
+  // Without this step, the claim about `resolved` needs the longer search.
+  prove every first in dialed {
+    (@histories().get(first.problem) is some(history) and history.fate is :resolved(_))
+      == (@calls().count(call => call.problem == first.problem and call.outcome is :fixed) > 0)
+  }
 
   ProblemFigures.of(dialed_in(@ledger.calls, period), @ledger.histories)
 }

@@ -102,6 +102,11 @@ fn is_served_in_time(call: Call, target_wait: Int) -> Bool {
 pub fn ProblemFigures.of(calls: [Call], histories: [History]) -> ProblemFigures {
   claim result.opened == calls.count(call => call.reason is :new_problem)
   claim result.opened == result.resolved + result.gave_up + result.still_open
+  claim result.resolved == calls.count(
+    call => call.reason is :new_problem
+      and histories.get(call.problem) is some(history)
+      and history.fate is :resolved(_)
+  )
   claim result.called_again == calls.count(
     call => call.reason is :new_problem
       and histories.get(call.problem) is some(history)

@@ -43,6 +43,12 @@ pub type Ledger {
   claim every problem, reason in @next_reasons {
     (reason == :new_problem) == (@calls.count(call => call.problem == problem) == 0)
   }
+  // An open problem has either one call in progress or one to come, and a settled one has neither.
+  claim every problem, history in @histories {
+    @calls.count(call => call.problem == problem and call.outcome is :in_progress)
+        + Int(@next_reasons[problem] is not none)
+      == Int(history.fate is :open)
+  }
 
 // However many calls a problem has caused, exactly one of them counts as a new problem.
 pub spec fn is_each_counted_once(calls: [Call], problem_count: Int) -> Bool {
@@ -56,6 +62,8 @@ pub spec fn History.matches(self, calls: [Call], problem: Int) -> Bool {
   @calls == calls.count(call => call.problem == problem)
     and @abandoned_calls
       == calls.count(call => call.problem == problem and call.outcome is :abandoned)
+    and Int(@fate is :resolved(_))
+      == calls.count(call => call.problem == problem and call.outcome is :fixed)
 }
 
 pub spec fn is_in_dialing_order(calls: [Call]) -> Bool {
