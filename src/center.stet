@@ -119,6 +119,11 @@ pub fn Center.advance(edit self) -> Bool {
   claim identical(@scenario, old @scenario)
   claim result or every history in @ledger.histories { history.calls > 0 }
 
+  // No second goes by, or is left at the end, with a caller waiting whom an agent could answer.
+  claim every second in (old @now)..(if result { @now } else { @scenario.horizon }) {
+    leaves_nobody_waiting(old @roster, old @lines, second)
+  }
+
   proof nobody_is_due_after_the_horizon(self)
   if @openings.peek() is some(opening)
       and (@timers.peek().map(timer => timer.comes_after(opening)) else true) {
