@@ -52,7 +52,7 @@ export fn simulate_center(scenario: Scenario) -> Run fails Invalid {
   while center.advance() {
     invariant identical(center.scenario, scenario)
     invariant center.is_on_schedule() and center.is_consistent() and center.follows_routes()
-    invariant center.is_watchful()
+    invariant center.is_watchful() and center.ends_talks_on_time()
   }
 
   proof every_problem_is_counted(center.ledger.calls, scenario.problems)

@@ -11,7 +11,7 @@ import ./customer { Script, Stage }
 import ./ledger { Call, Ledger, Outcome }
 import ./line { Line, Wait }
 import ./openings { Opening, opens_sooner, watches }
-import ./roster { Roster }
+import ./roster { Roster, Talk }
 import ./scenario { Scenario }
 
 pub type Center {
@@ -32,6 +32,9 @@ pub type Center {
 }
   claim every method except [caller, dial] {
     if (old self).is_on_schedule() { @is_on_schedule() }
+  }
+  claim every method except [caller] {
+    if (old self).ends_talks_on_time() { @ends_talks_on_time() }
   }
 
 // `step` is how far the call has come along its route, and `place` is its place in that step's
@@ -72,7 +75,7 @@ fn Timer.comes_after(self, opening: Opening) -> Bool {
 pub fn Center.new(scenario: Scenario) -> Center {
   proved require scenario.starts_every_problem()
   claim identical(result.scenario, scenario)
-  claim result.is_on_schedule()
+  claim result.is_on_schedule() and result.ends_talks_on_time()
   claim result.is_consistent() and result.follows_routes() and result.is_watchful()
 
   var first_calls = List<Timer>()
@@ -114,6 +117,7 @@ pub fn Center.new(scenario: Scenario) -> Center {
 // Makes the next thing happen. Returns false if nothing more does before the horizon.
 pub fn Center.advance(edit self) -> Bool {
   proved require @is_on_schedule() and @is_consistent() and @is_watchful()
+  proved require @ends_talks_on_time()
   claim @is_consistent() and @is_watchful()
   claim if (old self).follows_routes() { @follows_routes() }
   claim identical(@scenario, old @scenario)
@@ -289,7 +293,7 @@ fn Center.answer(edit self, skill: Int, wait: Wait) {
 }
 
 fn Center.occupy_agent(edit self, skill: Int, wait: Wait, seconds: Int, afterward: Event) {
-  proved require afterward is :talk_ends(_) | :rings_out(_)
+  proved require afterward is :talk_ends(call) | :rings_out(call) and call == wait.call
 
   talk = @roster.assign(wait.call, skill, wait.joined_at, @now, seconds)
   if talk is none { panic("an opening that has come has a free agent") }
@@ -297,6 +301,7 @@ fn Center.occupy_agent(edit self, skill: Int, wait: Wait, seconds: Int, afterwar
 }
 
 fn Center.finish_talk(edit self, call: Int) {
+  proved require has_talk_ending(@roster.talks, call, @now)
   proved require @is_consistent() and @is_leaving_agent(call)
   claim @is_consistent()
   claim if (old self).follows_routes() { @follows_routes() }
@@ -342,6 +347,7 @@ fn Center.finish_talk(edit self, call: Int) {
 }
 
 fn Center.give_up_callback(edit self, call: Int) {
+  proved require has_talk_ending(@roster.talks, call, @now)
   proved require @is_consistent() and @is_leaving_agent(call)
   claim @is_consistent()
   claim if (old self).follows_routes() { @follows_routes() }
@@ -409,6 +415,10 @@ fn Center.caller(self, call: Int) -> edit Caller {
 }
 
 fn Center.set_timer(edit self, seconds: Int, event: Event) {
+  proved require if event is :talk_ends(call) | :rings_out(call) {
+    has_talk_ending(@roster.talks, call, @now + seconds)
+  }
+
   proved require if event is :dials(problem) { @ledger.calls.any(call => call.problem == problem) }
 
   @timers.push(Timer { at: @now + seconds, event }, is_sooner)

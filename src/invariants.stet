@@ -150,6 +150,19 @@ spec fn Center.ends_only_talks(self) -> Bool {
   }
 }
 
+// A call only leaves an agent at a second when the roster says that a talk of its ends.
+pub spec fn Center.ends_talks_on_time(self) -> Bool {
+  every timer in @timers.items() {
+    if timer.event is :talk_ends(call) | :rings_out(call) {
+      has_talk_ending(@roster.talks, call, timer.at)
+    }
+  }
+}
+
+spec fn has_talk_ending(talks: [Talk], call: Int, second: Int) -> Bool {
+  any talk in talks { talk.call == call and talk.end == second }
+}
+
 // An agent is talking to them, or is calling them back.
 spec fn Center.is_with_agent(self, call: Int) -> Bool {
   @callers.get(call) is some(caller)
