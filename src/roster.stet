@@ -1,7 +1,10 @@
 // Gives calls to agents, and keeps the record of who talked to whom.
 
 import ./desk { Desk, covers, is_in_order }
-import ./routing { Pool, has_every_pool, has_skill, is_admitted_after, is_eligible, pools_for }
+import ./routing {
+  Pool, admits, has_every_pool, has_skill, is_above, is_admitted_after, is_eligible, level_of,
+  opens_in_order, pools_for,
+}
 import ./scenario { Agent, Skill }
 
 // The time that an agent spent on one step of a call, or on a callback that nobody picked up.
@@ -34,7 +37,7 @@ pub type Roster {
       or any talk in @talks { talk.agent == agent and talk.end == desk.busy_until }
   }
   claim every skill, pools in @pools_by_skill {
-    has_every_pool(pools, @agents, skill, @skills[skill].rings)
+    opens_in_order(pools) and has_every_pool(pools, @agents, skill, @skills[skill].rings)
   }
   claim every skill, pools in @pools_by_skill {
     every pool in pools {
@@ -111,6 +114,40 @@ proof fn whoever_can_answer_is_pooled(
   prove any pool in roster.pools_by_skill[skill] {
     pool.wait <= second - joined_at
       and is_admitted_after(roster.agents[agent], skill, roster.skills[skill].rings, pool.wait)
+  }
+}
+
+// A ring that admits a level admits all those above it.
+proof fn better_agents_are_pooled_no_later(roster: Roster, skill: Int, index: Int, level: Int) {
+  require 0 <= skill < roster.skills.size and 0 <= index < roster.pools_by_skill[skill].size
+
+  spec rings = roster.skills[skill].rings
+  spec pools = roster.pools_by_skill[skill]
+
+  require admits(rings, level, pools[index].wait)
+
+  claim every agent, desk in roster.desks {
+    if desk.is_free(roster.latest) and is_above(roster.agents[agent], skill, level) {
+      any pool in pools[..index + 1] {
+        pool.wait <= pools[index].wait and pool.expects(agent, roster.latest)
+      }
+    }
+  }
+
+  prove every agent in roster.agents {
+    if is_above(agent, skill, level) {
+      any pool in pools {
+        pool.wait <= pools[index].wait and is_admitted_after(agent, skill, rings, pool.wait)
+      }
+    }
+  }
+
+  prove every agent in roster.agents {
+    if is_above(agent, skill, level) {
+      any pool in pools[..index + 1] {
+        pool.wait <= pools[index].wait and is_admitted_after(agent, skill, rings, pool.wait)
+      }
+    }
   }
 }
 
@@ -203,6 +240,13 @@ pub fn Roster.assign(
     if (old self).can_answer(agent, skill, joined_at, now) { result is not none }
   }
 
+  claim every agent in 0..@agents.size {
+    if (old self).can_answer(agent, skill, joined_at, now) and result is some(talk) {
+      level_of(@agents[talk.agent], skill) is some(level)
+        and not is_above(@agents[agent], skill, level)
+    }
+  }
+
   claim @talks == if result is some(talk) { old @talks + [talk] } else { old @talks }
   claim if result is some(talk) {
     talk.call == call and talk.skill == skill and talk.start == now and talk.end == now + seconds
@@ -227,7 +271,9 @@ fn Roster.best_agent(edit self, skill: Int, waited: Int, now: Int) -> Int? {
 
   claim every agent, desk in @desks {
     if desk.is_free(now) and is_eligible(@agents[agent], skill, @skills[skill].rings, waited) {
-      result is not none
+      result is some(best)
+        and level_of(@agents[best], skill) is some(level)
+        and not is_above(@agents[agent], skill, level)
     }
   }
 
@@ -242,7 +288,23 @@ fn Roster.best_agent(edit self, skill: Int, waited: Int, now: Int) -> Int? {
     prove identical(pool, (old @pools_by_skill)[skill][index])
     if waited < pool.wait { continue }
     first = pool.first_free(@desks, now) else continue
-    if first.free_from <= now { return first.agent }
+    if first.free_from > now { continue }
+
+    // A better agent would be in this pool, which has put its best first.
+    spec before = (old @pools_by_skill)[skill][index]
+    prove level_of(@agents[first.agent], skill) == first.level
+    proof better_agents_are_pooled_no_later(old self, skill, index, first.level)
+    prove every agent, desk in @desks {
+      if desk.is_free(now) and before.expects(agent, now) {
+        not is_above(@agents[agent], skill, first.level)
+      }
+    }
+
+    prove every agent, desk in @desks {
+      if desk.is_free(now) { not is_above(@agents[agent], skill, first.level) }
+    }
+
+    return first.agent
   }
 
   none

@@ -17,6 +17,10 @@ pub spec fn level_of(agent: Agent, skill: Int) -> Int? {
   agent.abilities[try agent.abilities.find_where(ability => ability.skill == skill)].level
 }
 
+pub spec fn is_above(agent: Agent, skill: Int, level: Int) -> Bool {
+  level_of(agent, skill) is some(own) and own > level
+}
+
 // Returns how long a caller waits before agents of this level may answer, or none if they never
 // may.
 pub fn wait_to_admit(rings: [Ring], level: Int) -> Int? {
@@ -126,9 +130,16 @@ pub spec fn has_every_pool(pools: [Pool], agents: [Agent], skill: Int, rings: [R
   }
 }
 
+pub spec fn opens_in_order(pools: [Pool]) -> Bool {
+  every later in 0..pools.size {
+    every earlier in 0..later { pools[earlier].wait <= pools[later].wait }
+  }
+}
+
 // Returns a skill's pools in the order that they open, which puts the highest levels first.
 pub fn pools_for(skill: Int, rings: [Ring], agents: [Agent]) -> List<Pool> {
   claim every pool in result { pool.follows(agents, skill, rings) and pool.is_ordered() }
+  claim opens_in_order(result)
   claim has_every_pool(result, agents, skill, rings)
   claim every pool in result {
     every index, agent in agents {
@@ -222,6 +233,15 @@ pub fn Pool.first_free(edit self, desks: [Desk], now: Int) -> Member? {
     every second: Int {
       if now <= second and desk.is_free(second) and (old self).expects(agent, second) {
         @expects(agent, second) and result is some(first) and first.free_from <= second
+      }
+    }
+  }
+
+  // No free member has a higher level.
+  claim every agent, desk in desks {
+    if desk.is_free(now) and (old self).expects(agent, now) {
+      result is some(first) and any member in @idle.items() {
+        (old self).has(agent, member.level) and member.level <= first.level
       }
     }
   }
