@@ -31,6 +31,44 @@ test "many customers behave as their profile says" {
   expect talks.min() == 10 and talks.max() == 20
 }
 
+// The share of a spread's draws that round to at most this many seconds.
+fn share_within(spread: Spread, seconds: Int) -> F64 {
+  match spread {
+    :fixed(only) => if only <= seconds { 1.0 } else { 0.0 }
+    :uniform(bounds) =>
+      (F64(seconds - bounds.low + 1) / F64(bounds.high - bounds.low + 1)).clamp(0.0, 1.0)
+    :exponential(mean) => 1.0 - (-(F64(seconds) + 0.5) / F64(mean)).exp()
+  }
+}
+
+test "every length of time follows its spread, second by second" {
+  spread = each(Spread.fixed(7), :uniform(Bounds { low: 0, high: 9 }), :exponential(4))
+  comeback = Comeback { chance: 1.0, delay: spread }
+  profile = Profile {
+    route: [Step { skill: 0, talk: spread }],
+    patience: spread,
+    after_no_service: comeback,
+    after_no_fix: comeback,
+    max_calls: 2,
+  }
+
+  scripts = List.filled_by(10_000, problem => Script.draw(profile, 7, problem, 1))
+  samples = [
+    scripts.map(script => script.stages[0].patience),
+    scripts.map(script => script.stages[0].talk),
+    scripts.filter_map(script => script.delay_after_no_service),
+    scripts.filter_map(script => script.delay_after_no_fix),
+  ]
+
+  // The tolerance is at least four standard errors.
+  for lengths in samples {
+    for seconds in 1..=30 {
+      share = F64(lengths.count(length => length <= seconds)) / F64(scripts.size)
+      expect (share - share_within(spread, seconds)).abs() <= 0.02
+    }
+  }
+}
+
 test "patience shrinks with each repeat call" {
   profile = Profile { ..varied_profile(), patience: :fixed(400), patience_loss: 0.25 }
   expect [1, 2, 3].map(attempt => Script.draw(profile, 0, 0, attempt).stages[0].patience)

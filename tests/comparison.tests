@@ -46,6 +46,21 @@ test "the library agrees with the plain model, through a longer run with an outa
   expect_agreement(Model.of(outage_world(u64(each(0..4))), Script.draw))
 }
 
+test "the library agrees with the plain model, when many levels share a ring" {
+  levels = [Int.min_value() + 1, -7, -1, 0, 1, 2, 50, 51, Int.max_value()]
+  var scenario = small_world(u64(each(0..300)))
+  var rng = random.stream(scenario.seed, 2)
+  for edit agent in scenario.agents {
+    for edit ability in agent.abilities { ability.level = levels[rng.below(levels.size)] }
+  }
+
+  for edit skill in scenario.skills {
+    for edit ring in skill.rings { ring.min_level = levels[rng.below(levels.size)] }
+  }
+
+  expect_agreement(Model.of(scenario, certain_script))
+}
+
 test "taking callbacks changes nobody's turn, when everyone would have held" (seed: u64) {
   var holding = small_world(seed)
   for edit profile in holding.profiles {

@@ -1,6 +1,6 @@
 import /callcenter { simulate_center }
 import /src/figures { CallFigures, LineFigures, Period, ProblemFigures }
-import /src/samples { one_desk, open_skill }
+import /src/samples { agent_with, one_desk, open_skill }
 import /src/scenario { CallbackRule, Comeback, Profile, Scenario, Step }
 import ./worlds { small_world }
 
@@ -126,4 +126,34 @@ test "a transfer counts in its second line from when it joins" {
   run = simulate_center(worked_example())
   expect run.by_line(1, Period { from: 0, until: 400 }, 20)?.joined == 0
   expect run.by_line(1, Period { from: 400, until: 401 }, 20)?.abandoned == 1
+}
+
+// The model has to borrow the library's draws for a run like this, and arithmetic doesn't.
+test "repeat demand is what the customers' chances predict" {
+  var scenario = one_desk(List.filled_by(10_000, problem => 100 * problem))
+  scenario.horizon = 1_000_000
+  scenario.agents = [agent_with([0], end: scenario.horizon)]
+  scenario.skills[0].rings[0].after = 5
+  scenario.skills[0].callback = CallbackRule { offer_after: 1, no_answer_seconds: 1 }
+  scenario.profiles[0] = Profile {
+    route: [Step { skill: 0, talk: :fixed(1) }],
+    patience: :fixed(2),
+    accept_callback_chance: 0.8,
+    miss_callback_chance: 0.25,
+    fix_chance: 0.5,
+    after_no_service: Comeback { chance: 0.95 },
+    after_no_fix: Comeback { chance: 0.4 },
+    max_calls: 3,
+  }
+
+  // Of all calls, 20% are abandoned, 20% miss their callback, 30% are fixed and 30% aren't. So half
+  // lead to another, and a problem causes 1.75. Each tolerance is about four standard errors.
+  run = simulate_center(scenario)
+  period = Period { from: 0, until: scenario.horizon }
+  calls = run.by_call(period, 20)
+  expect (calls.offered - 17_500).abs() <= 330
+  expect (calls.abandoned - 3500).abs() <= 250
+  expect (calls.missed_callbacks - 3500).abs() <= 250
+  expect (calls.repeats_after_abandoning - 2850).abs() <= 210
+  expect (run.by_problem(period).resolved - 5250).abs() <= 200
 }
