@@ -58,6 +58,30 @@ static void every_setting_and_record_crosses_the_interface() {
   EXPECT(run.waits(0)[1].offer == callcenter_Offer_accepted);
 }
 
+static void each_argument_of_a_question_counts() {
+  const Run run(worked_example());
+  EXPECT(run.by_call({1, 2}, 98).served_in_time == 0);
+  EXPECT(run.by_call({1, 2}, 99).served_in_time == 1);
+  EXPECT(run.by_line(0, {1, 2}, 98).answered_in_time == 0);
+  EXPECT(run.by_line(0, {1, 2}, 99).answered_in_time == 1);
+  EXPECT(run.by_problem({1, 2}).calls == 2);
+  EXPECT(run.by_line(2, {0, 1000}, 20).abandoned == 2 && run.waits(2).size() == 2);
+
+  for (int64_t skill : {-1, 3}) {
+    EXPECT(throws<std::out_of_range>([&] { run.by_line(skill, {0, 1000}, 20); }));
+    EXPECT(throws<std::out_of_range>([&] { run.waits(skill); }));
+  }
+}
+
+// A spread of no known kind fails a check as it enters the library.
+static void a_failed_check_throws_and_spares_the_other_runs() {
+  Scenario scenario = worked_example();
+  const Run earlier(scenario);
+  scenario.profiles[0].patience.kind = 99;
+  EXPECT(throws<std::runtime_error>([&] { Run run(scenario); }));
+  EXPECT(earlier.by_call({0, 1000}, 20).offered == 6);
+}
+
 static void a_bad_scenario_throws_and_names_the_item() {
   Scenario scenario = worked_example();
   scenario.agents[1].abilities[0].skill = 9;
@@ -188,6 +212,8 @@ static void a_seed_repeats_its_run_even_beside_other_threads() {
 
 int main() {
   every_setting_and_record_crosses_the_interface();
+  each_argument_of_a_question_counts();
+  a_failed_check_throws_and_spares_the_other_runs();
   a_bad_scenario_throws_and_names_the_item();
   a_profile_has_to_give_its_patience();
   leaving_a_setting_out_never_silently_loses_customers();
