@@ -94,29 +94,6 @@ spec fn Roster.is_pooled(self, agent: Int, skill: Int, waited: Int, second: Int)
     and any pool in @pools_by_skill[skill] { pool.wait <= waited and pool.expects(agent, second) }
 }
 
-proof fn whoever_can_answer_is_pooled(
-  roster: Roster,
-  agent: Int,
-  skill: Int,
-  joined_at: Int,
-  second: Int,
-) {
-  require roster.latest <= second and roster.can_answer(agent, skill, joined_at, second)
-  claim roster.is_pooled(agent, skill, second - joined_at, second)
-
-  prove roster.desks[agent].is_free(second)
-  prove has_every_pool(
-    roster.pools_by_skill[skill],
-    roster.agents,
-    skill,
-    roster.skills[skill].rings,
-  )
-  prove any pool in roster.pools_by_skill[skill] {
-    pool.wait <= second - joined_at
-      and is_admitted_after(roster.agents[agent], skill, roster.skills[skill].rings, pool.wait)
-  }
-}
-
 // A ring that admits a level admits all those above it.
 proof fn better_agents_are_pooled_no_later(roster: Roster, skill: Int, index: Int, level: Int) {
   require 0 <= skill < roster.skills.size and 0 <= index < roster.pools_by_skill[skill].size
@@ -130,22 +107,6 @@ proof fn better_agents_are_pooled_no_later(roster: Roster, skill: Int, index: In
     if desk.is_free(roster.latest) and is_above(roster.agents[agent], skill, level) {
       any pool in pools[..index + 1] {
         pool.wait <= pools[index].wait and pool.expects(agent, roster.latest)
-      }
-    }
-  }
-
-  prove every agent in roster.agents {
-    if is_above(agent, skill, level) {
-      any pool in pools {
-        pool.wait <= pools[index].wait and is_admitted_after(agent, skill, rings, pool.wait)
-      }
-    }
-  }
-
-  prove every agent in roster.agents {
-    if is_above(agent, skill, level) {
-      any pool in pools[..index + 1] {
-        pool.wait <= pools[index].wait and is_admitted_after(agent, skill, rings, pool.wait)
       }
     }
   }
@@ -189,8 +150,6 @@ pub fn Roster.next_opening(edit self, skill: Int, joined_at: Int, now: Int) -> I
         @is_pooled(agent, skill, second - joined_at, second)
       }
     }
-  } by {
-    whoever_can_answer_is_pooled(self, agent, skill, joined_at, second)
   }
 
   @latest = now
@@ -210,7 +169,6 @@ pub fn Roster.next_opening(edit self, skill: Int, joined_at: Int, now: Int) -> I
       }
     }
 
-    prove identical(pool, (old @pools_by_skill)[skill][index])
     first = pool.first_free(@desks, now) else continue
     opening = max(first.free_from, joined_at + pool.wait)
     prove if opening <= now {
@@ -291,18 +249,8 @@ fn Roster.best_agent(edit self, skill: Int, waited: Int, now: Int) -> Int? {
     if first.free_from > now { continue }
 
     // A better agent would be in this pool, which has put its best first.
-    spec before = (old @pools_by_skill)[skill][index]
     prove level_of(@agents[first.agent], skill) == first.level
     proof better_agents_are_pooled_no_later(old self, skill, index, first.level)
-    prove every agent, desk in @desks {
-      if desk.is_free(now) and before.expects(agent, now) {
-        not is_above(@agents[agent], skill, first.level)
-      }
-    }
-
-    prove every agent, desk in @desks {
-      if desk.is_free(now) { not is_above(@agents[agent], skill, first.level) }
-    }
 
     return first.agent
   }

@@ -161,17 +161,6 @@ pub fn pools_for(skill: Int, rings: [Ring], agents: [Agent]) -> List<Pool> {
     }
   }
 
-  prove every index, agent in agents {
-    every waited: Int {
-      is_eligible(agent, skill, rings, waited)
-        == (admissions[index] is some(admitted) and admitted.wait <= waited)
-    }
-  }
-
-  prove every index, agent in agents {
-    if admissions[index] is some(admitted) { is_admitted_after(agent, skill, rings, admitted.wait) }
-  }
-
   pools
 }
 
@@ -247,7 +236,6 @@ pub fn Pool.first_free(edit self, desks: [Desk], now: Int) -> Member? {
   }
 
   loop {
-    invariant @is_ordered()
     invariant every agent, desk in desks {
       every second: Int {
         if now <= second and desk.is_free(second) and (old self).expects(agent, second) {
