@@ -359,6 +359,10 @@ fn Center.give_up_callback(edit self, call: Int) {
 fn Center.hang_up(edit self, call: Int) {
   // Nobody hangs up while an agent is free to answer them, or anyone else.
   proved require leaves_nobody_waiting(@roster, @lines, @now)
+  proved require @callers.get(call) is some(holder)
+    and holder.wait(@lines) is some(wait)
+    and wait.status is :waiting
+    and wait.offer is not :accepted
   proved require @is_consistent()
   claim @is_consistent()
   claim if (old self).follows_routes() { @follows_routes() }

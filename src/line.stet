@@ -111,7 +111,8 @@ pub fn Line.answer_first(edit self, now: Int) {
 }
 
 pub fn Line.abandon(edit self, place: Int, now: Int) {
-  require @is_holding(place) and now >= @latest
+  proved require 0 <= place < @waits.size and @is_holding(place)
+  require now >= @latest
   claim @waits
     == (old @waits).with_item_at(place, Wait { ..(old @waits)[place], status: :abandoned(now) })
 
