@@ -59,7 +59,7 @@ int main() {
 
 Times are whole seconds from the start of the run, up to about 136 years. Things name each other by their positions in the scenario's lists. A scenario that makes no sense throws `InvalidScenario`, which names the item at fault. [src/scenario.stet](src/scenario.stet) describes every setting.
 
-- A **skill** has one line. Its *rings* say which levels of agent may answer after how long a wait, and it may offer callbacks. The longest-waiting caller who can be answered gets the free, eligible agent with the highest level, and among equals the one who has been idle longest.
+- A **skill** has one line. Its *rings* say which levels of agent may answer after how long a wait, and it may offer callbacks. The longest-waiting caller who can be answered gets the free, eligible agent with the highest level, and among equals the one who has been idle longest. Each shift restarts that clock, so give unbroken hours as one shift.
 - A **profile** is a kind of problem. It has a *route* of skills, with a transfer between each two, and says how patient its customers are and whether they come back. You have to give its `patience`, and nobody comes back unless `max_calls` is over 1.
 - A **problem** is one customer's first call. Their choices depend only on their profile, the seed and the problem's position, so you can change the staffing and meet the same customers. Add extra demand at the end of the list.
 
@@ -72,17 +72,22 @@ Times are whole seconds from the start of the run, up to about 136 years. Things
 
 [src/figures.stet](src/figures.stet) describes every figure. Calls and problems that the horizon cuts off are counted as in progress or open.
 
-A month with a million problems, 3,000 agents and 20 skills takes about 5 seconds and 400 MB. If an allocation fails, you get `std::bad_alloc`.
+A month with a million problems, 3,000 agents and 20 skills takes about 5 seconds and 400 MB. Both follow the number of calls, which only `max_calls` and the horizon limit. More skills, agents or levels add little to the time for a call, though many rings in one skill, or many skills for one agent, do add to it. If an allocation fails, you get `std::bad_alloc`.
 
 ## What's proved
 
-These hold for every run that the library returns. The claims are in [callcenter.stet](callcenter.stet), and [src/agreement.stet](src/agreement.stet) defines those that join one record to another.
+These hold for every run that the library returns. The claims are in [callcenter.stet](callcenter.stet), and [src/agreement.stet](src/agreement.stet) defines those that join one record to another. Those about each event and each choice of agent are in [src/center.stet](src/center.stet) and [src/roster.stet](src/roster.stet).
+
+**Scenarios**
+
+- A scenario is refused exactly when it breaks one of the rules at the end of [src/scenario.stet](src/scenario.stet). Which item and fault the refusal names is only tested.
 
 **Agents**
 
-- No agent's talks overlap. Each talk is for a skill that you gave its agent, and starts in one of their shifts.
+- No agent's talks overlap. Each talk is for a skill that you gave its agent, and starts in one of their shifts. A call only leaves an agent at a second when one of its talks ends.
 - A call's talks have the skills on its route, in order. Each talk starts when that call's wait in that skill's line is answered, and its agent is one whom the rings admit after that wait. A line has as many answers as its skill has talks.
-- Waiting longer never leaves a caller with fewer agents. Asked for an agent, the routing finds one exactly when somebody is free, on shift and admitted by a ring. Nobody hangs up while there's such an agent for anyone in a line. Which agent it picks, and that it's asked at the first possible second, are only tested.
+- Waiting longer never leaves a caller with fewer agents. Asked for an agent, the routing finds one exactly when somebody is free, on shift and admitted by a ring. While there's such an agent for anyone in a line, nobody hangs up, time doesn't move on and the run doesn't end.
+- The agent who's picked has the highest level of those who could answer. The choice among equals, and among lines that want the same agent, is only tested.
 
 **Lines and callbacks**
 
@@ -94,6 +99,7 @@ These hold for every run that the library returns. The claims are in [callcenter
 
 - Every problem that you give has exactly one call that's marked as new, dialed at the time that you gave. So `by_problem` counts just the problems that you started in its period, and that equals the resolved, given up and open problems together.
 - A history's numbers of calls and abandoned calls match the calls on record. So do `called_again` and `ever_abandoned`.
+- A problem counts as resolved exactly when one of its calls fixed it. Whether any other is open or given up is only tested.
 
 **Abandoned calls**
 
@@ -103,10 +109,11 @@ These hold for every run that the library returns. The claims are in [callcenter
 
 ## What's only tested or checked
 
-- **When things happen, and how a call ends.** This covers the choice of agent and line, and the times of answers, transfers, offers, hang-ups and comebacks. The records are compared with a plain second-by-second model on 1,000 small scenarios that leave nothing to chance, 500 with chance, and four of 600 problems. With chance, the model uses the library's own draws. Long runs are compared with the Erlang A formula.
+- **When things happen, and how a call ends.** This covers the choice among equal agents and among lines, the lengths of talks, and the times of transfers, offers, hang-ups and comebacks. The records are compared with a plain second-by-second model on 1,300 small scenarios that leave nothing to chance, 500 with chance, and four of 600 problems. With chance, the model uses the library's own draws, so repeat demand is also checked by arithmetic. Long runs are compared with the Erlang A formula.
 - **The other figures.** Every figure is compared with a plain tally of the model's records, on the same scenarios.
 - **The random draws.** Tests check their distributions, that no two calls share their luck, and that no choice predicts another.
-- **Which scenarios are refused, and the C++ interface.** One test makes each of the library's allocations fail in turn, in a run of 5,000 problems, and expects `std::bad_alloc` with nothing leaked.
-- **That a run finishes.** The proofs say nothing of one that doesn't. The library checks its own indexes, sums and bookkeeping as it runs, and a failed check throws `std::runtime_error`. The proofs rely on these checks, which are made at each event: time never goes back, only a caller who's holding hangs up, an ended call isn't changed, and a caller who's answered does get an agent.
+- **Speed.** A test times a call as the numbers of skills, agents, levels, shifts and problems each grow.
+- **The C++ interface.** One test makes each of the library's allocations fail in turn, in a run of 5,000 problems, and expects `std::bad_alloc` with nothing leaked.
+- **That a run finishes.** The proofs say nothing of one that doesn't. The library checks its own indexes, sums and bookkeeping as it runs, and a failed check throws `std::runtime_error`. The proofs rely on these checks, which are made at each event: time never goes back, only a caller who's holding is offered a callback, an ended call isn't changed, and a caller who's answered does get an agent.
 
 `test/hosts.sh` builds and runs the C++ tests and the demo.

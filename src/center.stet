@@ -26,7 +26,8 @@ pub type Center {
   // The first calls still to come, latest first. Only the next one is among the timers, which keeps
   // that heap small.
   first_calls: List<Timer>,
-  // There's one for the first caller in each line, unless nobody will ever answer them.
+  // There's one for the first caller in each line, unless nobody will ever answer them. Those of
+  // callers who have left are dropped when they come up.
   openings: Heap<Opening> = Heap(),
   now: Int = 0,
 }
