@@ -10,6 +10,8 @@ using namespace callcenter;
 
 struct Sizes {
   int64_t skills = 4, agents = 1000, levels = 2, shifts = 1, problems = 20'000;
+  // The seconds between an agent's shifts. With none, they'd be joined into one stretch.
+  int64_t gap = 1;
 };
 
 // Demand is a little more than the agents can meet, so most lines have somebody waiting.
@@ -30,7 +32,7 @@ static Scenario crowded_center(Sizes sizes) {
       agent.abilities.push_back({skill % sizes.skills, int64_t(random() % sizes.levels)});
     }
     for (int64_t shift = 0; shift < sizes.shifts; shift++) {
-      agent.shifts.push_back({scenario.horizon * shift / sizes.shifts,
+      agent.shifts.push_back({scenario.horizon * shift / sizes.shifts + (shift > 0 ? sizes.gap : 0),
                               scenario.horizon * (shift + 1) / sizes.shifts});
     }
   }
@@ -73,7 +75,8 @@ int main() {
       keeps_pace("10,000 agents", crowded_center({.agents = 10'000})),
       keeps_pace("a level for each of 20,000 agents",
                  crowded_center({.agents = 20'000, .levels = 1'000'000})),
-      keeps_pace("20 shifts each", crowded_center({.shifts = 20})),
+      keeps_pace("20 separate shifts each", crowded_center({.shifts = 20})),
+      keeps_pace("20 shifts each, end to end", crowded_center({.shifts = 20, .gap = 0})),
       keeps_pace("ten times the problems", crowded_center({.problems = 200'000})),
       keeps_pace("every call in one second", outage),
   };
