@@ -59,7 +59,7 @@ int main() {
 
 Times are whole seconds from the start of the run, up to about 136 years. Things name each other by their positions in the scenario's lists. A scenario that makes no sense throws `InvalidScenario`, which names the item at fault. [src/scenario.stet](src/scenario.stet) describes every setting.
 
-- A **skill** has one line. Its *rings* say which levels of agent may answer after how long a wait, and it may offer callbacks. The longest-waiting caller who can be answered gets the free, eligible agent with the highest level, and among equals the one who has been idle longest. Each shift restarts that clock, so give unbroken hours as one shift.
+- A **skill** has one line. Its *rings* say which levels of agent may answer after how long a wait, and it may offer callbacks. The longest-waiting caller who can be answered gets the free, eligible agent with the highest level, and among equals the one who has been idle longest. That clock starts at the end of their last call or the start of their stretch of work, whichever is later. Shifts that touch or overlap are one stretch, so it doesn't matter how you cut up the same hours.
 - A **profile** is a kind of problem. It has a *route* of skills, with a transfer between each two, and says how patient its customers are and whether they come back. You have to give its `patience`, and nobody comes back unless `max_calls` is over 1.
 - A **problem** is one customer's first call. Their choices depend only on their profile, the seed and the problem's position, so you can change the staffing and meet the same customers. Add extra demand at the end of the list.
 
@@ -109,7 +109,7 @@ These hold for every run that the library returns. The claims are in [callcenter
 
 ## What's only tested or checked
 
-- **When things happen, and how a call ends.** This covers the choice among equal agents and among lines, the lengths of talks, and the times of transfers, offers, hang-ups and comebacks. The records are compared with a plain second-by-second model on 1,300 small scenarios that leave nothing to chance, 500 with chance, and four of 600 problems. With chance, the model uses the library's own draws, so repeat demand is also checked by arithmetic. Long runs are compared with the Erlang A formula.
+- **When things happen, and how a call ends.** This covers the choice among equal agents and among lines, the lengths of talks, and the times of transfers, offers, hang-ups and comebacks. The records are compared with a plain second-by-second model on 1,600 small scenarios that leave nothing to chance, 500 with chance, and four of 600 problems. With chance, the model uses the library's own draws, so repeat demand is also checked by arithmetic. Long runs are compared with the Erlang A formula.
 - **The other figures.** Every figure is compared with a plain tally of the model's records, on the same scenarios.
 - **The random draws.** Tests check their distributions, that no two calls share their luck, and that no choice predicts another.
 - **Speed.** A test times a call as the numbers of skills, agents, levels, shifts and problems each grow.

@@ -72,9 +72,8 @@ fn Timer.comes_after(self, opening: Opening) -> Bool {
   (opening.at, Int(Phase.answering), 0) < @order()
 }
 
-// The scenario has to be valid.
 pub fn Center.new(scenario: Scenario) -> Center {
-  proved require scenario.starts_every_problem()
+  proved require scenario.is_valid()
   claim identical(result.scenario, scenario)
   claim result.is_on_schedule() and result.ends_talks_on_time()
   claim result.is_consistent() and result.follows_routes() and result.is_watchful()

@@ -3,60 +3,66 @@
 import ./scenario { Shift }
 
 pub data Desk {
-  // These are in order both by start and by end, so that they can be searched.
-  shifts: List<Shift>,
+  // The unbroken stretches of work, in order, so that they can be searched.
+  stretches: List<Shift>,
   busy_until: Int = 0,
 }
 
-// The shifts may be in any order, and may overlap.
+// The shifts may be in any order. Those that touch or overlap become one stretch.
 pub fn Desk.new(shifts: [Shift]) -> Desk {
-  claim every shift in result.shifts { shifts.has(shift) }
-  claim is_in_order(result.shifts) and covers(result.shifts, shifts)
+  proved require every shift in shifts { shift.start < shift.end }
+  claim have_same_seconds(result.stretches, shifts) and are_apart(result.stretches)
   claim result.busy_until == 0
 
-  var ordered = List<Shift>()
+  var stretches = List<Shift>()
   by_start = shifts.sorted_by(each => each.start)
   for at, shift in by_start {
-    invariant is_in_order(ordered) and covers(ordered, by_start[..at])
-    invariant every kept in ordered { by_start[..at].has(kept) }
+    invariant have_same_seconds(stretches, by_start[..at]) and are_apart(stretches)
+    invariant every stretch in stretches {
+      every later in by_start[at..] { stretch.start <= later.start }
+    }
 
-    is_covered = ordered.last() is some(last) and shift.end <= last.end
-    if not is_covered { ordered.push(shift) }
+    if edit stretches.last() is some(last) and shift.start <= last.end {
+      last.end = max(last.end, shift.end)
+    } else {
+      stretches.push(shift)
+    }
   }
 
-  Desk { shifts: ordered }
+  Desk { stretches }
 }
 
 // Returns when the agent became free, or when they next will be, or none if their shifts are over.
 // The answer never moves earlier as time passes or as they take calls.
 pub fn Desk.free_from(self, now: Int) -> Int? {
   claim if result is some(from) and from <= now { @is_free(now) }
-  claim if is_in_order(@shifts) {
+  claim if are_apart(@stretches) {
     every second: Int {
       if now <= second and @is_free(second) { result is some(from) and from <= second }
     }
   }
 
   earliest = max(now, @busy_until)
-  shift = try @shifts.get(@shifts.partition_point(each => each.end <= earliest))
-  max(shift.start, @busy_until)
+  stretch = try @stretches.get(@stretches.partition_point(each => each.end <= earliest))
+  max(stretch.start, @busy_until)
 }
 
 pub spec fn Desk.is_free(self, now: Int) -> Bool {
-  @busy_until <= now and any shift in @shifts { shift.start <= now < shift.end }
+  @busy_until <= now and is_on_shift(@stretches, now)
 }
 
-pub spec fn is_in_order(shifts: [Shift]) -> Bool {
-  every later in 0..shifts.size {
-    every earlier in 0..later {
-      shifts[earlier].start <= shifts[later].start and shifts[earlier].end <= shifts[later].end
-    }
-  }
+pub spec fn is_on_shift(shifts: [Shift], second: Int) -> Bool {
+  any shift in shifts { shift.start <= second < shift.end }
 }
 
-// Each of the given shifts lies within one of those that were kept.
-pub spec fn covers(kept: [Shift], given: [Shift]) -> Bool {
-  every inner in given {
-    any outer in kept { outer.start <= inner.start and inner.end <= outer.end }
+pub spec fn have_same_seconds(a: [Shift], b: [Shift]) -> Bool {
+  every second: Int { is_on_shift(a, second) == is_on_shift(b, second) }
+}
+
+// None is empty, and each starts at least a second after those before it have ended.
+pub spec fn are_apart(stretches: [Shift]) -> Bool {
+  every later, stretch in stretches {
+    stretch.start < stretch.end
+      and every earlier in 0..later { stretches[earlier].end < stretch.start }
   }
 }

@@ -1,6 +1,6 @@
 // Gives calls to agents, and keeps the record of who talked to whom.
 
-import ./desk { Desk, covers, is_in_order }
+import ./desk { Desk, are_apart, have_same_seconds }
 import ./routing {
   Pool, admits, has_every_pool, has_skill, is_above, is_admitted_after, is_eligible, level_of,
   opens_in_order, pools_for,
@@ -25,12 +25,9 @@ pub type Roster {
   claim every talk in @talks { is_skilled_and_on_shift(talk, @agents) }
   claim @desks.size == @agents.size
   claim every talk in @talks { talk.end <= @desks[talk.agent].busy_until }
-  claim every agent, desk in @desks {
-    every shift in desk.shifts { @agents[agent].shifts.has(shift) }
-  }
   claim @pools_by_skill.size == @skills.size
   claim every agent, desk in @desks {
-    is_in_order(desk.shifts) and covers(desk.shifts, @agents[agent].shifts)
+    are_apart(desk.stretches) and have_same_seconds(desk.stretches, @agents[agent].shifts)
   }
   claim every agent, desk in @desks {
     desk.busy_until == 0
@@ -113,6 +110,7 @@ proof fn better_agents_are_pooled_no_later(roster: Roster, skill: Int, index: In
 }
 
 pub fn Roster.new(skills: [Skill], agents: [Agent]) -> Roster {
+  proved require every agent in agents { agent.is_valid(skills.size) }
   claim result.agents == agents and result.skills == skills and result.talks.is_empty()
 
   Roster {

@@ -1,6 +1,6 @@
 // Finds the agent for a caller, among those whom the caller's wait has made eligible.
 
-import ./desk { Desk, is_in_order }
+import ./desk { Desk, are_apart }
 import ./scenario { Agent, Ring }
 
 // Says whether the rings let this agent answer a caller who has waited this long in a skill's line.
@@ -47,7 +47,7 @@ pub data Pool {
   away: Heap<Member>,
 }
 
-// `free_from` may be out of date, since the agent may have taken a call or ended a shift. It's
+// `free_from` may be out of date, since the agent may have taken a call or ended a stretch. It's
 // never too late, so only the member on top of a heap needs to be corrected.
 pub data Member { agent: Int, level: Int, free_from: Int }
 
@@ -208,7 +208,7 @@ fn level_in(skill: Int, agent: Agent) -> Int? {
 // Returns the free member with the highest level, and among equals the one who has been free the
 // longest. If nobody is free, then nobody will be before the result's `free_from`.
 pub fn Pool.first_free(edit self, desks: [Desk], now: Int) -> Member? {
-  proved require @is_ordered() and every desk in desks { is_in_order(desk.shifts) }
+  proved require @is_ordered() and every desk in desks { are_apart(desk.stretches) }
   claim if result is some(first) { (old self).has(first.agent, first.level) }
   claim if result is some(first) and first.free_from <= now { desks[first.agent].is_free(now) }
   claim every agent: Int {

@@ -56,7 +56,8 @@ pub data Agent { abilities: List<Ability>, shifts: List<Shift> }
 // A skill that an agent has. A higher level is better.
 pub data Ability { skill: Int, level: Int }
 
-// An agent takes calls from `start` up to, but not including, `end`.
+// An agent takes calls from `start` up to, but not including, `end`. Their shifts that touch or
+// overlap are one stretch of work.
 pub data Shift { start: Int, end: Int }
 
 // One underlying problem, which one customer has.

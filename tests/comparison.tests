@@ -2,6 +2,7 @@ import random
 import /callcenter { Run, simulate_center }
 import /src/customer { Script }
 import /src/figures { Period }
+import /src/scenario { Shift }
 import ./model { Model, certain_script }
 import ./tally { tally_calls, tally_line, tally_problems }
 import ./worlds { left_to_chance, outage_world, small_world }
@@ -56,6 +57,21 @@ test "the library agrees with the plain model, when many levels share a ring" {
 
   for edit skill in scenario.skills {
     for edit ring in skill.rings { ring.min_level = levels[rng.below(levels.size)] }
+  }
+
+  expect_agreement(Model.of(scenario, certain_script))
+}
+
+test "the library agrees with the plain model, when shifts just touch or just miss each other" {
+  var scenario = small_world(u64(each(0..300)))
+  var rng = random.stream(scenario.seed, 4)
+  for edit agent in scenario.agents {
+    agent.shifts = List.filled_by(10, piece => Shift {
+      start: 8 * piece + rng.below(2),
+      end: 8 * piece + rng.between(8, 9),
+    })
+
+    rng.shuffle(edit agent.shifts)
   }
 
   expect_agreement(Model.of(scenario, certain_script))

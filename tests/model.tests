@@ -8,7 +8,7 @@ import /src/customer { Script, Stage }
 import /src/ledger { Call, History, Outcome, Reason }
 import /src/line { Wait }
 import /src/roster { Talk }
-import /src/scenario { Comeback, Profile, Scenario, Spread }
+import /src/scenario { Agent, Comeback, Profile, Scenario, Spread }
 
 pub type Model {
   pub scenario: Scenario,
@@ -118,6 +118,10 @@ fn Model.waiting(self) -> List<Int> {
     .sorted_by(index => (@waits[index].1.joined_at, @waits[index].1.call))
 }
 
+fn works_at(agent: Agent, second: Int) -> Bool {
+  agent.shifts.any(shift => shift.start <= second < shift.end)
+}
+
 fn Model.best_agent(self, skill: Int, waited: Int, now: Int) -> Int? {
   var ranked = List<(Int, Int, Int)>()
   for index, agent in @scenario.agents {
@@ -125,8 +129,9 @@ fn Model.best_agent(self, skill: Int, waited: Int, now: Int) -> Int? {
     rings = @scenario.skills[skill].rings
     if not rings.any(ring => waited >= ring.after and level >= ring.min_level) { continue }
 
-    shifts = agent.shifts.filter(shift => shift.start <= now < shift.end)
-    var free_since = shifts.map(shift => shift.start).min() else continue
+    if not works_at(agent, now) { continue }
+    var free_since = now
+    while works_at(agent, free_since - 1) { free_since -= 1 }
     for talk in @talks {
       if talk.agent == index { free_since = max(free_since, talk.end) }
     }
