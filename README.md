@@ -86,6 +86,7 @@ These hold for every run that the library returns. The claims are in [callcenter
 
 - No agent's talks overlap. Each talk is for a skill that you gave its agent, and starts in one of their shifts. A call only leaves an agent at a second when one of its talks ends.
 - A call's talks have the skills on its route, in order. Each talk starts when that call's wait in that skill's line is answered, and its agent is one whom the rings admit after that wait. A line has as many answers as its skill has talks.
+- An agent's stretches cover exactly the seconds of the shifts that you gave, and are the same however you cut those seconds into shifts. A free agent's idle time goes back to their last second on a call or off work. These claims are in [src/desk.stet](src/desk.stet). That the whole run is then the same is only tested.
 - Waiting longer never leaves a caller with fewer agents. Asked for an agent, the routing finds one exactly when somebody is free, on shift and admitted by a ring. While there's such an agent for anyone in a line, nobody hangs up, time doesn't move on and the run doesn't end.
 - The agent who's picked has the highest level of those who could answer. The choice among equals, and among lines that want the same agent, is only tested.
 
@@ -110,6 +111,7 @@ These hold for every run that the library returns. The claims are in [callcenter
 ## What's only tested or checked
 
 - **When things happen, and how a call ends.** This covers the choice among equal agents and among lines, the lengths of talks, and the times of transfers, offers, hang-ups and comebacks. The records are compared with a plain second-by-second model on 1,600 small scenarios that leave nothing to chance, 500 with chance, and four of 600 problems. With chance, the model uses the library's own draws, so repeat demand is also checked by arithmetic. Long runs are compared with the Erlang A formula.
+- **How shifts are cut.** 300 scenarios give the same records when their shifts are cut into shuffled pieces that touch, overlap or repeat.
 - **The other figures.** Every figure is compared with a plain tally of the model's records, on the same scenarios.
 - **The random draws.** Tests check their distributions, that no two calls share their luck, and that no choice predicts another.
 - **Speed.** A test times a call as the numbers of skills, agents, levels, shifts and problems each grow.

@@ -42,6 +42,11 @@ pub fn Desk.free_from(self, now: Int) -> Int? {
     }
   }
 
+  // An agent has been idle since the last second when they were on a call or off work.
+  claim if are_apart(@stretches) and result is some(from) and from <= now {
+    not @is_free(from - 1) and every second in from..=now { @is_free(second) }
+  }
+
   earliest = max(now, @busy_until)
   stretch = try @stretches.get(@stretches.partition_point(each => each.end <= earliest))
   max(stretch.start, @busy_until)
@@ -64,5 +69,42 @@ pub spec fn are_apart(stretches: [Shift]) -> Bool {
   every later, stretch in stretches {
     stretch.start < stretch.end
       and every earlier in 0..later { stretches[earlier].end < stretch.start }
+  }
+}
+
+// A desk is all that a run keeps of an agent's shifts, and it can't tell how they were cut.
+pub proof fn same_seconds_give_the_same_desk(a: [Shift], b: [Shift]) {
+  require every shift in a { shift.start < shift.end }
+  require every shift in b { shift.start < shift.end }
+  require have_same_seconds(a, b)
+  claim Desk(a) == Desk(b)
+
+  same_seconds_give_the_same_stretches(Desk(a).stretches, Desk(b).stretches)
+}
+
+proof fn same_seconds_give_the_same_stretches(a: [Shift], b: [Shift]) {
+  require are_apart(a) and are_apart(b) and have_same_seconds(a, b)
+  claim a == b
+
+  if a.size > 0 {
+    prove is_on_shift(a, a[0].start) and not is_on_shift(a, a[0].end)
+  }
+
+  if b.size > 0 {
+    prove is_on_shift(b, b[0].start) and not is_on_shift(b, b[0].end)
+  }
+
+  if a.size > 0 and b.size > 0 {
+    prove a[0].start == b[0].start
+    prove a[0].end == b[0].end
+    prove every second: Int {
+      is_on_shift(a[1..], second) == (second > a[0].end and is_on_shift(a, second))
+    }
+
+    prove every second: Int {
+      is_on_shift(b[1..], second) == (second > b[0].end and is_on_shift(b, second))
+    }
+
+    same_seconds_give_the_same_stretches(a[1..], b[1..])
   }
 }
