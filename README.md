@@ -67,7 +67,7 @@ Times are whole seconds from the start of the run, up to about 136 years. Things
 |-|-|
 | `by_call(period, target_wait)` | The calls dialed in the period: first or repeat, how they ended, and their waits. The service level is `served_in_time / offered`, so abandoned calls count against it. |
 | `by_problem(period)` | The problems that first called in the period: resolved, given up or open, and the calls that they caused. |
-| `by_line(skill, period, target_wait)` | One skill's waits, including transfers into it. |
+| `by_line(skill, period, target_wait)` | One skill's waits, including transfers into it. A callback that nobody picks up is in `answered`, but never in `answered_in_time`, and its record in `waits(skill)` has `missed_callback` set. |
 | `calls()`, `histories()`, `talks()`, `waits(skill)` | Every call, problem, talk and wait, for your own dashboards. These point into the `Run`, so keep it in a variable while you read them. |
 
 [src/figures.stet](src/figures.stet) describes every figure. Calls and problems that the horizon cuts off are counted as in progress or open.

@@ -6,7 +6,9 @@ import ./src/agreement {
   has_one_wait_per_step, talks_answer_waits, talks_have_needed_skills, waits_from_dialing,
 }
 import ./src/center { Center }
-import ./src/figures { CallFigures, LineFigures, Period, ProblemFigures, dialed_in, joined_in }
+import ./src/figures {
+  CallFigures, LineFigures, Period, ProblemFigures, dialed_in, in_time_count, joined_in,
+}
 import ./src/ledger { Call, History, Ledger, is_each_counted_once }
 import ./src/line { Line, Wait, is_in_joining_order, is_served_in_turn, no_callback_is_dropped }
 import ./src/roster { Roster, Talk, is_one_at_a_time, is_skilled_and_on_shift }
@@ -115,6 +117,12 @@ export fn Run.by_line(self, skill: Int, period: Period, target_wait: Int) -> Lin
   claim (result is none) == (@waits(skill) is none)
   claim if result is some(figures) and @waits(skill) is some(waits) {
     figures.accounts_for(waits.filter(wait => period.has(wait.joined_at)))
+  }
+
+  // A dashboard can work this figure out from the waits.
+  claim if result is some(figures) and @waits(skill) is some(waits) {
+    figures.answered_in_time
+      == in_time_count(waits.filter(wait => period.has(wait.joined_at)), target_wait)
   }
 
   LineFigures.of(joined_in(try @waits(skill), period), target_wait, @horizon)

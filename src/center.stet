@@ -279,11 +279,12 @@ fn Center.answer(edit self, skill: Int, wait: Wait) {
   claim if (old self).is_watchful_except(skill) { @is_watchful() }
 
   stage = @caller(wait.call).stage()
-  @lines[skill].answer_first(@now)
+  missed_callback = wait.offer is :accepted and stage.misses_callback
+  @lines[skill].answer_first(@now, missed_callback)
   @watch_front(skill)
   prove if (old self).is_watchful_except(skill) { @is_watchful() }
 
-  if wait.offer is :accepted and stage.misses_callback {
+  if missed_callback {
     rule = @scenario.skills[skill].callback else panic("only a line with a rule offers callbacks")
     @occupy_agent(skill, wait, rule.no_answer_seconds, :rings_out(wait.call))
   } else {

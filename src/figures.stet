@@ -150,6 +150,7 @@ pub data LineFigures {
   answered: Int,
   abandoned: Int,
   still_waiting: Int,
+  // The waits that were answered within the target, except those whose callback wasn't picked up.
   answered_in_time: Int,
   callbacks_offered: Int,
   callbacks_accepted: Int,
@@ -167,6 +168,7 @@ pub fn joined_in(waits: [Wait], period: Period) -> [Wait] {
 
 pub fn LineFigures.of(waits: [Wait], target_wait: Int, horizon: Int) -> LineFigures {
   claim result.accounts_for(waits)
+  claim result.answered_in_time == in_time_count(waits, target_wait)
 
   LineFigures {
     joined: waits.size,
@@ -190,6 +192,15 @@ pub spec fn LineFigures.accounts_for(self, waits: [Wait]) -> Bool {
     and @callbacks_accepted <= @callbacks_offered <= @joined
 }
 
+pub spec fn in_time_count(waits: [Wait], target_wait: Int) -> Int {
+  waits.count(
+    wait => wait.status is :answered(at)
+      and at <= wait.joined_at + target_wait
+      and not wait.missed_callback
+  )
+}
+
 fn is_answered_in_time(wait: Wait, target_wait: Int) -> Bool {
+  if wait.missed_callback { return false }
   wait.status is :answered(at) and at - wait.joined_at <= target_wait
 }

@@ -3,12 +3,19 @@
 // A callback is only a mark on a wait. There's no second queue, so there's no place to lose.
 
 // One call's time in one line.
-pub data Wait { call: Int, joined_at: Int, offer: Offer, status: WaitStatus }
+pub data Wait {
+  call: Int,
+  joined_at: Int,
+  offer: Offer,
+  // Its callback was dialed and not picked up, though it may still be ringing at the horizon.
+  missed_callback: Bool = false,
+  status: WaitStatus,
+}
 
 // What came of offering a callback.
 pub type Offer = not_offered | declined | accepted
 
-// The number is when it happened. A callback is answered when an agent dials it.
+// The number is when it happened. A callback is answered when an agent dials it, picked up or not.
 pub type WaitStatus = waiting | answered(Int) | abandoned(Int)
 
 pub fn Wait.left_at(self) -> Int? {
@@ -98,14 +105,16 @@ pub fn Line.record_offer(edit self, place: Int, offer: Offer) {
   @waits[place].offer = offer
 }
 
-pub fn Line.answer_first(edit self, now: Int) {
+pub fn Line.answer_first(edit self, now: Int, missed_callback: Bool) {
   require @first() is not none and now >= @latest
   claim @waits == (old @waits).with_item_at(old @front, Wait {
     ..(old @waits)[old @front],
+    missed_callback,
     status: :answered(now),
   })
 
   @latest = now
+  @waits[@front].missed_callback = missed_callback
   @waits[@front].status = :answered(now)
   @front = first_waiting(@waits, @front)
 }

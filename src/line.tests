@@ -11,7 +11,7 @@ test "a callback is answered after those ahead of it, and before those behind" {
 
   for call in 0..3 {
     expect line.first()?.call == call
-    line.answer_first(10 + call)
+    line.answer_first(10 + call, missed_callback: false)
   }
 
   expect line.first() is none

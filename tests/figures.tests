@@ -1,4 +1,4 @@
-import /callcenter { simulate_center }
+import /callcenter { Run, simulate_center }
 import /src/figures { CallFigures, LineFigures, Period, ProblemFigures }
 import /src/samples { agent_with, one_desk, open_skill }
 import /src/scenario { CallbackRule, Comeback, Profile, Scenario, Step }
@@ -126,6 +126,76 @@ test "a transfer counts in its second line from when it joins" {
   run = simulate_center(worked_example())
   expect run.by_line(1, Period { from: 0, until: 400 }, 20)?.joined == 0
   expect run.by_line(1, Period { from: 400, until: 401 }, 20)?.abandoned == 1
+}
+
+// One agent, and customers who accept a callback after 10 seconds and then miss it.
+fn missing_callbacks(first_calls: [Int]) -> Scenario {
+  var scenario = one_desk(first_calls)
+  scenario.skills[0].callback = CallbackRule { offer_after: 10, no_answer_seconds: 30 }
+  scenario.profiles[0].patience = :fixed(600)
+  scenario.profiles[0].accept_callback_chance = 1.0
+  scenario.profiles[0].miss_callback_chance = 1.0
+  scenario
+}
+
+fn marks(run: Run) -> List<Bool> {
+  (run.waits(0) else panic("every skill has a line")).map(wait => wait.missed_callback)
+}
+
+fn line_figures(run: Run) -> LineFigures {
+  run.by_line(0, whole_run, 120) else panic("every skill has a line")
+}
+
+test "a callback that nobody picks up is answered, but not in time" {
+  run = simulate_center(missing_callbacks([0, 0]))
+  expect run.waits(0)?.map(wait => wait.status) == [:answered(0), :answered(100)]
+  expect marks(run) == [false, true]
+
+  line = line_figures(run)
+  expect (line.joined, line.answered, line.answered_in_time, line.total_wait) == (2, 2, 1, 100)
+
+  calls = run.by_call(whole_run, 120)
+  expect (calls.served_in_time, calls.missed_callbacks, calls.total_wait) == (1, 1, 130)
+}
+
+test "a callback that's picked up may be in time" {
+  var scenario = missing_callbacks([0, 0])
+  scenario.profiles[0].miss_callback_chance = 0.0
+  run = simulate_center(scenario)
+  expect marks(run) == [false, false]
+  expect line_figures(run).answered_in_time == 2
+}
+
+test "a callback that's still ringing at the horizon isn't in time" {
+  run = simulate_center(Scenario { ..missing_callbacks([0, 0]), horizon: 110 })
+  expect marks(run) == [false, true]
+
+  line = line_figures(run)
+  expect (line.answered, line.answered_in_time) == (2, 1)
+
+  calls = run.by_call(whole_run, 120)
+  expect (calls.in_progress, calls.missed_callbacks) == (1, 0)
+}
+
+test "a callback that hasn't been dialed by the horizon hasn't been missed" {
+  run = simulate_center(Scenario { ..missing_callbacks([0, 0]), horizon: 100 })
+  expect marks(run) == [false, false]
+  expect line_figures(run).still_waiting == 1
+}
+
+test "a missed callback leaves its call's earlier wait in time, even in the same line" {
+  var scenario = missing_callbacks([0, 50])
+  scenario.profiles.push(Profile { ..scenario.profiles[0], accept_callback_chance: 0.0 })
+  scenario.problems[1].profile = 1
+  scenario.profiles[0].route.push(Step { skill: 0, talk: :fixed(100) })
+
+  run = simulate_center(scenario)
+  expect run.waits(0)?.map(wait => (wait.joined_at, wait.status))
+    == [(0, :answered(0)), (50, :answered(100)), (100, :answered(200))]
+  expect marks(run) == [false, false, true]
+
+  line = line_figures(run)
+  expect (line.joined, line.answered, line.answered_in_time, line.total_wait) == (3, 3, 2, 150)
 }
 
 // The model has to borrow the library's draws for a run like this, and arithmetic doesn't.

@@ -150,6 +150,7 @@ fn Model.try_to_answer(edit self, index: Int, now: Int) {
   var length = @stage(wait.call).talk
   if wait.offer is :accepted and @stage(wait.call).misses_callback {
     @missed.add(wait.call)
+    @waits[index].1.missed_callback = true
     length = @scenario.skills[skill].callback?.no_answer_seconds else panic("no rule")
   } else if @calls[wait.call].transfers == 0 {
     @calls[wait.call].answered_at = now

@@ -126,7 +126,8 @@ pub fn tally_line(model: Model, skill: Int, period: Period, target_wait: Int) ->
       :answered(at) => {
         figures.answered += 1
         figures.total_wait += at - wait.joined_at
-        if at <= wait.joined_at + target_wait { figures.answered_in_time += 1 }
+        is_picked_up = not wait.missed_callback
+        if is_picked_up and at <= wait.joined_at + target_wait { figures.answered_in_time += 1 }
       }
     }
   }

@@ -73,6 +73,19 @@ static void each_argument_of_a_question_counts() {
   }
 }
 
+static void a_dashboard_can_leave_out_a_missed_callback_as_by_line_does() {
+  const Run run(worked_example());
+  int64_t in_time = 0;
+  for (const Wait &wait : run.waits(0)) {
+    EXPECT(wait.missed_callback == (wait.call == 2));
+    in_time += wait.status.kind == callcenter_WaitStatus_answered && !wait.missed_callback &&
+               wait.status.answered - wait.joined_at <= 300;
+  }
+
+  const LineFigures line = run.by_line(0, {0, 1000}, 300);
+  EXPECT(line.answered == 4 && line.answered_in_time == 3 && in_time == 3);
+}
+
 // A spread of no known kind fails a check as it enters the library.
 static void a_failed_check_throws_and_spares_the_other_runs() {
   Scenario scenario = worked_example();
@@ -213,6 +226,7 @@ static void a_seed_repeats_its_run_even_beside_other_threads() {
 int main() {
   every_setting_and_record_crosses_the_interface();
   each_argument_of_a_question_counts();
+  a_dashboard_can_leave_out_a_missed_callback_as_by_line_does();
   a_failed_check_throws_and_spares_the_other_runs();
   a_bad_scenario_throws_and_names_the_item();
   a_profile_has_to_give_its_patience();
