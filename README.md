@@ -95,6 +95,7 @@ These hold for every run that the library returns. The claims are in [callcenter
 - A line is in the order that its callers joined. Nobody in it is answered until everyone ahead of them has been answered or has hung up.
 - A call has one wait for the first step of its route and one for each transfer, each in that step's line, whether or not it takes a callback. Its first line has a wait that dates from when it was dialed. When a transfer joins its line is only tested.
 - No operation on a line removes, moves or restarts a wait. A caller who accepts a callback never hangs up in that line.
+- `answered_in_time` counts exactly the period's waits that were answered within the target and aren't marked `missed_callback`. Only a callback that was accepted and dialed is marked. Every call that ended as a missed callback has a marked wait, and no call that ended otherwise has one. That a callback still ringing at the horizon is marked, and that its call's earlier waits aren't, is only tested.
 
 **Problems**
 

@@ -3,14 +3,18 @@
 import ./src/agreement {
   counts_every_problem, every_problem_is_counted, first_calls_are_on_time,
   hang_ups_are_abandoned_calls, has_one_new_call_each, has_one_talk_per_answer,
-  has_one_wait_per_step, talks_answer_waits, talks_have_needed_skills, waits_from_dialing,
+  has_one_wait_per_step, missed_callbacks_are_marked, talks_answer_waits, talks_have_needed_skills,
+  waits_from_dialing,
 }
 import ./src/center { Center }
 import ./src/figures {
   CallFigures, LineFigures, Period, ProblemFigures, dialed_in, in_time_count, joined_in,
 }
 import ./src/ledger { Call, History, Ledger, is_each_counted_once }
-import ./src/line { Line, Wait, is_in_joining_order, is_served_in_turn, no_callback_is_dropped }
+import ./src/line {
+  Line, Wait, is_in_joining_order, is_served_in_turn, no_callback_is_dropped,
+  only_dialed_callbacks_are_missed,
+}
 import ./src/roster { Roster, Talk, is_one_at_a_time, is_skilled_and_on_shift }
 import ./src/scenario { Scenario }
 import ./src/validation { Invalid, validate }
@@ -39,6 +43,7 @@ export fn simulate_center(scenario: Scenario) -> Run fails Invalid {
       and has_one_wait_per_step(result.lines, result.calls(), scenario)
       and waits_from_dialing(result.lines, result.calls(), scenario)
       and hang_ups_are_abandoned_calls(result.lines, result.calls())
+      and missed_callbacks_are_marked(result.lines, result.calls())
   }
 
   // The calls agree with the problems that were given.
@@ -55,6 +60,7 @@ export fn simulate_center(scenario: Scenario) -> Run fails Invalid {
     invariant identical(center.scenario, scenario)
     invariant center.is_on_schedule() and center.is_consistent() and center.follows_routes()
     invariant center.is_watchful() and center.ends_talks_on_time()
+    invariant center.marks_missed_callbacks()
   }
 
   proof every_problem_is_counted(center.ledger.calls, scenario.problems)
@@ -156,6 +162,7 @@ export fn Run.waits(self, skill: Int) -> [Wait]? {
   claim if result is some(waits) { waits == @lines[skill].waits }
   claim if result is some(waits) { is_in_joining_order(waits) }
   claim if result is some(waits) { is_served_in_turn(waits) and no_callback_is_dropped(waits) }
+  claim if result is some(waits) { only_dialed_callbacks_are_missed(waits) }
 
   (try @lines.get(skill)).waits
 }

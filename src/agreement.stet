@@ -23,6 +23,28 @@ pub spec fn hang_ups_are_abandoned_calls(lines: [Line], calls: [Call]) -> Bool {
 
 pub spec fn hang_ups(line: Line) -> Int { line.waits.count(wait => wait.status is :abandoned(_)) }
 
+// A call that ended as a missed callback has a wait that says so. Any other call that has such a
+// wait is still in progress.
+pub spec fn missed_callbacks_are_marked(lines: [Line], calls: [Call]) -> Bool {
+  (every index, call in calls {
+    if call.outcome is :missed_callback { has_missed_callback(lines, index) }
+  })
+    and every line in lines {
+      every wait in line.waits {
+        if wait.missed_callback {
+          0 <= wait.call < calls.size
+            and calls[wait.call].outcome is :missed_callback | :in_progress
+        }
+      }
+    }
+}
+
+pub spec fn has_missed_callback(lines: [Line], call: Int) -> Bool {
+  any line in lines {
+    any wait in line.waits { wait.call == call and wait.missed_callback }
+  }
+}
+
 // A call has one wait for each step of its route that it has reached, in that step's line. So
 // accepting a callback neither adds a wait nor takes one away.
 pub spec fn has_one_wait_per_step(lines: [Line], calls: [Call], scenario: Scenario) -> Bool {

@@ -3,9 +3,9 @@
 part invariants
 
 import ./agreement {
-  first_calls_are_on_time, hang_ups, hang_ups_are_abandoned_calls, has_one_talk_per_answer,
-  has_one_wait_per_step, leaves_nobody_waiting, talks_answer_waits, talks_have_needed_skills,
-  talks_of, visits, waits_from_dialing, waits_of,
+  first_calls_are_on_time, hang_ups, hang_ups_are_abandoned_calls, has_missed_callback,
+  has_one_talk_per_answer, has_one_wait_per_step, leaves_nobody_waiting, talks_answer_waits,
+  talks_have_needed_skills, talks_of, visits, waits_from_dialing, waits_of,
 }
 import ./customer { Script, Stage }
 import ./ledger { Call, Ledger, Outcome }
@@ -77,6 +77,7 @@ pub fn Center.new(scenario: Scenario) -> Center {
   claim identical(result.scenario, scenario)
   claim result.is_on_schedule() and result.ends_talks_on_time()
   claim result.is_consistent() and result.follows_routes() and result.is_watchful()
+  claim result.marks_missed_callbacks()
 
   var first_calls = List<Timer>()
   for index, problem in scenario.problems {
@@ -120,6 +121,7 @@ pub fn Center.advance(edit self) -> Bool {
   proved require @ends_talks_on_time()
   claim @is_consistent() and @is_watchful()
   claim if (old self).follows_routes() { @follows_routes() }
+  claim if (old self).marks_missed_callbacks() { @marks_missed_callbacks() }
   claim identical(@scenario, old @scenario)
   claim result or every history in @ledger.histories { history.calls > 0 }
 
@@ -161,6 +163,7 @@ fn Center.try_opening(edit self) {
   proved require @is_consistent() and @is_watchful()
   claim @is_consistent()
   claim if (old self).follows_routes() { @follows_routes() }
+  claim if (old self).marks_missed_callbacks() { @marks_missed_callbacks() }
   claim @is_watchful()
 
   opening = @openings.pop(opens_sooner) else panic("there's an opening to try")
@@ -196,8 +199,10 @@ fn Center.dial(edit self, problem: Int) {
   claim @is_on_schedule()
   claim @is_consistent()
   claim if (old self).follows_routes() { @follows_routes() }
+  claim if (old self).marks_missed_callbacks() { @marks_missed_callbacks() }
   claim if (old self).is_watchful() { @is_watchful() }
 
+  prove every timer in @first_calls { timer.event is :dials(_) }
   call = @ledger.dial(problem, @now)
   attempt = @ledger.calls[call].attempt
   prove (attempt == 1) == ((old @ledger).histories[problem].calls == 0)
@@ -236,6 +241,10 @@ fn Center.dial(edit self, problem: Int) {
   prove @ends_only_talks()
   prove @lines.sum(line => hang_ups(line)) == (old @lines).sum(line => hang_ups(line))
   prove hang_ups_are_abandoned_calls(@lines, @ledger.calls)
+  prove every other: Int { @is_ringing(other) == (old self).is_ringing(other) }
+  prove every timer in @timers.items() {
+    if timer.event is :talk_ends(_) | :rings_out(_) { (old @timers).items().has(timer) }
+  }
 }
 
 fn Center.join_line(edit self, hold: Hold, stage: Stage) -> Int {
@@ -261,6 +270,7 @@ fn Center.offer_callback(edit self, call: Int) {
   proved require @is_consistent()
   claim @is_consistent()
   claim if (old self).follows_routes() { @follows_routes() }
+  claim if (old self).marks_missed_callbacks() { @marks_missed_callbacks() }
   claim if (old self).is_watchful() { @is_watchful() }
 
   caller = @caller(call)
@@ -276,13 +286,19 @@ fn Center.answer(edit self, skill: Int, wait: Wait) {
   proved require @is_consistent() and @lines.get(skill)?.first() == wait
   claim @is_consistent()
   claim if (old self).follows_routes() { @follows_routes() }
+  claim if (old self).marks_missed_callbacks() { @marks_missed_callbacks() }
   claim if (old self).is_watchful_except(skill) { @is_watchful() }
 
+  proof no_timer_ends(@timers.items(), wait.call)
   stage = @caller(wait.call).stage()
   missed_callback = wait.offer is :accepted and stage.misses_callback
   @lines[skill].answer_first(@now, missed_callback)
   @watch_front(skill)
   prove if (old self).is_watchful_except(skill) { @is_watchful() }
+  prove every other: Int {
+    @is_ringing(other)
+      == if other == wait.call { missed_callback } else { (old self).is_ringing(other) }
+  }
 
   if missed_callback {
     rule = @scenario.skills[skill].callback else panic("only a line with a rule offers callbacks")
@@ -306,6 +322,10 @@ fn Center.finish_talk(edit self, call: Int) {
   proved require @is_consistent() and @is_leaving_agent(call)
   claim @is_consistent()
   claim if (old self).follows_routes() { @follows_routes() }
+  claim if (old self).marks_missed_callbacks() and not (old self).is_ringing(call) {
+    @marks_missed_callbacks()
+  }
+
   claim if (old self).is_watchful() { @is_watchful() }
 
   caller = @caller(call)
@@ -352,6 +372,10 @@ fn Center.give_up_callback(edit self, call: Int) {
   proved require @is_consistent() and @is_leaving_agent(call)
   claim @is_consistent()
   claim if (old self).follows_routes() { @follows_routes() }
+  claim if (old self).marks_missed_callbacks() and (old self).is_ringing(call) {
+    @marks_missed_callbacks()
+  }
+
   claim if (old self).is_watchful() { @is_watchful() }
 
   @end_call(call, :missed_callback)
@@ -367,6 +391,7 @@ fn Center.hang_up(edit self, call: Int) {
   proved require @is_consistent()
   claim @is_consistent()
   claim if (old self).follows_routes() { @follows_routes() }
+  claim if (old self).marks_missed_callbacks() { @marks_missed_callbacks() }
   claim if (old self).is_watchful() { @is_watchful() }
 
   caller = @caller(call)

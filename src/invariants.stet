@@ -163,6 +163,33 @@ spec fn has_talk_ending(talks: [Talk], call: Int, second: Int) -> Bool {
   any talk in talks { talk.call == call and talk.end == second }
 }
 
+// A call with an agent will ring out exactly when its wait is marked. Any other marked wait belongs
+// to a call that has rung out, and each of those calls has one.
+pub spec fn Center.marks_missed_callbacks(self) -> Bool {
+  (every timer in @timers.items() {
+    if timer.event is :talk_ends(call) | :rings_out(call) {
+      @is_ringing(call) == (timer.event is :rings_out(_))
+    }
+  })
+    and (every index, call in @ledger.calls {
+      if call.outcome is :missed_callback { has_missed_callback(@lines, index) }
+    })
+    and every skill, line in @lines {
+      every place, wait in line.waits {
+        if wait.missed_callback {
+          @ledger.calls.get(wait.call)?.outcome == :missed_callback
+            or (@callers.get(wait.call) is some(caller)
+              and caller.place == place
+              and caller.script.stages.get(caller.step)?.skill == skill)
+        }
+      }
+    }
+}
+
+spec fn Center.is_ringing(self, call: Int) -> Bool {
+  @callers.get(call) is some(caller) and caller.wait(@lines) is some(wait) and wait.missed_callback
+}
+
 // An agent is talking to them, or is calling them back.
 spec fn Center.is_with_agent(self, call: Int) -> Bool {
   @callers.get(call) is some(caller)
@@ -177,6 +204,13 @@ spec fn Center.is_leaving_agent(self, call: Int) -> Bool {
 
 spec fn endings_for(timers: [Timer], call: Int) -> Int {
   timers.count(timer => timer.event is :talk_ends(ending) | :rings_out(ending) and ending == call)
+}
+
+proof fn no_timer_ends(timers: [Timer], call: Int) {
+  require endings_for(timers, call) == 0
+  claim every timer in timers {
+    if timer.event is :talk_ends(ending) | :rings_out(ending) { ending != call }
+  }
 }
 
 spec fn have_same_endings(before: [Timer], after: [Timer]) -> Bool {

@@ -33,6 +33,7 @@ pub type Line {
 }
   claim is_served_in_turn(@waits)
   claim no_callback_is_dropped(@waits)
+  claim only_dialed_callbacks_are_missed(@waits)
   claim is_in_joining_order(@waits)
   claim every method { keeps_places(old @waits, @waits) }
   claim @front <= @waits.size
@@ -56,6 +57,12 @@ pub spec fn is_served_in_turn(waits: [Wait]) -> Bool {
 pub spec fn no_callback_is_dropped(waits: [Wait]) -> Bool {
   every wait in waits {
     if wait.offer is :accepted { wait.status is not :abandoned(_) }
+  }
+}
+
+pub spec fn only_dialed_callbacks_are_missed(waits: [Wait]) -> Bool {
+  every wait in waits {
+    if wait.missed_callback { wait.offer is :accepted and wait.status is :answered(_) }
   }
 }
 
@@ -106,6 +113,7 @@ pub fn Line.record_offer(edit self, place: Int, offer: Offer) {
 }
 
 pub fn Line.answer_first(edit self, now: Int, missed_callback: Bool) {
+  proved require not missed_callback or @first()?.offer == :accepted
   require @first() is not none and now >= @latest
   claim @waits == (old @waits).with_item_at(old @front, Wait {
     ..(old @waits)[old @front],
