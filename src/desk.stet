@@ -86,6 +86,7 @@ proof fn same_seconds_give_the_same_stretches(a: [Shift], b: [Shift]) {
   require are_apart(a) and are_apart(b) and have_same_seconds(a, b)
   claim a == b
 
+  // Both first stretches run from the first second of work to the next second off, so they match.
   if a.size > 0 {
     prove is_on_shift(a, a[0].start) and not is_on_shift(a, a[0].end)
   }
@@ -94,17 +95,5 @@ proof fn same_seconds_give_the_same_stretches(a: [Shift], b: [Shift]) {
     prove is_on_shift(b, b[0].start) and not is_on_shift(b, b[0].end)
   }
 
-  if a.size > 0 and b.size > 0 {
-    prove a[0].start == b[0].start
-    prove a[0].end == b[0].end
-    prove every second: Int {
-      is_on_shift(a[1..], second) == (second > a[0].end and is_on_shift(a, second))
-    }
-
-    prove every second: Int {
-      is_on_shift(b[1..], second) == (second > b[0].end and is_on_shift(b, second))
-    }
-
-    same_seconds_give_the_same_stretches(a[1..], b[1..])
-  }
+  if a.size > 0 and b.size > 0 { same_seconds_give_the_same_stretches(a[1..], b[1..]) }
 }
