@@ -1,6 +1,9 @@
 // Says when one agent is free, from their shifts and the call that they're on.
 
 import ./scenario { Shift }
+import ./stretches {
+  are_apart, have_same_seconds, is_on_shift, same_seconds_give_the_same_stretches, stretches_of,
+}
 
 pub data Desk {
   // The unbroken stretches of work, in order, so that they can be searched.
@@ -14,22 +17,7 @@ pub fn Desk.new(shifts: [Shift]) -> Desk {
   claim have_same_seconds(result.stretches, shifts) and are_apart(result.stretches)
   claim result.busy_until == 0
 
-  var stretches = List<Shift>()
-  by_start = shifts.sorted_by(each => each.start)
-  for at, shift in by_start {
-    invariant have_same_seconds(stretches, by_start[..at]) and are_apart(stretches)
-    invariant every stretch in stretches {
-      every later in by_start[at..] { stretch.start <= later.start }
-    }
-
-    if edit stretches.last() is some(last) and shift.start <= last.end {
-      last.end = max(last.end, shift.end)
-    } else {
-      stretches.push(shift)
-    }
-  }
-
-  Desk { stretches }
+  Desk { stretches: stretches_of(shifts) }
 }
 
 // Returns when the agent became free, or when they next will be, or none if their shifts are over.
@@ -56,22 +44,6 @@ pub spec fn Desk.is_free(self, now: Int) -> Bool {
   @busy_until <= now and is_on_shift(@stretches, now)
 }
 
-pub spec fn is_on_shift(shifts: [Shift], second: Int) -> Bool {
-  any shift in shifts { shift.start <= second < shift.end }
-}
-
-pub spec fn have_same_seconds(a: [Shift], b: [Shift]) -> Bool {
-  every second: Int { is_on_shift(a, second) == is_on_shift(b, second) }
-}
-
-// None is empty, and each starts at least a second after those before it have ended.
-pub spec fn are_apart(stretches: [Shift]) -> Bool {
-  every later, stretch in stretches {
-    stretch.start < stretch.end
-      and every earlier in 0..later { stretches[earlier].end < stretch.start }
-  }
-}
-
 // A desk is all that a run keeps of an agent's shifts, and it can't tell how they were cut.
 pub proof fn same_seconds_give_the_same_desk(a: [Shift], b: [Shift]) {
   require every shift in a { shift.start < shift.end }
@@ -80,20 +52,4 @@ pub proof fn same_seconds_give_the_same_desk(a: [Shift], b: [Shift]) {
   claim Desk(a) == Desk(b)
 
   same_seconds_give_the_same_stretches(Desk(a).stretches, Desk(b).stretches)
-}
-
-proof fn same_seconds_give_the_same_stretches(a: [Shift], b: [Shift]) {
-  require are_apart(a) and are_apart(b) and have_same_seconds(a, b)
-  claim a == b
-
-  // Both first stretches run from the first second of work to the next second off, so they match.
-  if a.size > 0 {
-    prove is_on_shift(a, a[0].start) and not is_on_shift(a, a[0].end)
-  }
-
-  if b.size > 0 {
-    prove is_on_shift(b, b[0].start) and not is_on_shift(b, b[0].end)
-  }
-
-  if a.size > 0 and b.size > 0 { same_seconds_give_the_same_stretches(a[1..], b[1..]) }
 }

@@ -1,11 +1,12 @@
 // Gives calls to agents, and keeps the record of who talked to whom.
 
-import ./desk { Desk, are_apart, have_same_seconds }
+import ./desk { Desk }
 import ./routing {
   Pool, admits, has_every_pool, has_skill, is_above, is_admitted_after, is_eligible, level_of,
   opens_in_order, pools_for,
 }
 import ./scenario { Agent, Skill }
+import ./stretches { are_apart, have_same_seconds }
 
 // The time that an agent spent on one step of a call, or on a callback that nobody picked up.
 // It runs from `start` up to `end`, which may be after their shift or after the horizon.

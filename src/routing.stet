@@ -1,7 +1,8 @@
 // Finds the agent for a caller, among those whom the caller's wait has made eligible.
 
-import ./desk { Desk, are_apart }
+import ./desk { Desk }
 import ./scenario { Agent, Ring }
+import ./stretches { are_apart }
 
 // Says whether the rings let this agent answer a caller who has waited this long in a skill's line.
 pub spec fn is_eligible(agent: Agent, skill: Int, rings: [Ring], waited: Int) -> Bool {
