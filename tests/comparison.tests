@@ -112,3 +112,11 @@ test "customers are the same when the staffing changes" (seed: u64) {
     scenario.agents = scenario.agents + scenario.agents
   }
 }
+
+// The model borrows the library's draws, so it wouldn't notice if a new draw displaced the others.
+test "a seed gives the run that it always has" {
+  run = simulate_center(outage_world(1))
+  dial_checksum = run.calls().sum(call => (call.problem + 1) * call.dialed_at)
+  talk_checksum = run.talks().sum(talk => (talk.agent + 1) * talk.end)
+  expect [run.calls().size, dial_checksum, talk_checksum] == [1012, 96_062_678, 4_055_622]
+}
