@@ -8,6 +8,7 @@ import ./agreement {
   talks_have_needed_skills, talks_of, visits, waits_from_dialing, waits_of,
 }
 import ./customer { Script, Stage }
+import ./hours { Hours }
 import ./ledger { Call, Ledger, Outcome }
 import ./line { Line, Wait }
 import ./openings { Opening, opens_sooner, watches }
@@ -17,8 +18,9 @@ import ./scenario { Scenario }
 pub type Center {
   pub readonly scenario: read Scenario,
   pub readonly ledger: Ledger,
-  // There's one for each skill.
+  // These two have an item for each skill.
   pub readonly lines: List<Line>,
+  pub readonly hours: List<Hours>,
   pub readonly roster: Roster,
   // The calls in progress, by their positions in the ledger.
   callers: Map<Int, Caller> = Map(),
@@ -109,6 +111,7 @@ pub fn Center.new(scenario: Scenario) -> Center {
     scenario,
     ledger: Ledger(scenario.problems.size),
     lines: List.filled(scenario.skills.size, Line()),
+    hours: scenario.skills.map(skill => Hours(skill.hours)),
     roster: Roster(scenario.skills, scenario.agents),
     timers,
     first_calls,
@@ -172,7 +175,11 @@ fn Center.try_opening(edit self) {
 
   wait = @lines[opening.skill].first() else return
   if not opening.is_for(wait) { return }
-  at = @roster.next_opening(opening.skill, wait.joined_at, @now) else return
+  var at = @hours[opening.skill].next_open(@now) else return
+  if at == @now {
+    at = @roster.next_opening(opening.skill, wait.joined_at, @now) else return
+  }
+
   if at == @now {
     @answer(opening.skill, wait)
   } else {

@@ -6,7 +6,8 @@ import ./line { Line, Wait }
 import ./roster { Roster }
 
 // A caller who came to the front of a skill's line can't be answered before `at`. By then they may
-// have left, or their agent may have been taken, so it's only a time to look again.
+// have left, their agent may have been taken or the line may have closed, so it's only a time to
+// look again.
 pub data Opening { at: Int, skill: Int, call: Int, joined_at: Int }
 
 pub fn Opening.is_for(self, wait: Wait) -> Bool {

@@ -39,6 +39,9 @@ pub data Skill {
   rings: List<Ring>,
   // With none, this line offers no callbacks.
   callback: CallbackRule? = none,
+  // The periods when the line is open, in any order. With none it's always open, and with an empty
+  // list it never is.
+  hours: List<Shift>? = none,
 }
 
 // Admits the agents of at least `min_level`, once a caller has waited `after` seconds.
@@ -56,8 +59,8 @@ pub data Agent { abilities: List<Ability>, shifts: List<Shift> }
 // A skill that an agent has. A higher level is better.
 pub data Ability { skill: Int, level: Int }
 
-// An agent takes calls from `start` up to, but not including, `end`. Their shifts that touch or
-// overlap are one stretch of work.
+// An agent takes calls, or a line is open, from `start` up to, but not including, `end`. Those in
+// one list that touch or overlap are one stretch.
 pub data Shift { start: Int, end: Int }
 
 // One underlying problem, which one customer has.
@@ -107,6 +110,7 @@ pub spec fn Scenario.is_valid(self) -> Bool {
 spec fn Skill.is_valid(self) -> Bool {
   not @rings.is_empty()
     and (every ring in @rings { is_seconds(ring.after) })
+    and (if @hours is some(periods) { are_valid_shifts(periods) } else { true })
     and if @callback is some(rule) {
       is_seconds(rule.offer_after) and 1 <= rule.no_answer_seconds <= max_seconds
     } else {
@@ -115,11 +119,14 @@ spec fn Skill.is_valid(self) -> Bool {
 }
 
 pub spec fn Agent.is_valid(self, skill_count: Int) -> Bool {
-  (every shift in @shifts { 0 <= shift.start < shift.end <= max_seconds })
-    and every index, ability in @abilities {
-      0 <= ability.skill < skill_count
-        and every earlier in @abilities[..index] { earlier.skill != ability.skill }
-    }
+  are_valid_shifts(@shifts) and every index, ability in @abilities {
+    0 <= ability.skill < skill_count
+      and every earlier in @abilities[..index] { earlier.skill != ability.skill }
+  }
+}
+
+spec fn are_valid_shifts(shifts: [Shift]) -> Bool {
+  every shift in shifts { 0 <= shift.start < shift.end <= max_seconds }
 }
 
 spec fn Profile.is_valid(self, skill_count: Int) -> Bool {

@@ -1,6 +1,6 @@
 // Refuses a scenario that has no meaning, and says which item is at fault.
 
-import ./scenario { Agent, Comeback, Problem, Profile, Scenario, Skill, Spread, max_seconds }
+import ./scenario { Agent, Comeback, Problem, Profile, Scenario, Shift, Skill, Spread, max_seconds }
 
 // The first fault that was found. `index` is a position in the part's list, and 0 for the horizon.
 pub data Invalid { part: Part, index: Int, fault: Fault }
@@ -47,6 +47,7 @@ fn check_each<T>(part: Part, items: [T], check: fn(T) fails Fault) {
 fn check_skill(skill: Skill) {
   if skill.rings.is_empty() { fail Fault.no_rings }
   for ring in skill.rings { check_seconds(ring.after) }
+  if skill.hours is some(periods) { check_shifts(periods) }
 
   rule = skill.callback else return
   check_seconds(rule.offer_after)
@@ -68,7 +69,11 @@ fn check_agent(agent: Agent, skill_count: Int) {
     seen.add(ability.skill)
   }
 
-  for shift in agent.shifts {
+  check_shifts(agent.shifts)
+}
+
+fn check_shifts(shifts: [Shift]) {
+  for shift in shifts {
     check_seconds(shift.start)
     check_seconds(shift.end)
     if shift.end <= shift.start { fail Fault.empty_shift }

@@ -5,7 +5,7 @@ import /src/figures { Period }
 import /src/scenario { Shift }
 import ./model { Model, certain_script }
 import ./tally { tally_calls, tally_line, tally_problems }
-import ./worlds { left_to_chance, outage_world, small_world }
+import ./worlds { left_to_chance, outage_world, small_world, with_hours }
 
 fn expect_agreement(model: Model) {
   scenario = model.scenario
@@ -45,6 +45,20 @@ test "the library agrees with the plain model, when customers leave things to ch
 
 test "the library agrees with the plain model, through a longer run with an outage" {
   expect_agreement(Model.of(outage_world(u64(each(0..4))), Script.draw))
+}
+
+test "the library agrees with the plain model, when lines close" {
+  expect_agreement(Model.of(with_hours(small_world(u64(each(0..1000)))), certain_script))
+}
+
+test "the library agrees with the plain model, when lines close and things are left to chance" {
+  expect_agreement(
+    Model.of(left_to_chance(with_hours(small_world(u64(each(0..500))))), Script.draw)
+  )
+}
+
+test "the library agrees with the plain model, when lines close during a longer run" {
+  expect_agreement(Model.of(with_hours(outage_world(u64(each(0..4)))), Script.draw))
 }
 
 test "the library agrees with the plain model, when many levels share a ring" {

@@ -122,6 +122,11 @@ fn works_at(agent: Agent, second: Int) -> Bool {
   agent.shifts.any(shift => shift.start <= second < shift.end)
 }
 
+pub fn Model.is_open(self, skill: Int, second: Int) -> Bool {
+  periods = @scenario.skills[skill].hours else return true
+  periods.any(period => period.start <= second < period.end)
+}
+
 fn Model.best_agent(self, skill: Int, waited: Int, now: Int) -> Int? {
   var ranked = List<(Int, Int, Int)>()
   for index, agent in @scenario.agents {
@@ -144,6 +149,7 @@ fn Model.best_agent(self, skill: Int, waited: Int, now: Int) -> Int? {
 
 fn Model.try_to_answer(edit self, index: Int, now: Int) {
   (skill, wait) = @waits[index]
+  if not @is_open(skill, now) { return }
   agent = @best_agent(skill, now - wait.joined_at, now) else return
   @waits[index].1.status = :answered(now)
 

@@ -2,7 +2,7 @@ import random { Rng }
 import /callcenter { simulate_center }
 import /src/samples { agent_with, one_desk }
 import /src/scenario { Agent, Scenario, Shift }
-import ./worlds { left_to_chance, small_world }
+import ./worlds { left_to_chance, small_world, with_hours }
 
 fn expect_same_run(a: Scenario, b: Scenario) {
   (first, second) = (simulate_center(a), simulate_center(b))
@@ -95,4 +95,23 @@ test "however the same working seconds are cut into shifts, the run is the same"
   for edit agent in cut_up.agents { agent.shifts = recut(agent.shifts, edit rng) }
 
   expect_same_run(cut_up, scenario)
+}
+
+test "however the same open seconds are cut into periods, the run is the same" {
+  scenario = left_to_chance(with_hours(small_world(u64(each(0..300)))))
+  var rng = random.stream(scenario.seed, 3)
+  var cut_up = copy scenario
+  for edit skill in cut_up.skills {
+    if skill.hours is some(periods) { skill.hours = recut(periods, edit rng) }
+  }
+
+  expect_same_run(cut_up, scenario)
+}
+
+test "hours that cover the whole run change nothing" {
+  scenario = left_to_chance(small_world(u64(each(0..300))))
+  var covered = copy scenario
+  for edit skill in covered.skills { skill.hours = [Shift { start: 0, end: scenario.horizon }] }
+
+  expect_same_run(covered, scenario)
 }

@@ -41,6 +41,21 @@ pub fn left_to_chance(take scenario: Scenario) -> Scenario {
   scenario
 }
 
+// Gives most lines hours, in periods that may touch, overlap or run past the horizon.
+pub fn with_hours(take scenario: Scenario) -> Scenario {
+  var rng = random.stream(scenario.seed, 5)
+  horizon = scenario.horizon
+  for edit skill in scenario.skills {
+    if rng.chance(0.2) { continue }
+    skill.hours = List.filled_by(rng.below(3 + horizon / 6), _ => {
+      start = rng.below(horizon)
+      Shift { start, end: start + rng.between(1, 16) }
+    })
+  }
+
+  scenario
+}
+
 // 25 agents work eight days of 100 seconds, and a third of the problems come on the second day.
 pub fn outage_world(seed: u64) -> Scenario {
   var rng = random.new(seed)

@@ -50,6 +50,8 @@ inline Spread exponential(int64_t mean) {
 struct Skill {
   std::vector<Ring> rings = {{.after = 0, .min_level = INT64_MIN}};  // Anyone with the skill.
   std::optional<CallbackRule> callback = {};
+  // Without hours, as after `.hours = {}`, the line is always open. With an empty vector it never is.
+  std::optional<std::vector<Shift>> hours = {};
 };
 
 struct Agent {
@@ -172,7 +174,10 @@ class Run {
   static callcenter_Skill lend(const Skill &skill) {
     return {.rings = lend_list<callcenter_RingList>(skill.rings),
             .callback = {.is_some = skill.callback.has_value(),
-                         .value = skill.callback.value_or(CallbackRule{})}};
+                         .value = skill.callback.value_or(CallbackRule{})},
+            .hours = {.is_some = skill.hours.has_value(),
+                      .value = skill.hours ? lend_list<callcenter_ShiftList>(*skill.hours)
+                                           : callcenter_ShiftList{}}};
   }
 
   static callcenter_Agent lend(const Agent &agent) {
