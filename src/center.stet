@@ -10,7 +10,7 @@ import ./agreement {
 import ./customer { Script, Stage }
 import ./hours { Hours }
 import ./ledger { Call, Ledger, Outcome }
-import ./line { Line, Wait }
+import ./line { Line, Loss, Wait }
 import ./openings { Opening, opens_sooner, watches }
 import ./roster { Roster, Talk }
 import ./scenario { Scenario }
@@ -49,22 +49,31 @@ fn Caller.stage(self) -> Stage { @script.stages[@step] }
 type Timer { at: Int, event: Event }
 
 // `dials` names a problem, and the others name a call.
-type Event = talk_ends(Int) | rings_out(Int) | dials(Int) | offer_due(Hold) | patience_ends(Hold)
+type Event =
+  | talk_ends(Int)
+  | rings_out(Int)
+  | dials(Int)
+  | offer_due(Hold)
+  | patience_ends(Hold)
+  | finds_line_closed(Hold)
+  | line_closes(Hold)
 
 // Names one step of one call, since its timers may go off after it's been answered.
 type Hold { call: Int, step: Int }
 
 // The order of things within one second. So at the very second that a caller's patience ends, they
-// may still be answered or be offered a callback.
-type Phase = finishing | dialing | answering | offering | hanging_up
+// may still be answered or be offered a callback, but they hang up before they can be cut off.
+type Phase = finishing | dialing | turning_away | answering | offering | hanging_up | closing
 
 // The last number breaks ties, by the earlier call or the problem that was listed first.
 fn Timer.order(self) -> (Int, Int, Int) {
   match @event {
     :talk_ends(call) | :rings_out(call) => (@at, Int(Phase.finishing), call)
     :dials(problem) => (@at, Int(Phase.dialing), problem)
+    :finds_line_closed(hold) => (@at, Int(Phase.turning_away), hold.call)
     :offer_due(hold) => (@at, Int(Phase.offering), hold.call)
     :patience_ends(hold) => (@at, Int(Phase.hanging_up), hold.call)
+    :line_closes(hold) => (@at, Int(Phase.closing), hold.call)
   }
 }
 
@@ -156,6 +165,10 @@ pub fn Center.advance(edit self) -> Bool {
     :dials(problem) => @dial(problem)
     :offer_due(hold) => if @is_holding(hold) { @offer_callback(hold.call) }
     :patience_ends(hold) => if @is_holding(hold) { @hang_up(hold.call) }
+    :finds_line_closed(hold) if hold.step == 0 => if @is_holding(hold) {
+      @lose_caller(hold.call, :turned_away)
+    }
+    :finds_line_closed(hold) | :line_closes(hold) => if @is_holding(hold) { @close_on(hold) }
   }
 
   true
@@ -263,14 +276,27 @@ fn Center.join_line(edit self, hold: Hold, stage: Stage) -> Int {
     == (old @lines)[stage.skill].waits
       + [Wait { call: hold.call, joined_at: @now, offer: :not_offered, status: :waiting }]
 
+  @set_hold_timers(hold, stage)
+  place = @lines[stage.skill].join(hold.call, @now)
+  if @lines[stage.skill].is_first(place) { @watch_front(stage.skill) }
+  place
+}
+
+// Each caller has a timer for the closing that they'd meet, so hours when nobody calls cost
+// nothing.
+fn Center.set_hold_timers(edit self, hold: Hold, stage: Stage) {
+  closing = @hours[stage.skill].next_closed(@now)
+  if closing == @now { return @set_timer(0, :finds_line_closed(hold)) }
+
   if @scenario.skills[stage.skill].callback is some(rule) {
     @set_timer(rule.offer_after, :offer_due(hold))
   }
 
-  @set_timer(stage.patience, :patience_ends(hold))
-  place = @lines[stage.skill].join(hold.call, @now)
-  if @lines[stage.skill].is_first(place) { @watch_front(stage.skill) }
-  place
+  if closing is some(at) and at - @now < stage.patience {
+    @set_timer(at - @now, :line_closes(hold))
+  } else {
+    @set_timer(stage.patience, :patience_ends(hold))
+  }
 }
 
 fn Center.offer_callback(edit self, call: Int) {
@@ -401,12 +427,28 @@ fn Center.hang_up(edit self, call: Int) {
   claim if (old self).marks_missed_callbacks() { @marks_missed_callbacks() }
   claim if (old self).is_watchful() { @is_watchful() }
 
+  @lose_caller(call, :abandoned)
+}
+
+// Cuts off a caller who's holding in a closed line, unless they take its offer of a callback.
+fn Center.close_on(edit self, hold: Hold) {
+  caller = @caller(hold.call)
+  skill = caller.stage().skill
+  has_had_offer = @lines[skill].waits[caller.place].offer is not :not_offered
+  if @scenario.skills[skill].callback is not none and not has_had_offer {
+    @offer_callback(hold.call)
+  }
+
+  if @is_holding(hold) { @lose_caller(hold.call, :cut_off) }
+}
+
+fn Center.lose_caller(edit self, call: Int, loss: Loss) {
   caller = @caller(call)
   skill = caller.stage().skill
   was_first = @lines[skill].is_first(caller.place)
-  @lines[skill].abandon(caller.place, @now)
+  @lines[skill].lose(caller.place, loss, @now)
   if was_first { @watch_front(skill) }
-  @end_call(call, :abandoned)
+  @end_call(call, outcome_of(loss))
 
   prove callers_are_in_line(@callers, @lines, @ledger.calls)
   prove only_callers_wait(@lines, @callers)
@@ -417,6 +459,12 @@ fn Center.hang_up(edit self, call: Int) {
   prove @ends_only_talks()
   prove @lines.sum(line => hang_ups(line)) == (old @lines).sum(line => hang_ups(line)) + 1
   prove hang_ups_are_abandoned_calls(@lines, @ledger.calls)
+}
+
+table outcome_of(loss: Loss) -> Outcome {
+  :abandoned   => :abandoned
+  :turned_away => :turned_away
+  :cut_off     => :cut_off
 }
 
 fn Center.end_call(edit self, call: Int, outcome: Outcome) {
@@ -433,7 +481,7 @@ fn Center.end_call(edit self, call: Int, outcome: Outcome) {
 
   caller = @callers.swap_remove(call) else panic("a call only ends once")
   delay = match outcome {
-    :abandoned | :missed_callback => caller.script.delay_after_no_service
+    :abandoned | :missed_callback | :turned_away | :cut_off => caller.script.delay_after_no_service
     :not_fixed => caller.script.delay_after_no_fix
     :fixed | :in_progress => none
   }

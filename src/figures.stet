@@ -17,11 +17,13 @@ pub data CallFigures {
   repeat_calls: Int,
   // The repeat calls whose customer hung up the time before.
   repeats_after_abandoning: Int,
-  // These five add up to `offered`.
+  // These seven add up to `offered`.
   fixed: Int,
   not_fixed: Int,
   abandoned: Int,
   missed_callbacks: Int,
+  turned_away: Int,
+  cut_off: Int,
   in_progress: Int,
   // The calls that reached an agent within the target, and weren't lost after a transfer.
   served_in_time: Int,
@@ -44,6 +46,8 @@ pub data ProblemFigures {
   // The problems that caused more than one call, and those that had any call abandoned.
   called_again: Int = 0,
   ever_abandoned: Int = 0,
+  // The problems that had any call turned away or cut off.
+  ever_closed_out: Int = 0,
   // All of these problems' calls, even those after the period.
   calls: Int = 0,
   // From the first call to the fix, over the resolved problems.
@@ -74,6 +78,8 @@ pub fn CallFigures.of(calls: [Call], target_wait: Int, horizon: Int) -> CallFigu
     not_fixed: calls.count(call => call.outcome is :not_fixed),
     abandoned: calls.count(call => call.outcome is :abandoned),
     missed_callbacks: calls.count(call => call.outcome is :missed_callback),
+    turned_away: calls.count(call => call.outcome is :turned_away),
+    cut_off: calls.count(call => call.outcome is :cut_off),
     in_progress: calls.count(call => call.outcome is :in_progress),
     served_in_time: calls.count(call => is_served_in_time(call, target_wait)),
     transferred: calls.count(call => call.transfers > 0),
@@ -85,9 +91,10 @@ pub fn CallFigures.of(calls: [Call], target_wait: Int, horizon: Int) -> CallFigu
 
 // Every call is in the totals, and no call that was lost passes for good service.
 pub spec fn CallFigures.adds_up(self) -> Bool {
+  lost = @abandoned + @missed_callbacks + @turned_away + @cut_off
   @offered == @first_calls + @repeat_calls
-    and @offered == @fixed + @not_fixed + @abandoned + @missed_callbacks + @in_progress
-    and @served_in_time + @abandoned + @missed_callbacks <= @offered
+    and @offered == @fixed + @not_fixed + lost + @in_progress
+    and @served_in_time + lost <= @offered
 }
 
 fn first_wait(call: Call, horizon: Int) -> Int {
@@ -95,7 +102,7 @@ fn first_wait(call: Call, horizon: Int) -> Int {
 }
 
 fn is_served_in_time(call: Call, target_wait: Int) -> Bool {
-  if call.outcome is :abandoned | :missed_callback { return false }
+  if call.outcome is :abandoned | :missed_callback | :turned_away | :cut_off { return false }
   call.answered_at is some(at) and at - call.dialed_at <= target_wait
 }
 
@@ -131,6 +138,7 @@ fn ProblemFigures.add(edit self, history: History, opened_at: Int) {
   @calls += history.calls
   if history.calls > 1 { @called_again += 1 }
   if history.abandoned_calls > 0 { @ever_abandoned += 1 }
+  if history.closed_calls > 0 { @ever_closed_out += 1 }
 
   match history.fate {
     :open => @still_open += 1
@@ -146,9 +154,11 @@ fn ProblemFigures.add(edit self, history: History, opened_at: Int) {
 // The waits that began in one skill's line in a period. A transferred call has one in each line.
 pub data LineFigures {
   joined: Int,
-  // These three add up to `joined`. A callback is answered when an agent dials it.
+  // These five add up to `joined`. A callback is answered when an agent dials it.
   answered: Int,
   abandoned: Int,
+  turned_away: Int,
+  cut_off: Int,
   still_waiting: Int,
   // The waits that were answered within the target, except those whose callback wasn't picked up.
   answered_in_time: Int,
@@ -174,6 +184,8 @@ pub fn LineFigures.of(waits: [Wait], target_wait: Int, horizon: Int) -> LineFigu
     joined: waits.size,
     answered: waits.count(wait => wait.status is :answered(_)),
     abandoned: waits.count(wait => wait.status is :abandoned(_)),
+    turned_away: waits.count(wait => wait.status is :turned_away(_)),
+    cut_off: waits.count(wait => wait.status is :cut_off(_)),
     still_waiting: waits.count(wait => wait.status is :waiting),
     answered_in_time: waits.count(wait => is_answered_in_time(wait, target_wait)),
     callbacks_offered: waits.count(wait => wait.offer is not :not_offered),
@@ -186,8 +198,10 @@ pub fn LineFigures.of(waits: [Wait], target_wait: Int, horizon: Int) -> LineFigu
 pub spec fn LineFigures.accounts_for(self, waits: [Wait]) -> Bool {
   @joined == waits.size
     and @abandoned == waits.count(wait => wait.status is :abandoned(_))
+    and @turned_away == waits.count(wait => wait.status is :turned_away(_))
+    and @cut_off == waits.count(wait => wait.status is :cut_off(_))
     and @answered == waits.count(wait => wait.status is :answered(_))
-    and @joined == @answered + @abandoned + @still_waiting
+    and @joined == @answered + @abandoned + @turned_away + @cut_off + @still_waiting
     and @answered_in_time <= @answered
     and @callbacks_accepted <= @callbacks_offered <= @joined
 }

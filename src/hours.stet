@@ -19,6 +19,13 @@ pub fn Hours.next_open(self, now: Int) -> Int? {
   max(now, (try stretches.get(ended_by(stretches, now))).start)
 }
 
+// Returns the first second from `now` on when the line is closed, or none if it never will be.
+pub fn Hours.next_closed(self, now: Int) -> Int? {
+  stretches = try @stretches
+  stretch = stretches.get(ended_by(stretches, now)) else return now
+  if stretch.start <= now { stretch.end } else { now }
+}
+
 // Counts the stretches that are over at this second.
 fn ended_by(stretches: [Shift], second: Int) -> Size {
   stretches.partition_point(stretch => stretch.end <= second)

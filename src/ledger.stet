@@ -15,13 +15,33 @@ pub data Call {
 }
 
 // Why the customer is calling.
-pub type Reason = new_problem | after_abandoning | after_missed_callback | after_no_fix
+pub type Reason =
+  | new_problem
+  | after_abandoning
+  | after_missed_callback
+  | after_no_fix
+  | after_closed
 
-// A call is `abandoned` if the customer hung up in any line, even after a transfer.
-pub type Outcome = in_progress | fixed | not_fixed | abandoned | missed_callback
+// A call is `abandoned` if the customer hung up in any line, even after a transfer. It's
+// `turned_away` if its first line was closed when it was dialed, and `cut_off` if it was left
+// holding in a closed line later.
+pub type Outcome =
+  | in_progress
+  | fixed
+  | not_fixed
+  | abandoned
+  | missed_callback
+  | turned_away
+  | cut_off
 
 // What has become of one problem.
-pub data History { calls: Int = 0, abandoned_calls: Int = 0, fate: Fate = :open }
+pub data History {
+  calls: Int = 0,
+  abandoned_calls: Int = 0,
+  // The calls that were turned away or cut off.
+  closed_calls: Int = 0,
+  fate: Fate = :open,
+}
 
 // An `open` problem's customer is on a call, or means to call. The number is when it was settled.
 pub type Fate = open | resolved(Int) | gave_up(Int)
@@ -62,6 +82,8 @@ pub spec fn History.matches(self, calls: [Call], problem: Int) -> Bool {
   @calls == calls.count(call => call.problem == problem)
     and @abandoned_calls
       == calls.count(call => call.problem == problem and call.outcome is :abandoned)
+    and @closed_calls
+      == calls.count(call => call.problem == problem and call.outcome is :turned_away | :cut_off)
     and Int(@fate is :resolved(_))
       == calls.count(call => call.problem == problem and call.outcome is :fixed)
 }
@@ -127,6 +149,7 @@ pub fn Ledger.end(edit self, call: Int, outcome: Outcome, will_return: Bool, now
 
   problem = @calls[call].problem
   if outcome is :abandoned { @histories[problem].abandoned_calls += 1 }
+  if outcome is :turned_away | :cut_off { @histories[problem].closed_calls += 1 }
 
   if outcome is :fixed {
     @histories[problem].fate = :resolved(now)
@@ -138,8 +161,9 @@ pub fn Ledger.end(edit self, call: Int, outcome: Outcome, will_return: Bool, now
 }
 
 table reason_after(outcome: Outcome) -> Reason? {
-  :abandoned             => :after_abandoning
-  :missed_callback       => :after_missed_callback
-  :not_fixed             => :after_no_fix
-  :fixed or :in_progress => none
+  :abandoned               => :after_abandoning
+  :missed_callback         => :after_missed_callback
+  :turned_away or :cut_off => :after_closed
+  :not_fixed               => :after_no_fix
+  :fixed or :in_progress   => none
 }

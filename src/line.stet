@@ -16,12 +16,23 @@ pub data Wait {
 pub type Offer = not_offered | declined | accepted
 
 // The number is when it happened. A callback is answered when an agent dials it, picked up or not.
-pub type WaitStatus = waiting | answered(Int) | abandoned(Int)
+pub type WaitStatus = waiting | answered(Int) | abandoned(Int) | turned_away(Int) | cut_off(Int)
+
+// The ways to leave a line without being answered.
+pub type Loss = abandoned | turned_away | cut_off
+
+pub fn Loss.at(self, second: Int) -> WaitStatus {
+  match self {
+    :abandoned => :abandoned(second)
+    :turned_away => :turned_away(second)
+    :cut_off => :cut_off(second)
+  }
+}
 
 pub fn Wait.left_at(self) -> Int? {
   match @status {
     :waiting => none
-    :answered(at) | :abandoned(at) => at
+    :answered(at) | :abandoned(at) | :turned_away(at) | :cut_off(at) => at
   }
 }
 
@@ -43,7 +54,7 @@ pub type Line {
     if wait.left_at() is some(at) { at <= @latest }
   }
 
-// Nobody is answered until everyone who joined before them has been answered or has hung up.
+// Nobody is answered until everyone who joined before them has left the line.
 pub spec fn is_served_in_turn(waits: [Wait]) -> Bool {
   every later in 0..waits.size {
     every earlier in 0..later {
@@ -56,7 +67,7 @@ pub spec fn is_served_in_turn(waits: [Wait]) -> Bool {
 
 pub spec fn no_callback_is_dropped(waits: [Wait]) -> Bool {
   every wait in waits {
-    if wait.offer is :accepted { wait.status is not :abandoned(_) }
+    if wait.offer is :accepted { wait.status is :waiting | :answered(_) }
   }
 }
 
@@ -127,14 +138,14 @@ pub fn Line.answer_first(edit self, now: Int, missed_callback: Bool) {
   @front = first_waiting(@waits, @front)
 }
 
-pub fn Line.abandon(edit self, place: Int, now: Int) {
+pub fn Line.lose(edit self, place: Int, loss: Loss, now: Int) {
   proved require 0 <= place < @waits.size and @is_holding(place)
   require now >= @latest
   claim @waits
-    == (old @waits).with_item_at(place, Wait { ..(old @waits)[place], status: :abandoned(now) })
+    == (old @waits).with_item_at(place, Wait { ..(old @waits)[place], status: loss.at(now) })
 
   @latest = now
-  @waits[place].status = :abandoned(now)
+  @waits[place].status = loss.at(now)
   @front = first_waiting(@waits, @front)
 }
 

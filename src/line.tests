@@ -20,9 +20,9 @@ test "a callback is answered after those ahead of it, and before those behind" {
 test "callers who hang up are passed over, and stay on record" {
   var line = line_of_three()
   line.record_offer(1, :declined)
-  line.abandon(1, 5)
+  line.lose(1, :abandoned, 5)
   expect line.first()?.call == 0
-  line.abandon(0, 6)
+  line.lose(0, :abandoned, 6)
   expect line.first()?.call == 2
   expect line.waits.map(wait => wait.status) == [:abandoned(6), :abandoned(5), :waiting]
 }

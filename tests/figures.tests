@@ -36,6 +36,8 @@ test "the figures by call match a worked example" {
     not_fixed: 0,
     abandoned: 2,
     missed_callbacks: 0,
+    turned_away: 0,
+    cut_off: 0,
     in_progress: 2,
     served_in_time: 3,
     transferred: 1,
@@ -112,6 +114,8 @@ test "the figures by line match a worked example" {
     joined: 7,
     answered: 5,
     abandoned: 1,
+    turned_away: 0,
+    cut_off: 0,
     still_waiting: 1,
     answered_in_time: 4,
     callbacks_offered: 2,

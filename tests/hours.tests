@@ -1,7 +1,15 @@
 import /callcenter { Run, simulate_center }
+import /src/figures { LineFigures, Period }
+import /src/ledger { History }
+import /src/line { Wait }
 import /src/samples { agent_with, one_desk, open_skill }
-import /src/scenario { CallbackRule, Profile, Ring, Scenario, Shift, max_seconds }
+import /src/scenario {
+  CallbackRule, Comeback, Problem, Profile, Ring, Scenario, Shift, Step, max_seconds,
+}
 import /src/validation { Invalid }
+import ./shifts { expect_same_run }
+
+const whole_run = Period { from: 0, until: 1000 }
 
 fn periods(spans: [(Int, Int)]) -> List<Shift> { spans.map(((start, end)) => Shift { start, end }) }
 
@@ -31,6 +39,166 @@ fn with_callbacks(first_calls: [Int], accepting: [Int]) -> Scenario {
 }
 
 fn talk_times(run: Run) -> List<(Int, Int)> { run.talks().map(talk => (talk.start, talk.end)) }
+
+fn waits_in(run: Run, skill: Int) -> [Wait] {
+  run.waits(skill) else panic("every skill has a line")
+}
+
+fn line_figures(run: Run, skill: Int) -> LineFigures {
+  run.by_line(skill, whole_run, 20) else panic("every skill has a line")
+}
+
+test "a call is turned away from the second that its line closes until the second that it opens" {
+  scenario = closing_desk([99, 100, 500])
+  run = simulate_center(scenario)
+  expect talk_times(run) == [(99, 159), (500, 560)]
+  expect (run.calls()[1].outcome, run.calls()[1].ended_at) == (:turned_away, 100)
+
+  calls = run.by_call(whole_run, 20)
+  expect (calls.offered, calls.fixed, calls.turned_away) == (3, 2, 1)
+  expect (calls.abandoned, calls.served_in_time) == (0, 2)
+
+  line = line_figures(run, 0)
+  expect (line.joined, line.answered, line.turned_away) == (3, 2, 1)
+
+  problems = run.by_problem(whole_run)
+  expect (problems.opened, problems.resolved, problems.gave_up) == (3, 2, 1)
+  expect problems.ever_closed_out == 1
+
+  expect_same_run(open_during([(700, 1000), (0, 100), (500, 700), (20, 60)], scenario), scenario)
+}
+
+test "a line with an empty list of hours turns everyone away" {
+  run = simulate_center(open_during([], closing_desk([99, 100, 500])))
+  expect run.by_call(whole_run, 20).turned_away == 3
+}
+
+test "a call that's turned away is offered no callback, and doesn't hang up" {
+  var scenario = with_callbacks([100], accepting: [100])
+  scenario.skills[0].callback = CallbackRule { offer_after: 0, no_answer_seconds: 30 }
+  scenario.profiles[1].patience = :fixed(0)
+  expect waits_in(simulate_center(scenario), 0)
+    == [Wait { call: 0, joined_at: 100, offer: :not_offered, status: :turned_away(100) }]
+}
+
+// The agent is busy until the line closes, which is when the last caller's patience ends.
+fn queue_at_closing() -> Scenario {
+  var scenario = closing_desk([40, 70, 80])
+  scenario.profiles.push(Profile { ..scenario.profiles[0], patience: :fixed(20) })
+  scenario.problems[2].profile = 1
+  scenario
+}
+
+test "those left holding when a line closes are cut off, after that second's hang-ups" {
+  run = simulate_center(queue_at_closing())
+  expect waits_in(run, 0).map(wait => wait.status)
+    == [:answered(40), :cut_off(100), :abandoned(100)]
+  expect run.calls().map(call => call.outcome) == [:fixed, :cut_off, :abandoned]
+
+  (calls, line) = (run.by_call(whole_run, 20), line_figures(run, 0))
+  expect (calls.abandoned, calls.cut_off, calls.total_wait) == (1, 1, 50)
+  expect (line.abandoned, line.cut_off, line.total_wait) == (1, 1, 50)
+}
+
+test "a line doesn't close between periods that touch" {
+  run = simulate_center(open_during([(0, 100), (100, 1000)], queue_at_closing()))
+  expect run.calls()[1].answered_at == 100 and run.by_call(whole_run, 20).cut_off == 0
+}
+
+test "a closing at the horizon cuts nobody off" {
+  run = simulate_center(Scenario { ..queue_at_closing(), horizon: 100 })
+  expect run.by_call(whole_run, 20).in_progress == 3
+}
+
+test "a closing line offers a callback to those who haven't had the offer" {
+  scenario = with_callbacks([60, 70, 75, 90, 95, 500], accepting: [70, 90])
+  run = simulate_center(scenario)
+  expect waits_in(run, 0).map(wait => wait.status)
+    == [:answered(60), :answered(500), :cut_off(100), :answered(560), :cut_off(100), :answered(620)]
+
+  line = line_figures(run, 0)
+  expect (line.joined, line.answered, line.cut_off) == (6, 4, 2)
+  expect (line.callbacks_offered, line.callbacks_accepted) == (5, 2)
+  expect line.total_wait == 1050
+
+  // No record has an offer's time, so this stops the run just before each, and just after.
+  for horizon in [90, 91, 95, 96, 100, 101, 520, 521] {
+    problems = scenario.problems.filter(problem => problem.first_call_at < horizon)
+    expect line_figures(
+      simulate_center(Scenario { ..scenario, horizon, problems }),
+      0,
+    ).callbacks_offered == [90, 95, 100, 100, 520].count(at => at < horizon)
+  }
+}
+
+test "callbacks are still waiting at a horizon that comes overnight" {
+  scenario = with_callbacks([60, 70, 75, 90, 95], accepting: [70, 90])
+  run = simulate_center(Scenario { ..scenario, horizon: 300 })
+  line = line_figures(run, 0)
+  expect (line.joined, line.answered, line.cut_off, line.still_waiting) == (5, 1, 2, 2)
+  expect line.total_wait == 470
+
+  problems = run.by_problem(whole_run)
+  expect (problems.resolved, problems.gave_up, problems.still_open) == (1, 2, 2)
+}
+
+// One agent has both skills. The call needs skill 0, which is always open, and then skill 1.
+fn transfer_to_closing_line(first_call: Int) -> Scenario {
+  var scenario = closing_desk([first_call])
+  scenario.skills.insert(0, open_skill())
+  scenario.agents = [agent_with([0, 1])]
+  scenario.profiles[0].route.push(Step { skill: 1, talk: :fixed(60) })
+  scenario
+}
+
+test "a call that's transferred into a closed line is cut off, whatever its patience" {
+  first_call = each(40, 50)
+  var scenario = transfer_to_closing_line(first_call)
+  scenario.profiles[0].patience = :fixed(each(0, 600))
+  run = simulate_center(scenario)
+  expect waits_in(run, 1).map(wait => wait.status) == [:cut_off(first_call + 60)]
+
+  calls = run.by_call(whole_run, 20)
+  expect (calls.transferred, calls.cut_off, calls.turned_away, calls.served_in_time) == (1, 1, 0, 0)
+}
+
+test "a transfer into a closed line may take a callback, while its agent serves other lines" {
+  var scenario = transfer_to_closing_line(50)
+  scenario.skills[1].callback = CallbackRule { offer_after: 20, no_answer_seconds: 30 }
+  scenario.profiles[0].accept_callback_chance = 1.0
+  scenario.profiles[0].patience = :fixed(0)
+  scenario.profiles.push(closing_desk([]).profiles[0])
+  scenario.problems.push(Problem { first_call_at: 200, profile: 1 })
+
+  run = simulate_center(scenario)
+  expect talk_times(run) == [(50, 110), (200, 260), (500, 560)]
+  line = line_figures(run, 1)
+  expect line.total_wait == 390
+}
+
+// After no service, the customer always calls again 50 seconds later, up to three calls in all.
+fn persistent_caller(first_call: Int) -> Scenario {
+  var scenario = closing_desk([first_call])
+  scenario.profiles[0].after_no_service = Comeback { chance: 1.0, delay: :fixed(50) }
+  scenario.profiles[0].max_calls = 3
+  scenario
+}
+
+test "calls that are turned away count toward max_calls" {
+  run = simulate_center(persistent_caller(200))
+  expect run.calls().map(call => (call.dialed_at, call.reason))
+    == [(200, :new_problem), (250, :after_closed), (300, :after_closed)]
+  expect run.calls().all(call => call.outcome is :turned_away)
+  expect run.histories()
+    == [History { calls: 3, abandoned_calls: 0, closed_calls: 3, fate: :gave_up(300) }]
+}
+
+test "a call that's turned away costs its customer patience" {
+  var scenario = Scenario { ..persistent_caller(450), agents: [] }
+  scenario.profiles[0].patience_loss = 0.5
+  call = simulate_center(scenario).calls()[1]
+  expect (call.outcome, call.ended_at) == (:abandoned, 800)
+}
 
 test "callbacks keep their places through any number of closings" {
   scenario = with_callbacks([40, 41, 42, 43], accepting: [41, 42, 43])

@@ -40,6 +40,7 @@ pub fn Model.of(
     model.dial(now)
     for index in model.waiting() { model.try_to_answer(index, now) }
     for index in model.waiting() { model.keep_waiting(index, now) }
+    for index in model.waiting() { model.clear_if_closed(index, now) }
   }
 
   model
@@ -94,6 +95,7 @@ fn Model.finish_talks(edit self, now: Int) {
     } else if @calls[call].transfers + 1 < @scripts[call].stages.size {
       @calls[call].transfers += 1
       @join(call, now)
+      @clear_if_closed(@waits.size - 1, now)
     } else {
       @end(call, if @scripts[call].is_fixed { :fixed } else { :not_fixed }, now)
     }
@@ -108,6 +110,11 @@ fn Model.dial(edit self, now: Int) {
     profile = @scenario.profiles[@scenario.problems[problem].profile]
     @scripts.push(@script_for(profile, @scenario.seed, problem, @histories[problem].calls))
     @join(@calls.size - 1, now)
+    if not @is_open(profile.route[0].skill, now) {
+      @waits[@waits.size - 1].1.status = :turned_away(now)
+      @histories[problem].closed_calls += 1
+      @end(@calls.size - 1, :turned_away, now)
+    }
   }
 }
 
@@ -165,18 +172,34 @@ fn Model.try_to_answer(edit self, index: Int, now: Int) {
   @talks.push(Talk { agent, call: wait.call, skill, start: now, end: now + length })
 }
 
+fn Model.offer(edit self, index: Int) {
+  call = @waits[index].1.call
+  accepts = @stage(call).accepts_callback
+  @waits[index].1.offer = if accepts { :accepted } else { :declined }
+  if accepts { @calls[call].took_callback = true }
+}
+
 fn Model.keep_waiting(edit self, index: Int, now: Int) {
   (skill, wait) = @waits[index]
   stage = @stage(wait.call)
-  if @scenario.skills[skill].callback?.offer_after == now - wait.joined_at {
-    @waits[index].1.offer = if stage.accepts_callback { :accepted } else { :declined }
-    if stage.accepts_callback { @calls[wait.call].took_callback = true }
-  }
+  if @scenario.skills[skill].callback?.offer_after == now - wait.joined_at { @offer(index) }
 
   if @waits[index].1.offer is not :accepted and now - wait.joined_at >= stage.patience {
     @waits[index].1.status = :abandoned(now)
     @histories[@calls[wait.call].problem].abandoned_calls += 1
     @end(wait.call, :abandoned, now)
+  }
+}
+
+fn Model.clear_if_closed(edit self, index: Int, now: Int) {
+  (skill, wait) = @waits[index]
+  if @is_open(skill, now) { return }
+  if @scenario.skills[skill].callback is not none and wait.offer is :not_offered { @offer(index) }
+
+  if @waits[index].1.offer is not :accepted {
+    @waits[index].1.status = :cut_off(now)
+    @histories[@calls[wait.call].problem].closed_calls += 1
+    @end(wait.call, :cut_off, now)
   }
 }
 
@@ -189,6 +212,7 @@ fn Model.end(edit self, call: Int, outcome: Outcome, now: Int) {
   (delay, reason) = match outcome {
     :abandoned => (script.delay_after_no_service, Reason.after_abandoning)
     :missed_callback => (script.delay_after_no_service, Reason.after_missed_callback)
+    :turned_away | :cut_off => (script.delay_after_no_service, Reason.after_closed)
     else => (script.delay_after_no_fix, Reason.after_no_fix)
   }
 

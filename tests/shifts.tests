@@ -4,7 +4,7 @@ import /src/samples { agent_with, one_desk }
 import /src/scenario { Agent, Scenario, Shift }
 import ./worlds { left_to_chance, small_world, with_hours }
 
-fn expect_same_run(a: Scenario, b: Scenario) {
+pub fn expect_same_run(a: Scenario, b: Scenario) {
   (first, second) = (simulate_center(a), simulate_center(b))
   expect first.talks() == second.talks()
   expect first.calls() == second.calls()

@@ -23,6 +23,8 @@ pub fn tally_calls(model: Model, period: Period, target_wait: Int) -> CallFigure
     not_fixed: 0,
     abandoned: 0,
     missed_callbacks: 0,
+    turned_away: 0,
+    cut_off: 0,
     in_progress: 0,
     served_in_time: 0,
     transferred: 0,
@@ -47,6 +49,8 @@ pub fn tally_calls(model: Model, period: Period, target_wait: Int) -> CallFigure
       :not_fixed => figures.not_fixed += 1
       :abandoned => figures.abandoned += 1
       :missed_callback => figures.missed_callbacks += 1
+      :turned_away => figures.turned_away += 1
+      :cut_off => figures.cut_off += 1
       :in_progress => figures.in_progress += 1
     }
 
@@ -80,6 +84,7 @@ pub fn tally_problems(model: Model, period: Period) -> ProblemFigures {
     figures.calls += calls.size
     if calls.size >= 2 { figures.called_again += 1 }
     if calls.any(call => call.outcome is :abandoned) { figures.ever_abandoned += 1 }
+    if calls.any(call => call.outcome is :turned_away | :cut_off) { figures.ever_closed_out += 1 }
     if calls[0].outcome is :fixed { figures.resolved_on_first_call += 1 }
 
     last = calls[calls.size - 1]
@@ -101,6 +106,8 @@ pub fn tally_line(model: Model, skill: Int, period: Period, target_wait: Int) ->
     joined: 0,
     answered: 0,
     abandoned: 0,
+    turned_away: 0,
+    cut_off: 0,
     still_waiting: 0,
     answered_in_time: 0,
     callbacks_offered: 0,
@@ -121,6 +128,11 @@ pub fn tally_line(model: Model, skill: Int, period: Period, target_wait: Int) ->
       }
       :abandoned(at) => {
         figures.abandoned += 1
+        figures.total_wait += at - wait.joined_at
+      }
+      :turned_away(_) => figures.turned_away += 1
+      :cut_off(at) => {
+        figures.cut_off += 1
         figures.total_wait += at - wait.joined_at
       }
       :answered(at) => {
