@@ -10,6 +10,7 @@ import ./src/center { Center }
 import ./src/figures {
   CallFigures, LineFigures, Period, ProblemFigures, dialed_in, in_time_count, joined_in,
 }
+import ./src/hours { Hours }
 import ./src/ledger { Call, History, Ledger, is_each_counted_once }
 import ./src/line {
   Line, Wait, is_in_joining_order, is_served_in_turn, no_callback_is_dropped,
@@ -20,7 +21,7 @@ import ./src/scenario { Scenario }
 import ./src/validation { Invalid, validate }
 
 // All that happened in one simulation. It never changes, and keeps nothing of the host's.
-pub type Run { horizon: Int, ledger: Ledger, lines: List<Line>, roster: Roster }
+pub type Run { horizon: Int, ledger: Ledger, lines: List<Line>, hours: List<Hours>, roster: Roster }
 
 // Runs the scenario up to its horizon.
 export fn simulate_center(scenario: Scenario) -> Run fails Invalid {
@@ -68,6 +69,7 @@ export fn simulate_center(scenario: Scenario) -> Run fails Invalid {
     horizon: scenario.horizon,
     ledger: center.ledger,
     lines: center.lines,
+    hours: center.hours,
     roster: center.roster,
   }
 }
@@ -131,7 +133,7 @@ export fn Run.by_line(self, skill: Int, period: Period, target_wait: Int) -> Lin
       == in_time_count(waits.filter(wait => period.has(wait.joined_at)), target_wait)
   }
 
-  LineFigures.of(joined_in(try @waits(skill), period), target_wait, @horizon)
+  LineFigures.of(joined_in(try @waits(skill), period), @hours[skill], target_wait, @horizon)
 }
 
 // Every call, in the order that it was dialed. Waits and talks name a call by its position here.

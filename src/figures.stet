@@ -1,5 +1,6 @@
 // Adds up the service figures for a stretch of time, both by call and by problem.
 
+import ./hours { Hours }
 import ./ledger { Call, History, is_in_dialing_order }
 import ./line { Wait, is_in_joining_order }
 
@@ -166,6 +167,8 @@ pub data LineFigures {
   callbacks_accepted: Int,
   // This covers every wait, up to the horizon.
   total_wait: Int,
+  // The seconds of `total_wait` when the line was closed.
+  wait_while_closed: Int,
 }
 
 pub fn joined_in(waits: [Wait], period: Period) -> [Wait] {
@@ -176,7 +179,7 @@ pub fn joined_in(waits: [Wait], period: Period) -> [Wait] {
   rest[..rest.partition_point(wait => wait.joined_at < period.until)]
 }
 
-pub fn LineFigures.of(waits: [Wait], target_wait: Int, horizon: Int) -> LineFigures {
+pub fn LineFigures.of(waits: [Wait], hours: Hours, target_wait: Int, horizon: Int) -> LineFigures {
   claim result.accounts_for(waits)
   claim result.answered_in_time == in_time_count(waits, target_wait)
 
@@ -191,6 +194,9 @@ pub fn LineFigures.of(waits: [Wait], target_wait: Int, horizon: Int) -> LineFigu
     callbacks_offered: waits.count(wait => wait.offer is not :not_offered),
     callbacks_accepted: waits.count(wait => wait.offer is :accepted),
     total_wait: waits.sum(wait => (wait.left_at() else horizon) - wait.joined_at),
+    wait_while_closed: waits.sum(
+      wait => hours.closed_before(wait.left_at() else horizon) - hours.closed_before(wait.joined_at)
+    ),
   }
 }
 

@@ -6,11 +6,20 @@ import ./stretches { stretches_of }
 pub type Hours {
   // With none, the line is always open.
   stretches: List<Shift>?,
+  // The open seconds before each stretch, and last those in all of them. With these, measuring a
+  // wait takes no longer however many closings it spans.
+  open_totals: List<Int> = [],
 }
 
 // The periods may be in any order. Those that touch or overlap become one stretch.
 pub fn Hours.new(periods: List<Shift>?) -> Hours {
-  Hours { stretches: periods.map(given => stretches_of(given)) }
+  stretches = stretches_of(periods else return Hours { stretches: none })
+  var open_totals: List<Int> = [0]
+  for index, stretch in stretches {
+    open_totals.push(open_totals[index] + stretch.end - stretch.start)
+  }
+
+  Hours { stretches, open_totals }
 }
 
 // Returns the first second from `now` on when the line is open, or none if it never will be.
@@ -24,6 +33,14 @@ pub fn Hours.next_closed(self, now: Int) -> Int? {
   stretches = try @stretches
   stretch = stretches.get(ended_by(stretches, now)) else return now
   if stretch.start <= now { stretch.end } else { now }
+}
+
+// Counts the closed seconds from 0 up to, but not including, `until`.
+pub fn Hours.closed_before(self, until: Int) -> Int {
+  stretches = @stretches else return 0
+  ended = ended_by(stretches, until)
+  closed_until = if stretches.get(ended) is some(next) { min(until, next.start) } else { until }
+  closed_until - @open_totals[ended]
 }
 
 // Counts the stretches that are over at this second.

@@ -121,6 +121,7 @@ test "the figures by line match a worked example" {
     callbacks_offered: 2,
     callbacks_accepted: 1,
     total_wait: 60 + 80 + 10,
+    wait_while_closed: 0,
   }
 
   expect run.by_line(2, whole_run, 20) is none

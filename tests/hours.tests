@@ -119,7 +119,7 @@ test "a closing line offers a callback to those who haven't had the offer" {
   line = line_figures(run, 0)
   expect (line.joined, line.answered, line.cut_off) == (6, 4, 2)
   expect (line.callbacks_offered, line.callbacks_accepted) == (5, 2)
-  expect line.total_wait == 1050
+  expect (line.total_wait, line.wait_while_closed) == (1050, 800)
 
   // No record has an offer's time, so this stops the run just before each, and just after.
   for horizon in [90, 91, 95, 96, 100, 101, 520, 521] {
@@ -136,7 +136,7 @@ test "callbacks are still waiting at a horizon that comes overnight" {
   run = simulate_center(Scenario { ..scenario, horizon: 300 })
   line = line_figures(run, 0)
   expect (line.joined, line.answered, line.cut_off, line.still_waiting) == (5, 1, 2, 2)
-  expect line.total_wait == 470
+  expect (line.total_wait, line.wait_while_closed) == (470, 400)
 
   problems = run.by_problem(whole_run)
   expect (problems.resolved, problems.gave_up, problems.still_open) == (1, 2, 2)
@@ -173,7 +173,7 @@ test "a transfer into a closed line may take a callback, while its agent serves 
   run = simulate_center(scenario)
   expect talk_times(run) == [(50, 110), (200, 260), (500, 560)]
   line = line_figures(run, 1)
-  expect line.total_wait == 390
+  expect (line.total_wait, line.wait_while_closed) == (390, 390)
 }
 
 // After no service, the customer always calls again 50 seconds later, up to three calls in all.

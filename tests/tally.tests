@@ -113,6 +113,7 @@ pub fn tally_line(model: Model, skill: Int, period: Period, target_wait: Int) ->
     callbacks_offered: 0,
     callbacks_accepted: 0,
     total_wait: 0,
+    wait_while_closed: 0,
   }
 
   for (line, wait) in model.waits {
@@ -120,6 +121,11 @@ pub fn tally_line(model: Model, skill: Int, period: Period, target_wait: Int) ->
     figures.joined += 1
     if wait.offer is :accepted | :declined { figures.callbacks_offered += 1 }
     if wait.offer is :accepted { figures.callbacks_accepted += 1 }
+
+    for second in wait.joined_at..model.scenario.horizon {
+      if wait.left_at() == second { break }
+      if not model.is_open(skill, second) { figures.wait_while_closed += 1 }
+    }
 
     match wait.status {
       :waiting => {
