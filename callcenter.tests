@@ -1,5 +1,7 @@
 import ./src/samples { agent_with, one_desk, open_skill }
-import ./src/scenario { Bounds, CallbackRule, Comeback, Profile, Ring, Spread, Step, max_seconds }
+import ./src/scenario {
+  Bounds, CallbackRule, Comeback, Profile, Ring, Shift, Spread, Step, max_seconds,
+}
 
 fn Run.answer_times(self) -> List<Int?> { @calls().map(call => call.answered_at) }
 
@@ -137,6 +139,13 @@ test "the shortest and longest times that are allowed lose no problem" {
   var scenario = Scenario { ..one_desk([0, 0, 1, max_seconds - 1]), horizon: max_seconds }
   scenario.agents = [agent_with([0], end: max_seconds)]
   scenario.skills[0].rings[0].after = wait
+  if each(false, true) {
+    scenario.skills[0].hours = [
+      Shift { start: 0, end: 1 },
+      Shift { start: max_seconds - 1, end: max_seconds },
+    ]
+  }
+
   scenario.skills[0].callback = CallbackRule { offer_after: wait, no_answer_seconds: max_seconds }
   scenario.profiles[0] = Profile {
     route: [Step { skill: 0, talk: each(spreads) }],
@@ -147,6 +156,7 @@ test "the shortest and longest times that are allowed lose no problem" {
     after_no_service: comeback,
     after_no_fix: comeback,
     max_calls: 9,
+    after_opening: comeback.delay,
   }
 
   run = simulate_center(scenario)

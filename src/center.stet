@@ -487,7 +487,16 @@ fn Center.end_call(edit self, call: Int, outcome: Outcome) {
   }
 
   @ledger.end(call, outcome, will_return: delay is not none, now: @now)
-  if delay is some(seconds) { @set_timer(seconds, :dials(@ledger.calls[call].problem)) }
+  if delay is some(seconds) and @dialing_time(caller.script, @now + seconds) is some(at) {
+    @set_timer(at - @now, :dials(@ledger.calls[call].problem))
+  }
+}
+
+// Returns when a repeat call is dialed, or none if its customer knows that the line won't reopen.
+fn Center.dialing_time(self, script: Script, due: Int) -> Int? {
+  delay = script.delay_after_opening else return due
+  opens_at = try @hours[script.stages[0].skill].next_open(due)
+  if opens_at == due { due } else { opens_at + delay }
 }
 
 fn Center.is_holding(self, hold: Hold) -> Bool {

@@ -1,7 +1,8 @@
 // Draws what a customer will do on one call. All of the run's randomness is here.
 //
 // Each call is drawn in full, from a generator of its own, whatever then happens to it. So two runs
-// that differ only in staffing or routing meet the same customers, and can be compared fairly.
+// that differ only in staffing, routing or hours meet the same customers, and can be compared
+// fairly.
 
 import random
 import ./scenario { Comeback, Profile, Spread, Step }
@@ -13,6 +14,9 @@ pub data Script {
   // The seconds until they call again in each case, or none if they would give up.
   delay_after_no_service: Int?,
   delay_after_no_fix: Int?,
+  // If their line is closed when that call is due, they dial this long after it opens. It's none if
+  // they don't know the hours.
+  delay_after_opening: Int?,
 }
 
 pub spec fn Script.follows(self, route: [Step]) -> Bool {
@@ -55,6 +59,8 @@ pub fn Script.draw(profile: Profile, seed: u64, problem: Int, attempt: Int) -> S
       none
     },
     delay_after_no_fix: if may_return { draw_delay(profile.after_no_fix, edit rng) } else { none },
+    // This is drawn last, so that giving a profile the spread changes none of the other choices.
+    delay_after_opening: profile.after_opening.map(spread => draw_seconds(spread, edit rng)),
   }
 }
 

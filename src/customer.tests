@@ -50,6 +50,7 @@ test "every length of time follows its spread, second by second" {
     after_no_service: comeback,
     after_no_fix: comeback,
     max_calls: 2,
+    after_opening: spread,
   }
 
   scripts = List.filled_by(10_000, problem => Script.draw(profile, 7, problem, 1))
@@ -58,6 +59,7 @@ test "every length of time follows its spread, second by second" {
     scripts.map(script => script.stages[0].talk),
     scripts.filter_map(script => script.delay_after_no_service),
     scripts.filter_map(script => script.delay_after_no_fix),
+    scripts.filter_map(script => script.delay_after_opening),
   ]
 
   // The tolerance is at least four standard errors.
@@ -91,6 +93,13 @@ test "a talk and a delay last at least a second" {
   expect script.stages[0].talk == 1 and script.delay_after_no_service == 1
 }
 
+test "knowing the hours changes none of a customer's other choices" (seed: u64) {
+  attempt = each(1..=3)
+  knowing = Profile { ..varied_profile(), after_opening: :exponential(900) }
+  expect Script { ..Script.draw(knowing, seed, 0, attempt), delay_after_opening: none }
+    == Script.draw(varied_profile(), seed, 0, attempt)
+}
+
 test "the seed, the problem and the attempt each change the draw" {
   (seed, problem, attempt) = each((u64(1), 0, 1), (u64(0), 1, 1), (u64(0), 0, 2))
   expect Script.draw(varied_profile(), seed, problem, attempt)
@@ -118,7 +127,7 @@ test "no two calls share their luck, whatever their seeds, problems and attempts
   expect seen.size == 12 * 300 * 12
 }
 
-// Draws a call in which each of eleven choices is an even chance.
+// Draws a call in which each of twelve choices is an even chance.
 fn coin_tosses(problem: Int, attempt: Int) -> List<Bool> {
   coin = Spread.uniform(Bounds { low: 1, high: 2 })
   comeback = Comeback { chance: 0.5, delay: :fixed(1) }
@@ -131,6 +140,7 @@ fn coin_tosses(problem: Int, attempt: Int) -> List<Bool> {
     after_no_service: comeback,
     after_no_fix: comeback,
     max_calls: 9,
+    after_opening: coin,
   }
 
   script = Script.draw(profile, 7, problem, attempt)
@@ -138,6 +148,7 @@ fn coin_tosses(problem: Int, attempt: Int) -> List<Bool> {
     script.is_fixed,
     script.delay_after_no_service is none,
     script.delay_after_no_fix is none,
+    script.delay_after_opening == 1,
   ]
   for stage in script.stages {
     tosses.extend([
@@ -156,7 +167,7 @@ test "no choice predicts another, in the same call, the next call or the next cu
     coin_tosses(2 * pair, 1) + coin_tosses(2 * pair, 2) + coin_tosses(2 * pair + 1, 1)
   })
 
-  // The tolerance is five standard errors, since there are 528 comparisons.
+  // The tolerance is five standard errors, since there are 630 comparisons.
   for later in 0..samples[0].size {
     for earlier in 0..later {
       expect (samples.count(tosses => tosses[earlier] == tosses[later]) - 2000).abs() <= 158

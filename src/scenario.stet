@@ -78,12 +78,15 @@ pub data Profile {
   miss_callback_chance: F64 = 0.0,
   // The chance that a call which completes its route fixes the problem.
   fix_chance: F64 = 1.0,
-  // What they do after hanging up, or missing their callback.
+  // What they do after hanging up, missing their callback, or being turned away or cut off.
   after_no_service: Comeback = Comeback {},
   // What they do after a complete call that didn't fix the problem.
   after_no_fix: Comeback = Comeback {},
   // They give up after this many calls, including the first.
   max_calls: Int = 1,
+  // For customers who know the hours. A repeat call that's due while the route's first line is
+  // closed moves, just once, to this long after it next opens. With none, they dial when due.
+  after_opening: Spread? = none,
 }
 
 pub data Step { skill: Int, talk: Spread }
@@ -140,6 +143,7 @@ spec fn Profile.is_valid(self, skill_count: Int) -> Bool {
     and @after_no_service.is_valid()
     and @after_no_fix.is_valid()
     and @max_calls >= 1
+    and if @after_opening is some(spread) { spread.is_valid() } else { true }
 }
 
 spec fn Comeback.is_valid(self) -> Bool { is_fraction(@chance) and @delay.is_valid() }

@@ -95,6 +95,7 @@ fn check_profile(profile: Profile, skill_count: Int) {
   check_comeback(profile.after_no_service)
   check_comeback(profile.after_no_fix)
   if profile.max_calls < 1 { fail Fault.no_calls }
+  if profile.after_opening is some(spread) { check_spread(spread) }
 }
 
 fn check_problem(problem: Problem, scenario: Scenario) {

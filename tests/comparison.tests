@@ -2,7 +2,7 @@ import random
 import /callcenter { Run, simulate_center }
 import /src/customer { Script }
 import /src/figures { Period }
-import /src/scenario { Shift }
+import /src/scenario { Scenario, Shift }
 import ./model { Model, certain_script }
 import ./tally { tally_calls, tally_line, tally_problems }
 import ./worlds { left_to_chance, outage_world, small_world, with_hours }
@@ -106,7 +106,7 @@ test "taking callbacks changes nobody's turn, when everyone would have held" (se
   expect simulate_center(mixed).talks() == simulate_center(holding).talks()
 }
 
-test "customers are the same when the staffing changes" (seed: u64) {
+test "customers are the same when the staffing or the hours change" (seed: u64) {
   var scenario = small_world(seed)
   for edit profile in scenario.profiles {
     profile.route.truncate(1)
@@ -115,15 +115,14 @@ test "customers are the same when the staffing changes" (seed: u64) {
   }
 
   var lengths = Map<(Int, Int), Int>()
-  for _ in 0..2 {
-    run = simulate_center(scenario)
+  doubled = Scenario { ..scenario, agents: scenario.agents + scenario.agents }
+  for plan in [scenario, doubled, with_hours(scenario)] {
+    run = simulate_center(plan)
     for talk in run.talks() {
       call = run.calls()[talk.call]
       length = talk.end - talk.start
       expect lengths.get_or_insert((call.problem, call.attempt), length) == length
     }
-
-    scenario.agents = scenario.agents + scenario.agents
   }
 }
 

@@ -200,6 +200,47 @@ test "a call that's turned away costs its customer patience" {
   expect (call.outcome, call.ended_at) == (:abandoned, 800)
 }
 
+// As `persistent_caller`, but the customer waits until 30 seconds after a closed line opens.
+fn knowing_caller(first_call: Int) -> Scenario {
+  var scenario = persistent_caller(first_call)
+  scenario.profiles[0].after_opening = :fixed(30)
+  scenario
+}
+
+fn dial_times(run: Run) -> List<Int> { run.calls().map(call => call.dialed_at) }
+
+test "a customer who knows the hours calls again after the line opens" {
+  var scenario = knowing_caller(200)
+  delay = each(30, 0)
+  scenario.profiles[0].after_opening = :fixed(delay)
+  run = simulate_center(scenario)
+  expect dial_times(run) == [200, 500 + delay]
+  expect run.histories()[0].fate == :resolved(560 + delay)
+}
+
+test "a repeat call that's due as the line opens isn't moved" {
+  expect dial_times(simulate_center(knowing_caller(450))) == [450, 500]
+}
+
+test "a repeat call moves only once, even if the line has closed again" {
+  run = simulate_center(open_during([(0, 100), (500, 520), (800, 1000)], knowing_caller(200)))
+  expect dial_times(run) == [200, 530, 830]
+  expect run.calls().map(call => call.outcome) == [:turned_away, :turned_away, :fixed]
+}
+
+test "a customer who knows that the line never reopens doesn't call, and their problem stays open" {
+  run = simulate_center(open_during([(0, 100)], knowing_caller(200)))
+  expect run.histories() == [History { calls: 1, closed_calls: 1, fate: :open }]
+}
+
+test "a call after a failed fix moves too, and keeps its reason" {
+  var scenario = knowing_caller(0)
+  scenario.profiles[0].fix_chance = 0.0
+  scenario.profiles[0].after_no_fix = Comeback { chance: 1.0, delay: :fixed(40) }
+  call = simulate_center(scenario).calls()[1]
+  expect (call.dialed_at, call.reason) == (530, :after_no_fix)
+}
+
 test "callbacks keep their places through any number of closings" {
   scenario = with_callbacks([40, 41, 42, 43], accepting: [41, 42, 43])
   run = simulate_center(
@@ -228,4 +269,10 @@ test "a bad period is refused, even if another covers it" {
   expect simulate_center(
     open_during([each((-1, 100), (0, max_seconds + 1))], closing_desk([]))
   ) fails Invalid { part: :skill, index: 0, fault: :bad_seconds }
+}
+
+test "a bad after_opening is refused, even if no skill has hours" {
+  var scenario = one_desk([])
+  scenario.profiles.push(Profile { ..scenario.profiles[0], after_opening: :fixed(-1) })
+  expect simulate_center(scenario) fails Invalid { part: :profile, index: 1, fault: :bad_seconds }
 }

@@ -22,6 +22,9 @@ pub type Model {
   pub waits: List<(Int, Wait)> = [],
   next_calls: List<(Int, Reason)>,
   missed: Set<Int> = Set(),
+  // The problems whose next call is waiting for its line to open, and those that have moved it.
+  postponed: Set<Int> = Set(),
+  moved: Set<Int> = Set(),
 }
 
 pub fn Model.of(
@@ -37,6 +40,7 @@ pub fn Model.of(
 
   for now in 0..scenario.horizon {
     model.finish_talks(now)
+    model.move_repeat_calls(now)
     model.dial(now)
     for index in model.waiting() { model.try_to_answer(index, now) }
     for index in model.waiting() { model.keep_waiting(index, now) }
@@ -68,6 +72,7 @@ pub fn certain_script(profile: Profile, _seed: u64, _problem: Int, attempt: Int)
     is_fixed: profile.fix_chance == 1.0,
     delay_after_no_service: certain_delay(profile.after_no_service, has_calls_left),
     delay_after_no_fix: certain_delay(profile.after_no_fix, has_calls_left),
+    delay_after_opening: profile.after_opening.map(seconds),
   }
 }
 
@@ -102,9 +107,28 @@ fn Model.finish_talks(edit self, now: Int) {
   }
 }
 
+// A customer who knows the hours puts their call off a second at a time, until the line opens.
+fn Model.move_repeat_calls(edit self, now: Int) {
+  for problem, (at, _) in copy @next_calls {
+    if at != now or @moved.has(problem) { continue }
+    last = @calls.find_last_where(call => call.problem == problem) else continue
+    delay = @scripts[last].delay_after_opening else continue
+    profile = @scenario.profiles[@scenario.problems[problem].profile]
+    if not @is_open(profile.route[0].skill, now) {
+      @postponed.add(problem)
+      @next_calls[problem].0 += 1
+    } else if @postponed.has(problem) {
+      @moved.add(problem)
+      @next_calls[problem].0 += delay
+    }
+  }
+}
+
 fn Model.dial(edit self, now: Int) {
   for problem, (at, reason) in copy @next_calls {
     if at != now { continue }
+    @postponed.swap_remove(problem)
+    @moved.swap_remove(problem)
     @histories[problem].calls += 1
     @calls.push(Call { problem, attempt: @histories[problem].calls, reason, dialed_at: now })
     profile = @scenario.profiles[@scenario.problems[problem].profile]

@@ -36,12 +36,14 @@ pub fn left_to_chance(take scenario: Scenario) -> Scenario {
     profile.fix_chance = rng.float()
     profile.after_no_service = Comeback { chance: rng.float(), delay: some_spread(6, edit rng) }
     profile.after_no_fix = Comeback { chance: rng.float(), delay: some_spread(6, edit rng) }
+    if profile.after_opening is not none { profile.after_opening = some_spread(4, edit rng) }
   }
 
   scenario
 }
 
-// Gives most lines hours, in periods that may touch, overlap or run past the horizon.
+// Gives most lines hours, in periods that may touch, overlap or run past the horizon. About half of
+// the profiles know them.
 pub fn with_hours(take scenario: Scenario) -> Scenario {
   var rng = random.stream(scenario.seed, 5)
   horizon = scenario.horizon
@@ -51,6 +53,10 @@ pub fn with_hours(take scenario: Scenario) -> Scenario {
       start = rng.below(horizon)
       Shift { start, end: start + rng.between(1, 16) }
     })
+  }
+
+  for edit profile in scenario.profiles {
+    if rng.chance(0.5) { profile.after_opening = :fixed(2 * rng.below(5)) }
   }
 
   scenario

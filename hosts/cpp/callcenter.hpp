@@ -69,6 +69,7 @@ struct Profile {
   Comeback after_no_service = {};
   Comeback after_no_fix = {};
   int64_t max_calls = 1;
+  std::optional<Spread> after_opening = {};
 };
 
 struct Scenario {
@@ -194,7 +195,9 @@ class Run {
             .fix_chance = profile.fix_chance,
             .after_no_service = profile.after_no_service,
             .after_no_fix = profile.after_no_fix,
-            .max_calls = profile.max_calls};
+            .max_calls = profile.max_calls,
+            .after_opening = {.is_some = profile.after_opening.has_value(),
+                              .value = profile.after_opening.value_or(Spread{})}};
   }
 
   template <class Item, class Slice>
