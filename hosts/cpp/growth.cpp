@@ -43,6 +43,24 @@ static Scenario crowded_center(Sizes sizes) {
   return scenario;
 }
 
+// Opens every line from 08:00 to 20:00 for a year, and puts each day's calls around closing time.
+static Scenario with_daily_hours(Scenario scenario) {
+  constexpr int64_t hour = 3600, day = 24 * hour, days = 365;
+  scenario.horizon = days * day;
+  std::vector<Shift> hours;
+  for (int64_t midnight = 0; midnight < scenario.horizon; midnight += day) {
+    hours.push_back({midnight + 8 * hour, midnight + 20 * hour});
+  }
+  for (Skill &skill : scenario.skills) skill.hours = hours;
+  for (Agent &agent : scenario.agents) agent.shifts = {{0, scenario.horizon}};
+
+  std::mt19937_64 random(2);
+  for (Problem &problem : scenario.problems) {
+    problem.first_call_at += int64_t(random() % days) * day + 19 * hour;
+  }
+  return scenario;
+}
+
 // It's processor time, and the best of five, so that a busy machine matters little.
 static double time_per_call(const Scenario &scenario) {
   std::vector<double> times;
@@ -79,6 +97,9 @@ int main() {
       keeps_pace("20 shifts each, end to end", crowded_center({.shifts = 20, .gap = 0})),
       keeps_pace("ten times the problems", crowded_center({.problems = 200'000})),
       keeps_pace("every call in one second", outage),
+      keeps_pace("a year of daily hours", with_daily_hours(crowded_center({}))),
+      keeps_pace("a year of daily hours for 1,000 skills",
+                 with_daily_hours(crowded_center({.skills = 1000}))),
   };
   for (bool has_kept_pace : verdicts) EXPECT(has_kept_pace);
 }

@@ -86,6 +86,48 @@ static void a_dashboard_can_leave_out_a_missed_callback_as_by_line_does() {
   EXPECT(line.answered == 4 && line.answered_in_time == 3 && in_time == 3);
 }
 
+// Problem 1 is called back when the line reopens. Problem 2 is cut off and problem 3 is turned away,
+// and both call again 200 seconds after it reopens.
+static Scenario closing_desk() {
+  const Step step = {.skill = 0, .talk = fixed(60)};
+  return {
+      .horizon = 1000,
+      .skills = {{.callback = CallbackRule{.offer_after = 20, .no_answer_seconds = 7},
+                  .hours = std::vector<Shift>{{500, 1000}, {0, 100}}}},
+      .agents = {{.abilities = {{.skill = 0, .level = 1}}, .shifts = {{0, 1000}}}},
+      .profiles = {{.route = {step}, .patience = fixed(600), .accept_callback_chance = 1},
+                   {.route = {step},
+                    .patience = fixed(600),
+                    .after_no_service = {.chance = 1, .delay = fixed(50)},
+                    .max_calls = 2,
+                    .after_opening = fixed(200)}},
+      .problems = {{60, 0}, {70, 0}, {75, 1}, {100, 1}},
+  };
+}
+
+static void hours_and_their_figures_cross_the_interface() {
+  const Run run(closing_desk());
+  const CallFigures calls = run.by_call({0, 1000}, 20);
+  EXPECT(calls.offered == 6 && calls.fixed == 4 && calls.turned_away == 1 && calls.cut_off == 1);
+
+  const LineFigures line = run.by_line(0, {0, 1000}, 20);
+  EXPECT(line.turned_away == 1 && line.cut_off == 1 && line.wait_while_closed == 400);
+  EXPECT(run.by_problem({0, 1000}).ever_closed_out == 2 && run.histories()[2].closed_calls == 1);
+
+  EXPECT(run.calls()[3].outcome == callcenter_Outcome_turned_away);
+  EXPECT(run.calls()[4].reason == callcenter_Reason_after_closed && run.calls()[4].dialed_at == 700);
+  const auto status = run.waits(0)[2].status;
+  EXPECT(status.kind == callcenter_WaitStatus_cut_off && status.cut_off == 100);
+}
+
+static void a_line_is_always_open_without_hours_and_never_with_an_empty_list() {
+  Scenario scenario = closing_desk();
+  scenario.skills[0].hours = std::vector<Shift>();
+  EXPECT(Run(scenario).by_call({0, 1000}, 20).turned_away == 4);
+  scenario.skills[0].hours = std::nullopt;
+  EXPECT(Run(scenario).by_call({0, 1000}, 20).fixed == 4);
+}
+
 // A spread of no known kind fails a check as it enters the library.
 static void a_failed_check_throws_and_spares_the_other_runs() {
   Scenario scenario = worked_example();
@@ -227,6 +269,8 @@ int main() {
   every_setting_and_record_crosses_the_interface();
   each_argument_of_a_question_counts();
   a_dashboard_can_leave_out_a_missed_callback_as_by_line_does();
+  hours_and_their_figures_cross_the_interface();
+  a_line_is_always_open_without_hours_and_never_with_an_empty_list();
   a_failed_check_throws_and_spares_the_other_runs();
   a_bad_scenario_throws_and_names_the_item();
   a_profile_has_to_give_its_patience();
