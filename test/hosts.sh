@@ -30,5 +30,8 @@ dist/growth
 compile outage -O1
 dist/outage > dist/outage.txt
 
-# Each of the three plans counts the same 10,650 problems, however many calls they cause.
-test "$(grep -c "^Week.*| *10650 " dist/outage.txt)" = 3
+# Each of the four plans counts the same 10,650 problems, however many calls they cause.
+test "$(grep -c "^Week.*| *10650 " dist/outage.txt)" = 4
+
+# The plan that closes at night both turns calls away and cuts them off.
+test "$(awk '$1 == "Week" && $8 == "|" && $5 > 0 && $6 > 0' dist/outage.txt | wc -l)" -eq 1

@@ -1,4 +1,4 @@
-// A small staffing tool. A network outage hits on Tuesday morning, and it compares three plans for
+// A small staffing tool. A network outage hits on Tuesday morning, and it compares four plans for
 // the week against the same customers.
 #include <cstdio>
 #include <random>
@@ -13,12 +13,17 @@ constexpr int64_t target_wait = 60;
 enum SkillId { front_desk, network, skill_count };
 enum ProfileId { routine, no_signal };
 
+static std::vector<Shift> daily(int start_hour, int end_hour) {
+  std::vector<Shift> periods;
+  for (int64_t midnight = 0; midnight < week; midnight += day) {
+    periods.push_back({midnight + start_hour * hour, midnight + end_hour * hour});
+  }
+  return periods;
+}
+
 static void add_team(Scenario &scenario, int size, const std::vector<Ability> &abilities,
                      int start_hour, int end_hour) {
-  Agent agent = {.abilities = abilities};
-  for (int64_t midnight = 0; midnight < week; midnight += day) {
-    agent.shifts.push_back({midnight + start_hour * hour, midnight + end_hour * hour});
-  }
+  const Agent agent = {.abilities = abilities, .shifts = daily(start_hour, end_hour)};
   scenario.agents.insert(scenario.agents.end(), size, agent);
 }
 
@@ -69,16 +74,30 @@ static Scenario outage_week() {
   return scenario;
 }
 
+// The lines open from 08:00 to 20:00, and the evening and night teams work from noon instead.
+// Customers know the hours, so the night's repeat calls come soon after 08:00.
+static Scenario closed_at_night(Scenario scenario) {
+  for (Skill &skill : scenario.skills) skill.hours = daily(8, 20);
+  for (Agent &agent : scenario.agents) {
+    if (agent.shifts.front().start != 8 * hour) agent.shifts = daily(12, 20);
+  }
+  for (Profile &profile : scenario.profiles) profile.after_opening = exponential(hour);
+  return scenario;
+}
+
 static double percent(int64_t part, int64_t whole) { return 100.0 * part / whole; }
 
-static void print_row(const Run &run, const char *label, Period period) {
+static void print_row(const Run &run, const char *label, Period period, bool has_hours) {
   const CallFigures calls = run.by_call(period, target_wait);
   const ProblemFigures problems = run.by_problem(period);
   std::printf("%-4s", label);
   for (long long count : {calls.offered, calls.repeat_calls, calls.abandoned}) {
     std::printf(" %8lld", count);
   }
-  std::printf(" %7.0f%% |", percent(calls.served_in_time, calls.offered));
+  if (has_hours) std::printf(" %12lld %8lld", (long long)calls.turned_away, (long long)calls.cut_off);
+
+  // No staffing could have served a call that was turned away. One that was cut off still counts.
+  std::printf(" %7.0f%% |", percent(calls.served_in_time, calls.offered - calls.turned_away));
   for (long long count : {problems.opened, problems.resolved, problems.gave_up, problems.still_open}) {
     std::printf(" %8lld", count);
   }
@@ -87,14 +106,16 @@ static void print_row(const Run &run, const char *label, Period period) {
 
 static void report(const char *title, const Scenario &scenario) {
   const Run run(scenario);
+  const bool has_hours = scenario.skills[front_desk].hours.has_value();
   std::puts(title);
-  std::puts("        calls  repeats  hung up  in time | problems resolved  gave up     open  one call");
+  std::printf("        calls  repeats  hung up%s", has_hours ? "  turned away  cut off" : "");
+  std::puts("  in time | problems resolved  gave up     open  one call");
   int64_t midnight = 0;
   for (const char *label : {"Mon", "Tue", "Wed", "Thu", "Fri", "Sat", "Sun"}) {
-    print_row(run, label, {midnight, midnight + day});
+    print_row(run, label, {midnight, midnight + day}, has_hours);
     midnight += day;
   }
-  print_row(run, "Week", {0, week});
+  print_row(run, "Week", {0, week}, has_hours);
   std::puts("");
 }
 
@@ -107,8 +128,12 @@ int main() {
   }
   report("With callbacks", scenario);
 
-  scenario.agents.insert(scenario.agents.end(), 15,
-                         {.abilities = {{network, 2}, {front_desk, 1}},
-                          .shifts = {{day + 10 * hour, day + 18 * hour}}});
-  report("With callbacks, and 15 more agents from 10:00 on Tuesday", scenario);
+  Scenario reinforced = scenario;
+  reinforced.agents.insert(reinforced.agents.end(), 15,
+                           {.abilities = {{network, 2}, {front_desk, 1}},
+                            .shifts = {{day + 10 * hour, day + 18 * hour}}});
+  report("With callbacks, and 15 more agents from 10:00 on Tuesday", reinforced);
+
+  report("With callbacks, and open from 08:00 to 20:00 (\"in time\" leaves out the calls turned away)",
+         closed_at_night(scenario));
 }
