@@ -5,7 +5,7 @@ import ./ledger { Call }
 import ./line { Line, Wait }
 import ./roster { Roster, Talk }
 import ./routing { is_eligible }
-import ./scenario { Problem, Scenario, Step }
+import ./scenario { Problem, Scenario, Skill, Step, is_open }
 
 // A hang-up in any line ends its call as abandoned at that second, and the two totals are equal.
 pub spec fn hang_ups_are_abandoned_calls(lines: [Line], calls: [Call]) -> Bool {
@@ -116,12 +116,19 @@ spec fn answers(talk: Talk, wait: Wait, scenario: Scenario) -> Bool {
     )
 }
 
-// No agent can answer anyone who's waiting, whether they're first in line or not.
-pub spec fn leaves_nobody_waiting(roster: Roster, lines: [Line], second: Int) -> Bool {
+// No agent can answer anyone who's waiting in an open line, whether they're first in it or not.
+pub spec fn leaves_nobody_waiting(
+  roster: Roster,
+  lines: [Line],
+  skills: [Skill],
+  second: Int,
+) -> Bool {
   every skill, line in lines {
     every wait in line.waits {
       every agent in 0..roster.agents.size {
-        wait.status is not :waiting or not roster.can_answer(agent, skill, wait.joined_at, second)
+        wait.status is not :waiting
+          or not is_open(skills, skill, second)
+          or not roster.can_answer(agent, skill, wait.joined_at, second)
       }
     }
   }

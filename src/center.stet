@@ -13,7 +13,7 @@ import ./ledger { Call, Ledger, Outcome }
 import ./line { Line, Loss, Wait }
 import ./openings { Opening, opens_sooner, watches }
 import ./roster { Roster, Talk }
-import ./scenario { Scenario }
+import ./scenario { Scenario, is_open }
 
 pub type Center {
   pub readonly scenario: read Scenario,
@@ -33,6 +33,12 @@ pub type Center {
   openings: Heap<Opening> = Heap(),
   now: Int = 0,
 }
+  claim @hours.size == @scenario.skills.size
+  claim every skill, hours in @hours {
+    every second: Int {
+      hours.has(second) == is_open(@scenario.skills, skill, second)
+    }
+  }
   claim every method except [caller, dial] {
     if (old self).is_on_schedule() { @is_on_schedule() }
   }
@@ -139,7 +145,7 @@ pub fn Center.advance(edit self) -> Bool {
 
   // No second goes by, or is left at the end, with a caller waiting whom an agent could answer.
   claim every second in (old @now)..(if result { @now } else { @scenario.horizon }) {
-    leaves_nobody_waiting(old @roster, old @lines, second)
+    leaves_nobody_waiting(old @roster, old @lines, @scenario.skills, second)
   }
 
   proof nobody_is_due_after_the_horizon(self)
@@ -153,11 +159,17 @@ pub fn Center.advance(edit self) -> Bool {
   timer = @timers.pop(is_sooner) else return false
   if timer.at >= @scenario.horizon { return false }
   if timer.at < @now { panic("no timer is set in the past") }
-  prove if timer.event is :patience_ends(_) { leaves_nobody_waiting(old @roster, @lines, timer.at) }
+  prove if timer.event is :patience_ends(_) {
+    leaves_nobody_waiting(old @roster, @lines, @scenario.skills, timer.at)
+  }
+
   prove @roster.agents == (old @roster).agents
     and @roster.skills == (old @roster).skills
     and @roster.talks == (old @roster).talks
-  prove if timer.event is :patience_ends(_) { leaves_nobody_waiting(@roster, @lines, timer.at) }
+  prove if timer.event is :patience_ends(_) {
+    leaves_nobody_waiting(@roster, @lines, @scenario.skills, timer.at)
+  }
+
   @now = timer.at
   match timer.event {
     :talk_ends(call) => @finish_talk(call)
@@ -269,6 +281,7 @@ fn Center.dial(edit self, problem: Int) {
 
 fn Center.join_line(edit self, hold: Hold, stage: Stage) -> Int {
   claim have_same_endings((old @timers).items(), @timers.items())
+  claim adds_no_ending((old @timers).items(), @timers.items())
   claim if (old self).is_watchful() { @is_watchful() }
   claim 0 <= stage.skill < @lines.size and result == (old @lines)[stage.skill].waits.size
   claim identical(@lines, (old @lines).with_item_at(stage.skill, @lines[stage.skill]))
@@ -285,6 +298,9 @@ fn Center.join_line(edit self, hold: Hold, stage: Stage) -> Int {
 // Each caller has a timer for the closing that they'd meet, so hours when nobody calls cost
 // nothing.
 fn Center.set_hold_timers(edit self, hold: Hold, stage: Stage) {
+  claim have_same_endings((old @timers).items(), @timers.items())
+  claim adds_no_ending((old @timers).items(), @timers.items())
+
   closing = @hours[stage.skill].next_closed(@now)
   if closing == @now { return @set_timer(0, :finds_line_closed(hold)) }
 
@@ -416,11 +432,8 @@ fn Center.give_up_callback(edit self, call: Int) {
 
 fn Center.hang_up(edit self, call: Int) {
   // Nobody hangs up while an agent is free to answer them, or anyone else.
-  proved require leaves_nobody_waiting(@roster, @lines, @now)
-  proved require @callers.get(call) is some(holder)
-    and holder.wait(@lines) is some(wait)
-    and wait.status is :waiting
-    and wait.offer is not :accepted
+  proved require leaves_nobody_waiting(@roster, @lines, @scenario.skills, @now)
+  proved require @is_on_hold(call)
   proved require @is_consistent()
   claim @is_consistent()
   claim if (old self).follows_routes() { @follows_routes() }
@@ -432,6 +445,12 @@ fn Center.hang_up(edit self, call: Int) {
 
 // Cuts off a caller who's holding in a closed line, unless they take its offer of a callback.
 fn Center.close_on(edit self, hold: Hold) {
+  proved require @is_consistent()
+  claim @is_consistent()
+  claim if (old self).follows_routes() { @follows_routes() }
+  claim if (old self).marks_missed_callbacks() { @marks_missed_callbacks() }
+  claim if (old self).is_watchful() { @is_watchful() }
+
   caller = @caller(hold.call)
   skill = caller.stage().skill
   has_had_offer = @lines[skill].waits[caller.place].offer is not :not_offered
@@ -443,6 +462,13 @@ fn Center.close_on(edit self, hold: Hold) {
 }
 
 fn Center.lose_caller(edit self, call: Int, loss: Loss) {
+  proved require @is_on_hold(call)
+  proved require @is_consistent()
+  claim @is_consistent()
+  claim if (old self).follows_routes() { @follows_routes() }
+  claim if (old self).marks_missed_callbacks() { @marks_missed_callbacks() }
+  claim if (old self).is_watchful() { @is_watchful() }
+
   caller = @caller(call)
   skill = caller.stage().skill
   was_first = @lines[skill].is_first(caller.place)
@@ -457,7 +483,8 @@ fn Center.lose_caller(edit self, call: Int, loss: Loss) {
   }
 
   prove @ends_only_talks()
-  prove @lines.sum(line => hang_ups(line)) == (old @lines).sum(line => hang_ups(line)) + 1
+  prove @lines.sum(line => hang_ups(line))
+    == (old @lines).sum(line => hang_ups(line)) + Int(loss is :abandoned)
   prove hang_ups_are_abandoned_calls(@lines, @ledger.calls)
 }
 

@@ -1,7 +1,7 @@
 // Says when one skill's line is open.
 
-import ./scenario { Shift }
-import ./stretches { stretches_of }
+import ./scenario { Shift, is_within_hours }
+import ./stretches { are_apart, stretches_of }
 
 pub type Hours {
   // With none, the line is always open.
@@ -10,9 +10,18 @@ pub type Hours {
   // wait takes no longer however many closings it spans.
   open_totals: List<Int> = [],
 }
+  claim if @stretches is some(stretches) { are_apart(stretches) }
+
+pub spec fn Hours.has(self, second: Int) -> Bool { is_within_hours(@stretches, second) }
 
 // The periods may be in any order. Those that touch or overlap become one stretch.
 pub fn Hours.new(periods: List<Shift>?) -> Hours {
+  proved require if periods is some(given) {
+    every period in given { 0 <= period.start < period.end }
+  }
+
+  claim every second: Int { result.has(second) == is_within_hours(periods, second) }
+
   stretches = stretches_of(periods else return Hours { stretches: none })
   var open_totals: List<Int> = [0]
   for index, stretch in stretches {
@@ -24,12 +33,22 @@ pub fn Hours.new(periods: List<Shift>?) -> Hours {
 
 // Returns the first second from `now` on when the line is open, or none if it never will be.
 pub fn Hours.next_open(self, now: Int) -> Int? {
+  claim if result is some(at) { now <= at and @has(at) }
+  claim every second: Int {
+    if now <= second and @has(second) { result is some(at) and at <= second }
+  }
+
   stretches = @stretches else return now
   max(now, (try stretches.get(ended_by(stretches, now))).start)
 }
 
 // Returns the first second from `now` on when the line is closed, or none if it never will be.
 pub fn Hours.next_closed(self, now: Int) -> Int? {
+  claim if result is some(at) { now <= at and not @has(at) }
+  claim every second: Int {
+    if now <= second and not @has(second) { result is some(at) and at <= second }
+  }
+
   stretches = try @stretches
   stretch = stretches.get(ended_by(stretches, now)) else return now
   if stretch.start <= now { stretch.end } else { now }

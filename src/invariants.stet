@@ -62,7 +62,7 @@ pub spec fn Center.is_watchful(self) -> Bool { @is_watchful_except(none) }
 spec fn Center.is_watchful_except(self, excused: Int?) -> Bool {
   is_heap(@openings.items(), opens_sooner) and every skill, line in @lines {
     if skill != excused and line.first() is some(wait) {
-      watches(@openings.items(), skill, wait.call, wait.joined_at, @roster, @now)
+      watches(@openings.items(), skill, wait.call, wait.joined_at, @roster, @scenario.skills, @now)
     }
   }
 }
@@ -122,7 +122,7 @@ spec fn Caller.is_in_line(self, call: Int, lines: [Line], calls: [Call]) -> Bool
     and calls[call].transfers == @step
     and @wait(lines) is some(wait)
     and wait.call == call
-    and wait.status is not :abandoned(_)
+    and wait.status is :waiting | :answered(_)
 }
 
 spec fn Caller.wait(self, lines: [Line]) -> Wait? {
@@ -190,6 +190,13 @@ spec fn Center.is_ringing(self, call: Int) -> Bool {
   @callers.get(call) is some(caller) and caller.wait(@lines) is some(wait) and wait.missed_callback
 }
 
+spec fn Center.is_on_hold(self, call: Int) -> Bool {
+  @callers.get(call) is some(caller)
+    and caller.wait(@lines) is some(wait)
+    and wait.status is :waiting
+    and wait.offer is not :accepted
+}
+
 // An agent is talking to them, or is calling them back.
 spec fn Center.is_with_agent(self, call: Int) -> Bool {
   @callers.get(call) is some(caller)
@@ -215,4 +222,10 @@ proof fn no_timer_ends(timers: [Timer], call: Int) {
 
 spec fn have_same_endings(before: [Timer], after: [Timer]) -> Bool {
   every call: Int { endings_for(after, call) == endings_for(before, call) }
+}
+
+spec fn adds_no_ending(before: [Timer], after: [Timer]) -> Bool {
+  every timer in after {
+    if timer.event is :talk_ends(_) | :rings_out(_) { before.has(timer) }
+  }
 }

@@ -4,6 +4,7 @@
 
 import ./line { Line, Wait }
 import ./roster { Roster }
+import ./scenario { Skill, is_open }
 
 // A caller who came to the front of a skill's line can't be answered before `at`. By then they may
 // have left, their agent may have been taken or the line may have closed, so it's only a time to
@@ -26,11 +27,14 @@ pub spec fn watches(
   call: Int,
   joined_at: Int,
   roster: Roster,
+  skills: [Skill],
   now: Int,
 ) -> Bool {
   every agent in 0..roster.agents.size {
     every second: Int {
-      if now <= second and roster.can_answer(agent, skill, joined_at, second) {
+      if now <= second
+          and is_open(skills, skill, second)
+          and roster.can_answer(agent, skill, joined_at, second) {
         any opening in openings {
           opening.skill == skill
             and opening.call == call

@@ -44,6 +44,15 @@ pub data Skill {
   hours: List<Shift>? = none,
 }
 
+pub spec fn is_open(skills: [Skill], skill: Int, second: Int) -> Bool {
+  0 <= skill < skills.size and is_within_hours(skills[skill].hours, second)
+}
+
+pub spec fn is_within_hours(hours: List<Shift>?, second: Int) -> Bool {
+  periods = hours else return true
+  any period in periods { period.start <= second < period.end }
+}
+
 // Admits the agents of at least `min_level`, once a caller has waited `after` seconds.
 pub data Ring { after: Int, min_level: Int }
 
