@@ -1,10 +1,10 @@
 // Simulates a call center whose unresolved customers call again.
 
 import ./src/agreement {
-  counts_every_problem, every_problem_is_counted, first_calls_are_on_time,
-  hang_ups_are_abandoned_calls, has_one_new_call_each, has_one_talk_per_answer,
-  has_one_wait_per_step, missed_callbacks_are_marked, talks_answer_waits, talks_have_needed_skills,
-  waits_from_dialing,
+  closed_waits_are_closed_calls, counts_every_problem, every_problem_is_counted,
+  first_calls_are_on_time, hang_ups_are_abandoned_calls, has_one_new_call_each,
+  has_one_talk_per_answer, has_one_wait_per_step, missed_callbacks_are_marked, talks_answer_waits,
+  talks_have_needed_skills, waits_from_dialing,
 }
 import ./src/center { Center }
 import ./src/figures {
@@ -17,7 +17,7 @@ import ./src/line {
   only_dialed_callbacks_are_missed,
 }
 import ./src/roster { Roster, Talk, is_one_at_a_time, is_skilled_and_on_shift }
-import ./src/scenario { Scenario }
+import ./src/scenario { Scenario, is_open }
 import ./src/validation { Invalid, validate }
 
 // All that happened in one simulation. It never changes, and keeps nothing of the host's.
@@ -38,12 +38,18 @@ export fn simulate_center(scenario: Scenario) -> Run fails Invalid {
       and has_one_talk_per_answer(result.talks(), result.lines)
   }
 
+  // No talk starts in a closed line, and no callback is dialed in one.
+  claim if succeeds {
+    every talk in result.talks() { is_open(scenario.skills, talk.skill, talk.start) }
+  }
+
   // The lines agree with the calls.
   claim if succeeds {
     result.lines.size == scenario.skills.size
       and has_one_wait_per_step(result.lines, result.calls(), scenario)
       and waits_from_dialing(result.lines, result.calls(), scenario)
       and hang_ups_are_abandoned_calls(result.lines, result.calls())
+      and closed_waits_are_closed_calls(result.lines, result.calls())
       and missed_callbacks_are_marked(result.lines, result.calls())
   }
 
@@ -81,6 +87,8 @@ export fn Run.by_call(self, period: Period, target_wait: Int) -> CallFigures {
 
   claim result.offered == dialed.size
   claim result.abandoned == dialed.count(call => call.outcome is :abandoned)
+  claim result.turned_away == dialed.count(call => call.outcome is :turned_away)
+  claim result.cut_off == dialed.count(call => call.outcome is :cut_off)
   claim result.first_calls == dialed.count(call => call.reason is :new_problem)
   claim result.adds_up()
 
@@ -108,6 +116,14 @@ export fn Run.by_problem(self, period: Period) -> ProblemFigures {
   claim result.ever_abandoned == dialed.count(
     first => first.reason is :new_problem
       and @calls().count(call => call.problem == first.problem and call.outcome is :abandoned) > 0
+  )
+
+  // So does a call that was turned away or cut off.
+  claim result.ever_closed_out == dialed.count(
+    first => first.reason is :new_problem
+      and @calls()
+          .count(call => call.problem == first.problem and call.outcome is :turned_away | :cut_off)
+        > 0
   )
 
   // Without this step, the claim about `resolved` needs the longer search.

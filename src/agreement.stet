@@ -23,6 +23,32 @@ pub spec fn hang_ups_are_abandoned_calls(lines: [Line], calls: [Call]) -> Bool {
 
 pub spec fn hang_ups(line: Line) -> Int { line.waits.count(wait => wait.status is :abandoned(_)) }
 
+// A wait that's turned away or cut off ends its call in the same way at that second, and for each
+// ending the two totals are equal.
+pub spec fn closed_waits_are_closed_calls(lines: [Line], calls: [Call]) -> Bool {
+  (every line in lines {
+    every wait in line.waits {
+      if wait.status is :turned_away(at) | :cut_off(at) {
+        calls.get(wait.call) is some(call)
+          and call.ended_at == at
+          and if wait.status is :turned_away(_) {
+            call.outcome is :turned_away
+          } else {
+            call.outcome is :cut_off
+          }
+      }
+    }
+  })
+    and calls.count(call => call.outcome is :turned_away) == lines.sum(line => turn_aways(line))
+    and calls.count(call => call.outcome is :cut_off) == lines.sum(line => cut_offs(line))
+}
+
+pub spec fn turn_aways(line: Line) -> Int {
+  line.waits.count(wait => wait.status is :turned_away(_))
+}
+
+pub spec fn cut_offs(line: Line) -> Int { line.waits.count(wait => wait.status is :cut_off(_)) }
+
 // A call that ended as a missed callback has a wait that says so. Any other call that has such a
 // wait is still in progress.
 pub spec fn missed_callbacks_are_marked(lines: [Line], calls: [Call]) -> Bool {

@@ -3,9 +3,10 @@
 part invariants
 
 import ./agreement {
-  first_calls_are_on_time, hang_ups, hang_ups_are_abandoned_calls, has_missed_callback,
-  has_one_talk_per_answer, has_one_wait_per_step, leaves_nobody_waiting, talks_answer_waits,
-  talks_have_needed_skills, talks_of, visits, waits_from_dialing, waits_of,
+  closed_waits_are_closed_calls, cut_offs, first_calls_are_on_time, hang_ups,
+  hang_ups_are_abandoned_calls, has_missed_callback, has_one_talk_per_answer, has_one_wait_per_step,
+  leaves_nobody_waiting, talks_answer_waits, talks_have_needed_skills, talks_of, turn_aways, visits,
+  waits_from_dialing, waits_of,
 }
 import ./customer { Script, Stage }
 import ./hours { Hours }
@@ -39,6 +40,7 @@ pub type Center {
       hours.has(second) == is_open(@scenario.skills, skill, second)
     }
   }
+  claim every talk in @roster.talks { is_open(@scenario.skills, talk.skill, talk.start) }
   claim every method except [caller, dial] {
     if (old self).is_on_schedule() { @is_on_schedule() }
   }
@@ -273,6 +275,9 @@ fn Center.dial(edit self, problem: Int) {
   prove @ends_only_talks()
   prove @lines.sum(line => hang_ups(line)) == (old @lines).sum(line => hang_ups(line))
   prove hang_ups_are_abandoned_calls(@lines, @ledger.calls)
+  prove @lines.sum(line => turn_aways(line)) == (old @lines).sum(line => turn_aways(line))
+  prove @lines.sum(line => cut_offs(line)) == (old @lines).sum(line => cut_offs(line))
+  prove closed_waits_are_closed_calls(@lines, @ledger.calls)
   prove every other: Int { @is_ringing(other) == (old self).is_ringing(other) }
   prove every timer in @timers.items() {
     if timer.event is :talk_ends(_) | :rings_out(_) { (old @timers).items().has(timer) }
@@ -333,6 +338,7 @@ fn Center.offer_callback(edit self, call: Int) {
 
 fn Center.answer(edit self, skill: Int, wait: Wait) {
   proved require @is_consistent() and @lines.get(skill)?.first() == wait
+  proved require is_open(@scenario.skills, skill, @now)
   claim @is_consistent()
   claim if (old self).follows_routes() { @follows_routes() }
   claim if (old self).marks_missed_callbacks() { @marks_missed_callbacks() }
@@ -360,6 +366,7 @@ fn Center.answer(edit self, skill: Int, wait: Wait) {
 
 fn Center.occupy_agent(edit self, skill: Int, wait: Wait, seconds: Int, afterward: Event) {
   proved require afterward is :talk_ends(call) | :rings_out(call) and call == wait.call
+  proved require is_open(@scenario.skills, skill, @now)
 
   talk = @roster.assign(wait.call, skill, wait.joined_at, @now, seconds)
   if talk is none { panic("an opening that has come has a free agent") }
@@ -396,6 +403,9 @@ fn Center.finish_talk(edit self, call: Int) {
   prove @ends_only_talks()
   prove @lines.sum(line => hang_ups(line)) == (old @lines).sum(line => hang_ups(line))
   prove hang_ups_are_abandoned_calls(@lines, @ledger.calls)
+  prove @lines.sum(line => turn_aways(line)) == (old @lines).sum(line => turn_aways(line))
+  prove @lines.sum(line => cut_offs(line)) == (old @lines).sum(line => cut_offs(line))
+  prove closed_waits_are_closed_calls(@lines, @ledger.calls)
 
   // The route's next step accounts for the new wait.
   spec followed = (old self).follows_routes()
@@ -486,6 +496,11 @@ fn Center.lose_caller(edit self, call: Int, loss: Loss) {
   prove @lines.sum(line => hang_ups(line))
     == (old @lines).sum(line => hang_ups(line)) + Int(loss is :abandoned)
   prove hang_ups_are_abandoned_calls(@lines, @ledger.calls)
+  prove @lines.sum(line => turn_aways(line))
+    == (old @lines).sum(line => turn_aways(line)) + Int(loss is :turned_away)
+  prove @lines.sum(line => cut_offs(line))
+    == (old @lines).sum(line => cut_offs(line)) + Int(loss is :cut_off)
+  prove closed_waits_are_closed_calls(@lines, @ledger.calls)
 }
 
 table outcome_of(loss: Loss) -> Outcome {

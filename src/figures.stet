@@ -66,6 +66,8 @@ pub fn dialed_in(calls: [Call], period: Period) -> [Call] {
 pub fn CallFigures.of(calls: [Call], target_wait: Int, horizon: Int) -> CallFigures {
   claim result.offered == calls.size
   claim result.abandoned == calls.count(call => call.outcome is :abandoned)
+  claim result.turned_away == calls.count(call => call.outcome is :turned_away)
+  claim result.cut_off == calls.count(call => call.outcome is :cut_off)
   claim result.first_calls == calls.count(call => call.reason is :new_problem)
   claim result.adds_up()
 
@@ -124,6 +126,11 @@ pub fn ProblemFigures.of(calls: [Call], histories: [History]) -> ProblemFigures 
     call => call.reason is :new_problem
       and histories.get(call.problem) is some(history)
       and history.abandoned_calls > 0
+  )
+  claim result.ever_closed_out == calls.count(
+    call => call.reason is :new_problem
+      and histories.get(call.problem) is some(history)
+      and history.closed_calls > 0
   )
 
   var figures = ProblemFigures {}

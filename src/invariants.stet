@@ -74,6 +74,7 @@ pub spec fn Center.is_consistent(self) -> Bool {
     and only_callers_wait(@lines, @callers)
     and @ends_only_talks()
     and hang_ups_are_abandoned_calls(@lines, @ledger.calls)
+    and closed_waits_are_closed_calls(@lines, @ledger.calls)
 }
 
 // Each call has had the waits and the talks that its route asks for, as far as it has come.
