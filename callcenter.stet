@@ -3,8 +3,8 @@
 import ./src/agreement {
   closed_waits_are_closed_calls, counts_every_problem, every_problem_is_counted,
   first_calls_are_on_time, hang_ups_are_abandoned_calls, has_one_new_call_each,
-  has_one_talk_per_answer, has_one_wait_per_step, missed_callbacks_are_marked, talks_answer_waits,
-  talks_have_needed_skills, waits_from_dialing,
+  has_one_talk_per_answer, has_one_wait_per_step, missed_callbacks_are_marked,
+  nobody_holds_while_closed, talks_answer_waits, talks_have_needed_skills, waits_from_dialing,
 }
 import ./src/center { Center }
 import ./src/figures {
@@ -43,6 +43,10 @@ export fn simulate_center(scenario: Scenario) -> Run fails Invalid {
     every talk in result.talks() { is_open(scenario.skills, talk.skill, talk.start) }
   }
 
+  claim if succeeds {
+    nobody_holds_while_closed(result.lines, scenario.skills, scenario.horizon)
+  }
+
   // The lines agree with the calls.
   claim if succeeds {
     result.lines.size == scenario.skills.size
@@ -67,7 +71,7 @@ export fn simulate_center(scenario: Scenario) -> Run fails Invalid {
     invariant identical(center.scenario, scenario)
     invariant center.is_on_schedule() and center.is_consistent() and center.follows_routes()
     invariant center.is_watchful() and center.ends_talks_on_time()
-    invariant center.marks_missed_callbacks()
+    invariant center.marks_missed_callbacks() and center.clears_closed_lines()
   }
 
   proof every_problem_is_counted(center.ledger.calls, scenario.problems)

@@ -160,6 +160,19 @@ pub spec fn leaves_nobody_waiting(
   }
 }
 
+// Up to `until`, nobody without a callback stays in a line past a second when it's closed.
+pub spec fn nobody_holds_while_closed(lines: [Line], skills: [Skill], until: Int) -> Bool {
+  every skill, line in lines {
+    every wait in line.waits {
+      every second in wait.joined_at..until {
+        if wait.offer is not :accepted and not is_open(skills, skill, second) {
+          wait.left_at() is some(left) and left <= second
+        }
+      }
+    }
+  }
+}
+
 pub spec fn first_calls_are_on_time(calls: [Call], problems: [Problem]) -> Bool {
   every call in calls {
     0 <= call.problem < problems.size

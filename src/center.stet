@@ -5,8 +5,8 @@ part invariants
 import ./agreement {
   closed_waits_are_closed_calls, cut_offs, first_calls_are_on_time, hang_ups,
   hang_ups_are_abandoned_calls, has_missed_callback, has_one_talk_per_answer, has_one_wait_per_step,
-  leaves_nobody_waiting, talks_answer_waits, talks_have_needed_skills, talks_of, turn_aways, visits,
-  waits_from_dialing, waits_of,
+  leaves_nobody_waiting, nobody_holds_while_closed, talks_answer_waits, talks_have_needed_skills,
+  talks_of, turn_aways, visits, waits_from_dialing, waits_of,
 }
 import ./customer { Script, Stage }
 import ./hours { Hours }
@@ -96,7 +96,7 @@ pub fn Center.new(scenario: Scenario) -> Center {
   claim identical(result.scenario, scenario)
   claim result.is_on_schedule() and result.ends_talks_on_time()
   claim result.is_consistent() and result.follows_routes() and result.is_watchful()
-  claim result.marks_missed_callbacks()
+  claim result.marks_missed_callbacks() and result.clears_closed_lines()
 
   var first_calls = List<Timer>()
   for index, problem in scenario.problems {
@@ -140,6 +140,7 @@ pub fn Center.advance(edit self) -> Bool {
   proved require @is_on_schedule() and @is_consistent() and @is_watchful()
   proved require @ends_talks_on_time()
   claim @is_consistent() and @is_watchful()
+  claim if (old self).clears_closed_lines() { @clears_closed_lines() }
   claim if (old self).follows_routes() { @follows_routes() }
   claim if (old self).marks_missed_callbacks() { @marks_missed_callbacks() }
   claim identical(@scenario, old @scenario)
@@ -148,6 +149,15 @@ pub fn Center.advance(edit self) -> Bool {
   // No second goes by, or is left at the end, with a caller waiting whom an agent could answer.
   claim every second in (old @now)..(if result { @now } else { @scenario.horizon }) {
     leaves_nobody_waiting(old @roster, old @lines, @scenario.skills, second)
+  }
+
+  // Nor does one go by with a caller holding in a closed line, even if they take a callback later.
+  claim if (old self).clears_closed_lines() {
+    nobody_holds_while_closed(
+      old @lines,
+      @scenario.skills,
+      if result { @now } else { @scenario.horizon },
+    )
   }
 
   proof nobody_is_due_after_the_horizon(self)
@@ -191,7 +201,10 @@ pub fn Center.advance(edit self) -> Bool {
 // Answers the next opening's caller, or else sets the time to look again.
 fn Center.try_opening(edit self) {
   proved require @is_consistent() and @is_watchful()
+  proved require @openings.peek() is some(next)
+    and every timer in @timers.items() { next.at <= timer.at }
   claim @is_consistent()
+  claim if (old self).clears_closed_lines() { @clears_closed_lines() }
   claim if (old self).follows_routes() { @follows_routes() }
   claim if (old self).marks_missed_callbacks() { @marks_missed_callbacks() }
   claim @is_watchful()
@@ -231,6 +244,7 @@ fn Center.dial(edit self, problem: Int) {
     and @is_on_time(Timer { at: @now, event: :dials(problem) })
   proved require @is_consistent()
   claim @is_on_schedule()
+  claim if (old self).clears_closed_lines() { @clears_closed_lines() }
   claim @is_consistent()
   claim if (old self).follows_routes() { @follows_routes() }
   claim if (old self).marks_missed_callbacks() { @marks_missed_callbacks() }
@@ -251,6 +265,7 @@ fn Center.dial(edit self, problem: Int) {
   }
 
   prove @is_on_schedule()
+  prove keeps_hold_timers((old @timers).items(), @timers.items())
 
   profile = @scenario.profiles[@scenario.problems[problem].profile]
   script = Script.draw(profile, @scenario.seed, problem, attempt)
@@ -273,21 +288,30 @@ fn Center.dial(edit self, problem: Int) {
   }
 
   prove @ends_only_talks()
-  prove @lines.sum(line => hang_ups(line)) == (old @lines).sum(line => hang_ups(line))
   prove hang_ups_are_abandoned_calls(@lines, @ledger.calls)
-  prove @lines.sum(line => turn_aways(line)) == (old @lines).sum(line => turn_aways(line))
-  prove @lines.sum(line => cut_offs(line)) == (old @lines).sum(line => cut_offs(line))
   prove closed_waits_are_closed_calls(@lines, @ledger.calls)
   prove every other: Int { @is_ringing(other) == (old self).is_ringing(other) }
   prove every timer in @timers.items() {
     if timer.event is :talk_ends(_) | :rings_out(_) { (old @timers).items().has(timer) }
   }
+
+  prove keeps_hold_timers((old @timers).items(), @timers.items())
+  prove if (old self).follows_routes() { talks_of(@roster.talks, call) == 0 }
+  prove if (old self).follows_routes() { @has_one_talk_per_step() }
 }
 
 fn Center.join_line(edit self, hold: Hold, stage: Stage) -> Int {
   claim have_same_endings((old @timers).items(), @timers.items())
+  claim keeps_hold_timers((old @timers).items(), @timers.items())
+  claim every second: Int {
+    if @now <= second and not is_open(@scenario.skills, stage.skill, second) {
+      ends_hold_by(@timers.items(), hold.call, hold.step, second)
+    }
+  }
+
   claim adds_no_ending((old @timers).items(), @timers.items())
   claim if (old self).is_watchful() { @is_watchful() }
+  claim have_same_losses(old @lines, @lines)
   claim 0 <= stage.skill < @lines.size and result == (old @lines)[stage.skill].waits.size
   claim identical(@lines, (old @lines).with_item_at(stage.skill, @lines[stage.skill]))
   claim @lines[stage.skill].waits
@@ -304,6 +328,13 @@ fn Center.join_line(edit self, hold: Hold, stage: Stage) -> Int {
 // nothing.
 fn Center.set_hold_timers(edit self, hold: Hold, stage: Stage) {
   claim have_same_endings((old @timers).items(), @timers.items())
+  claim keeps_hold_timers((old @timers).items(), @timers.items())
+  claim every second: Int {
+    if @now <= second and not is_open(@scenario.skills, stage.skill, second) {
+      ends_hold_by(@timers.items(), hold.call, hold.step, second)
+    }
+  }
+
   claim adds_no_ending((old @timers).items(), @timers.items())
 
   closing = @hours[stage.skill].next_closed(@now)
@@ -323,6 +354,8 @@ fn Center.set_hold_timers(edit self, hold: Hold, stage: Stage) {
 fn Center.offer_callback(edit self, call: Int) {
   proved require @is_consistent()
   claim @is_consistent()
+  claim if (old self).clears_closed_lines_except(call) { @clears_closed_lines_except(call) }
+  claim if (old self).clears_closed_lines() { @clears_closed_lines() }
   claim if (old self).follows_routes() { @follows_routes() }
   claim if (old self).marks_missed_callbacks() { @marks_missed_callbacks() }
   claim if (old self).is_watchful() { @is_watchful() }
@@ -340,6 +373,7 @@ fn Center.answer(edit self, skill: Int, wait: Wait) {
   proved require @is_consistent() and @lines.get(skill)?.first() == wait
   proved require is_open(@scenario.skills, skill, @now)
   claim @is_consistent()
+  claim if (old self).clears_closed_lines() { @clears_closed_lines() }
   claim if (old self).follows_routes() { @follows_routes() }
   claim if (old self).marks_missed_callbacks() { @marks_missed_callbacks() }
   claim if (old self).is_watchful_except(skill) { @is_watchful() }
@@ -377,6 +411,7 @@ fn Center.finish_talk(edit self, call: Int) {
   proved require has_talk_ending(@roster.talks, call, @now)
   proved require @is_consistent() and @is_leaving_agent(call)
   claim @is_consistent()
+  claim if (old self).clears_closed_lines() { @clears_closed_lines() }
   claim if (old self).follows_routes() { @follows_routes() }
   claim if (old self).marks_missed_callbacks() and not (old self).is_ringing(call) {
     @marks_missed_callbacks()
@@ -401,10 +436,7 @@ fn Center.finish_talk(edit self, call: Int) {
   }
 
   prove @ends_only_talks()
-  prove @lines.sum(line => hang_ups(line)) == (old @lines).sum(line => hang_ups(line))
   prove hang_ups_are_abandoned_calls(@lines, @ledger.calls)
-  prove @lines.sum(line => turn_aways(line)) == (old @lines).sum(line => turn_aways(line))
-  prove @lines.sum(line => cut_offs(line)) == (old @lines).sum(line => cut_offs(line))
   prove closed_waits_are_closed_calls(@lines, @ledger.calls)
 
   // The route's next step accounts for the new wait.
@@ -430,6 +462,7 @@ fn Center.give_up_callback(edit self, call: Int) {
   proved require has_talk_ending(@roster.talks, call, @now)
   proved require @is_consistent() and @is_leaving_agent(call)
   claim @is_consistent()
+  claim if (old self).clears_closed_lines() { @clears_closed_lines() }
   claim if (old self).follows_routes() { @follows_routes() }
   claim if (old self).marks_missed_callbacks() and (old self).is_ringing(call) {
     @marks_missed_callbacks()
@@ -446,6 +479,7 @@ fn Center.hang_up(edit self, call: Int) {
   proved require @is_on_hold(call)
   proved require @is_consistent()
   claim @is_consistent()
+  claim if (old self).clears_closed_lines_except(call) { @clears_closed_lines() }
   claim if (old self).follows_routes() { @follows_routes() }
   claim if (old self).marks_missed_callbacks() { @marks_missed_callbacks() }
   claim if (old self).is_watchful() { @is_watchful() }
@@ -455,8 +489,10 @@ fn Center.hang_up(edit self, call: Int) {
 
 // Cuts off a caller who's holding in a closed line, unless they take its offer of a callback.
 fn Center.close_on(edit self, hold: Hold) {
+  proved require @callers.get(hold.call)?.step == hold.step
   proved require @is_consistent()
   claim @is_consistent()
+  claim if (old self).clears_closed_lines_except(hold.call) { @clears_closed_lines() }
   claim if (old self).follows_routes() { @follows_routes() }
   claim if (old self).marks_missed_callbacks() { @marks_missed_callbacks() }
   claim if (old self).is_watchful() { @is_watchful() }
@@ -475,6 +511,7 @@ fn Center.lose_caller(edit self, call: Int, loss: Loss) {
   proved require @is_on_hold(call)
   proved require @is_consistent()
   claim @is_consistent()
+  claim if (old self).clears_closed_lines_except(call) { @clears_closed_lines() }
   claim if (old self).follows_routes() { @follows_routes() }
   claim if (old self).marks_missed_callbacks() { @marks_missed_callbacks() }
   claim if (old self).is_watchful() { @is_watchful() }
@@ -511,6 +548,7 @@ table outcome_of(loss: Loss) -> Outcome {
 
 fn Center.end_call(edit self, call: Int, outcome: Outcome) {
   claim have_same_endings((old @timers).items(), @timers.items())
+  claim keeps_hold_timers((old @timers).items(), @timers.items())
   claim every other: Int {
     @callers.get(other) == if other == call { none } else { (old @callers).get(other) }
   }

@@ -67,6 +67,49 @@ spec fn Center.is_watchful_except(self, excused: Int?) -> Bool {
   }
 }
 
+// Nobody has held in a closed line so far, and each caller who's holding has a timer that will end
+// their hold by the time their line is closed.
+pub spec fn Center.clears_closed_lines(self) -> Bool { @clears_closed_lines_except(none) }
+
+// `excused` is a call whose timer has just gone off.
+spec fn Center.clears_closed_lines_except(self, excused: Int?) -> Bool {
+  every skill, line in @lines {
+    every wait in line.waits {
+      every second in wait.joined_at..@scenario.horizon {
+        if wait.offer is not :accepted and not is_open(@scenario.skills, skill, second) {
+          if wait.left_at() is some(left) {
+            left <= second
+          } else {
+            @now <= second
+              and (wait.call == excused
+                or (@callers.get(wait.call) is some(caller)
+                  and ends_hold_by(@timers.items(), wait.call, caller.step, second)))
+          }
+        }
+      }
+    }
+  }
+}
+
+spec fn ends_hold_by(timers: [Timer], call: Int, step: Int, second: Int) -> Bool {
+  any timer in timers {
+    timer.event is :patience_ends(hold) | :finds_line_closed(hold) | :line_closes(hold)
+      and hold.call == call
+      and hold.step == step
+      and timer.at <= second
+  }
+}
+
+spec fn keeps_hold_timers(before: [Timer], after: [Timer]) -> Bool {
+  every call: Int {
+    every step: Int {
+      every second: Int {
+        if ends_hold_by(before, call, step, second) { ends_hold_by(after, call, step, second) }
+      }
+    }
+  }
+}
+
 // The callers, their timers, the lines, the ledger and the roster all tell the same story.
 pub spec fn Center.is_consistent(self) -> Bool {
   @lines.size == @scenario.skills.size
@@ -229,4 +272,10 @@ spec fn adds_no_ending(before: [Timer], after: [Timer]) -> Bool {
   every timer in after {
     if timer.event is :talk_ends(_) | :rings_out(_) { before.has(timer) }
   }
+}
+
+spec fn have_same_losses(before: [Line], after: [Line]) -> Bool {
+  after.sum(line => hang_ups(line)) == before.sum(line => hang_ups(line))
+    and after.sum(line => turn_aways(line)) == before.sum(line => turn_aways(line))
+    and after.sum(line => cut_offs(line)) == before.sum(line => cut_offs(line))
 }
