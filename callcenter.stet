@@ -4,7 +4,8 @@ import ./src/agreement {
   closed_waits_are_closed_calls, counts_every_problem, every_problem_is_counted,
   first_calls_are_on_time, hang_ups_are_abandoned_calls, has_one_new_call_each,
   has_one_talk_per_answer, has_one_wait_per_step, missed_callbacks_are_marked,
-  nobody_holds_while_closed, talks_answer_waits, talks_have_needed_skills, waits_from_dialing,
+  nobody_holds_while_closed, only_closed_lines_shut_out, talks_answer_waits,
+  talks_have_needed_skills, waits_from_dialing,
 }
 import ./src/center { Center }
 import ./src/figures {
@@ -45,6 +46,7 @@ export fn simulate_center(scenario: Scenario) -> Run fails Invalid {
 
   claim if succeeds {
     nobody_holds_while_closed(result.lines, scenario.skills, scenario.horizon)
+      and only_closed_lines_shut_out(result.lines, scenario.skills)
   }
 
   // The lines agree with the calls.
@@ -71,7 +73,8 @@ export fn simulate_center(scenario: Scenario) -> Run fails Invalid {
     invariant identical(center.scenario, scenario)
     invariant center.is_on_schedule() and center.is_consistent() and center.follows_routes()
     invariant center.is_watchful() and center.ends_talks_on_time()
-    invariant center.marks_missed_callbacks() and center.clears_closed_lines()
+    invariant center.marks_missed_callbacks()
+    invariant center.clears_closed_lines() and center.spares_open_lines()
   }
 
   proof every_problem_is_counted(center.ledger.calls, scenario.problems)

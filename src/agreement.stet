@@ -173,6 +173,15 @@ pub spec fn nobody_holds_while_closed(lines: [Line], skills: [Skill], until: Int
   }
 }
 
+// Nobody is turned away or cut off by a line that's open.
+pub spec fn only_closed_lines_shut_out(lines: [Line], skills: [Skill]) -> Bool {
+  every skill, line in lines {
+    every wait in line.waits {
+      if wait.status is :turned_away(at) | :cut_off(at) { not is_open(skills, skill, at) }
+    }
+  }
+}
+
 pub spec fn first_calls_are_on_time(calls: [Call], problems: [Problem]) -> Bool {
   every call in calls {
     0 <= call.problem < problems.size

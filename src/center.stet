@@ -5,8 +5,8 @@ part invariants
 import ./agreement {
   closed_waits_are_closed_calls, cut_offs, first_calls_are_on_time, hang_ups,
   hang_ups_are_abandoned_calls, has_missed_callback, has_one_talk_per_answer, has_one_wait_per_step,
-  leaves_nobody_waiting, nobody_holds_while_closed, talks_answer_waits, talks_have_needed_skills,
-  talks_of, turn_aways, visits, waits_from_dialing, waits_of,
+  leaves_nobody_waiting, nobody_holds_while_closed, only_closed_lines_shut_out, talks_answer_waits,
+  talks_have_needed_skills, talks_of, turn_aways, visits, waits_from_dialing, waits_of,
 }
 import ./customer { Script, Stage }
 import ./hours { Hours }
@@ -97,6 +97,7 @@ pub fn Center.new(scenario: Scenario) -> Center {
   claim result.is_on_schedule() and result.ends_talks_on_time()
   claim result.is_consistent() and result.follows_routes() and result.is_watchful()
   claim result.marks_missed_callbacks() and result.clears_closed_lines()
+  claim result.spares_open_lines()
 
   var first_calls = List<Timer>()
   for index, problem in scenario.problems {
@@ -140,6 +141,7 @@ pub fn Center.advance(edit self) -> Bool {
   proved require @is_on_schedule() and @is_consistent() and @is_watchful()
   proved require @ends_talks_on_time()
   claim @is_consistent() and @is_watchful()
+  claim if (old self).spares_open_lines() and (old self).follows_routes() { @spares_open_lines() }
   claim if (old self).clears_closed_lines() { @clears_closed_lines() }
   claim if (old self).follows_routes() { @follows_routes() }
   claim if (old self).marks_missed_callbacks() { @marks_missed_callbacks() }
@@ -204,6 +206,7 @@ fn Center.try_opening(edit self) {
   proved require @openings.peek() is some(next)
     and every timer in @timers.items() { next.at <= timer.at }
   claim @is_consistent()
+  claim if (old self).spares_open_lines() { @spares_open_lines() }
   claim if (old self).clears_closed_lines() { @clears_closed_lines() }
   claim if (old self).follows_routes() { @follows_routes() }
   claim if (old self).marks_missed_callbacks() { @marks_missed_callbacks() }
@@ -244,6 +247,7 @@ fn Center.dial(edit self, problem: Int) {
     and @is_on_time(Timer { at: @now, event: :dials(problem) })
   proved require @is_consistent()
   claim @is_on_schedule()
+  claim if (old self).spares_open_lines() and (old self).follows_routes() { @spares_open_lines() }
   claim if (old self).clears_closed_lines() { @clears_closed_lines() }
   claim @is_consistent()
   claim if (old self).follows_routes() { @follows_routes() }
@@ -302,6 +306,13 @@ fn Center.dial(edit self, problem: Int) {
 
 fn Center.join_line(edit self, hold: Hold, stage: Stage) -> Int {
   claim have_same_endings((old @timers).items(), @timers.items())
+  claim every timer in @timers.items() {
+    if timer.event is :finds_line_closed(closed) | :line_closes(closed) {
+      (old @timers).items().has(timer)
+        or (closed == hold and not is_open(@scenario.skills, stage.skill, timer.at))
+    }
+  }
+
   claim keeps_hold_timers((old @timers).items(), @timers.items())
   claim every second: Int {
     if @now <= second and not is_open(@scenario.skills, stage.skill, second) {
@@ -328,6 +339,13 @@ fn Center.join_line(edit self, hold: Hold, stage: Stage) -> Int {
 // nothing.
 fn Center.set_hold_timers(edit self, hold: Hold, stage: Stage) {
   claim have_same_endings((old @timers).items(), @timers.items())
+  claim every timer in @timers.items() {
+    if timer.event is :finds_line_closed(closed) | :line_closes(closed) {
+      (old @timers).items().has(timer)
+        or (closed == hold and not is_open(@scenario.skills, stage.skill, timer.at))
+    }
+  }
+
   claim keeps_hold_timers((old @timers).items(), @timers.items())
   claim every second: Int {
     if @now <= second and not is_open(@scenario.skills, stage.skill, second) {
@@ -354,6 +372,7 @@ fn Center.set_hold_timers(edit self, hold: Hold, stage: Stage) {
 fn Center.offer_callback(edit self, call: Int) {
   proved require @is_consistent()
   claim @is_consistent()
+  claim if (old self).spares_open_lines() { @spares_open_lines() }
   claim if (old self).clears_closed_lines_except(call) { @clears_closed_lines_except(call) }
   claim if (old self).clears_closed_lines() { @clears_closed_lines() }
   claim if (old self).follows_routes() { @follows_routes() }
@@ -373,6 +392,7 @@ fn Center.answer(edit self, skill: Int, wait: Wait) {
   proved require @is_consistent() and @lines.get(skill)?.first() == wait
   proved require is_open(@scenario.skills, skill, @now)
   claim @is_consistent()
+  claim if (old self).spares_open_lines() { @spares_open_lines() }
   claim if (old self).clears_closed_lines() { @clears_closed_lines() }
   claim if (old self).follows_routes() { @follows_routes() }
   claim if (old self).marks_missed_callbacks() { @marks_missed_callbacks() }
@@ -411,6 +431,7 @@ fn Center.finish_talk(edit self, call: Int) {
   proved require has_talk_ending(@roster.talks, call, @now)
   proved require @is_consistent() and @is_leaving_agent(call)
   claim @is_consistent()
+  claim if (old self).spares_open_lines() and (old self).follows_routes() { @spares_open_lines() }
   claim if (old self).clears_closed_lines() { @clears_closed_lines() }
   claim if (old self).follows_routes() { @follows_routes() }
   claim if (old self).marks_missed_callbacks() and not (old self).is_ringing(call) {
@@ -462,6 +483,7 @@ fn Center.give_up_callback(edit self, call: Int) {
   proved require has_talk_ending(@roster.talks, call, @now)
   proved require @is_consistent() and @is_leaving_agent(call)
   claim @is_consistent()
+  claim if (old self).spares_open_lines() { @spares_open_lines() }
   claim if (old self).clears_closed_lines() { @clears_closed_lines() }
   claim if (old self).follows_routes() { @follows_routes() }
   claim if (old self).marks_missed_callbacks() and (old self).is_ringing(call) {
@@ -479,6 +501,7 @@ fn Center.hang_up(edit self, call: Int) {
   proved require @is_on_hold(call)
   proved require @is_consistent()
   claim @is_consistent()
+  claim if (old self).spares_open_lines() { @spares_open_lines() }
   claim if (old self).clears_closed_lines_except(call) { @clears_closed_lines() }
   claim if (old self).follows_routes() { @follows_routes() }
   claim if (old self).marks_missed_callbacks() { @marks_missed_callbacks() }
@@ -492,6 +515,10 @@ fn Center.close_on(edit self, hold: Hold) {
   proved require @callers.get(hold.call)?.step == hold.step
   proved require @is_consistent()
   claim @is_consistent()
+  claim if (old self).spares_open_lines() and (old self).is_in_closed_line(hold.call) {
+    @spares_open_lines()
+  }
+
   claim if (old self).clears_closed_lines_except(hold.call) { @clears_closed_lines() }
   claim if (old self).follows_routes() { @follows_routes() }
   claim if (old self).marks_missed_callbacks() { @marks_missed_callbacks() }
@@ -511,6 +538,11 @@ fn Center.lose_caller(edit self, call: Int, loss: Loss) {
   proved require @is_on_hold(call)
   proved require @is_consistent()
   claim @is_consistent()
+  claim if (old self).spares_open_lines()
+      and (loss is :abandoned or (old self).is_in_closed_line(call)) {
+    @spares_open_lines()
+  }
+
   claim if (old self).clears_closed_lines_except(call) { @clears_closed_lines() }
   claim if (old self).follows_routes() { @follows_routes() }
   claim if (old self).marks_missed_callbacks() { @marks_missed_callbacks() }
@@ -548,6 +580,7 @@ table outcome_of(loss: Loss) -> Outcome {
 
 fn Center.end_call(edit self, call: Int, outcome: Outcome) {
   claim have_same_endings((old @timers).items(), @timers.items())
+  claim if (old self).spares_open_lines() { @spares_open_lines() }
   claim keeps_hold_timers((old @timers).items(), @timers.items())
   claim every other: Int {
     @callers.get(other) == if other == call { none } else { (old @callers).get(other) }

@@ -110,6 +110,23 @@ spec fn keeps_hold_timers(before: [Timer], after: [Timer]) -> Bool {
   }
 }
 
+// No open line has turned anyone away or cut them off, and no timer will make one do so.
+pub spec fn Center.spares_open_lines(self) -> Bool {
+  only_closed_lines_shut_out(@lines, @scenario.skills) and every timer in @timers.items() {
+    if timer.event is :finds_line_closed(hold) | :line_closes(hold) {
+      @ledger.calls.get(hold.call) is some(call)
+        and @scenario.route_for(call.problem).get(hold.step) is some(step)
+        and not is_open(@scenario.skills, step.skill, timer.at)
+    }
+  }
+}
+
+spec fn Center.is_in_closed_line(self, call: Int) -> Bool {
+  @callers.get(call) is some(caller)
+    and caller.script.stages.get(caller.step) is some(stage)
+    and not is_open(@scenario.skills, stage.skill, @now)
+}
+
 // The callers, their timers, the lines, the ledger and the roster all tell the same story.
 pub spec fn Center.is_consistent(self) -> Bool {
   @lines.size == @scenario.skills.size
