@@ -11,6 +11,14 @@ pub type Hours {
   open_totals: List<Int> = [],
 }
   claim if @stretches is some(stretches) { are_apart(stretches) }
+  claim if @stretches is some(stretches) {
+    @open_totals.size == stretches.size + 1
+      and @open_totals[0] == 0
+      and every index, stretch in stretches {
+        0 <= stretch.start
+          and @open_totals[index + 1] == @open_totals[index] + stretch.end - stretch.start
+      }
+  }
 
 pub spec fn Hours.has(self, second: Int) -> Bool { is_within_hours(@stretches, second) }
 
@@ -60,6 +68,12 @@ pub fn Hours.closed_before(self, until: Int) -> Int {
   ended = ended_by(stretches, until)
   closed_until = if stretches.get(ended) is some(next) { min(until, next.start) } else { until }
   closed_until - @open_totals[ended]
+}
+
+// The count starts at nothing, and goes up by one for each closed second and for no other.
+pub proof fn each_closed_second_counts_once(hours: Hours, second: Size) {
+  claim hours.closed_before(0) == 0
+  claim hours.closed_before(second + 1) == hours.closed_before(second) + Int(not hours.has(second))
 }
 
 // Counts the stretches that are over at this second.
