@@ -305,22 +305,7 @@ fn Center.dial(edit self, problem: Int) {
 }
 
 fn Center.join_line(edit self, hold: Hold, stage: Stage) -> Int {
-  claim have_same_endings((old @timers).items(), @timers.items())
-  claim every timer in @timers.items() {
-    if timer.event is :finds_line_closed(closed) | :line_closes(closed) {
-      (old @timers).items().has(timer)
-        or (closed == hold and not is_open(@scenario.skills, stage.skill, timer.at))
-    }
-  }
-
-  claim keeps_hold_timers((old @timers).items(), @timers.items())
-  claim every second: Int {
-    if @now <= second and not is_open(@scenario.skills, stage.skill, second) {
-      ends_hold_by(@timers.items(), hold.call, hold.step, second)
-    }
-  }
-
-  claim adds_no_ending((old @timers).items(), @timers.items())
+  claim @has_added_hold_timers((old @timers).items(), hold, stage.skill)
   claim if (old self).is_watchful() { @is_watchful() }
   claim have_same_losses(old @lines, @lines)
   claim 0 <= stage.skill < @lines.size and result == (old @lines)[stage.skill].waits.size
@@ -335,25 +320,9 @@ fn Center.join_line(edit self, hold: Hold, stage: Stage) -> Int {
   place
 }
 
-// Each caller has a timer for the closing that they'd meet, so hours when nobody calls cost
-// nothing.
+// A closing is timed for each caller and not for the line, so one that nobody meets costs nothing.
 fn Center.set_hold_timers(edit self, hold: Hold, stage: Stage) {
-  claim have_same_endings((old @timers).items(), @timers.items())
-  claim every timer in @timers.items() {
-    if timer.event is :finds_line_closed(closed) | :line_closes(closed) {
-      (old @timers).items().has(timer)
-        or (closed == hold and not is_open(@scenario.skills, stage.skill, timer.at))
-    }
-  }
-
-  claim keeps_hold_timers((old @timers).items(), @timers.items())
-  claim every second: Int {
-    if @now <= second and not is_open(@scenario.skills, stage.skill, second) {
-      ends_hold_by(@timers.items(), hold.call, hold.step, second)
-    }
-  }
-
-  claim adds_no_ending((old @timers).items(), @timers.items())
+  claim @has_added_hold_timers((old @timers).items(), hold, stage.skill)
 
   closing = @hours[stage.skill].next_closed(@now)
   if closing == @now { return @set_timer(0, :finds_line_closed(hold)) }

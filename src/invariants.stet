@@ -291,6 +291,25 @@ spec fn adds_no_ending(before: [Timer], after: [Timer]) -> Bool {
   }
 }
 
+// The timers added since `before` will end this hold by the time its line is closed. None of them
+// takes an open line for a closed one, or ends a talk.
+spec fn Center.has_added_hold_timers(self, before: [Timer], hold: Hold, skill: Int) -> Bool {
+  after = @timers.items()
+  have_same_endings(before, after)
+    and adds_no_ending(before, after)
+    and keeps_hold_timers(before, after)
+    and (every second: Int {
+      if @now <= second and not is_open(@scenario.skills, skill, second) {
+        ends_hold_by(after, hold.call, hold.step, second)
+      }
+    })
+    and every timer in after {
+      if timer.event is :finds_line_closed(closed) | :line_closes(closed) {
+        before.has(timer) or (closed == hold and not is_open(@scenario.skills, skill, timer.at))
+      }
+    }
+}
+
 spec fn have_same_losses(before: [Line], after: [Line]) -> Bool {
   after.sum(line => hang_ups(line)) == before.sum(line => hang_ups(line))
     and after.sum(line => turn_aways(line)) == before.sum(line => turn_aways(line))
