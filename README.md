@@ -1,10 +1,10 @@
 # Callers Who Call Back
 
-A call center simulator, as a library for a staffing tool in C++. You give it shifts, skills, routing rules and demand. It queues callers, widens the eligible agents as waits grow, transfers calls, offers callbacks and sends unresolved customers back later. It counts service both by call and by underlying problem, so you can tell new demand from repeat attempts.
+A call center simulator, as a library for a staffing tool in C++. You give it shifts, skills, opening hours, routing rules and demand. It queues callers, widens the eligible agents as waits grow, transfers calls, offers callbacks and sends unresolved customers back later. It counts service both by call and by underlying problem, so you can tell new demand from repeat attempts.
 
 ## Build it
 
-You need Stet, and GCC with C++20. This builds the library and runs the demo, which compares three plans for the week of a network outage:
+You need Stet, and GCC with C++20. This builds the library and runs the demo, which compares four plans for the week of a network outage:
 
 ```sh
 stet build --lib c callcenter.stet -o dist/c
@@ -21,6 +21,16 @@ As staffed
 Mon      1406       56       22      98% |     1350     1324       26        0       88%
 Tue      2721      171     1284      42% |     2550     2114      436        0       44%
 Wed      2619     1269      850      55% |     1350     1304       46        0       77%
+```
+
+Its last plan closes at night, and customers save their repeat calls for the morning:
+
+```text
+With callbacks, and open from 08:00 to 20:00 ("in time" leaves out the calls turned away)
+        calls  repeats  hung up  turned away  cut off  in time | problems resolved  gave up     open  one call
+Mon      1381       31        5          383        1      99% |     1350     1204      146        0       63%
+Tue      2926      376     1128          384        0      28% |     2550     1876      674        0       35%
+Wed      2887     1537      930          387        0      37% |     1350     1148      196        6       49%
 ```
 
 ## Call it
@@ -60,19 +70,24 @@ int main() {
 Times are whole seconds from the start of the run, up to about 136 years. Things name each other by their positions in the scenario's lists. A scenario that makes no sense throws `InvalidScenario`, which names the item at fault. [src/scenario.stet](src/scenario.stet) describes every setting.
 
 - A **skill** has one line. Its *rings* say which levels of agent may answer after how long a wait, and it may offer callbacks. The longest-waiting caller who can be answered gets the free, eligible agent with the highest level, and among equals the one who has been idle longest. That clock starts at the end of their last call or the start of their stretch of work, whichever is later. Shifts that touch or overlap are one stretch, so it doesn't matter how you cut up the same hours.
-- A **profile** is a kind of problem. It has a *route* of skills, with a transfer between each two, and says how patient its customers are and whether they come back. You have to give its `patience`, and nobody comes back unless `max_calls` is over 1.
-- A **problem** is one customer's first call. Their choices depend only on their profile, the seed and the problem's position, so you can change the staffing and meet the same customers. Add extra demand at the end of the list.
+- A skill's **hours** say when its line is open, as in `.hours = std::vector<Shift>{{8 * 3600, 20 * 3600}}`, and are joined and checked like shifts. Without them it's always open, and with an empty list never. A closed line answers nobody and dials no callback, though talks and ringing finish, and its agents serve their other lines.
+  - A call that's dialed while its first line is closed is `turned_away`, with a wait of no length and no offer of a callback.
+  - A line is closed from the second at which its period ends. Those still holding are then offered a callback, if the line has callbacks and they haven't had the offer, and whoever is left is `cut_off`. A transfer into a closed line is treated that way at once.
+  - Accepted callbacks keep their places through any number of closings, and closed seconds count as waiting.
+  - After either ending, a customer behaves as after any call with no service, and their next call's reason is `after_closed`.
+- A **profile** is a kind of problem. It has a *route* of skills, with a transfer between each two, and says how patient its customers are and whether they come back. You have to give its `patience`, and nobody comes back unless `max_calls` is over 1. With `after_opening`, its customers know the hours: a repeat call that's due while their first line is closed moves, just once, to its next opening plus a draw from that spread. If it never reopens they don't call, and the problem stays open.
+- A **problem** is one customer's first call. Their choices depend only on their profile, the seed and the problem's position, so you can change the staffing or the hours and meet the same customers. Add extra demand at the end of the list.
 
 | Ask a `Run` for | To get |
 |-|-|
-| `by_call(period, target_wait)` | The calls dialed in the period: first or repeat, how they ended, and their waits. The service level is `served_in_time / offered`, so abandoned calls count against it. |
-| `by_problem(period)` | The problems that first called in the period: resolved, given up or open, and the calls that they caused. |
-| `by_line(skill, period, target_wait)` | One skill's waits, including transfers into it. A callback that nobody picks up is in `answered`, but never in `answered_in_time`, and its record in `waits(skill)` has `missed_callback` set. |
+| `by_call(period, target_wait)` | The calls dialed in the period: first or repeat, how they ended, and their waits. The service level is `served_in_time / offered`, so abandoned calls count against it. To leave out the calls made while you're closed, divide by `offered - turned_away`. A call that's turned away or cut off is never abandoned or served in time. |
+| `by_problem(period)` | The problems that first called in the period: resolved, given up or open, and the calls that they caused. `ever_closed_out` counts those that had a call turned away or cut off. |
+| `by_line(skill, period, target_wait)` | One skill's waits, including transfers into it. `wait_while_closed` is the part of `total_wait` when the line was closed. A callback that nobody picks up is in `answered`, but never in `answered_in_time`, and its record in `waits(skill)` has `missed_callback` set. |
 | `calls()`, `histories()`, `talks()`, `waits(skill)` | Every call, problem, talk and wait, for your own dashboards. These point into the `Run`, so keep it in a variable while you read them. |
 
-[src/figures.stet](src/figures.stet) describes every figure. Calls and problems that the horizon cuts off are counted as in progress or open.
+[src/figures.stet](src/figures.stet) describes every figure. Calls and problems that are unfinished at the horizon are counted as in progress or open.
 
-A month with a million problems, 3,000 agents and 20 skills takes about 5 seconds and 400 MB. Both follow the number of calls, which only `max_calls` and the horizon limit. More skills, agents or levels add little to the time for a call, though many rings in one skill, or many skills for one agent, do add to it. If an allocation fails, you get `std::bad_alloc`.
+A month with a million problems, 3,000 agents and 20 skills takes about 5 seconds and 400 MB. Both follow the number of calls, which only `max_calls` and the horizon limit. More skills, agents or levels, or a year of daily hours, add little to the time for a call, though many rings in one skill, or many skills for one agent, do add to it. If an allocation fails, you get `std::bad_alloc`.
 
 ## What's proved
 
@@ -87,35 +102,42 @@ These hold for every run that the library returns. The claims are in [callcenter
 - No agent's talks overlap. Each talk is for a skill that you gave its agent, and starts in one of their shifts. A call only leaves an agent at a second when one of its talks ends.
 - A call's talks have the skills on its route, in order. Each talk starts when that call's wait in that skill's line is answered, and its agent is one whom the rings admit after that wait. A line has as many answers as its skill has talks.
 - An agent's stretches cover exactly the seconds of the shifts that you gave, and are the same however you cut those seconds into shifts. A free agent's idle time goes back to their last second on a call or off work. These claims are in [src/desk.stet](src/desk.stet). That the whole run is then the same is only tested.
-- Waiting longer never leaves a caller with fewer agents. Asked for an agent, the routing finds one exactly when somebody is free, on shift and admitted by a ring. While there's such an agent for anyone in a line, nobody hangs up, time doesn't move on and the run doesn't end.
+- Waiting longer never leaves a caller with fewer agents. Asked for an agent, the routing finds one exactly when somebody is free, on shift and admitted by a ring. While there's such an agent for anyone in an open line, nobody hangs up, time doesn't move on and the run doesn't end.
 - The agent who's picked has the highest level of those who could answer. The choice among equals, and among lines that want the same agent, is only tested.
 
 **Lines and callbacks**
 
-- A line is in the order that its callers joined. Nobody in it is answered until everyone ahead of them has been answered or has hung up.
+- A line is in the order that its callers joined. Nobody in it is answered until everyone ahead of them has been answered, has hung up, or has been turned away or cut off.
 - A call has one wait for the first step of its route and one for each transfer, each in that step's line, whether or not it takes a callback. Its first line has a wait that dates from when it was dialed. When a transfer joins its line is only tested.
-- No operation on a line removes, moves or restarts a wait. A caller who accepts a callback never hangs up in that line.
+- No operation on a line removes, moves or restarts a wait. A caller who accepts a callback never hangs up in that line, and is never turned away or cut off by it.
 - `answered_in_time` counts exactly the period's waits that were answered within the target and aren't marked `missed_callback`. Only a callback that was accepted and dialed is marked. Every call that ended as a missed callback has a marked wait, and no call that ended otherwise has one. That a callback still ringing at the horizon is marked, and that its call's earlier waits aren't, is only tested.
+
+**Opening hours**
+
+- No talk starts, and no callback is dialed, outside the hours that you gave its line.
+- Nobody holds in a line past the second when it closes, or when they join it closed. Nobody is turned away or cut off by a line that's open. Which of the two endings a caller gets, and who is offered a callback first, is only tested.
+- A wait that's turned away or cut off ends its call in the same way at that second, and each ending has as many calls as waits. `by_call` and `by_line` count every one in their period, apart from the abandoned ones.
+- A line's running count of closed seconds is exact, as [src/hours.stet](src/hours.stet) claims. Working out `wait_while_closed` from it is only tested.
 
 **Problems**
 
 - Every problem that you give has exactly one call that's marked as new, dialed at the time that you gave. So `by_problem` counts just the problems that you started in its period, and that equals the resolved, given up and open problems together.
-- A history's numbers of calls and abandoned calls match the calls on record. So do `called_again` and `ever_abandoned`.
+- A history's numbers of calls, abandoned calls and closed calls match the calls on record. So do `called_again`, `ever_abandoned` and `ever_closed_out`.
 - A problem counts as resolved exactly when one of its calls fixed it. Whether any other is open or given up is only tested.
 
 **Abandoned calls**
 
 - A hang-up in any line ends its call as abandoned at that second, and there are as many abandoned calls as hang-ups. No operation on the ledger of calls removes a call, or changes one that has ended.
-- `by_call` counts every call dialed in its period, and every abandoned one. Its totals add up, and the calls served in time never outnumber those that weren't lost to a hang-up or a missed callback.
+- `by_call` counts every call dialed in its period, and every abandoned one. Its totals add up, and the calls served in time never outnumber those that weren't lost to a hang-up, a missed callback or a closed line.
 - `by_line` counts every wait that began in its period, every answer and every hang-up, however short. Its totals add up, and those answered in time never outnumber those answered.
 
 ## What's only tested or checked
 
-- **When things happen, and how a call ends.** This covers the choice among equal agents and among lines, the lengths of talks, and the times of transfers, offers, hang-ups and comebacks. The records are compared with a plain second-by-second model on 1,600 small scenarios that leave nothing to chance, 500 with chance, and four of 600 problems. With chance, the model uses the library's own draws, so repeat demand is also checked by arithmetic. Long runs are compared with the Erlang A formula.
-- **How shifts are cut.** 300 scenarios give the same records when their shifts are cut into shuffled pieces that touch, overlap or repeat.
+- **When things happen, and how a call ends.** This covers the choice among equal agents and among lines, the lengths of talks, and the times of transfers, offers, hang-ups and comebacks, including those that `after_opening` moves. The records are compared with a plain second-by-second model on 2,600 small scenarios that leave nothing to chance, 1,000 with chance, and eight of 600 problems. About 1,500 of these are drawn with hours. With chance, the model uses the library's own draws, so repeat demand is also checked by arithmetic. Long runs are compared with the Erlang A formula.
+- **How shifts and hours are cut.** 300 scenarios give the same records when their shifts are cut into shuffled pieces that touch, overlap or repeat, and so do 300 whose hours are.
 - **The other figures.** Every figure is compared with a plain tally of the model's records, on the same scenarios.
-- **The random draws.** Tests check their distributions, that no two calls share their luck, and that no choice predicts another.
-- **Speed.** A test times a call as the numbers of skills, agents, levels, shifts and problems each grow.
+- **The random draws.** Tests check their distributions, that no two calls share their luck, that no choice predicts another, and that `after_opening` changes no other choice.
+- **Speed.** A test times a call as the numbers of skills, agents, levels, shifts and problems each grow, and with a year of daily hours.
 - **The C++ interface.** One test makes each of the library's allocations fail in turn, in a run of 5,000 problems, and expects `std::bad_alloc` with nothing leaked.
 - **That a run finishes.** The proofs say nothing of one that doesn't. The library checks its own indexes, sums and bookkeeping as it runs, and a failed check throws `std::runtime_error`. The proofs rely on these checks, which are made at each event: time never goes back, only a caller who's holding is offered a callback, an ended call isn't changed, and a caller who's answered does get an agent.
 
