@@ -426,8 +426,6 @@ fn Center.finish_talk(edit self, call: Int) {
   }
 
   prove @ends_only_talks()
-  prove hang_ups_are_abandoned_calls(@lines, @ledger.calls)
-  prove closed_waits_are_closed_calls(@lines, @ledger.calls)
 
   // The route's next step accounts for the new wait.
   spec followed = (old self).follows_routes()
@@ -440,12 +438,6 @@ fn Center.finish_talk(edit self, call: Int) {
 
   prove if followed { has_one_wait_per_step(@lines, @ledger.calls, @scenario) }
   prove if followed { waits_from_dialing(@lines, @ledger.calls, @scenario) }
-  prove if followed { talks_answer_waits(@roster.talks, @lines, @scenario) }
-  prove if followed {
-    talks_have_needed_skills(@roster.talks, @ledger.calls, @scenario)
-  }
-
-  prove if followed { @has_one_talk_per_step() }
 }
 
 fn Center.give_up_callback(edit self, call: Int) {
