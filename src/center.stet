@@ -147,6 +147,7 @@ pub fn Center.advance(edit self) -> Bool {
   claim if (old self).marks_missed_callbacks() { @marks_missed_callbacks() }
   claim identical(@scenario, old @scenario)
   claim result or every history in @ledger.histories { history.calls > 0 }
+  claim result or identical(@lines, old @lines)
 
   // No second goes by, or is left at the end, with a caller waiting whom an agent could answer.
   claim every second in (old @now)..(if result { @now } else { @scenario.horizon }) {
@@ -531,6 +532,10 @@ fn Center.lose_caller(edit self, call: Int, loss: Loss) {
   prove @lines.sum(line => cut_offs(line))
     == (old @lines).sum(line => cut_offs(line)) + Int(loss is :cut_off)
   prove closed_waits_are_closed_calls(@lines, @ledger.calls)
+
+  // Without these steps, the claim about missed callbacks needs the longer search.
+  prove every other: Int { @is_ringing(other) == (old self).is_ringing(other) }
+  prove adds_no_ending((old @timers).items(), @timers.items())
 }
 
 table outcome_of(loss: Loss) -> Outcome {
