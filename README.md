@@ -115,7 +115,7 @@ These hold for every run that the library returns. The claims are in [callcenter
 **Opening hours**
 
 - No talk starts, and no callback is dialed, outside the hours that you gave its line.
-- Nobody holds in a line past the second when it closes, or when they join it closed. Nobody is turned away or cut off by a line that's open. Which of the two endings a caller gets, and who is offered a callback first, is only tested.
+- Nobody holds in a line past the second when it closes, or when they join it closed. Nobody is turned away or cut off by a line that's open. Which of the two endings a caller gets, and the offer of a callback at closing, are only tested.
 - A wait that's turned away or cut off ends its call in the same way at that second, and each ending has as many calls as waits. `by_call` and `by_line` count every one in their period, apart from the abandoned ones.
 - A line's running count of closed seconds is exact, as [src/hours.stet](src/hours.stet) claims. Working out `wait_while_closed` from it is only tested.
 
