@@ -1,7 +1,7 @@
 # Notes
 
 ## Open questions about the spec
-None.
+- Should a call with priority also go ahead of an accepted callback? The ticket for priority has the agent take the longest-waiting call with priority, but only names "the callers holding" as passed over, and rule 4 promises a callback its place. So rule 4 wins: while a callback waits ahead of that call, the agent takes whoever has waited longest, even a caller who's holding. Priority therefore does less in a line where many accept callbacks.
 
 ## Rules that must always hold
 1. An agent never has two calls at once.
@@ -17,7 +17,9 @@ None.
 11. No talk starts in a closed line, and nobody holds in one past the second when it closes or they join it.
 12. Closing never costs an accepted callback its place.
 13. Every call that's turned away or cut off stays in the figures, apart from the abandoned ones, and its problem is still counted once.
-14. Hours and `after_opening` change none of a customer's other choices.
+14. Hours, `after_opening` and priority change none of a customer's other choices.
+15. Within a line, calls with priority are answered in the order that they joined, and so are calls without it.
+16. Priority never leaves an agent free while someone whom they may answer waits in an open line.
 
 ## Other rules that a user would notice
 - Within one second, talks end, then calls are dialed, then answered, then offered callbacks, then abandoned, and last cut off. So a caller with no patience is still answered if an agent is free, and one whose patience ends as the line closes hangs up before its last offer.
@@ -31,6 +33,8 @@ None.
 - A caller who declined a callback isn't asked again when the line closes.
 - An accepted callback in a line that never reopens waits until the horizon, and its problem stays open.
 - `after_opening` moves a repeat call whatever its reason, and the call keeps that reason.
+- A callback's place is kept from when it's accepted. Until then its caller is holding and may be passed over, as may one who declined.
+- A call with priority keeps it after accepting a callback.
 - A talk, and the delay before calling again, each last at least a second. There's no separate wrap-up time.
 - A callback is offered at most once in each line, is dialed once, and never expires. A customer who's called back and then transferred joins the next line like anyone else.
 - A callback is part of the call that asked for it, and not a second call, so that offering callbacks doesn't look like repeat demand.
