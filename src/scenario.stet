@@ -42,6 +42,9 @@ pub data Skill {
   // The periods when the line is open, in any order. With none it's always open, and with an empty
   // list it never is.
   hours: List<Shift>? = none,
+  // A call whose `attempt` is at least this, which is 2 or more, has priority in this line. It goes
+  // ahead of those who are holding without priority, but never of an accepted callback.
+  priority_from_attempt: Int? = none,
 }
 
 pub spec fn is_open(skills: [Skill], skill: Int, second: Int) -> Bool {
@@ -123,6 +126,7 @@ spec fn Skill.is_valid(self) -> Bool {
   not @rings.is_empty()
     and (every ring in @rings { is_seconds(ring.after) })
     and (if @hours is some(periods) { are_valid_shifts(periods) } else { true })
+    and (if @priority_from_attempt is some(attempt) { attempt >= 2 } else { true })
     and if @callback is some(rule) {
       is_seconds(rule.offer_after) and 1 <= rule.no_answer_seconds <= max_seconds
     } else {

@@ -20,6 +20,7 @@ pub table Fault     | description: Str {
   no_calls          | "max_calls is less than 1"
   unknown_profile   | "it names a profile that doesn't exist"
   outside_run       | "its first call is outside the run"
+  priority_for_all  | "priority_from_attempt is less than 2"
 }
 
 // Says what's wrong, as in "agent 3: it has the same skill twice".
@@ -48,6 +49,7 @@ fn check_skill(skill: Skill) {
   if skill.rings.is_empty() { fail Fault.no_rings }
   for ring in skill.rings { check_seconds(ring.after) }
   if skill.hours is some(periods) { check_shifts(periods) }
+  if skill.priority_from_attempt is some(attempt) and attempt < 2 { fail Fault.priority_for_all }
 
   rule = skill.callback else return
   check_seconds(rule.offer_after)

@@ -35,6 +35,15 @@ test "a bad skill is refused" {
   expect refusal(scenario) == Invalid { part: :skill, index: 1, fault }
 }
 
+test "priority from an attempt below 2 is refused" {
+  var scenario = one_desk([0])
+  scenario.skills[0].priority_from_attempt = each(1, 0, -1, Int.min_value())
+  expect refusal(scenario) == Invalid { part: :skill, index: 0, fault: :priority_for_all }
+
+  scenario.skills[0].priority_from_attempt = each(2, 1000, Int.max_value())
+  expect refusal(scenario) is none
+}
+
 test "a bad agent is refused" {
   var scenario = one_desk([0])
   (agent, fault) = each(

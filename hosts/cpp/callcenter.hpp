@@ -52,6 +52,7 @@ struct Skill {
   std::optional<CallbackRule> callback = {};
   // Without hours, as after `.hours = {}`, the line is always open. With an empty vector it never is.
   std::optional<std::vector<Shift>> hours = {};
+  std::optional<int64_t> priority_from_attempt = {};
 };
 
 struct Agent {
@@ -178,7 +179,9 @@ class Run {
                          .value = skill.callback.value_or(CallbackRule{})},
             .hours = {.is_some = skill.hours.has_value(),
                       .value = skill.hours ? lend_list<callcenter_ShiftList>(*skill.hours)
-                                           : callcenter_ShiftList{}}};
+                                           : callcenter_ShiftList{}},
+            .priority_from_attempt = {.is_some = skill.priority_from_attempt.has_value(),
+                                      .value = skill.priority_from_attempt.value_or(0)}};
   }
 
   static callcenter_Agent lend(const Agent &agent) {

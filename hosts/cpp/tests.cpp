@@ -149,6 +149,19 @@ static void a_bad_scenario_throws_and_names_the_item() {
   }
 }
 
+static void priority_from_an_attempt_below_2_is_refused() {
+  Scenario scenario = worked_example();
+  for (int64_t attempt : {1, 0, -1}) {
+    scenario.skills[0].priority_from_attempt = attempt;
+    try {
+      Run run(scenario);
+      EXPECT(!"it was accepted");
+    } catch (const InvalidScenario &invalid) {
+      EXPECT(std::string(invalid.what()) == "skill 0: priority_from_attempt is less than 2");
+    }
+  }
+}
+
 static void a_profile_has_to_give_its_patience() {
   Scenario scenario = worked_example();
   scenario.profiles[3] = {.route = {{.skill = 0, .talk = fixed(1)}}};
@@ -273,6 +286,7 @@ int main() {
   a_line_is_always_open_without_hours_and_never_with_an_empty_list();
   a_failed_check_throws_and_spares_the_other_runs();
   a_bad_scenario_throws_and_names_the_item();
+  priority_from_an_attempt_below_2_is_refused();
   a_profile_has_to_give_its_patience();
   leaving_a_setting_out_never_silently_loses_customers();
   leaving_a_setting_out_never_adds_demand();
