@@ -186,7 +186,10 @@ export fn Run.waits(self, skill: Int) -> [Wait]? {
   claim (result is not none) == (0 <= skill < @lines.size)
   claim if result is some(waits) { waits == @lines[skill].waits }
   claim if result is some(waits) { is_in_joining_order(waits) }
-  claim if result is some(waits) { is_served_in_turn(waits) and no_callback_is_dropped(waits) }
+  claim if result is some(waits) {
+    is_served_in_turn(waits, @lines[skill].has_priority) and no_callback_is_dropped(waits)
+  }
+
   claim if result is some(waits) { only_dialed_callbacks_are_missed(waits) }
 
   (try @lines.get(skill)).waits

@@ -225,7 +225,7 @@ fn Center.try_opening(edit self) {
   }
 
   if at == @now {
-    @answer(opening.skill, wait)
+    @answer(opening.skill, @lines[opening.skill].front)
   } else {
     @openings.push(Opening { ..opening, at }, opens_sooner)
   }
@@ -358,8 +358,9 @@ fn Center.offer_callback(edit self, call: Int) {
   if stage.accepts_callback { @ledger.record_callback(call) }
 }
 
-fn Center.answer(edit self, skill: Int, wait: Wait) {
-  proved require @is_consistent() and @lines.get(skill)?.first() == wait
+fn Center.answer(edit self, skill: Int, place: Int) {
+  proved require @is_consistent()
+  proved require @lines.get(skill) is some(line) and line.may_be_answered(place)
   proved require is_open(@scenario.skills, skill, @now)
   claim @is_consistent()
   claim if (old self).spares_open_lines() { @spares_open_lines() }
@@ -368,10 +369,11 @@ fn Center.answer(edit self, skill: Int, wait: Wait) {
   claim if (old self).marks_missed_callbacks() { @marks_missed_callbacks() }
   claim if (old self).is_watchful_except(skill) { @is_watchful() }
 
+  wait = @lines[skill].waits[place]
   proof no_timer_ends(@timers.items(), wait.call)
   stage = @caller(wait.call).stage()
   missed_callback = wait.offer is :accepted and stage.misses_callback
-  @lines[skill].answer_first(@now, missed_callback)
+  @lines[skill].answer(place, @now, missed_callback)
   @watch_front(skill)
   prove if (old self).is_watchful_except(skill) { @is_watchful() }
   prove every other: Int {

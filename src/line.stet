@@ -1,6 +1,7 @@
 // One skill's line of callers, and the record of everyone who has stood in it.
 //
-// A callback is only a mark on a wait. There's no second queue, so there's no place to lose.
+// A callback is only a mark on a wait, and so is priority. There's no second queue, so there's no
+// place to lose.
 
 // One call's time in one line.
 pub data Wait {
@@ -36,13 +37,19 @@ pub fn Wait.left_at(self) -> Int? {
   }
 }
 
+fn Wait.awaits_callback(self) -> Bool { @status is :waiting and @offer is :accepted }
+
 pub type Line {
   // A wait's position here is its place in line, and never changes.
   pub readonly waits: List<Wait> = [],
-  front: Size = 0,
+  // There's one for each wait.
+  pub readonly has_priority: List<Bool> = [],
+  // The place of whoever has waited the longest, or the end of the line if nobody is waiting.
+  pub readonly front: Size = 0,
+  priority_front: PriorityFront = PriorityFront {},
   latest: Int = 0,
 }
-  claim is_served_in_turn(@waits)
+  claim is_served_in_turn(@waits, @has_priority)
   claim no_callback_is_dropped(@waits)
   claim only_dialed_callbacks_are_missed(@waits)
   claim is_in_joining_order(@waits)
@@ -54,11 +61,17 @@ pub type Line {
     if wait.left_at() is some(at) { at <= @latest }
   }
 
-// Nobody is answered until everyone who joined before them has left the line.
-pub spec fn is_served_in_turn(waits: [Wait]) -> Bool {
-  every later in 0..waits.size {
+// The place of the first waiting call with priority, or the end of the line if there's none. It
+// only moves toward the end, so a backlog is walked once and not at each answer.
+type PriorityFront { place: Size = 0, callbacks_ahead: Int = 0 }
+
+// Nobody is answered until everyone who joined before them has left the line, except that a call
+// with priority needn't wait for one without.
+pub spec fn is_served_in_turn(waits: [Wait], has_priority: [Bool]) -> Bool {
+  has_priority.size == waits.size and every later in 0..waits.size {
     every earlier in 0..later {
-      if waits[later].status is :answered(at) {
+      if waits[later].status is :answered(at)
+          and (has_priority[earlier] or not has_priority[later]) {
         waits[earlier].left_at() is some(left) and left <= at
       }
     }
@@ -99,19 +112,32 @@ pub fn Line.first(self) -> Wait? { @waits.get(@front) }
 
 pub fn Line.is_first(self, place: Int) -> Bool { place == @front }
 
+// Returns the place of the longest-waiting call with priority. It's none while a callback is
+// waiting ahead of that call, since a callback is promised its place.
+pub fn Line.next_with_priority(self) -> Int? {
+  if @priority_front.place == @waits.size or @priority_front.callbacks_ahead > 0 { return none }
+  @priority_front.place
+}
+
+pub spec fn Line.may_be_answered(self, place: Int) -> Bool {
+  0 <= place < @waits.size and (@is_first(place) or @next_with_priority() == place)
+}
+
 // Says whether this caller is still waiting on the phone.
 pub fn Line.is_holding(self, place: Int) -> Bool {
   @waits[place].status is :waiting and @waits[place].offer is not :accepted
 }
 
 // Adds a call at the back, and returns its place.
-pub fn Line.join(edit self, call: Int, now: Int) -> Int {
+pub fn Line.join(edit self, call: Int, now: Int, has_priority: Bool = false) -> Int {
   require if @waits.last() is some(last) { last.joined_at <= now }
   claim result == old @waits.size
   claim @waits
     == old @waits + [Wait { call, joined_at: now, offer: :not_offered, status: :waiting }]
 
   @waits.push(Wait { call, joined_at: now, offer: :not_offered, status: :waiting })
+  @has_priority.push(has_priority)
+  @priority_front.catch_up(@waits, @has_priority)
   @waits.size - 1
 }
 
@@ -121,21 +147,28 @@ pub fn Line.record_offer(edit self, place: Int, offer: Offer) {
   claim @front == old @front
 
   @waits[place].offer = offer
+  if offer is :accepted and place < @priority_front.place { @priority_front.callbacks_ahead += 1 }
 }
 
-pub fn Line.answer_first(edit self, now: Int, missed_callback: Bool) {
-  proved require not missed_callback or @first()?.offer == :accepted
-  require @first() is not none and now >= @latest
-  claim @waits == (old @waits).with_item_at(old @front, Wait {
-    ..(old @waits)[old @front],
+pub fn Line.answer(edit self, place: Int, now: Int, missed_callback: Bool) {
+  proved require @may_be_answered(place)
+  proved require not missed_callback or @waits[place].offer is :accepted
+  require now >= @latest
+  claim @waits == (old @waits).with_item_at(place, Wait {
+    ..(old @waits)[place],
     missed_callback,
     status: :answered(now),
   })
 
   @latest = now
-  @waits[@front].missed_callback = missed_callback
-  @waits[@front].status = :answered(now)
+  if @waits[place].awaits_callback() and place < @priority_front.place {
+    @priority_front.callbacks_ahead -= 1
+  }
+
+  @waits[place].missed_callback = missed_callback
+  @waits[place].status = :answered(now)
   @front = first_waiting(@waits, @front)
+  @priority_front.catch_up(@waits, @has_priority)
 }
 
 pub fn Line.lose(edit self, place: Int, loss: Loss, now: Int) {
@@ -147,8 +180,16 @@ pub fn Line.lose(edit self, place: Int, loss: Loss, now: Int) {
   @latest = now
   @waits[place].status = loss.at(now)
   @front = first_waiting(@waits, @front)
+  @priority_front.catch_up(@waits, @has_priority)
 }
 
 fn first_waiting(waits: [Wait], from: Size) -> Size {
   from + (waits[from..].find_where(wait => wait.status is :waiting) else (waits.size - from))
+}
+
+fn PriorityFront.catch_up(edit self, waits: [Wait], has_priority: [Bool]) {
+  while @place < waits.size and not (has_priority[@place] and waits[@place].status is :waiting) {
+    if waits[@place].awaits_callback() { @callbacks_ahead += 1 }
+    @place += 1
+  }
 }
