@@ -201,7 +201,7 @@ pub fn Center.advance(edit self) -> Bool {
   true
 }
 
-// Answers the next opening's caller, or else sets the time to look again.
+// Answers a caller in the next opening's line, or else sets the time to look again.
 fn Center.try_opening(edit self) {
   proved require @is_consistent() and @is_watchful()
   proved require @openings.peek() is some(next)
@@ -225,14 +225,25 @@ fn Center.try_opening(edit self) {
   }
 
   if at == @now {
-    @answer(opening.skill, @lines[opening.skill].front)
+    place = @place_to_answer(opening.skill)
+    @answer(opening.skill, place)
   } else {
     @openings.push(Opening { ..opening, at }, opens_sooner)
   }
 }
 
-// Call this once each time that a line gets a new first caller. A second call would do no harm to
-// the result, but it would double the work of watching them.
+// Returns whom the agent for a line's first caller takes. That agent is the best one who's free,
+// and a ring that admits a level admits those above it. So if anyone may answer the call with
+// priority, they may, and the roster picks them for it too.
+fn Center.place_to_answer(edit self, skill: Int) -> Int {
+  line = @lines[skill]
+  place = line.next_with_priority() else return line.front
+  is_admitted = @roster.next_opening(skill, line.waits[place].joined_at, @now) == @now
+  if is_admitted { place } else { line.front }
+}
+
+// Call this once each time that a line answers a call or gets a new first caller. A second call
+// would do no harm to the result, but it would double the work of watching them.
 fn Center.watch_front(edit self, skill: Int) {
   claim if (old self).is_watchful_except(skill) { @is_watchful() }
 
@@ -316,7 +327,9 @@ fn Center.join_line(edit self, hold: Hold, stage: Stage) -> Int {
       + [Wait { call: hold.call, joined_at: @now, offer: :not_offered, status: :waiting }]
 
   @set_hold_timers(hold, stage)
-  place = @lines[stage.skill].join(hold.call, @now)
+  has_priority = @scenario.skills[stage.skill].priority_from_attempt is some(attempt)
+    and @ledger.calls[hold.call].attempt >= attempt
+  place = @lines[stage.skill].join(hold.call, @now, has_priority)
   if @lines[stage.skill].is_first(place) { @watch_front(stage.skill) }
   place
 }
