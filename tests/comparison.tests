@@ -5,7 +5,7 @@ import /src/figures { Period }
 import /src/scenario { Scenario, Shift }
 import ./model { Model, certain_script }
 import ./tally { tally_calls, tally_line, tally_problems }
-import ./worlds { left_to_chance, outage_world, small_world, with_hours }
+import ./worlds { left_to_chance, outage_world, small_world, with_hours, with_priority }
 
 fn expect_agreement(model: Model) {
   scenario = model.scenario
@@ -61,6 +61,21 @@ test "the library agrees with the plain model, when lines close during a longer 
   expect_agreement(Model.of(with_hours(outage_world(u64(each(0..4)))), Script.draw))
 }
 
+test "the library agrees with the plain model, when repeat calls have priority" {
+  expect_agreement(Model.of(with_priority(small_world(u64(each(0..1000)))), certain_script))
+}
+
+test "the library agrees with the plain model, with priority, hours and chance together" {
+  scenario = left_to_chance(with_hours(small_world(u64(each(0..500)))))
+  expect_agreement(Model.of(with_priority(scenario), Script.draw))
+}
+
+test "the library agrees with the plain model, with priority during a longer run" {
+  var scenario = with_priority(outage_world(u64(each(0..2))))
+  if each(false, true) { scenario = with_hours(scenario) }
+  expect_agreement(Model.of(scenario, Script.draw))
+}
+
 test "the library agrees with the plain model, when many levels share a ring" {
   levels = [Int.min_value() + 1, -7, -1, 0, 1, 2, 50, 51, Int.max_value()]
   var scenario = small_world(u64(each(0..300)))
@@ -106,7 +121,7 @@ test "taking callbacks changes nobody's turn, when everyone would have held" (se
   expect simulate_center(mixed).talks() == simulate_center(holding).talks()
 }
 
-test "customers are the same when the staffing or the hours change" (seed: u64) {
+test "customers are the same when the staffing, the hours or the priority change" (seed: u64) {
   var scenario = small_world(seed)
   for edit profile in scenario.profiles {
     profile.route.truncate(1)
@@ -116,7 +131,9 @@ test "customers are the same when the staffing or the hours change" (seed: u64) 
 
   var lengths = Map<(Int, Int), Int>()
   doubled = Scenario { ..scenario, agents: scenario.agents + scenario.agents }
-  for plan in [scenario, doubled, with_hours(scenario)] {
+  var repeats_first = copy scenario
+  for edit skill in repeats_first.skills { skill.priority_from_attempt = 2 }
+  for plan in [scenario, doubled, with_hours(scenario), repeats_first] {
     run = simulate_center(plan)
     for talk in run.talks() {
       call = run.calls()[talk.call]

@@ -158,12 +158,19 @@ pub fn Model.is_open(self, skill: Int, second: Int) -> Bool {
   periods.any(period => period.start <= second < period.end)
 }
 
+fn level_in(skill: Int, agent: Agent) -> Int? {
+  agent.abilities.first_where(ability => ability.skill == skill)?.level
+}
+
+fn Model.admits(self, skill: Int, level: Int, waited: Int) -> Bool {
+  @scenario.skills[skill].rings.any(ring => waited >= ring.after and level >= ring.min_level)
+}
+
 fn Model.best_agent(self, skill: Int, waited: Int, now: Int) -> Int? {
   var ranked = List<(Int, Int, Int)>()
   for index, agent in @scenario.agents {
-    level = agent.abilities.first_where(ability => ability.skill == skill)?.level else continue
-    rings = @scenario.skills[skill].rings
-    if not rings.any(ring => waited >= ring.after and level >= ring.min_level) { continue }
+    level = level_in(skill, agent) else continue
+    if not @admits(skill, level, waited) { continue }
 
     if not works_at(agent, now) { continue }
     var free_since = now
@@ -178,10 +185,35 @@ fn Model.best_agent(self, skill: Int, waited: Int, now: Int) -> Int? {
   ranked.min().map(best => best.2)
 }
 
+// A caller who's passed over has still waited the longest, so the next agent is found for them too.
 fn Model.try_to_answer(edit self, index: Int, now: Int) {
   (skill, wait) = @waits[index]
   if not @is_open(skill, now) { return }
-  agent = @best_agent(skill, now - wait.joined_at, now) else return
+  while @waits[index].1.status is :waiting {
+    agent = @best_agent(skill, now - wait.joined_at, now) else return
+    @answer(@priority_call_for(agent, skill, now) else index, agent, now)
+  }
+}
+
+// Returns the line's longest-waiting call with priority, if this agent should take it.
+fn Model.priority_call_for(self, agent: Int, skill: Int, now: Int) -> Int? {
+  from_attempt = try @scenario.skills[skill].priority_from_attempt
+  level = try level_in(skill, @scenario.agents[agent])
+  for index in @waiting() {
+    (line, wait) = @waits[index]
+    if line != skill { continue }
+    if @calls[wait.call].attempt >= from_attempt {
+      return if @admits(skill, level, now - wait.joined_at) { index } else { none }
+    }
+
+    if wait.offer is :accepted { return none }
+  }
+
+  none
+}
+
+fn Model.answer(edit self, index: Int, agent: Int, now: Int) {
+  (skill, wait) = @waits[index]
   @waits[index].1.status = :answered(now)
 
   var length = @stage(wait.call).talk

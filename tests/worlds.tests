@@ -62,6 +62,22 @@ pub fn with_hours(take scenario: Scenario) -> Scenario {
   scenario
 }
 
+// Gives most lines priority, and makes customers come back more so that many calls have it.
+pub fn with_priority(take scenario: Scenario) -> Scenario {
+  var rng = random.stream(scenario.seed, 7)
+  for edit skill in scenario.skills {
+    if rng.chance(0.8) { skill.priority_from_attempt = rng.between(2, 3) }
+  }
+
+  for edit profile in scenario.profiles {
+    profile.max_calls += 2
+    if rng.chance(0.5) { profile.after_no_service.chance = 1.0 }
+    if rng.chance(0.5) { profile.after_no_fix.chance = 1.0 }
+  }
+
+  scenario
+}
+
 // 25 agents work eight days of 100 seconds, and a third of the problems come on the second day.
 pub fn outage_world(seed: u64) -> Scenario {
   var rng = random.new(seed)
