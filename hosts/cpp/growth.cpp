@@ -61,6 +61,23 @@ static Scenario with_daily_hours(Scenario scenario) {
   return scenario;
 }
 
+// 100,000 patient customers call one line at once. Those who aren't fixed call again, with priority.
+static Scenario backlog_with_priority(double fix_chance, double accept_callback_chance) {
+  constexpr int64_t horizon = 100'000;
+  return {
+      .horizon = horizon,
+      .skills = {{.callback = CallbackRule{60, 20}, .priority_from_attempt = 2}},
+      .agents = std::vector<Agent>(1000, {.abilities = {{0, 1}}, .shifts = {{0, horizon}}}),
+      .profiles = {{.route = {{0, exponential(300)}},
+                    .patience = fixed(horizon),
+                    .accept_callback_chance = accept_callback_chance,
+                    .fix_chance = fix_chance,
+                    .after_no_fix = {1, exponential(60)},
+                    .max_calls = 2}},
+      .problems = std::vector<Problem>(100'000, {.first_call_at = 0, .profile = 0}),
+  };
+}
+
 // It's processor time, and the best of five, so that a busy machine matters little.
 static double time_per_call(const Scenario &scenario) {
   std::vector<double> times;
@@ -100,6 +117,10 @@ int main() {
       keeps_pace("a year of daily hours", with_daily_hours(crowded_center({}))),
       keeps_pace("a year of daily hours for 1,000 skills",
                  with_daily_hours(crowded_center({.skills = 1000}))),
+      keeps_pace("priority over a backlog of 100,000", backlog_with_priority(0.5, 0)),
+      keeps_pace("that backlog, and no repeat calls", backlog_with_priority(1, 0)),
+      keeps_pace("that backlog, and a few callbacks", backlog_with_priority(0.5, 0.0001)),
+      keeps_pace("that backlog, and many callbacks", backlog_with_priority(0.5, 0.5)),
   };
   for (bool has_kept_pace : verdicts) EXPECT(has_kept_pace);
 }

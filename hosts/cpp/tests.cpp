@@ -128,6 +128,29 @@ static void a_line_is_always_open_without_hours_and_never_with_an_empty_list() {
   EXPECT(Run(scenario).by_call({0, 1000}, 20).fixed == 4);
 }
 
+// Problem 2 hangs up at 60, and calls again at 70 while problem 1 is still holding.
+static void priority_crosses_the_interface() {
+  const Step step = {.skill = 0, .talk = fixed(100)};
+  Scenario scenario = {
+      .horizon = 1000,
+      .skills = {{.priority_from_attempt = 2}},
+      .agents = {{.abilities = {{.skill = 0, .level = 1}}, .shifts = {{0, 1000}}}},
+      .profiles = {{.route = {step}, .patience = fixed(600)},
+                   {.route = {step},
+                    .patience = fixed(40),
+                    .after_no_service = {.chance = 1, .delay = fixed(10)},
+                    .max_calls = 3}},
+      .problems = {{0, 0}, {10, 0}, {20, 1}},
+  };
+  const CallFigures calls = Run(scenario).by_call({0, 1000}, 20);
+  EXPECT(calls.offered == 4 && calls.abandoned == 1 && calls.total_wait == 260);
+
+  for (const Skill &skill : {Skill{}, Skill{.priority_from_attempt = 3}}) {
+    scenario.skills = {skill};
+    EXPECT(Run(scenario).by_call({0, 1000}, 20).abandoned == 3);
+  }
+}
+
 // A spread of no known kind fails a check as it enters the library.
 static void a_failed_check_throws_and_spares_the_other_runs() {
   Scenario scenario = worked_example();
@@ -284,6 +307,7 @@ int main() {
   a_dashboard_can_leave_out_a_missed_callback_as_by_line_does();
   hours_and_their_figures_cross_the_interface();
   a_line_is_always_open_without_hours_and_never_with_an_empty_list();
+  priority_crosses_the_interface();
   a_failed_check_throws_and_spares_the_other_runs();
   a_bad_scenario_throws_and_names_the_item();
   priority_from_an_attempt_below_2_is_refused();
