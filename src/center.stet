@@ -164,6 +164,7 @@ pub fn Center.advance(edit self) -> Bool {
   }
 
   proof nobody_is_due_after_the_horizon(self)
+  proof closed_lines_stay_clear_until_the_next_timer(self)
   if @openings.peek() is some(opening)
       and (@timers.peek().map(timer => timer.comes_after(opening)) else true) {
     if opening.at >= @scenario.horizon { return false }

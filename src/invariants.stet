@@ -91,6 +91,19 @@ spec fn Center.clears_closed_lines_except(self, excused: Int?) -> Bool {
   }
 }
 
+// Whoever is holding has a timer by the time their line closes, so none is in a closed line until
+// the next timer goes off.
+proof fn closed_lines_stay_clear_until_the_next_timer(center: Center) {
+  require is_heap(center.timers.items(), is_sooner)
+  claim if center.clears_closed_lines() {
+    nobody_holds_while_closed(
+      center.lines,
+      center.scenario.skills,
+      min(center.scenario.horizon, center.timers.peek()?.at else center.scenario.horizon),
+    )
+  }
+}
+
 spec fn ends_hold_by(timers: [Timer], call: Int, step: Int, second: Int) -> Bool {
   any timer in timers {
     timer.event is :patience_ends(hold) | :finds_line_closed(hold) | :line_closes(hold)

@@ -57,6 +57,7 @@ pub type Line {
   claim @front <= @waits.size
   claim every place in 0..@front { @waits[place].status is not :waiting }
   claim if @front < @waits.size { @waits[@front].status is :waiting }
+  claim @priority_front.is_current(@waits, @has_priority)
   claim every wait in @waits {
     if wait.left_at() is some(at) { at <= @latest }
   }
@@ -64,6 +65,20 @@ pub type Line {
 // The place of the first waiting call with priority, or the end of the line if there's none. It
 // only moves toward the end, so a backlog is walked once and not at each answer.
 type PriorityFront { place: Size = 0, callbacks_ahead: Int = 0 }
+
+spec fn PriorityFront.is_current(self, waits: [Wait], has_priority: [Bool]) -> Bool {
+  @accounts_for_those_ahead(waits, has_priority)
+    and (@place == waits.size or (has_priority[@place] and waits[@place].status is :waiting))
+}
+
+spec fn PriorityFront.accounts_for_those_ahead(self, waits: [Wait], has_priority: [Bool]) -> Bool {
+  has_priority.size == waits.size
+    and @place <= waits.size
+    and (every ahead in 0..@place {
+      not (has_priority[ahead] and waits[ahead].status is :waiting)
+    })
+    and @callbacks_ahead == waits[..@place].count(wait => wait.awaits_callback())
+}
 
 // Nobody is answered until everyone who joined before them has left the line, except that a call
 // with priority needn't wait for one without.
@@ -188,6 +203,9 @@ fn first_waiting(waits: [Wait], from: Size) -> Size {
 }
 
 fn PriorityFront.catch_up(edit self, waits: [Wait], has_priority: [Bool]) {
+  proved require @accounts_for_those_ahead(waits, has_priority)
+  claim @is_current(waits, has_priority)
+
   while @place < waits.size and not (has_priority[@place] and waits[@place].status is :waiting) {
     if waits[@place].awaits_callback() { @callbacks_ahead += 1 }
     @place += 1
