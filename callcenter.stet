@@ -4,8 +4,8 @@ import ./src/agreement {
   closed_waits_are_closed_calls, counts_every_problem, every_problem_is_counted,
   first_calls_are_on_time, hang_ups_are_abandoned_calls, has_one_new_call_each,
   has_one_talk_per_answer, has_one_wait_per_step, missed_callbacks_are_marked,
-  nobody_holds_while_closed, only_closed_lines_shut_out, talks_answer_waits,
-  talks_have_needed_skills, waits_from_dialing,
+  nobody_holds_while_closed, only_closed_lines_shut_out, priority_follows_attempts,
+  talks_answer_waits, talks_have_needed_skills, waits_from_dialing,
 }
 import ./src/center { Center }
 import ./src/figures {
@@ -59,6 +59,11 @@ export fn simulate_center(scenario: Scenario) -> Run fails Invalid {
       and missed_callbacks_are_marked(result.lines, result.calls())
   }
 
+  // `waits` claims that only priority takes a call out of turn, and this says which calls have it.
+  claim if succeeds {
+    priority_follows_attempts(result.lines, result.calls(), scenario.skills)
+  }
+
   // The calls agree with the problems that were given.
   claim if succeeds {
     result.histories().size == scenario.problems.size
@@ -73,7 +78,7 @@ export fn simulate_center(scenario: Scenario) -> Run fails Invalid {
     invariant identical(center.scenario, scenario)
     invariant center.is_on_schedule() and center.is_consistent() and center.follows_routes()
     invariant center.is_watchful() and center.ends_talks_on_time()
-    invariant center.marks_missed_callbacks()
+    invariant center.marks_missed_callbacks() and center.marks_priority()
     invariant center.clears_closed_lines() and center.spares_open_lines()
   }
 

@@ -160,6 +160,17 @@ pub spec fn leaves_nobody_waiting(
   }
 }
 
+// A wait has priority exactly when its line has the setting, and its call's attempt has reached it.
+pub spec fn priority_follows_attempts(lines: [Line], calls: [Call], skills: [Skill]) -> Bool {
+  lines.size == skills.size and every skill, line in lines {
+    every place, wait in line.waits {
+      calls.get(wait.call) is some(call)
+        and line.has_priority.get(place)
+          == (skills[skill].priority_from_attempt is some(attempt) and call.attempt >= attempt)
+    }
+  }
+}
+
 // Up to `until`, nobody without a callback stays in a line past a second when it's closed.
 pub spec fn nobody_holds_while_closed(lines: [Line], skills: [Skill], until: Int) -> Bool {
   every skill, line in lines {

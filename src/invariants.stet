@@ -140,6 +140,10 @@ spec fn Center.is_in_closed_line(self, call: Int) -> Bool {
     and not is_open(@scenario.skills, stage.skill, @now)
 }
 
+pub spec fn Center.marks_priority(self) -> Bool {
+  priority_follows_attempts(@lines, @ledger.calls, @scenario.skills)
+}
+
 // The callers, their timers, the lines, the ledger and the roster all tell the same story.
 pub spec fn Center.is_consistent(self) -> Bool {
   @lines.size == @scenario.skills.size

@@ -54,6 +54,7 @@ pub type Line {
   claim only_dialed_callbacks_are_missed(@waits)
   claim is_in_joining_order(@waits)
   claim every method { keeps_places(old @waits, @waits) }
+  claim every method { passes_no_callback(old @waits, @waits) }
   claim @front <= @waits.size
   claim every place in 0..@front { @waits[place].status is not :waiting }
   claim if @front < @waits.size { @waits[@front].status is :waiting }
@@ -117,6 +118,19 @@ spec fn keeps_places(before: [Wait], after: [Wait]) -> Bool {
     after[place].call == wait.call
       and after[place].joined_at == wait.joined_at
       and (wait.status is :waiting or after[place] == wait)
+  }
+}
+
+// While an accepted callback waits, nobody behind it is answered, whatever their priority.
+spec fn passes_no_callback(before: [Wait], after: [Wait]) -> Bool {
+  every later, wait in after {
+    every earlier in 0..min(later, before.size) {
+      if before[earlier].offer is :accepted
+          and before[earlier].status is :waiting
+          and wait.status is :answered(_) {
+        before.get(later) == wait
+      }
+    }
   }
 }
 
