@@ -241,6 +241,13 @@ fn Center.try_opening(edit self) {
 // and a ring that admits a level admits those above it. So if anyone may answer the call with
 // priority, they may, and the roster picks them for it too.
 fn Center.place_to_answer(edit self, skill: Int) -> Int {
+  // A call with priority is taken whenever it can be, and otherwise the first caller is.
+  claim every place: Int {
+    if (old self).can_go_ahead(skill, place) { result == place }
+  }
+
+  claim result == @lines[skill].front or (old self).can_go_ahead(skill, result)
+
   line = @lines[skill]
   place = line.next_with_priority() else return line.front
   is_admitted = @roster.next_opening(skill, line.waits[place].joined_at, @now) == @now
@@ -389,6 +396,7 @@ fn Center.answer(edit self, skill: Int, place: Int) {
   claim if (old self).is_watchful_except(skill) { @is_watchful() }
 
   wait = @lines[skill].waits[place]
+  prove wait.status is :waiting
   proof no_timer_ends(@timers.items(), wait.call)
   stage = @caller(wait.call).stage()
   missed_callback = wait.offer is :accepted and stage.misses_callback
@@ -399,6 +407,12 @@ fn Center.answer(edit self, skill: Int, place: Int) {
     @is_ringing(other)
       == if other == wait.call { missed_callback } else { (old self).is_ringing(other) }
   }
+
+  prove every other: Int {
+    @is_with_agent(other) == (other == wait.call or (old self).is_with_agent(other))
+  }
+
+  prove @is_consistent()
 
   if missed_callback {
     rule = @scenario.skills[skill].callback else panic("only a line with a rule offers callbacks")

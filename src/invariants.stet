@@ -144,6 +144,15 @@ pub spec fn Center.marks_priority(self) -> Bool {
   priority_follows_attempts(@lines, @ledger.calls, @scenario.skills)
 }
 
+// The line lets this call go ahead, and the rings admit a free agent after the call's own wait.
+spec fn Center.can_go_ahead(self, skill: Int, place: Int) -> Bool {
+  @lines.get(skill) is some(line)
+    and line.may_go_ahead(place)
+    and any agent in 0..@roster.agents.size {
+      @roster.can_answer(agent, skill, line.waits[place].joined_at, @now)
+    }
+}
+
 // The callers, their timers, the lines, the ledger and the roster all tell the same story.
 pub spec fn Center.is_consistent(self) -> Bool {
   @lines.size == @scenario.skills.size

@@ -144,12 +144,26 @@ pub fn Line.is_first(self, place: Int) -> Bool { place == @front }
 // Returns the place of the longest-waiting call with priority. It's none while a callback is
 // waiting ahead of that call, since a callback is promised its place.
 pub fn Line.next_with_priority(self) -> Int? {
+  claim every place: Int { (result == place) == @may_go_ahead(place) }
+
   if @priority_front.place == @waits.size or @priority_front.callbacks_ahead > 0 { return none }
   @priority_front.place
 }
 
+// This call is waiting with priority, and everyone who's waiting ahead of it is holding without it.
+pub spec fn Line.may_go_ahead(self, place: Int) -> Bool {
+  0 <= place < @waits.size
+    and @has_priority[place]
+    and @waits[place].status is :waiting
+    and every ahead in 0..place {
+      if @waits[ahead].status is :waiting {
+        not @has_priority[ahead] and @waits[ahead].offer is not :accepted
+      }
+    }
+}
+
 pub spec fn Line.may_be_answered(self, place: Int) -> Bool {
-  0 <= place < @waits.size and (@is_first(place) or @next_with_priority() == place)
+  0 <= place < @waits.size and (@is_first(place) or @may_go_ahead(place))
 }
 
 // Says whether this caller is still waiting on the phone.
