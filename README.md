@@ -70,13 +70,17 @@ int main() {
 Times are whole seconds from the start of the run, up to about 136 years. Things name each other by their positions in the scenario's lists. A scenario that makes no sense throws `InvalidScenario`, which names the item at fault. [src/scenario.stet](src/scenario.stet) describes every setting.
 
 - A **skill** has one line. Its *rings* say which levels of agent may answer after how long a wait, and it may offer callbacks. The longest-waiting caller who can be answered gets the free, eligible agent with the highest level, and among equals the one who has been idle longest. That clock starts at the end of their last call or the start of their stretch of work, whichever is later. Shifts that touch or overlap are one stretch, so it doesn't matter how you cut up the same hours.
+- A skill's **`priority_from_attempt`** answers repeat callers first. A call has priority in that line if its `attempt` is at least this number, whatever its reason, and whether it was dialed or transferred there. A number below 2 is refused.
+  - The line that's served next, and its agent, are still settled by whoever has waited longest. That agent takes the line's longest-waiting call with priority instead, if the rings admit them after that call's own wait.
+  - Only callers who are holding are passed over, and they keep their patience and their clock. While an accepted callback waits ahead of that call, the agent takes whoever has waited longest. So priority does less in a line where many accept callbacks.
+  - It doesn't get a call into a closed line. To see what it costs everyone else, group `calls()` by `attempt` in runs with and without it.
 - A skill's **hours** say when its line is open, as in `.hours = std::vector<Shift>{{8 * 3600, 20 * 3600}}`, and are joined and checked like shifts. Without them it's always open, and with an empty list never. A closed line answers nobody and dials no callback, though talks and ringing finish, and its agents serve their other lines.
   - A call that's dialed while its first line is closed is `turned_away`, with a wait of no length and no offer of a callback.
   - A line is closed from the second at which its period ends. Those still holding are then offered a callback, if the line has callbacks and they haven't had the offer, and whoever is left is `cut_off`. A transfer into a closed line is treated that way at once.
   - Accepted callbacks keep their places through any number of closings, and closed seconds count as waiting.
   - After either ending, a customer behaves as after any call with no service, and their next call's reason is `after_closed`.
 - A **profile** is a kind of problem. It has a *route* of skills, with a transfer between each two, and says how patient its customers are and whether they come back. You have to give its `patience`, and nobody comes back unless `max_calls` is over 1. With `after_opening`, its customers know the hours: a repeat call that's due while their first line is closed moves, just once, to its next opening plus a draw from that spread. If it never reopens they don't call, and the problem stays open.
-- A **problem** is one customer's first call. Their choices depend only on their profile, the seed and the problem's position, so you can change the staffing or the hours and meet the same customers. Add extra demand at the end of the list.
+- A **problem** is one customer's first call. Their choices depend only on their profile, the seed and the problem's position, so you can change the staffing, the hours or the priority and meet the same customers. Add extra demand at the end of the list.
 
 | Ask a `Run` for | To get |
 |-|-|
@@ -87,7 +91,7 @@ Times are whole seconds from the start of the run, up to about 136 years. Things
 
 [src/figures.stet](src/figures.stet) describes every figure. Calls and problems that are unfinished at the horizon are counted as in progress or open.
 
-A month with a million problems, 3,000 agents and 20 skills takes about 5 seconds and 400 MB. Both follow the number of calls, which only `max_calls` and the horizon limit. More skills, agents or levels, or a year of daily hours, add little to the time for a call, though many rings in one skill, or many skills for one agent, do add to it. If an allocation fails, you get `std::bad_alloc`.
+A month with a million problems, 3,000 agents and 20 skills takes about 5 seconds and 400 MB. Both follow the number of calls, which only `max_calls` and the horizon limit. More skills, agents or levels, a year of daily hours, or priority over a backlog of 100,000 add little to the time for a call, though many rings in one skill, or many skills for one agent, do add to it. If an allocation fails, you get `std::bad_alloc`.
 
 ## What's proved
 
@@ -102,12 +106,14 @@ These hold for every run that the library returns. The claims are in [callcenter
 - No agent's talks overlap. Each talk is for a skill that you gave its agent, and starts in one of their shifts. A call only leaves an agent at a second when one of its talks ends.
 - A call's talks have the skills on its route, in order. Each talk starts when that call's wait in that skill's line is answered, and its agent is one whom the rings admit after that wait. A line has as many answers as its skill has talks.
 - An agent's stretches cover exactly the seconds of the shifts that you gave, and are the same however you cut those seconds into shifts. A free agent's idle time goes back to their last second on a call or off work. These claims are in [src/desk.stet](src/desk.stet). That the whole run is then the same is only tested.
-- Waiting longer never leaves a caller with fewer agents. Asked for an agent, the routing finds one exactly when somebody is free, on shift and admitted by a ring. While there's such an agent for anyone in an open line, nobody hangs up, time doesn't move on and the run doesn't end.
+- Waiting longer never leaves a caller with fewer agents. Asked for an agent, the routing finds one exactly when somebody is free, on shift and admitted by a ring. While there's such an agent for anyone in an open line, nobody hangs up, time doesn't move on and the run doesn't end, with or without priority.
 - The agent who's picked has the highest level of those who could answer. The choice among equals, and among lines that want the same agent, is only tested.
 
 **Lines and callbacks**
 
-- A line is in the order that its callers joined. Nobody in it is answered until everyone ahead of them has been answered, has hung up, or has been turned away or cut off.
+- A line is in the order that its callers joined. Nobody in it is answered until everyone ahead of them has been answered, has hung up, or has been turned away or cut off, except that a call with priority needn't wait for one without. So calls with priority are answered in order, and so are calls without it.
+- From when a callback is accepted until it's dialed, no operation on its line answers anyone behind it, even with priority. That claim is in [src/line.stet](src/line.stet).
+- A wait has priority exactly when its line has the setting and its call's `attempt` has reached it. Asked whom a line answers next, the center picks its longest-waiting call with priority if no callback waits ahead of that call and a free agent is admitted after its wait, and otherwise the first in line. That the agent is the one whom the first in line would have had is only tested.
 - A call has one wait for the first step of its route and one for each transfer, each in that step's line, whether or not it takes a callback. Its first line has a wait that dates from when it was dialed. When a transfer joins its line is only tested.
 - No operation on a line removes, moves or restarts a wait. A caller who accepts a callback never hangs up in that line, and is never turned away or cut off by it.
 - `answered_in_time` counts exactly the period's waits that were answered within the target and aren't marked `missed_callback`. Only a callback that was accepted and dialed is marked. Every call that ended as a missed callback has a marked wait, and no call that ended otherwise has one. That a callback still ringing at the horizon is marked, and that its call's earlier waits aren't, is only tested.
@@ -133,11 +139,11 @@ These hold for every run that the library returns. The claims are in [callcenter
 
 ## What's only tested or checked
 
-- **When things happen, and how a call ends.** This covers the choice among equal agents and among lines, the lengths of talks, and the times of transfers, offers, hang-ups and comebacks, including those that `after_opening` moves. The records are compared with a plain second-by-second model on 2,600 small scenarios that leave nothing to chance, 1,000 with chance, and eight of 600 problems. About 1,500 of these are drawn with hours. With chance, the model uses the library's own draws, so repeat demand is also checked by arithmetic. Long runs are compared with the Erlang A formula.
+- **When things happen, and how a call ends.** This covers the choice among equal agents and among lines, the agent for a call with priority, the lengths of talks, and the times of transfers, offers, hang-ups and comebacks, including those that `after_opening` moves. The records are compared with a plain second-by-second model on 3,600 small scenarios that leave nothing to chance, 1,500 with chance, and twelve of 600 problems. About 2,000 of these are drawn with hours, and 1,500 with priority. With chance, the model uses the library's own draws, so repeat demand is also checked by arithmetic. Long runs are compared with the Erlang A formula.
 - **How shifts and hours are cut.** 300 scenarios give the same records when their shifts are cut into shuffled pieces that touch, overlap or repeat, and so do 300 whose hours are.
 - **The other figures.** Every figure is compared with a plain tally of the model's records, on the same scenarios.
 - **The random draws.** Tests check their distributions, that no two calls share their luck, that no choice predicts another, and that `after_opening` changes no other choice.
-- **Speed.** A test times a call as the numbers of skills, agents, levels, shifts and problems each grow, and with a year of daily hours.
+- **Speed.** A test times a call as the numbers of skills, agents, levels, shifts and problems each grow, with a year of daily hours, and with priority over a backlog of 100,000.
 - **The C++ interface.** One test makes each of the library's allocations fail in turn, in a run of 5,000 problems, and expects `std::bad_alloc` with nothing leaked.
 - **That a run finishes.** The proofs say nothing of one that doesn't. The library checks its own indexes, sums and bookkeeping as it runs, and a failed check throws `std::runtime_error`. The proofs rely on these checks, which are made at each event: time never goes back, only a caller who's holding is offered a callback, an ended call isn't changed, and a caller who's answered does get an agent.
 
