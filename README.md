@@ -97,6 +97,8 @@ A month with a million problems, 3,000 agents and 20 skills takes about 5 second
 
 These hold for every run that the library returns. The claims are in [callcenter.stet](callcenter.stet), and [src/agreement.stet](src/agreement.stet) defines those that join one record to another. Those about each event and each choice of agent are in [src/center.stet](src/center.stet) and [src/roster.stet](src/roster.stet).
 
+They share one gap: what customers do is only tested. That includes how long they hold and talk, whether they're offered a callback, accept it and pick it up, whether a call fixes their problem, and whether and when they call again.
+
 **Scenarios**
 
 - A scenario is refused exactly when it breaks one of the rules at the end of [src/scenario.stet](src/scenario.stet). Which item and fault the refusal names is only tested.
@@ -105,17 +107,18 @@ These hold for every run that the library returns. The claims are in [callcenter
 
 - No agent's talks overlap. Each talk is for a skill that you gave its agent, and starts in one of their shifts. A call only leaves an agent at a second when one of its talks ends.
 - A call's talks have the skills on its route, in order. Each talk starts when that call's wait in that skill's line is answered, and its agent is one whom the rings admit after that wait. A line has as many answers as its skill has talks.
-- An agent's stretches cover exactly the seconds of the shifts that you gave, and are the same however you cut those seconds into shifts. A free agent's idle time goes back to their last second on a call or off work. These claims are in [src/desk.stet](src/desk.stet). That the whole run is then the same is only tested.
-- Waiting longer never leaves a caller with fewer agents. Asked for an agent, the routing finds one exactly when somebody is free, on shift and admitted by a ring. While there's such an agent for anyone in an open line, nobody hangs up, time doesn't move on and the run doesn't end, with or without priority.
+- An agent's stretches cover exactly the seconds of the shifts that you gave, and are the same however you cut those seconds into shifts. That the whole run is then the same is only tested. An agent's idle time starts at the end of their last call or the start of their stretch, whichever is later. These claims are in [src/desk.stet](src/desk.stet).
+- Waiting longer never leaves a caller with fewer agents. Nobody in an open line hangs up, or waits another second, while an agent whom the rings admit is free and on shift. That holds with or without priority.
 - The agent who's picked has the highest level of those who could answer. The choice among equals, and among lines that want the same agent, is only tested.
 
 **Lines and callbacks**
 
 - A line is in the order that its callers joined. Nobody in it is answered until everyone ahead of them has been answered, has hung up, or has been turned away or cut off, except that a call with priority needn't wait for one without. So calls with priority are answered in order, and so are calls without it.
-- From when a callback is accepted until it's dialed, no operation on its line answers anyone behind it, even with priority. That claim is in [src/line.stet](src/line.stet).
-- A wait has priority exactly when its line has the setting and its call's `attempt` has reached it. Asked whom a line answers next, the center picks its longest-waiting call with priority if no callback waits ahead of that call and a free agent is admitted after its wait, and otherwise the first in line. That the agent is the one whom the first in line would have had is only tested.
+- From when a callback is accepted until it's dialed, nobody behind it is answered, even with priority. That claim is in [src/line.stet](src/line.stet). A caller can still be passed over before they accept.
+- A wait has priority exactly when its line has the setting and its call's `attempt` has reached it. That `attempt` counts the customer's calls correctly is only tested.
+- A line picks its longest-waiting call with priority, if no callback waits ahead of that call and a free agent may answer it. Otherwise it picks its first caller. That the call it picks is the one that's then answered, and by the agent whom the first caller would have had, is only tested.
 - A call has one wait for the first step of its route and one for each transfer, each in that step's line, whether or not it takes a callback. Its first line has a wait that dates from when it was dialed. When a transfer joins its line is only tested.
-- No operation on a line removes, moves or restarts a wait. A caller who accepts a callback never hangs up in that line, and is never turned away or cut off by it.
+- A line never removes, moves or restarts a wait. A caller who accepts a callback never hangs up in that line, and is never turned away or cut off by it.
 - `answered_in_time` counts exactly the period's waits that were answered within the target and aren't marked `missed_callback`. Only a callback that was accepted and dialed is marked. Every call that ended as a missed callback has a marked wait, and no call that ended otherwise has one. That a callback still ringing at the horizon is marked, and that its call's earlier waits aren't, is only tested.
 
 **Opening hours**
@@ -123,7 +126,7 @@ These hold for every run that the library returns. The claims are in [callcenter
 - No talk starts, and no callback is dialed, outside the hours that you gave its line.
 - Nobody holds in a line past the second when it closes, or when they join it closed. Nobody is turned away or cut off by a line that's open. Which of the two endings a caller gets, and the offer of a callback at closing, are only tested.
 - A wait that's turned away or cut off ends its call in the same way at that second, and each ending has as many calls as waits. `by_call` and `by_line` count every one in their period, apart from the abandoned ones.
-- A line's running count of closed seconds is exact, as [src/hours.stet](src/hours.stet) claims. Working out `wait_while_closed` from it is only tested.
+- The seconds for which a line has been closed are counted exactly, as [src/hours.stet](src/hours.stet) claims. Working out `wait_while_closed` from that count is only tested.
 
 **Problems**
 
@@ -133,18 +136,18 @@ These hold for every run that the library returns. The claims are in [callcenter
 
 **Abandoned calls**
 
-- A hang-up in any line ends its call as abandoned at that second, and there are as many abandoned calls as hang-ups. No operation on the ledger of calls removes a call, or changes one that has ended.
-- `by_call` counts every call dialed in its period, and every abandoned one. Its totals add up, and the calls served in time never outnumber those that weren't lost to a hang-up, a missed callback or a closed line.
+- A hang-up in any line ends its call as abandoned at that second, and there are as many abandoned calls as hang-ups. The record of calls never loses a call, or changes one that has ended.
+- `by_call` counts every call dialed in its period, and every abandoned one. Its totals add up, and the calls served in time never outnumber those that weren't lost to a hang-up, a missed callback or a closed line. Which calls count in `served_in_time`, and so the service level, is only tested.
 - `by_line` counts every wait that began in its period, every answer and every hang-up, however short. Its totals add up, and those answered in time never outnumber those answered.
 
 ## What's only tested or checked
 
-- **When things happen, and how a call ends.** This covers the choice among equal agents and among lines, the agent for a call with priority, the lengths of talks, and the times of transfers, offers, hang-ups and comebacks, including those that `after_opening` moves. The records are compared with a plain second-by-second model on 3,600 small scenarios that leave nothing to chance, 1,500 with chance, and twelve of 600 problems. About 2,000 of these are drawn with hours, and 1,500 with priority. With chance, the model uses the library's own draws, so repeat demand is also checked by arithmetic. Long runs are compared with the Erlang A formula.
+- **What customers do, when things happen, and how a call ends.** This also covers the choice among equal agents and among lines, that a call with priority does go ahead, and the repeat calls that `after_opening` moves. The records are compared with a plain second-by-second model on 3,600 small scenarios that leave nothing to chance, 1,500 with chance, and twelve of 600 problems. About 2,000 of these are drawn with hours, and 1,500 with priority. With chance, the model uses the library's own draws, so repeat demand is also checked by arithmetic. Long runs are compared with the Erlang A formula.
 - **How shifts and hours are cut.** 300 scenarios give the same records when their shifts are cut into shuffled pieces that touch, overlap or repeat, and so do 300 whose hours are.
 - **The other figures.** Every figure is compared with a plain tally of the model's records, on the same scenarios.
 - **The random draws.** Tests check their distributions, that no two calls share their luck, that no choice predicts another, and that `after_opening` changes no other choice.
 - **Speed.** A test times a call as the numbers of skills, agents, levels, shifts and problems each grow, with a year of daily hours, and with priority over a backlog of 100,000.
-- **The C++ interface.** One test makes each of the library's allocations fail in turn, in a run of 5,000 problems, and expects `std::bad_alloc` with nothing leaked.
+- **The C++ interface.** Passing your scenario in and the results out is only tested. One test makes each of the library's allocations fail in turn, in a run of 5,000 problems, and expects `std::bad_alloc` with nothing leaked.
 - **That a run finishes.** The proofs say nothing of one that doesn't. The library checks its own indexes, sums and bookkeeping as it runs, and a failed check throws `std::runtime_error`. The proofs rely on these checks, which are made at each event: time never goes back, only a caller who's holding is offered a callback, an ended call isn't changed, and a caller who's answered does get an agent.
 
 `test/hosts.sh` builds and runs the C++ tests and the demo.
