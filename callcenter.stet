@@ -9,7 +9,8 @@ import ./src/agreement {
 }
 import ./src/center { Center }
 import ./src/figures {
-  CallFigures, LineFigures, Period, ProblemFigures, dialed_in, in_time_count, joined_in,
+  CallFigures, LineFigures, Period, ProblemFigures, dialed_in, has_every_wait_in_time,
+  in_time_count, joined_in,
 }
 import ./src/hours { Hours }
 import ./src/ledger { Call, History, Ledger, is_each_counted_once }
@@ -103,6 +104,12 @@ export fn Run.by_call(self, period: Period, target_wait: Int) -> CallFigures {
   claim result.cut_off == dialed.count(call => call.outcome is :cut_off)
   claim result.first_calls == dialed.count(call => call.reason is :new_problem)
   claim result.adds_up()
+
+  // No wait is hidden from the service level, whichever line it was in and whenever it began.
+  claim result.served_in_time == range_list(0, @calls().size).count(
+    call => period.has(@calls()[call].dialed_at)
+      and has_every_wait_in_time(@lines, call, target_wait)
+  )
 
   CallFigures.of(dialed_in(@ledger.calls, period), target_wait, @horizon)
 }

@@ -2,7 +2,7 @@
 
 import ./hours { Hours }
 import ./ledger { Call, History, is_in_dialing_order }
-import ./line { Wait, is_in_joining_order }
+import ./line { Line, Wait, is_in_joining_order }
 
 // The seconds from `from` up to, but not including, `until`.
 pub data Period { from: Int, until: Int }
@@ -220,11 +220,18 @@ pub spec fn LineFigures.accounts_for(self, waits: [Wait]) -> Bool {
 }
 
 pub spec fn in_time_count(waits: [Wait], target_wait: Int) -> Int {
-  waits.count(
-    wait => wait.status is :answered(at)
-      and at <= wait.joined_at + target_wait
-      and not wait.missed_callback
-  )
+  waits.count(wait => is_in_time(wait, target_wait))
+}
+
+spec fn is_in_time(wait: Wait, target_wait: Int) -> Bool {
+  wait.status is :answered(at) and at <= wait.joined_at + target_wait and not wait.missed_callback
+}
+
+// Each of the call's waits counts in its line's `answered_in_time`.
+pub spec fn has_every_wait_in_time(lines: [Line], call: Int, target_wait: Int) -> Bool {
+  every line in lines {
+    every wait in line.waits { wait.call != call or is_in_time(wait, target_wait) }
+  }
 }
 
 fn is_answered_in_time(wait: Wait, target_wait: Int) -> Bool {

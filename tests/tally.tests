@@ -3,10 +3,16 @@
 
 import /src/figures { CallFigures, LineFigures, Period, ProblemFigures }
 import /src/ledger { Call }
+import /src/line { Wait }
 import ./model { Model }
 
 fn is_within(period: Period, second: Int) -> Bool {
   second >= period.from and second < period.until
+}
+
+fn is_in_time(wait: Wait, target_wait: Int) -> Bool {
+  is_picked_up = not wait.missed_callback
+  is_picked_up and wait.status is :answered(at) and at <= wait.joined_at + target_wait
 }
 
 fn calls_about(model: Model, problem: Int) -> List<Call> {
@@ -66,10 +72,7 @@ pub fn tally_calls(model: Model, period: Period, target_wait: Int) -> CallFigure
 
     figures.total_wait += waited
     figures.longest_wait = max(figures.longest_wait, waited)
-    is_kept = call.outcome is :fixed | :not_fixed | :in_progress
-    if is_kept and call.answered_at is not none and waited <= target_wait {
-      figures.served_in_time += 1
-    }
+    if waits.all(wait => is_in_time(wait, target_wait)) { figures.served_in_time += 1 }
   }
 
   figures
@@ -119,6 +122,7 @@ pub fn tally_line(model: Model, skill: Int, period: Period, target_wait: Int) ->
   for (line, wait) in model.waits {
     if line != skill or not is_within(period, wait.joined_at) { continue }
     figures.joined += 1
+    if is_in_time(wait, target_wait) { figures.answered_in_time += 1 }
     if wait.offer is :accepted | :declined { figures.callbacks_offered += 1 }
     if wait.offer is :accepted { figures.callbacks_accepted += 1 }
 
@@ -144,8 +148,6 @@ pub fn tally_line(model: Model, skill: Int, period: Period, target_wait: Int) ->
       :answered(at) => {
         figures.answered += 1
         figures.total_wait += at - wait.joined_at
-        is_picked_up = not wait.missed_callback
-        if is_picked_up and at <= wait.joined_at + target_wait { figures.answered_in_time += 1 }
       }
     }
   }
