@@ -20,6 +20,7 @@
 14. Hours, `after_opening` and priority change none of a customer's other choices.
 15. Within a line, calls with priority are answered in the order that they joined, and so are calls without it.
 16. Priority never leaves an agent free while someone whom they may answer waits in an open line.
+17. No call counts as served in time unless every one of its waits was answered in time.
 
 ## Other rules that a user would notice
 - Within one second, talks end, then calls are dialed, then answered, then offered callbacks, then abandoned, and last cut off. So a caller with no patience is still answered if an agent is free, and one whose patience ends as the line closes hangs up before its last offer.
@@ -39,7 +40,7 @@
 - A callback is offered at most once in each line, is dialed once, and never expires. A customer who's called back and then transferred joins the next line like anyone else.
 - A callback is part of the call that asked for it, and not a second call, so that offering callbacks doesn't look like repeat demand.
 - A wait whose callback isn't picked up is marked from the second that it's dialed, so even if the phone is still ringing at the horizon. `by_line` counts it in `answered`, with a wait that ends at the dialing, and never in `answered_in_time`. The same call's earlier waits aren't affected, even in the same line.
-- `by_call` counts a missed callback only once the ringing ends, and counts the ringing as waiting if the call hadn't yet reached an agent.
+- `by_call` counts a call in `missed_callbacks` only once the ringing ends. Until then it's in `in_progress`, and not in `served_in_time`. The ringing counts as waiting if the call hadn't yet reached an agent.
 - A transferred caller joins the next line at the back, with fresh patience. Only a callback is promised its place.
 - A transfer may go back to the same agent, if they have the next skill too.
 - A skill that no agent has is allowed, and its callers are never answered.

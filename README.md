@@ -89,6 +89,8 @@ Times are whole seconds from the start of the run, up to about 136 years. Things
 | `by_line(skill, period, target_wait)` | One skill's waits, including transfers into it. `wait_while_closed` is the part of `total_wait` when the line was closed. A callback that nobody picks up is in `answered`, but never in `answered_in_time`, and its record in `waits(skill)` has `missed_callback` set. |
 | `calls()`, `histories()`, `talks()`, `waits(skill)` | Every call, problem, talk and wait, for your own dashboards. These point into the `Run`, so keep it in a variable while you read them. |
 
+A call counts in `served_in_time` exactly when each of its waits counts in its line's `answered_in_time`, for the same target. Each wait is measured alone, and the call belongs to the period when it was dialed. So a call that's talking at the horizon may count, but not one that's waiting in any line, or whose missed callback is ringing. By call, `total_wait` and `longest_wait` measure only the wait for the first agent. Ask `by_line` about the waits after a transfer.
+
 [src/figures.stet](src/figures.stet) describes every figure. Calls and problems that are unfinished at the horizon are counted as in progress or open.
 
 A month with a million problems, 3,000 agents and 20 skills takes about 5 seconds and 400 MB. Both follow the number of calls, which only `max_calls` and the horizon limit. More skills, agents or levels, a year of daily hours, or priority over a backlog of 100,000 add little to the time for a call, though many rings in one skill, or many skills for one agent, do add to it. If an allocation fails, you get `std::bad_alloc`.
@@ -120,6 +122,7 @@ They share one gap: what customers do is only tested. That includes how long the
 - A call has one wait for the first step of its route and one for each transfer, each in that step's line, whether or not it takes a callback. Its first line has a wait that dates from when it was dialed. When a transfer joins its line is only tested.
 - A line never removes, moves or restarts a wait. A caller who accepts a callback never hangs up in that line, and is never turned away or cut off by it.
 - `answered_in_time` counts exactly the period's waits that were answered within the target and aren't marked `missed_callback`. Only a callback that was accepted and dialed is marked. Every call that ended as a missed callback has a marked wait, and no call that ended otherwise has one. That a callback still ringing at the horizon is marked, and that its call's earlier waits aren't, is only tested.
+- `served_in_time` counts exactly the period's calls whose waits on record, in every line, were all answered within the target and aren't marked `missed_callback`. It rests on two things above that are only tested: when a transfer joins its line, and the mark on a callback that's still ringing.
 
 **Opening hours**
 
@@ -137,7 +140,7 @@ They share one gap: what customers do is only tested. That includes how long the
 **Abandoned calls**
 
 - A hang-up in any line ends its call as abandoned at that second, and there are as many abandoned calls as hang-ups. The record of calls never loses a call, or changes one that has ended.
-- `by_call` counts every call dialed in its period, and every abandoned one. Its totals add up, and the calls served in time never outnumber those that weren't lost to a hang-up, a missed callback or a closed line. Which calls count in `served_in_time`, and so the service level, is only tested.
+- `by_call` counts every call dialed in its period, and every abandoned one. Its totals add up, and the calls served in time never outnumber those that weren't lost to a hang-up, a missed callback or a closed line.
 - `by_line` counts every wait that began in its period, every answer and every hang-up, however short. Its totals add up, and those answered in time never outnumber those answered.
 
 ## What's only tested or checked

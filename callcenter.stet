@@ -4,13 +4,14 @@ import ./src/agreement {
   closed_waits_are_closed_calls, counts_every_problem, every_problem_is_counted,
   first_calls_are_on_time, hang_ups_are_abandoned_calls, has_one_new_call_each,
   has_one_talk_per_answer, has_one_wait_per_step, missed_callbacks_are_marked,
-  nobody_holds_while_closed, only_closed_lines_shut_out, priority_follows_attempts,
-  talks_answer_waits, talks_have_needed_skills, waits_from_dialing,
+  no_lost_call_is_in_time, nobody_holds_while_closed, only_closed_lines_shut_out,
+  priority_follows_attempts, talks_answer_waits, talks_have_needed_skills, waits_from_dialing,
 }
 import ./src/center { Center }
 import ./src/figures {
-  CallFigures, LineFigures, Period, ProblemFigures, dialed_in, has_every_wait_in_time,
-  in_time_count, joined_in,
+  CallFigures, LineFigures, Period, ProblemFigures, are_slowest_answers, count_served_in_time,
+  dialed_in, has_every_wait_in_time, in_time_count, is_within, joined_in, leaves_out_lost_calls,
+  slowest_answers_of,
 }
 import ./src/hours { Hours }
 import ./src/ledger { Call, History, Ledger, is_each_counted_once }
@@ -23,7 +24,17 @@ import ./src/scenario { Scenario, is_open }
 import ./src/validation { Invalid, validate }
 
 // All that happened in one simulation. It never changes, and keeps nothing of the host's.
-pub type Run { horizon: Int, ledger: Ledger, lines: List<Line>, hours: List<Hours>, roster: Roster }
+pub type Run {
+  horizon: Int,
+  ledger: Ledger,
+  lines: List<Line>,
+  hours: List<Hours>,
+  roster: Roster,
+  // There's one for each call, so that a short period's service level needn't search the lines.
+  slowest_answers: List<Int?>,
+}
+  claim are_slowest_answers(@slowest_answers, @lines)
+  claim leaves_out_lost_calls(@slowest_answers, @ledger.calls)
 
 // Runs the scenario up to its horizon.
 export fn simulate_center(scenario: Scenario) -> Run fails Invalid {
@@ -81,20 +92,24 @@ export fn simulate_center(scenario: Scenario) -> Run fails Invalid {
     invariant center.is_watchful() and center.ends_talks_on_time()
     invariant center.marks_missed_callbacks() and center.marks_priority()
     invariant center.clears_closed_lines() and center.spares_open_lines()
+    invariant center.marks_dropped_calls()
   }
 
   proof every_problem_is_counted(center.ledger.calls, scenario.problems)
+  slowest_answers = slowest_answers_of(center.lines, center.ledger.calls.size)
+  proof no_lost_call_is_in_time(center.lines, center.ledger.calls, slowest_answers)
   Run {
     horizon: scenario.horizon,
     ledger: center.ledger,
     lines: center.lines,
     hours: center.hours,
     roster: center.roster,
+    slowest_answers,
   }
 }
 
-// Returns the figures for the calls that were dialed in the period. A call is served in time if it
-// waits no more than `target_wait` seconds.
+// Returns the figures for the calls that were dialed in the period. A call is served in time if
+// each of its waits was answered within `target_wait` seconds, and it missed no callback.
 export fn Run.by_call(self, period: Period, target_wait: Int) -> CallFigures {
   spec dialed = @calls().filter(call => period.has(call.dialed_at))
 
@@ -111,7 +126,16 @@ export fn Run.by_call(self, period: Period, target_wait: Int) -> CallFigures {
       and has_every_wait_in_time(@lines, call, target_wait)
   )
 
-  CallFigures.of(dialed_in(@ledger.calls, period), target_wait, @horizon)
+  // Without this step, that claim needs the longer search.
+  proof count_same(
+    range_list(0, @calls().size),
+    call => period.has(@calls()[call].dialed_at) and is_within(@slowest_answers[call], target_wait),
+    call => period.has(@calls()[call].dialed_at)
+      and has_every_wait_in_time(@lines, call, target_wait),
+  )
+
+  served_in_time = count_served_in_time(@ledger.calls, @slowest_answers, period, target_wait)
+  CallFigures.of(dialed_in(@ledger.calls, period), served_in_time, @horizon)
 }
 
 // Returns the figures for the problems whose first call was dialed in the period.

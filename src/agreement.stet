@@ -1,6 +1,6 @@
 // The rules that join a run's records to each other, and to its scenario.
 
-import ./figures { Period }
+import ./figures { Period, are_slowest_answers, has_every_wait_in_time, leaves_out_lost_calls }
 import ./ledger { Call }
 import ./line { Line, Wait }
 import ./roster { Roster, Talk }
@@ -68,6 +68,32 @@ pub spec fn missed_callbacks_are_marked(lines: [Line], calls: [Call]) -> Bool {
 pub spec fn has_missed_callback(lines: [Line], call: Int) -> Bool {
   any line in lines {
     any wait in line.waits { wait.call == call and wait.missed_callback }
+  }
+}
+
+// A call that was abandoned, turned away or cut off has a wait that ended without an answer.
+pub spec fn dropped_calls_have_dropped_waits(lines: [Line], calls: [Call]) -> Bool {
+  every index, call in calls {
+    if call.outcome is :abandoned | :turned_away | :cut_off { has_dropped_wait(lines, index) }
+  }
+}
+
+spec fn has_dropped_wait(lines: [Line], call: Int) -> Bool {
+  any line in lines {
+    any wait in line.waits {
+      wait.call == call and wait.status is not :waiting | :answered(_)
+    }
+  }
+}
+
+pub proof fn no_lost_call_is_in_time(lines: [Line], calls: [Call], slowest_answers: [Int?]) {
+  require dropped_calls_have_dropped_waits(lines, calls)
+    and missed_callbacks_are_marked(lines, calls)
+  require slowest_answers.size == calls.size and are_slowest_answers(slowest_answers, lines)
+  claim leaves_out_lost_calls(slowest_answers, calls)
+
+  prove every call, slowest in slowest_answers {
+    if slowest is some(seconds) { has_every_wait_in_time(lines, call, seconds) }
   }
 }
 

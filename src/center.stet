@@ -3,11 +3,11 @@
 part invariants
 
 import ./agreement {
-  closed_waits_are_closed_calls, cut_offs, first_calls_are_on_time, hang_ups,
-  hang_ups_are_abandoned_calls, has_missed_callback, has_one_talk_per_answer, has_one_wait_per_step,
-  leaves_nobody_waiting, nobody_holds_while_closed, only_closed_lines_shut_out,
-  priority_follows_attempts, talks_answer_waits, talks_have_needed_skills, talks_of, turn_aways,
-  visits, waits_from_dialing, waits_of,
+  closed_waits_are_closed_calls, cut_offs, dropped_calls_have_dropped_waits,
+  first_calls_are_on_time, hang_ups, hang_ups_are_abandoned_calls, has_missed_callback,
+  has_one_talk_per_answer, has_one_wait_per_step, leaves_nobody_waiting, nobody_holds_while_closed,
+  only_closed_lines_shut_out, priority_follows_attempts, talks_answer_waits,
+  talks_have_needed_skills, talks_of, turn_aways, visits, waits_from_dialing, waits_of,
 }
 import ./customer { Script, Stage }
 import ./hours { Hours }
@@ -50,6 +50,9 @@ pub type Center {
   }
   claim every method except [caller] {
     if (old self).marks_priority() { @marks_priority() }
+  }
+  claim every method except [caller, end_call] {
+    if (old self).marks_dropped_calls() { @marks_dropped_calls() }
   }
 
 // `step` is how far the call has come along its route, and `place` is its place in that step's
@@ -101,7 +104,7 @@ pub fn Center.new(scenario: Scenario) -> Center {
   claim result.is_on_schedule() and result.ends_talks_on_time()
   claim result.is_consistent() and result.follows_routes() and result.is_watchful()
   claim result.marks_missed_callbacks() and result.clears_closed_lines()
-  claim result.spares_open_lines() and result.marks_priority()
+  claim result.spares_open_lines() and result.marks_priority() and result.marks_dropped_calls()
 
   var first_calls = List<Timer>()
   for index, problem in scenario.problems {

@@ -26,12 +26,14 @@ pub data CallFigures {
   turned_away: Int,
   cut_off: Int,
   in_progress: Int,
-  // The calls that reached an agent within the target, and weren't lost after a transfer.
+  // The calls whose waits all count in their lines' `answered_in_time`, including any after a
+  // transfer. So a call that's waiting at the horizon isn't one, and a call that's talking may be.
   served_in_time: Int,
   transferred: Int,
   took_callback: Int,
   // A call waits until it first reaches an agent, or ends, or the horizon comes. These cover every
-  // call, including abandoned ones and those that wait for a callback.
+  // call, including abandoned ones and those that wait for a callback, but no wait after a
+  // transfer.
   total_wait: Int,
   longest_wait: Int,
 }
@@ -63,7 +65,8 @@ pub fn dialed_in(calls: [Call], period: Period) -> [Call] {
   rest[..rest.partition_point(call => call.dialed_at < period.until)]
 }
 
-pub fn CallFigures.of(calls: [Call], target_wait: Int, horizon: Int) -> CallFigures {
+pub fn CallFigures.of(calls: [Call], served_in_time: Int, horizon: Int) -> CallFigures {
+  proved require served_in_time <= calls.count(call => not call.is_lost())
   claim result.offered == calls.size
   claim result.abandoned == calls.count(call => call.outcome is :abandoned)
   claim result.turned_away == calls.count(call => call.outcome is :turned_away)
@@ -84,7 +87,7 @@ pub fn CallFigures.of(calls: [Call], target_wait: Int, horizon: Int) -> CallFigu
     turned_away: calls.count(call => call.outcome is :turned_away),
     cut_off: calls.count(call => call.outcome is :cut_off),
     in_progress: calls.count(call => call.outcome is :in_progress),
-    served_in_time: calls.count(call => is_served_in_time(call, target_wait)),
+    served_in_time,
     transferred: calls.count(call => call.transfers > 0),
     took_callback: calls.count(call => call.took_callback),
     total_wait: waits.sum(),
@@ -104,9 +107,91 @@ fn first_wait(call: Call, horizon: Int) -> Int {
   (call.answered_at else call.ended_at else horizon) - call.dialed_at
 }
 
-fn is_served_in_time(call: Call, target_wait: Int) -> Bool {
-  if call.outcome is :abandoned | :missed_callback | :turned_away | :cut_off { return false }
-  call.answered_at is some(at) and at - call.dialed_at <= target_wait
+// Returns, for each call, the longest that any of its waits took to be answered. It's none if one
+// of them wasn't answered, or was a callback that nobody picked up.
+pub fn slowest_answers_of(lines: [Line], call_count: Size) -> List<Int?> {
+  claim result.size == call_count and are_slowest_answers(result, lines)
+
+  var answers = List<Int?>.filled(call_count, Int.min_value())
+  for skill, line in lines {
+    invariant answers.size == call_count and are_slowest_answers(answers, lines[..skill])
+
+    for place, wait in line.waits {
+      invariant answers.size == call_count
+      invariant every call, slowest in answers {
+        every target: Int {
+          is_within(slowest, target)
+            == (has_every_wait_in_time(lines[..skill], call, target)
+              and every seen in line.waits[..place] {
+                seen.call != call or is_in_time(seen, target)
+              })
+        }
+      }
+
+      answers[wait.call] = slower_of(answers[wait.call], seconds_to_answer(wait))
+    }
+  }
+
+  answers
+}
+
+fn slower_of(a: Int?, b: Int?) -> Int? { max(try a, try b) }
+
+pub spec fn are_slowest_answers(answers: [Int?], lines: [Line]) -> Bool {
+  every call, slowest in answers {
+    every target: Int {
+      is_within(slowest, target) == has_every_wait_in_time(lines, call, target)
+    }
+  }
+}
+
+pub spec fn leaves_out_lost_calls(slowest_answers: [Int?], calls: [Call]) -> Bool {
+  slowest_answers.size == calls.size and every index, call in calls {
+    if call.is_lost() { slowest_answers[index] is none }
+  }
+}
+
+pub fn count_served_in_time(
+  calls: [Call],
+  slowest_answers: [Int?],
+  period: Period,
+  target_wait: Int,
+) -> Int {
+  proved require is_in_dialing_order(calls) and leaves_out_lost_calls(slowest_answers, calls)
+  claim result == range_list(0, calls.size).count(
+    call => period.has(calls[call].dialed_at) and is_within(slowest_answers[call], target_wait)
+  )
+  claim result <= dialed_in(calls, period).count(call => not call.is_lost())
+
+  start = calls.partition_point(call => call.dialed_at < period.from)
+  end = start + dialed_in(calls, period).size
+  prove every index, call in calls { period.has(call.dialed_at) == (start <= index < end) }
+  prove dialed_in(calls, period) == calls[start..end]
+  proof counts_by_position(
+    slowest_answers,
+    start,
+    end,
+    calls.size,
+    slowest => is_within(slowest, target_wait),
+  )
+  proof counts_by_position(calls, start, end, calls.size, call => not call.is_lost())
+  slowest_answers[start..end].count(slowest => is_within(slowest, target_wait))
+}
+
+proof fn counts_by_position<T: Exact>(
+  items: [T],
+  start: Int,
+  end: Int,
+  size: Int,
+  passes: fn(T) -> Bool,
+) {
+  require 0 <= start <= end <= size <= items.size
+  claim items[start..end].count(passes)
+    == range_list(0, size).count(at => start <= at < end and passes(items[at]))
+
+  if size > 0 {
+    counts_by_position(items, min(start, size - 1), min(end, size - 1), size - 1, passes)
+  }
 }
 
 pub fn ProblemFigures.of(calls: [Call], histories: [History]) -> ProblemFigures {
@@ -197,7 +282,7 @@ pub fn LineFigures.of(waits: [Wait], hours: Hours, target_wait: Int, horizon: In
     turned_away: waits.count(wait => wait.status is :turned_away(_)),
     cut_off: waits.count(wait => wait.status is :cut_off(_)),
     still_waiting: waits.count(wait => wait.status is :waiting),
-    answered_in_time: waits.count(wait => is_answered_in_time(wait, target_wait)),
+    answered_in_time: waits.count(wait => is_within(seconds_to_answer(wait), target_wait)),
     callbacks_offered: waits.count(wait => wait.offer is not :not_offered),
     callbacks_accepted: waits.count(wait => wait.offer is :accepted),
     total_wait: waits.sum(wait => (wait.left_at() else horizon) - wait.joined_at),
@@ -234,7 +319,11 @@ pub spec fn has_every_wait_in_time(lines: [Line], call: Int, target_wait: Int) -
   }
 }
 
-fn is_answered_in_time(wait: Wait, target_wait: Int) -> Bool {
-  if wait.missed_callback { return false }
-  wait.status is :answered(at) and at - wait.joined_at <= target_wait
+pub fn is_within(answer: Int?, target_wait: Int) -> Bool {
+  answer is some(seconds) and seconds <= target_wait
+}
+
+// It's none if the wait hasn't brought its customer to an agent.
+fn seconds_to_answer(wait: Wait) -> Int? {
+  if wait.status is :answered(at) and not wait.missed_callback { at - wait.joined_at } else { none }
 }

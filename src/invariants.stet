@@ -144,6 +144,10 @@ pub spec fn Center.marks_priority(self) -> Bool {
   priority_follows_attempts(@lines, @ledger.calls, @scenario.skills)
 }
 
+pub spec fn Center.marks_dropped_calls(self) -> Bool {
+  dropped_calls_have_dropped_waits(@lines, @ledger.calls)
+}
+
 // The line lets this call go ahead, and the rings admit a free agent after the call's own wait.
 spec fn Center.can_go_ahead(self, skill: Int, place: Int) -> Bool {
   @lines.get(skill) is some(line)

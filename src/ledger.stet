@@ -14,6 +14,10 @@ pub data Call {
   took_callback: Bool = false,
 }
 
+pub spec fn Call.is_lost(self) -> Bool {
+  @outcome is :abandoned | :missed_callback | :turned_away | :cut_off
+}
+
 // Why the customer is calling.
 pub type Reason =
   | new_problem
