@@ -85,6 +85,18 @@ test "a customer whose problem is never fixed stops at max_calls" {
   expect simulate_center(scenario).histories() == [History { calls: 3, fate: :gave_up(320) }]
 }
 
+fn six_talks(seed: u64) -> List<Int> {
+  var scenario = Scenario { ..one_desk([0; 6]), seed, horizon: 6000 }
+  scenario.agents = [agent_with([0], end: 6000)]
+  scenario.profiles[0].route[0].talk = :uniform(Bounds { low: 100, high: 999 })
+  scenario.profiles[0].patience = :fixed(6000)
+  simulate_center(scenario).talks().map(talk => talk.end - talk.start)
+}
+
+test "another seed doesn't just move the same customers up by one" {
+  expect six_talks(0)[1..] != six_talks(0x78DD_E6E5_FD29_F054)[..5]
+}
+
 // Customers of profile 0 accept a callback. Those of profile 1 decline, and hold for a long time.
 fn with_callbacks(first_calls: [Int], offer_after: Int) -> Scenario {
   var scenario = one_desk(first_calls)

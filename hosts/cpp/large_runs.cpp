@@ -1,5 +1,6 @@
-// Checks long runs against queueing theory, and runs a large carrier's month.
+// Checks long runs against queueing theory and each other, and runs a large carrier's month.
 #include <algorithm>
+#include <array>
 #include <chrono>
 #include <cmath>
 #include <random>
@@ -43,6 +44,31 @@ static void one_skill_matches_erlang_a(int agents) {
   std::printf("%d agents: %.4f hang up, and Erlang A says %.4f\n", agents, share, expected);
   EXPECT(std::abs(share / expected - 1) < 0.04);
   EXPECT(std::abs(mean_wait / (expected * 180) - 1) < 0.04);
+}
+
+// Nobody answers, so each customer hangs up six times, and those seconds tell them from any other.
+static void thirty_runs_share_no_customer(uint64_t first_seed, uint64_t spacing) {
+  Scenario scenario = {
+      .horizon = 10'000,
+      .skills = {Skill{}},
+      .profiles = {{.route = {{0, fixed(100)}},
+                    .patience = uniform(100, 999),
+                    .after_no_service = {1, fixed(10)},
+                    .max_calls = 6}},
+      .problems = std::vector<Problem>(10'000, {.first_call_at = 0, .profile = 0}),
+  };
+
+  std::vector<std::array<int64_t, 6>> hang_ups(300'000);
+  for (int index = 0; index < 30; index++) {
+    scenario.seed = first_seed + index * spacing;
+    const Run run(scenario);
+    EXPECT(run.calls().size() == 60'000);
+    for (const Call &call : run.calls()) {
+      hang_ups[index * 10'000 + call.problem][call.attempt - 1] = call.ended_at.value;
+    }
+  }
+  std::ranges::sort(hang_ups);
+  EXPECT(std::ranges::adjacent_find(hang_ups) == hang_ups.end());
 }
 
 // 3,000 agents and 20 skills get a million problems in 30 days, a tenth of them in one outage.
@@ -99,5 +125,9 @@ static void a_large_carriers_month_loses_nothing() {
 
 int main() {
   for (int agents : {6, 10, 12}) one_skill_matches_erlang_a(agents);
+  for (uint64_t first_seed : {0, 1, 2027}) {
+    thirty_runs_share_no_customer(first_seed, 0x9E3779B97F4A7C15);
+  }
+  thirty_runs_share_no_customer(0, 1);
   a_large_carriers_month_loses_nothing();
 }
