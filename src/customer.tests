@@ -106,7 +106,7 @@ test "the seed, the problem and the attempt each change the draw" {
     != Script.draw(varied_profile(), 0, 0, 1)
 }
 
-test "no two calls share their luck, whatever their seeds, problems and attempts" {
+fn expect_no_shared_luck(seeds: [u64], problems: Int, attempts: Int) {
   // Two unrelated calls draw the same three numbers about once in 2^96 times.
   any_length = Spread.uniform(Bounds { low: 1, high: max_seconds })
   profile = Profile {
@@ -115,20 +115,47 @@ test "no two calls share their luck, whatever their seeds, problems and attempts
   }
 
   var seen = Set<(Int, Int, Int)>()
-  for seed in 0..12 {
-    for problem in 0..300 {
-      for attempt in 1..=12 {
-        stages = Script.draw(profile, u64(seed), problem, attempt).stages
+  for seed in seeds {
+    for problem in 0..problems {
+      for attempt in 1..=attempts {
+        stages = Script.draw(profile, seed, problem, attempt).stages
         seen.add((stages[0].patience, stages[0].talk, stages[1].talk))
       }
     }
   }
 
-  expect seen.size == 12 * 300 * 12
+  expect seen.size == seeds.size * problems * attempts
+}
+
+test "no two calls share their luck, whatever their seeds, problems and attempts" {
+  expect_no_shared_luck(List.filled_by(12, seed => u64(seed)), problems: 300, attempts: 12)
+}
+
+// Hosts often space their seeds by this, and `random` spaces its streams by four times as much.
+const golden_ratio: u64 = 0x9E37_79B9_7F4A_7C15
+
+test "no two calls share their luck, however the seeds are spaced" (first: u64, other: u64) {
+  // An odd number, doubled up to 60 times, gives sixteen different seeds.
+  odd = each(u64(1), golden_ratio, golden_ratio *% 3, other | 1)
+  for doublings in [0, 1, 2, 3, 32, 60] {
+    seeds = List.filled_by(16, run => first +% u64(run) *% (odd <<% doublings))
+    expect_no_shared_luck(seeds, problems: 8, attempts: 2)
+  }
+}
+
+test "no two calls share their luck, when the host draws its seeds as the library does" (
+  first: u64,
+) {
+  drawn = List.filled_by(16, run => {
+    var rng = random.stream(first, run)
+    rng.next()
+  })
+
+  expect_no_shared_luck([first] + drawn, problems: 16, attempts: 2)
 }
 
 // Draws a call in which each of twelve choices is an even chance.
-fn coin_tosses(problem: Int, attempt: Int) -> List<Bool> {
+fn coin_tosses(problem: Int, attempt: Int, seed: u64 = 7) -> List<Bool> {
   coin = Spread.uniform(Bounds { low: 1, high: 2 })
   comeback = Comeback { chance: 0.5, delay: :fixed(1) }
   profile = Profile {
@@ -143,7 +170,7 @@ fn coin_tosses(problem: Int, attempt: Int) -> List<Bool> {
     after_opening: coin,
   }
 
-  script = Script.draw(profile, 7, problem, attempt)
+  script = Script.draw(profile, seed, problem, attempt)
   var tosses: List<Bool> = [
     script.is_fixed,
     script.delay_after_no_service is none,
@@ -172,5 +199,19 @@ test "no choice predicts another, in the same call, the next call or the next cu
     for earlier in 0..later {
       expect (samples.count(tosses => tosses[earlier] == tosses[later]) - 2000).abs() <= 158
     }
+  }
+}
+
+test "no choice predicts the same one in a run with another seed" {
+  seed = 7 +% each(u64(1), 1 << 63, golden_ratio, golden_ratio *% 4)
+  offset = each(0, 1)
+  pairs = List.filled_by(
+    4000,
+    problem => (coin_tosses(problem + offset, 1), coin_tosses(problem, 1, seed)),
+  )
+
+  // The tolerance is five standard errors, since there are 96 comparisons.
+  for choice in 0..pairs[0].0.size {
+    expect (pairs.count(((ours, theirs)) => ours[choice] == theirs[choice]) - 2000).abs() <= 158
   }
 }

@@ -121,6 +121,7 @@ test "taking callbacks changes nobody's turn, when everyone would have held" (se
   expect simulate_center(mixed).talks() == simulate_center(holding).talks()
 }
 
+// Demand that's added at the end changes none of them either.
 test "customers are the same when the staffing, the hours or the priority change" (seed: u64) {
   var scenario = small_world(seed)
   for edit profile in scenario.profiles {
@@ -133,7 +134,8 @@ test "customers are the same when the staffing, the hours or the priority change
   doubled = Scenario { ..scenario, agents: scenario.agents + scenario.agents }
   var repeats_first = copy scenario
   for edit skill in repeats_first.skills { skill.priority_from_attempt = 2 }
-  for plan in [scenario, doubled, with_hours(scenario), repeats_first] {
+  busier = Scenario { ..scenario, problems: scenario.problems + scenario.problems }
+  for plan in [scenario, doubled, with_hours(scenario), repeats_first, busier] {
     run = simulate_center(plan)
     for talk in run.talks() {
       call = run.calls()[talk.call]
