@@ -21,6 +21,7 @@
 15. Within a line, calls with priority are answered in the order that they joined, and so are calls without it.
 16. Priority never leaves an agent free while someone whom they may answer waits in an open line.
 17. No call counts as served in time unless every one of its waits was answered in time.
+18. Runs with different seeds have unrelated customers, however the seeds are spaced.
 
 ## Other rules that a user would notice
 - Within one second, talks end, then calls are dialed, then answered, then offered callbacks, then abandoned, and last cut off. So a caller with no patience is still answered if an agent is free, and one whose patience ends as the line closes hangs up before its last offer.

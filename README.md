@@ -18,9 +18,9 @@ To ship the library, write `release` in place of `build`. The demo begins like t
 ```text
 As staffed
         calls  repeats  hung up  in time | problems resolved  gave up     open  one call
-Mon      1406       56       22      98% |     1350     1324       26        0       88%
-Tue      2721      171     1284      42% |     2550     2114      436        0       44%
-Wed      2619     1269      850      55% |     1350     1304       46        0       77%
+Mon      1409       59       21      98% |     1350     1322       28        0       88%
+Tue      2693      143     1288      41% |     2550     2130      420        0       44%
+Wed      2624     1274      857      46% |     1350     1307       43        0       79%
 ```
 
 Its last plan closes at night, and customers save their repeat calls for the morning:
@@ -28,9 +28,9 @@ Its last plan closes at night, and customers save their repeat calls for the mor
 ```text
 With callbacks, and open from 08:00 to 20:00 ("in time" leaves out the calls turned away)
         calls  repeats  hung up  turned away  cut off  in time | problems resolved  gave up     open  one call
-Mon      1381       31        5          383        1      99% |     1350     1204      146        0       63%
-Tue      2926      376     1128          384        0      28% |     2550     1876      674        0       35%
-Wed      2887     1537      930          387        0      37% |     1350     1148      196        6       49%
+Mon      1372       22        5          383        0      99% |     1350     1203      147        0       64%
+Tue      2916      366     1148          384        2      27% |     2550     1868      682        0       34%
+Wed      2905     1555      968          387        0      34% |     1350     1166      177        7       50%
 ```
 
 ## Call it
@@ -80,7 +80,7 @@ Times are whole seconds from the start of the run, up to about 136 years. Things
   - Accepted callbacks keep their places through any number of closings, and closed seconds count as waiting.
   - After either ending, a customer behaves as after any call with no service, and their next call's reason is `after_closed`.
 - A **profile** is a kind of problem. It has a *route* of skills, with a transfer between each two, and says how patient its customers are and whether they come back. You have to give its `patience`, and nobody comes back unless `max_calls` is over 1. With `after_opening`, its customers know the hours: a repeat call that's due while their first line is closed moves, just once, to its next opening plus a draw from that spread. If it never reopens they don't call, and the problem stays open.
-- A **problem** is one customer's first call. Their choices depend only on their profile, the seed and the problem's position, so you can change the staffing, the hours or the priority and meet the same customers. Add extra demand at the end of the list.
+- A **problem** is one customer's first call. Their choices depend only on their profile, the seed and the problem's position, so you can change the staffing, the hours or the priority and meet the same customers. Add extra demand at the end of the list. Different seeds give unrelated customers, however you space them.
 
 | Ask a `Run` for | To get |
 |-|-|
@@ -148,7 +148,7 @@ They share one gap: what customers do is only tested. That includes how long the
 - **What customers do, when things happen, and how a call ends.** This also covers the choice among equal agents and among lines, that a call with priority does go ahead, and the repeat calls that `after_opening` moves. The records are compared with a plain second-by-second model on 3,600 small scenarios that leave nothing to chance, 1,500 with chance, and twelve of 600 problems. About 2,000 of these are drawn with hours, and 1,500 with priority. With chance, the model uses the library's own draws, so repeat demand is also checked by arithmetic. Long runs are compared with the Erlang A formula.
 - **How shifts and hours are cut.** 300 scenarios give the same records when their shifts are cut into shuffled pieces that touch, overlap or repeat, and so do 300 whose hours are.
 - **The other figures.** Every figure is compared with a plain tally of the model's records, on the same scenarios.
-- **The random draws.** Tests check their distributions, that no two calls share their luck, that no choice predicts another, and that `after_opening` changes no other choice.
+- **The random draws.** Tests check their distributions, that no two calls share their luck, even in runs with seeds at many spacings, that no choice predicts another, and that `after_opening` changes no other choice.
 - **Speed.** A test times a call as the numbers of skills, agents, levels, shifts and problems each grow, with a year of daily hours, and with priority over a backlog of 100,000.
 - **The C++ interface.** Passing your scenario in and the results out is only tested. One test makes each of the library's allocations fail in turn, in a run of 5,000 problems, and expects `std::bad_alloc` with nothing leaked.
 - **That a run finishes.** The proofs say nothing of one that doesn't. The library checks its own indexes, sums and bookkeeping as it runs, and a failed check throws `std::runtime_error`. The proofs rely on these checks, which are made at each event: time never goes back, only a caller who's holding is offered a callback, an ended call isn't changed, and a caller who's answered does get an agent.

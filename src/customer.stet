@@ -36,8 +36,7 @@ pub data Stage {
 pub fn Script.draw(profile: Profile, seed: u64, problem: Int, attempt: Int) -> Script {
   claim result.follows(profile.route)
 
-  var problem_rng = random.stream(seed, problem)
-  var rng = random.stream(problem_rng.next(), attempt)
+  var rng = random.stream(customer_seed(seed, problem), attempt)
   patience_left = (1.0 - profile.patience_loss).pow(F64(attempt - 1))
 
   // A talk and a delay each last at least a second, so that time moves on.
@@ -62,6 +61,14 @@ pub fn Script.draw(profile: Profile, seed: u64, problem: Int, attempt: Int) -> S
     // This is drawn last, so that giving a profile the spread changes none of the other choices.
     delay_after_opening: profile.after_opening.map(spread => draw_seconds(spread, edit rng)),
   }
+}
+
+// One seed's streams are another's, at other indexes. Scrambling the seed first would only change
+// which seeds those are, so it's mixed in again after the stream is picked.
+fn customer_seed(seed: u64, problem: Int) -> u64 {
+  var stream = random.stream(seed, problem)
+  var mixer = random.new(stream.next() ^ seed)
+  mixer.next()
 }
 
 fn draw_delay(comeback: Comeback, edit rng: random.Rng) -> Int? {

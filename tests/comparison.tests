@@ -150,5 +150,5 @@ test "a seed gives the run that it always has" {
   run = simulate_center(outage_world(1))
   dial_checksum = run.calls().sum(call => (call.problem + 1) * call.dialed_at)
   talk_checksum = run.talks().sum(talk => (talk.agent + 1) * talk.end)
-  expect [run.calls().size, dial_checksum, talk_checksum] == [1012, 96_062_678, 4_055_622]
+  expect [run.calls().size, dial_checksum, talk_checksum] == [1027, 101_184_299, 4_087_945]
 }
