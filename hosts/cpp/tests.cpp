@@ -9,6 +9,9 @@
 
 using namespace callcenter;
 
+// README.md's commands don't turn this warning on, so a planner doesn't see it.
+#pragma GCC diagnostic ignored "-Wmissing-field-initializers"
+
 // Problem 0 is transferred. Problem 1 is called back, isn't fixed, and calls again. Problem 2 misses
 // its callback. Problem 3 needs an agent who never comes, and hangs up twice.
 static Scenario worked_example() {
@@ -194,6 +197,70 @@ static void a_profile_has_to_give_its_patience() {
   EXPECT(Run(scenario).by_call({0, 1000}, 20).abandoned == 1);
 }
 
+static Profile sound_profile() {
+  return {.route = {{.skill = 0, .talk = fixed(100)}}, .patience = fixed(50), .max_calls = 2};
+}
+
+// One customer with this profile, which is profile 1, calls a line that has no agent.
+static Scenario one_customer(const Profile &profile) {
+  return {.horizon = 1000,
+          .skills = {Skill{}},
+          .profiles = {sound_profile(), profile},
+          .problems = {{.first_call_at = 0, .profile = 1}}};
+}
+
+// It's empty if the profile is accepted.
+static std::string refusal_of(const Profile &profile) {
+  try {
+    Run run(one_customer(profile));
+    return "";
+  } catch (const InvalidScenario &invalid) {
+    return invalid.what();
+  }
+}
+
+static void a_forgotten_talk_delay_or_chance_is_refused() {
+  const std::string no_duration = refusal_of({.route = sound_profile().route});
+  EXPECT(no_duration.starts_with("profile 1: a time or a duration is missing"));
+  EXPECT(refusal_of({.route = {{.skill = 0}}, .patience = fixed(50)}) == no_duration);
+  EXPECT(refusal_of({.route = {{0, fixed(9)}, {.skill = 0}}, .patience = fixed(50)}) == no_duration);
+
+  for (auto comeback : {&Profile::after_no_service, &Profile::after_no_fix}) {
+    Profile profile = sound_profile();
+    profile.*comeback = {.chance = 1};
+    EXPECT(refusal_of(profile) == no_duration);
+    profile.*comeback = {.delay = fixed(10)};
+    EXPECT(refusal_of(profile) == "profile 1: a comeback has a delay but no chance");
+  }
+}
+
+static void a_comeback_that_is_empty_or_has_a_chance_of_0_means_never() {
+  for (Comeback never : {Comeback{}, {.chance = 0}, {.chance = 0, .delay = fixed(10)}}) {
+    Profile profile = sound_profile();
+    profile.fix_chance = 0;
+    profile.after_no_service = profile.after_no_fix = never;
+    Scenario scenario = one_customer(profile);
+    for (int agents : {0, 1}) {
+      scenario.agents.assign(agents, {.abilities = {{0, 1}}, .shifts = {{0, 1000}}});
+      const ProblemFigures problems = Run(scenario).by_problem({0, 1000});
+      EXPECT(problems.calls == 1 && problems.gave_up == 1);
+    }
+  }
+}
+
+static void a_length_of_0_that_is_written_out_lasts_one_second() {
+  Profile profile = sound_profile();
+  profile.route[0].talk = fixed(0);
+  profile.after_no_service = {.chance = 1, .delay = fixed(0)};
+  Scenario scenario = one_customer(profile);
+  const Run unanswered(scenario);
+  EXPECT(unanswered.calls().size() == 2 && unanswered.calls()[1].dialed_at == 51);
+
+  scenario.agents = {{.abilities = {{0, 1}}, .shifts = {{0, 1000}}}};
+  const Run answered(scenario);
+  EXPECT(answered.talks().size() == 1 && answered.talks()[0].end == 1);
+}
+
 // Says whether all of these customers are served. They queue for one agent, of the lowest level.
 static bool serves_everyone(const Profile &profile) {
   const Run run({
@@ -312,6 +379,9 @@ int main() {
   a_bad_scenario_throws_and_names_the_item();
   priority_from_an_attempt_below_2_is_refused();
   a_profile_has_to_give_its_patience();
+  a_forgotten_talk_delay_or_chance_is_refused();
+  a_comeback_that_is_empty_or_has_a_chance_of_0_means_never();
+  a_length_of_0_that_is_written_out_lasts_one_second();
   leaving_a_setting_out_never_silently_loses_customers();
   leaving_a_setting_out_never_adds_demand();
   an_empty_scenario_has_no_calls_and_no_lines();
