@@ -261,6 +261,44 @@ static void a_length_of_0_that_is_written_out_lasts_one_second() {
   EXPECT(answered.talks().size() == 1 && answered.talks()[0].end == 1);
 }
 
+// A spread that's left out, the zeros that could be mistaken for that, and an ordinary one.
+static const std::optional<Spread> lengths[] = {std::nullopt, fixed(0), uniform(0, 0),
+                                                exponential(0), fixed(10)};
+
+static void expect_accepted_only_if(bool is_complete, Profile profile) {
+  for (int64_t max_calls : {1, 2, 9}) {
+    profile.max_calls = max_calls;
+    const std::string refusal = refusal_of(profile);
+    EXPECT(is_complete ? refusal.empty() : refusal.starts_with("profile 1: "));
+  }
+}
+
+static void a_route_is_accepted_exactly_when_every_step_has_its_talk() {
+  for (int step = 0; step < 3; step++) {
+    for (const auto &talk : lengths) {
+      Profile profile = sound_profile();
+      profile.route.assign(3, {.skill = 0, .talk = fixed(100)});
+      profile.route[step].talk = {};
+      if (talk) profile.route[step].talk = *talk;
+      expect_accepted_only_if(talk.has_value(), profile);
+    }
+  }
+}
+
+static void a_comeback_is_accepted_exactly_when_it_leaves_nothing_to_guess() {
+  const std::optional<double> chances[] = {std::nullopt, 0.0, -0.0, 1e-300, 0.5, 1.0};
+  for (auto comeback : {&Profile::after_no_service, &Profile::after_no_fix}) {
+    for (const auto &chance : chances) {
+      for (const auto &delay : lengths) {
+        Profile profile = sound_profile();
+        if (chance) (profile.*comeback).chance = *chance;
+        if (delay) (profile.*comeback).delay = *delay;
+        expect_accepted_only_if(chance == 0.0 || chance.has_value() == delay.has_value(), profile);
+      }
+    }
+  }
+}
+
 // Says whether all of these customers are served. They queue for one agent, of the lowest level.
 static bool serves_everyone(const Profile &profile) {
   const Run run({
@@ -379,6 +417,8 @@ int main() {
   a_bad_scenario_throws_and_names_the_item();
   priority_from_an_attempt_below_2_is_refused();
   a_profile_has_to_give_its_patience();
+  a_route_is_accepted_exactly_when_every_step_has_its_talk();
+  a_comeback_is_accepted_exactly_when_it_leaves_nothing_to_guess();
   a_forgotten_talk_delay_or_chance_is_refused();
   a_comeback_that_is_empty_or_has_a_chance_of_0_means_never();
   a_length_of_0_that_is_written_out_lasts_one_second();
