@@ -22,6 +22,7 @@
 16. Priority never leaves an agent free while someone whom they may answer waits in an open line.
 17. No call counts as served in time unless every one of its waits was answered in time.
 18. Runs with different seeds have unrelated customers, however the seeds are spaced.
+19. The library never makes up a talk's length or a repeat call's delay that the staffing tool left out.
 
 ## Other rules that a user would notice
 - Within one second, talks end, then calls are dialed, then answered, then offered callbacks, then abandoned, and last cut off. So a caller with no patience is still answered if an agent is free, and one whose patience ends as the line closes hangs up before its last offer.
@@ -38,6 +39,7 @@
 - A callback's place is kept from when it's accepted. Until then its caller is holding and may be passed over, as may one who declined.
 - A call with priority keeps it after accepting a callback.
 - A talk, and the delay before calling again, each last at least a second. There's no separate wrap-up time.
+- A talk, a delay or a comeback's chance that's set to `{}` counts as left out. A value of type `Spread` is always given, and `Spread{}` is `fixed(0)`. A delay that's given is checked even if its chance is 0.
 - A callback is offered at most once in each line, is dialed once, and never expires. A customer who's called back and then transferred joins the next line like anyone else.
 - A callback is part of the call that asked for it, and not a second call, so that offering callbacks doesn't look like repeat demand.
 - A wait whose callback isn't picked up is marked from the second that it's dialed, so even if the phone is still ringing at the horizon. `by_line` counts it in `answered`, with a wait that ends at the dialing, and never in `answered_in_time`. The same call's earlier waits aren't affected, even in the same line.

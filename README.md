@@ -79,7 +79,7 @@ Times are whole seconds from the start of the run, up to about 136 years. Things
   - A line is closed from the second at which its period ends. Those still holding are then offered a callback, if the line has callbacks and they haven't had the offer, and whoever is left is `cut_off`. A transfer into a closed line is treated that way at once.
   - Accepted callbacks keep their places through any number of closings, and closed seconds count as waiting.
   - After either ending, a customer behaves as after any call with no service, and their next call's reason is `after_closed`.
-- A **profile** is a kind of problem. It has a *route* of skills, with a transfer between each two, and says how patient its customers are and whether they come back. You have to give its `patience`, and nobody comes back unless `max_calls` is over 1. With `after_opening`, its customers know the hours: a repeat call that's due while their first line is closed moves, just once, to its next opening plus a draw from that spread. If it never reopens they don't call, and the problem stays open.
+- A **profile** is a kind of problem. It has a *route* of skills, with a transfer between each two, and says how patient its customers are and whether they come back. You have to give its `patience` and each step's `talk`. A comeback, which is `after_no_service` or `after_no_fix`, means never if it's left out or empty, or has a `chance` of 0. Any other is refused unless it has both a `chance` and a `delay`. Nobody comes back unless `max_calls` is over 1. With `after_opening`, its customers know the hours: a repeat call that's due while their first line is closed moves, just once, to its next opening plus a draw from that spread. If it never reopens they don't call, and the problem stays open.
 - A **problem** is one customer's first call. Their choices depend only on their profile, the seed and the problem's position, so you can change the staffing, the hours or the priority and meet the same customers. Add extra demand at the end of the list. Different seeds give unrelated customers, however you space them.
 
 | Ask a `Run` for | To get |

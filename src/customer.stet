@@ -43,7 +43,7 @@ pub fn Script.draw(profile: Profile, seed: u64, problem: Int, attempt: Int) -> S
   stages = profile.route.map(step => Stage {
     skill: step.skill,
     patience: whole_seconds(F64(draw_seconds(profile.patience, edit rng)) * patience_left),
-    talk: max(1, draw_seconds(step.talk, edit rng)),
+    talk: max(1, draw_seconds(step.talk else panic("a valid step has a talk"), edit rng)),
     accepts_callback: rng.chance(profile.accept_callback_chance),
     misses_callback: rng.chance(profile.miss_callback_chance),
   })
@@ -72,8 +72,8 @@ fn customer_seed(seed: u64, problem: Int) -> u64 {
 }
 
 fn draw_delay(comeback: Comeback, edit rng: random.Rng) -> Int? {
-  delay = max(1, draw_seconds(comeback.delay, edit rng))
-  if rng.chance(comeback.chance) { delay } else { none }
+  delay = comeback.delay.map(spread => max(1, draw_seconds(spread, edit rng)))
+  if rng.chance(comeback.chance else 0.0) { delay } else { none }
 }
 
 fn draw_seconds(spread: Spread, edit rng: random.Rng) -> Int {

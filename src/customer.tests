@@ -100,6 +100,12 @@ test "knowing the hours changes none of a customer's other choices" (seed: u64) 
     == Script.draw(varied_profile(), seed, 0, attempt)
 }
 
+test "each way to say that nobody comes back gives the same customer" (seed: u64) {
+  after_no_service = each(Comeback { chance: 0.0 }, Comeback { chance: 0.0, delay: :fixed(10) })
+  expect Script.draw(Profile { ..varied_profile(), after_no_service }, seed, 0, 1)
+    == Script.draw(Profile { ..varied_profile(), after_no_service: Comeback {} }, seed, 0, 1)
+}
+
 test "the seed, the problem and the attempt each change the draw" {
   (seed, problem, attempt) = each((u64(1), 0, 1), (u64(0), 1, 1), (u64(0), 0, 2))
   expect Script.draw(varied_profile(), seed, problem, attempt)

@@ -101,10 +101,12 @@ pub data Profile {
   after_opening: Spread? = none,
 }
 
-pub data Step { skill: Int, talk: Spread }
+// A step with no talk is refused. It's optional so that a host's zeros can't pass for `fixed(0)`.
+pub data Step { skill: Int, talk: Spread? }
 
-// How likely a customer is to call again, and how long after the last call ended.
-pub data Comeback { chance: F64 = 0.0, delay: Spread = :fixed(0) }
+// How likely a customer is to call again, and how long after the last call ended. With neither,
+// they never do. One without the other is refused, except that a chance of 0 needs no delay.
+pub data Comeback { chance: F64? = none, delay: Spread? = none }
 
 // A distribution of seconds. An exponential one is given by its mean.
 pub type Spread = fixed(Int) | uniform(Bounds) | exponential(Int)
@@ -147,7 +149,9 @@ spec fn are_valid_shifts(shifts: [Shift]) -> Bool {
 
 spec fn Profile.is_valid(self, skill_count: Int) -> Bool {
   not @route.is_empty()
-    and (every step in @route { 0 <= step.skill < skill_count and step.talk.is_valid() })
+    and (every step in @route {
+      0 <= step.skill < skill_count and step.talk is some(talk) and talk.is_valid()
+    })
     and @patience.is_valid()
     and is_fraction(@patience_loss)
     and is_fraction(@accept_callback_chance)
@@ -159,7 +163,14 @@ spec fn Profile.is_valid(self, skill_count: Int) -> Bool {
     and if @after_opening is some(spread) { spread.is_valid() } else { true }
 }
 
-spec fn Comeback.is_valid(self) -> Bool { is_fraction(@chance) and @delay.is_valid() }
+spec fn Comeback.is_valid(self) -> Bool {
+  match (@chance, @delay) {
+    (some(chance), some(delay)) => is_fraction(chance) and delay.is_valid()
+    (some(chance), none) => chance == 0.0
+    (none, some(_)) => false
+    (none, none) => true
+  }
+}
 
 spec fn Spread.is_valid(self) -> Bool {
   match self {

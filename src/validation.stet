@@ -21,6 +21,7 @@ pub table Fault     | description: Str {
   unknown_profile   | "it names a profile that doesn't exist"
   outside_run       | "its first call is outside the run"
   priority_for_all  | "priority_from_attempt is less than 2"
+  no_chance         | "a comeback has a delay but no chance"
 }
 
 // Says what's wrong, as in "agent 3: it has the same skill twice".
@@ -86,7 +87,7 @@ fn check_profile(profile: Profile, skill_count: Int) {
   if profile.route.is_empty() { fail Fault.no_route }
   for step in profile.route {
     if not 0 <= step.skill < skill_count { fail Fault.unknown_skill }
-    check_spread(step.talk)
+    check_spread(step.talk else fail Fault.bad_seconds)
   }
 
   check_spread(profile.patience)
@@ -108,8 +109,15 @@ fn check_problem(problem: Problem, scenario: Scenario) {
 }
 
 fn check_comeback(comeback: Comeback) {
-  check_fraction(comeback.chance)
-  check_spread(comeback.delay)
+  if comeback.chance is some(chance) {
+    check_fraction(chance)
+    if chance > 0.0 and comeback.delay is none { fail Fault.bad_seconds }
+  }
+
+  if comeback.delay is some(delay) {
+    check_spread(delay)
+    if comeback.chance is none { fail Fault.no_chance }
+  }
 }
 
 fn check_spread(spread: Spread) {

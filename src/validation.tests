@@ -71,6 +71,9 @@ test "a bad profile is refused" {
     (Profile { ..good, fix_chance: 0.0 / 0.0 }, Fault.bad_fraction),
     (Profile { ..good, after_no_service: Comeback { chance: 2.0 } }, Fault.bad_fraction),
     (Profile { ..good, after_no_fix: Comeback { delay: :fixed(-1) } }, Fault.bad_seconds),
+    (Profile { ..good, route: [Step { skill: 0, talk: none }] }, Fault.bad_seconds),
+    (Profile { ..good, after_no_service: Comeback { chance: 1.0 } }, Fault.bad_seconds),
+    (Profile { ..good, after_no_fix: Comeback { delay: :fixed(10) } }, Fault.no_chance),
     (Profile { ..good, max_calls: 0 }, Fault.no_calls),
   )
   scenario.profiles.push(profile)

@@ -216,8 +216,8 @@ test "repeat demand is what the customers' chances predict" {
     accept_callback_chance: 0.8,
     miss_callback_chance: 0.25,
     fix_chance: 0.5,
-    after_no_service: Comeback { chance: 0.95 },
-    after_no_fix: Comeback { chance: 0.4 },
+    after_no_service: Comeback { chance: 0.95, delay: :fixed(0) },
+    after_no_fix: Comeback { chance: 0.4, delay: :fixed(0) },
     max_calls: 3,
   }
 

@@ -72,7 +72,7 @@ pub fn certain_script(profile: Profile, _seed: u64, _problem: Int, attempt: Int)
     is_fixed: profile.fix_chance == 1.0,
     delay_after_no_service: certain_delay(profile.after_no_service, has_calls_left),
     delay_after_no_fix: certain_delay(profile.after_no_fix, has_calls_left),
-    delay_after_opening: profile.after_opening.map(seconds),
+    delay_after_opening: profile.after_opening.map(spread => seconds(spread)),
   }
 }
 
@@ -80,8 +80,8 @@ fn certain_delay(comeback: Comeback, has_calls_left: Bool) -> Int? {
   if has_calls_left and comeback.chance == 1.0 { max(1, seconds(comeback.delay)) } else { none }
 }
 
-fn seconds(spread: Spread) -> Int {
-  :fixed(count) = spread else panic("the model draws nothing")
+fn seconds(spread: Spread?) -> Int {
+  some(:fixed(count)) = spread else panic("the model draws nothing")
   count
 }
 

@@ -21,12 +21,10 @@ namespace callcenter {
 
 using Ability = callcenter_Ability;
 using CallbackRule = callcenter_CallbackRule;
-using Comeback = callcenter_Comeback;
 using Problem = callcenter_Problem;
 using Ring = callcenter_Ring;
 using Shift = callcenter_Shift;
 using Spread = callcenter_Spread;
-using Step = callcenter_Step;
 
 using Call = callcenter_Call;
 using CallFigures = callcenter_CallFigures;
@@ -58,6 +56,34 @@ struct Skill {
 struct Agent {
   std::vector<Ability> abilities = {};
   std::vector<Shift> shifts = {};
+};
+
+// These two are read and assigned as a Spread and a double are, which a std::optional wouldn't be,
+// but they can tell a setting that's left out from a 0 that's written out.
+struct SpreadSetting : Spread {
+  bool is_given = false;
+
+  constexpr SpreadSetting() : Spread{} {}
+  constexpr SpreadSetting(Spread spread) : Spread(spread), is_given(true) {}
+};
+
+struct ChanceSetting {
+  std::optional<double> given;
+
+  ChanceSetting() = default;
+  constexpr ChanceSetting(double chance) : given(chance) {}
+  constexpr operator double() const { return given.value_or(0); }
+};
+
+struct Step {
+  int64_t skill = 0;
+  SpreadSetting talk = {};  // Leaving this out is refused.
+};
+
+// An empty one means never. Otherwise give both, though a chance of 0 needs no delay.
+struct Comeback {
+  ChanceSetting chance = {};
+  SpreadSetting delay = {};
 };
 
 struct Profile {
@@ -99,8 +125,12 @@ class Run {
     for (const Skill &skill : scenario.skills) skills.push_back(lend(skill));
     std::vector<callcenter_Agent> agents;
     for (const Agent &agent : scenario.agents) agents.push_back(lend(agent));
+    std::vector<std::vector<callcenter_Step>> routes;
+    for (const Profile &profile : scenario.profiles) routes.push_back(convert(profile.route));
     std::vector<callcenter_Profile> profiles;
-    for (const Profile &profile : scenario.profiles) profiles.push_back(lend(profile));
+    for (size_t index = 0; index < routes.size(); index++) {
+      profiles.push_back(lend(scenario.profiles[index], routes[index]));
+    }
 
     const callcenter_Scenario lent = {
         .seed = scenario.seed,
@@ -189,15 +219,30 @@ class Run {
             .shifts = lend_list<callcenter_ShiftList>(agent.shifts)};
   }
 
-  static callcenter_Profile lend(const Profile &profile) {
-    return {.route = lend_list<callcenter_StepList>(profile.route),
+  static callcenter_SpreadOrNone convert(const SpreadSetting &spread) {
+    return {.is_some = spread.is_given, .value = spread};
+  }
+
+  static std::vector<callcenter_Step> convert(const std::vector<Step> &route) {
+    std::vector<callcenter_Step> steps;
+    for (const Step &step : route) steps.push_back({.skill = step.skill, .talk = convert(step.talk)});
+    return steps;
+  }
+
+  static callcenter_Comeback convert(const Comeback &comeback) {
+    return {.chance = {.is_some = comeback.chance.given.has_value(), .value = comeback.chance},
+            .delay = convert(comeback.delay)};
+  }
+
+  static callcenter_Profile lend(const Profile &profile, const std::vector<callcenter_Step> &route) {
+    return {.route = lend_list<callcenter_StepList>(route),
             .patience = profile.patience,
             .patience_loss = profile.patience_loss,
             .accept_callback_chance = profile.accept_callback_chance,
             .miss_callback_chance = profile.miss_callback_chance,
             .fix_chance = profile.fix_chance,
-            .after_no_service = profile.after_no_service,
-            .after_no_fix = profile.after_no_fix,
+            .after_no_service = convert(profile.after_no_service),
+            .after_no_fix = convert(profile.after_no_fix),
             .max_calls = profile.max_calls,
             .after_opening = {.is_some = profile.after_opening.has_value(),
                               .value = profile.after_opening.value_or(Spread{})}};

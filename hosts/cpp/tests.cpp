@@ -9,9 +9,6 @@
 
 using namespace callcenter;
 
-// README.md's commands don't turn this warning on, so a planner doesn't see it.
-#pragma GCC diagnostic ignored "-Wmissing-field-initializers"
-
 // Problem 0 is transferred. Problem 1 is called back, isn't fixed, and calls again. Problem 2 misses
 // its callback. Problem 3 needs an agent who never comes, and hangs up twice.
 static Scenario worked_example() {
