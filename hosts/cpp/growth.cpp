@@ -78,6 +78,31 @@ static Scenario backlog_with_priority(double fix_chance, double accept_callback_
   };
 }
 
+// Each agent has a line of their own, and each of the first 1,000 gets one call.
+static Scenario personal_lines(int64_t agents) {
+  Scenario scenario = {.horizon = 86'400, .skills = std::vector<Skill>(agents)};
+  for (int64_t skill = 0; skill < agents; skill++) {
+    scenario.agents.push_back({.abilities = {{skill, 1}}, .shifts = {{0, scenario.horizon}}});
+  }
+  for (int64_t index = 0; index < 1000; index++) {
+    scenario.profiles.push_back({.route = {{index, fixed(100)}}, .patience = fixed(600)});
+    scenario.problems.push_back({.first_call_at = 60 * index, .profile = index});
+  }
+  return scenario;
+}
+
+static void forty_thousand_personal_lines_take_well_under_a_second() {
+  const Scenario scenario = personal_lines(40'000);
+  const std::clock_t started = std::clock();
+  const Run run(scenario);
+  const double seconds = double(std::clock() - started) / CLOCKS_PER_SEC;
+  std::printf("40,000 personal lines took %.2f s.\n", seconds);
+
+  EXPECT(run.talks().size() == 1000);
+  for (const Talk &talk : run.talks()) EXPECT(talk.agent == talk.call && talk.start == 60 * talk.call);
+  EXPECT(seconds < 0.5);
+}
+
 // It's processor time, and the best of five, so that a busy machine matters little.
 static double time_per_call(const Scenario &scenario) {
   std::vector<double> times;
@@ -97,6 +122,8 @@ static bool keeps_pace(const char *what, const Scenario &larger) {
 }
 
 int main() {
+  forty_thousand_personal_lines_take_well_under_a_second();
+
   Scenario unused_skills = crowded_center({});
   unused_skills.skills.resize(3000);
 
