@@ -1,4 +1,5 @@
-// Checks that a call doesn't take much longer to simulate just because the center is bigger.
+// Checks that a call doesn't take much longer to simulate just because the center is bigger, and
+// that setting up a center takes time in proportion to its size.
 #include <algorithm>
 #include <ctime>
 #include <random>
@@ -121,6 +122,20 @@ static bool keeps_pace(const char *what, const Scenario &larger) {
   return slowdown < 6;
 }
 
+// `reshape` adds to a center of personal lines, so that more of its lists grow together. If the time
+// followed the product of any two, each agent's share of it would be up to 20 times as long.
+static bool grows_in_proportion(const char *what, void reshape(Scenario &, int64_t agent)) {
+  const auto time_per_agent = [&](int64_t agents) {
+    Scenario scenario = personal_lines(agents);
+    for (int64_t agent = 0; agent < agents; agent++) reshape(scenario, agent);
+    return time_per_call(scenario) / agents;
+  };
+
+  const double slowdown = time_per_agent(20'000) / time_per_agent(1000);
+  std::printf("With %s, 20 times the center takes %.1f times as long.\n", what, 20 * slowdown);
+  return slowdown < 5;
+}
+
 int main() {
   forty_thousand_personal_lines_take_well_under_a_second();
 
@@ -148,6 +163,19 @@ int main() {
       keeps_pace("that backlog, and no repeat calls", backlog_with_priority(1, 0)),
       keeps_pace("that backlog, and a few callbacks", backlog_with_priority(0.5, 0.0001)),
       keeps_pace("that backlog, and many callbacks", backlog_with_priority(0.5, 0.5)),
+      grows_in_proportion("a line for each agent", [](Scenario &, int64_t) {}),
+      grows_in_proportion("a line that all share", [](Scenario &center, int64_t agent) {
+        if (agent > 0) center.agents[agent].abilities.push_back({.skill = 0, .level = agent});
+      }),
+      grows_in_proportion("one agent in every line", [](Scenario &center, int64_t agent) {
+        if (agent > 0) center.agents[0].abilities.push_back({.skill = agent, .level = 0});
+      }),
+      grows_in_proportion("rules and a profile for each line", [](Scenario &center, int64_t agent) {
+        center.skills[agent] = {.rings = {{0, 2}, {agent, 1}},
+                                .callback = CallbackRule{60, 20},
+                                .hours = center.agents[agent].shifts};
+        center.profiles.push_back({.route = {{agent, fixed(100)}}, .patience = fixed(600)});
+      }),
   };
   for (bool has_kept_pace : verdicts) EXPECT(has_kept_pace);
 }
