@@ -93,7 +93,7 @@ A call counts in `served_in_time` exactly when each of its waits counts in its l
 
 [src/figures.stet](src/figures.stet) describes every figure. Calls and problems that are unfinished at the horizon are counted as in progress or open.
 
-A month with a million problems, 3,000 agents and 20 skills takes about 5 seconds and 400 MB. Both follow the number of calls, which only `max_calls` and the horizon limit. More skills, agents or levels, a year of daily hours, or priority over a backlog of 100,000 add little to the time for a call, though many rings in one skill, or many skills for one agent, do add to it. If an allocation fails, you get `std::bad_alloc`.
+A month with a million problems, 3,000 agents and 20 skills takes about 5 seconds and 400 MB. Both follow the number of calls, which only `max_calls` and the horizon limit. More skills, agents or levels, a year of daily hours, or priority over a backlog of 100,000 add little to the time for a call, though many rings in one skill, or many skills for one agent, do add to it. Setting up takes time in proportion to the center's size, and under a tenth of a second for 40,000 agents with a line each. If an allocation fails, you get `std::bad_alloc`.
 
 ## What's proved
 
@@ -149,7 +149,7 @@ They share one gap: what customers do is only tested. That includes how long the
 - **How shifts and hours are cut.** 300 scenarios give the same records when their shifts are cut into shuffled pieces that touch, overlap or repeat, and so do 300 whose hours are.
 - **The other figures.** Every figure is compared with a plain tally of the model's records, on the same scenarios.
 - **The random draws.** Tests check their distributions, that no two calls share their luck, even in runs with seeds at many spacings, that no choice predicts another, and that `after_opening` changes no other choice.
-- **Speed.** A test times a call as the numbers of skills, agents, levels, shifts and problems each grow, with a year of daily hours, and with priority over a backlog of 100,000.
+- **Speed.** A test times a call as the numbers of skills, agents, levels, shifts and problems each grow, with a year of daily hours, and with priority over a backlog of 100,000. It also times centers whose skills and agents grow together.
 - **The C++ interface.** Passing your scenario in and the results out is only tested. One test makes each of the library's allocations fail in turn, in a run of 5,000 problems, and expects `std::bad_alloc` with nothing leaked.
 - **That a run finishes.** The proofs say nothing of one that doesn't. The library checks its own indexes, sums and bookkeeping as it runs, and a failed check throws `std::runtime_error`. The proofs rely on these checks, which are made at each event: time never goes back, only a caller who's holding is offered a callback, an ended call isn't changed, and a caller who's answered does get an agent.
 

@@ -3,7 +3,7 @@
 import ./desk { Desk }
 import ./routing {
   Pool, admits, has_every_pool, has_skill, is_above, is_admitted_after, is_eligible, level_of,
-  opens_in_order, pools_for,
+  opens_in_order, pools_for, teams_of,
 }
 import ./scenario { Agent, Skill }
 import ./stretches { are_apart, have_same_seconds }
@@ -114,14 +114,16 @@ pub fn Roster.new(skills: [Skill], agents: [Agent]) -> Roster {
   proved require every agent in agents { agent.is_valid(skills.size) }
   claim result.agents == agents and result.skills == skills and result.talks.is_empty()
 
+  given_agents: ProofOnly<List<Agent>> = proof_only(agents)
+  teams = teams_of(agents, skills.size)
   Roster {
-    agents: proof_only(agents),
+    agents: given_agents,
     skills: proof_only(skills),
     talks: [],
     desks: agents.map(agent => Desk(agent.shifts)),
     pools_by_skill: List.filled_by(
       skills.size,
-      skill => pools_for(skill, skills[skill].rings, agents),
+      skill => pools_for(skill, skills[skill].rings, teams, given_agents),
     ),
   }
 }

@@ -137,8 +137,70 @@ pub spec fn opens_in_order(pools: [Pool]) -> Bool {
   }
 }
 
+// A skill's team is all of the agents who have it, at their levels, before any has taken a call.
+pub spec fn is_team_for(team: [Member], agents: [Agent], skill: Int) -> Bool {
+  (every member in team {
+    has_skill(agents, member.agent, skill)
+      and level_of(agents[member.agent], skill) == member.level
+      and member.free_from == 0
+  })
+    and every index, agent in agents {
+      if level_of(agent, skill) is not none { is_expected(team, index, 0) }
+    }
+}
+
+// Returns each skill's team. It reads each ability once, so that no skill has to search the agents.
+pub fn teams_of(agents: [Agent], skill_count: Size) -> List<List<Member>> {
+  proved require every agent in agents { agent.is_valid(skill_count) }
+  claim result.size == skill_count
+  claim every skill, team in result { is_team_for(team, agents, skill) }
+
+  var teams = List.filled(skill_count, List<Member>())
+  for index, agent in agents {
+    invariant teams.size == skill_count
+    invariant every skill, team in teams { is_team_for(team, agents[..index], skill) }
+
+    join_teams(edit teams, index, agent)
+  }
+
+  teams
+}
+
+fn join_teams(edit teams: List<List<Member>>, index: Int, agent: Agent) {
+  proved require agent.is_valid(teams.size)
+  claim teams.size == (old teams).size
+  claim every skill, team in old teams {
+    teams[skill]
+      == if level_of(agent, skill) is some(level) {
+        team + [Member { agent: index, level, free_from: 0 }]
+      } else {
+        team
+      }
+  }
+
+  for done, ability in agent.abilities {
+    invariant teams.size == (old teams).size
+    invariant every skill, team in old teams {
+      teams[skill]
+        == if agent.abilities.find_where(each => each.skill == skill) is some(at) and at < done {
+          team + [Member { agent: index, level: agent.abilities[at].level, free_from: 0 }]
+        } else {
+          team
+        }
+    }
+
+    teams[ability.skill].push(Member { agent: index, level: ability.level, free_from: 0 })
+  }
+}
+
 // Returns a skill's pools in the order that they open, which puts the highest levels first.
-pub fn pools_for(skill: Int, rings: [Ring], agents: [Agent]) -> List<Pool> {
+pub fn pools_for(
+  skill: Int,
+  rings: [Ring],
+  teams: [List<Member>],
+  agents: ProofOnly<List<Agent>>,
+) -> List<Pool> {
+  proved require 0 <= skill < teams.size and is_team_for(teams[skill], agents, skill)
   claim every pool in result { pool.follows(agents, skill, rings) and pool.is_ordered() }
   claim opens_in_order(result)
   claim has_every_pool(result, agents, skill, rings)
@@ -148,62 +210,50 @@ pub fn pools_for(skill: Int, rings: [Ring], agents: [Agent]) -> List<Pool> {
     }
   }
 
-  admissions = agents.map(agent => admission_of(agent, skill, rings))
-  var waits = admissions.filter_map(admission => admission?.wait).sorted()
+  team = teams[skill]
+  admissions = team.map(member => wait_to_admit(rings, member.level))
+  prove every at, member in team {
+    every waited: Int {
+      is_eligible(agents[member.agent], skill, rings, waited)
+        == (admissions[at] is some(wait) and wait <= waited)
+    }
+  }
+
+  var waits = admissions.filter_map(wait => wait).sorted()
   waits.dedup()
-  pools = waits.map(wait => Pool { wait, idle: Heap(), away: members_after(wait, admissions) })
+  pools =
+    waits.map(wait => Pool { wait, idle: Heap(), away: members_after(wait, team, admissions) })
   prove every admission in admissions {
-    if admission is some(admitted) { waits.has(admitted.wait) }
+    if admission is some(wait) { waits.has(wait) }
   }
 
   prove every admission in admissions {
-    if admission is some(admitted) {
-      any pool in pools { pool.wait == admitted.wait }
+    if admission is some(wait) {
+      any pool in pools { pool.wait == wait }
     }
   }
 
   pools
 }
 
-// An agent's level in a skill, and the wait after which its rings admit them.
-type Admission { level: Int, wait: Int }
-
-fn admission_of(agent: Agent, skill: Int, rings: [Ring]) -> Admission? {
-  claim if result is some(admission) { level_of(agent, skill) == admission.level }
-  claim every waited: Int {
-    is_eligible(agent, skill, rings, waited)
-      == (result is some(admission) and admission.wait <= waited)
-  }
-
-  level = try level_in(skill, agent)
-  Admission { level, wait: try wait_to_admit(rings, level) }
-}
-
-fn members_after(wait: Int, admissions: [Admission?]) -> Heap<Member> {
+// `admissions` has the wait after which the rings admit each of the team.
+fn members_after(wait: Int, team: [Member], admissions: [Int?]) -> Heap<Member> {
+  proved require admissions.size == team.size
   claim is_heap(result.items(), is_free_sooner)
   claim every member in result.items() {
-    0 <= member.agent < admissions.size
-      and admissions[member.agent] == Admission { level: member.level, wait }
+    any at, other in team { other == member and admissions[at] == wait }
   }
 
-  claim every agent, admission in admissions {
-    if admission?.wait == wait { is_expected(result.items(), agent, 0) }
+  claim every at, member in team {
+    if admissions[at] == wait { result.items().has(member) }
   }
 
   var members = Heap<Member>()
-  for agent, admission in admissions {
-    if admission is some(admitted) and admitted.wait == wait {
-      members.push(Member { agent, level: admitted.level, free_from: 0 }, is_free_sooner)
-    }
+  for at, member in team {
+    if admissions[at] == wait { members.push(member, is_free_sooner) }
   }
 
   members
-}
-
-fn level_in(skill: Int, agent: Agent) -> Int? {
-  claim result == level_of(agent, skill)
-
-  agent.abilities.first_where(ability => ability.skill == skill)?.level
 }
 
 // Returns the free member with the highest level, and among equals the one who has been free the
