@@ -1,13 +1,13 @@
 # Notes
 
 ## Open questions about the spec
-- Should a call with priority also go ahead of an accepted callback? The ticket for priority has the agent take the longest-waiting call with priority, but only names "the callers holding" as passed over, and rule 4 promises a callback its place. So rule 4 wins: while a callback waits ahead of that call, the agent takes whoever has waited longest, even a caller who's holding. Priority therefore does less in a line where many accept callbacks.
+None.
 
 ## Rules that must always hold
 1. An agent never has two calls at once.
 2. An agent only takes a call that they have the skill for, and every talk starts within a shift that the staffing tool gave its agent.
 3. Waiting longer never leaves a caller with fewer agents who may answer.
-4. A customer who accepts a callback keeps their place: nobody who joined the line later is answered first.
+4. A customer who accepts a callback keeps their place: from when they accept it, nobody who joined the line later is answered first.
 5. Each problem in the scenario is counted once, however many calls it causes.
 6. An abandoned call always stays in the figures, however short it was, and even if the problem is fixed later.
 7. Nobody in an open line hangs up, or waits another second, while an agent who may answer them is free.
@@ -36,7 +36,7 @@
 - A caller who declined a callback isn't asked again when the line closes.
 - An accepted callback in a line that never reopens waits until the horizon, and its problem stays open.
 - `after_opening` moves a repeat call whatever its reason, and the call keeps that reason.
-- A callback's place is kept from when it's accepted. Until then its caller is holding and may be passed over, as may one who declined.
+- Until a caller accepts a callback they're holding, and may be passed over, as may one who declined.
 - A call with priority keeps it after accepting a callback.
 - A talk, and the delay before calling again, each last at least a second. There's no separate wrap-up time.
 - A talk, a delay or a comeback's chance that's set to `{}` counts as left out. A value of type `Spread` is always given, and `Spread{}` is `fixed(0)`. A delay that's given is checked even if its chance is 0.

@@ -72,13 +72,15 @@ Times are whole seconds from the start of the run, up to about 136 years. Things
 - A **skill** has one line. Its *rings* say which levels of agent may answer after how long a wait, and it may offer callbacks. The longest-waiting caller who can be answered gets the free, eligible agent with the highest level, and among equals the one who has been idle longest. That clock starts at the end of their last call or the start of their stretch of work, whichever is later. Shifts that touch or overlap are one stretch, so it doesn't matter how you cut up the same hours.
 - A skill's **`priority_from_attempt`** answers repeat callers first. A call has priority in that line if its `attempt` is at least this number, whatever its reason, and whether it was dialed or transferred there. A number below 2 is refused.
   - The line that's served next, and its agent, are still settled by whoever has waited longest. That agent takes the line's longest-waiting call with priority instead, if the rings admit them after that call's own wait.
-  - Only callers who are holding are passed over, and they keep their patience and their clock. While an accepted callback waits ahead of that call, the agent takes whoever has waited longest. So priority does less in a line where many accept callbacks.
+  - Only callers who are holding are passed over, and they keep their patience and their clock. A call with priority never goes ahead of an accepted callback. While one waits ahead of that call, the agent takes whoever has waited longest, even a caller who's holding. So priority does less in a line where many accept callbacks.
+  - Priority in one line can lengthen the waits in another that shares its agents, since a caller who's passed over keeps winning those agents for their line.
   - It doesn't get a call into a closed line. To see what it costs everyone else, group `calls()` by `attempt` in runs with and without it.
 - A skill's **hours** say when its line is open, as in `.hours = std::vector<Shift>{{8 * 3600, 20 * 3600}}`, and are joined and checked like shifts. Without them it's always open, and with an empty list never. A closed line answers nobody and dials no callback, though talks and ringing finish, and its agents serve their other lines.
   - A call that's dialed while its first line is closed is `turned_away`, with a wait of no length and no offer of a callback.
   - A line is closed from the second at which its period ends. Those still holding are then offered a callback, if the line has callbacks and they haven't had the offer, and whoever is left is `cut_off`. A transfer into a closed line is treated that way at once.
   - Accepted callbacks keep their places through any number of closings, and closed seconds count as waiting.
   - After either ending, a customer behaves as after any call with no service, and their next call's reason is `after_closed`.
+  - Hours that stop before the horizon can leave problems in `still_open` for good, since a callback is never dialed, and a customer who knows the hours never calls again.
 - A **profile** is a kind of problem. It has a *route* of skills, with a transfer between each two, and says how patient its customers are and whether they come back. You have to give its `patience` and each step's `talk`. A comeback, which is `after_no_service` or `after_no_fix`, means never if it's left out or empty, or has a `chance` of 0. Any other is refused unless it has both a `chance` and a `delay`. Nobody comes back unless `max_calls` is over 1. With `after_opening`, its customers know the hours: a repeat call that's due while their first line is closed moves, just once, to its next opening plus a draw from that spread. If it never reopens they don't call, and the problem stays open.
 - A **problem** is one customer's first call. Their choices depend only on their profile, the seed and the problem's position, so you can change the staffing, the hours or the priority and meet the same customers. Add extra demand at the end of the list. Different seeds give unrelated customers, however you space them.
 
@@ -93,7 +95,7 @@ A call counts in `served_in_time` exactly when each of its waits counts in its l
 
 [src/figures.stet](src/figures.stet) describes every figure. Calls and problems that are unfinished at the horizon are counted as in progress or open.
 
-A month with a million problems, 3,000 agents and 20 skills takes about 5 seconds and 400 MB. Both follow the number of calls, which only `max_calls` and the horizon limit. More skills, agents or levels, a year of daily hours, or priority over a backlog of 100,000 add little to the time for a call, though many rings in one skill, or many skills for one agent, do add to it. Setting up takes time in proportion to the center's size, and under a tenth of a second for 40,000 agents with a line each. If an allocation fails, you get `std::bad_alloc`.
+A month with a million problems, 3,000 agents and 20 skills takes about 5 seconds and 400 MB. Both follow the number of calls, which only `max_calls` and the horizon limit. More skills, agents or levels, a year of daily hours, or priority over a backlog of 100,000 add little to the time for a call, though many rings in one skill do add to it. Giving each agent hundreds of skills makes a run slow. Setting up takes time in proportion to the center's size, and under a tenth of a second for 40,000 agents with a line each. If an allocation fails, you get `std::bad_alloc`.
 
 ## What's proved
 
