@@ -114,10 +114,7 @@ pub fn slowest_answers_of(lines: [Line], call_count: Size) -> List<Int?> {
 
   var answers = List<Int?>.filled(call_count, Int.min_value())
   for skill, line in lines {
-    invariant answers.size == call_count and are_slowest_answers(answers, lines[..skill])
-
     for place, wait in line.waits {
-      invariant answers.size == call_count
       invariant every call, slowest in answers {
         every target: Int {
           is_within(slowest, target)

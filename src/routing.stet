@@ -157,7 +157,6 @@ pub fn teams_of(agents: [Agent], skill_count: Size) -> List<List<Member>> {
 
   var teams = List.filled(skill_count, List<Member>())
   for index, agent in agents {
-    invariant teams.size == skill_count
     invariant every skill, team in teams { is_team_for(team, agents[..index], skill) }
 
     join_teams(edit teams, index, agent)
@@ -178,17 +177,7 @@ fn join_teams(edit teams: List<List<Member>>, index: Int, agent: Agent) {
       }
   }
 
-  for done, ability in agent.abilities {
-    invariant teams.size == (old teams).size
-    invariant every skill, team in old teams {
-      teams[skill]
-        == if agent.abilities.find_where(each => each.skill == skill) is some(at) and at < done {
-          team + [Member { agent: index, level: agent.abilities[at].level, free_from: 0 }]
-        } else {
-          team
-        }
-    }
-
+  for ability in agent.abilities {
     teams[ability.skill].push(Member { agent: index, level: ability.level, free_from: 0 })
   }
 }
