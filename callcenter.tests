@@ -56,6 +56,19 @@ test "a transfer is the same call, and may be abandoned in its second line" {
   expect run.calls().map(call => call.ended_at) == [400, 260]
 }
 
+test "a transfer goes ahead of a call that's dialed in the same second" {
+  var scenario = with_transfer([100, 0])
+  specialist = Step { skill: 1, talk: :fixed(100) }
+  scenario.profiles[0].route[1] = specialist
+  scenario.profiles[0].patience = :fixed(600)
+  scenario.profiles.push(Profile { ..scenario.profiles[0], route: [specialist] })
+  scenario.problems[0].profile = 1
+
+  run = simulate_center(scenario)
+  expect run.waits(1)?.map(wait => (run.calls()[wait.call].problem, wait.joined_at, wait.status))
+    == [(1, 100, :answered(100)), (0, 100, :answered(200))]
+}
+
 test "patience from the first line doesn't run out in the second" {
   var scenario = with_transfer([0])
   scenario.profiles[0].patience = :fixed(150)

@@ -91,5 +91,22 @@ test "a bad problem is refused" {
   expect refusal(scenario) == Invalid { part: :problem, index: 1, fault }
 }
 
+test "of several faults, a skill's is named first, then an agent's, a profile's and a problem's" {
+  var scenario = Scenario { ..one_desk([1000]), agents: [agent_with([0, 0])] }
+  scenario.skills[0].hours = [Shift { start: 50, end: 50 }]
+  reversed = Spread.uniform(Bounds { low: 9, high: 1 })
+  scenario.profiles[0].after_no_fix = Comeback { chance: 0.0, delay: reversed }
+  expect refusal(scenario)?.message() == "skill 0: a shift doesn't end after it starts"
+
+  scenario.skills[0].hours = none
+  expect refusal(scenario)?.message() == "agent 0: it has the same skill twice"
+
+  scenario.agents = [agent_with([0])]
+  expect refusal(scenario)?.message() == "profile 0: a uniform spread's low is above its high"
+
+  scenario.profiles[0].after_no_fix = Comeback {}
+  expect refusal(scenario)?.message() == "problem 0: its first call is outside the run"
+}
+
 expect Invalid { part: :agent, index: 3, fault: :repeated_skill }.message()
   == "agent 3: it has the same skill twice"

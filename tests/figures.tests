@@ -188,6 +188,18 @@ test "a callback that hasn't been dialed by the horizon hasn't been missed" {
   expect line_figures(run).still_waiting == 1
 }
 
+test "ringing counts as waiting by call, but not by line" {
+  var scenario = missing_callbacks([0, 10])
+  scenario.skills[0].callback = CallbackRule { offer_after: 30, no_answer_seconds: 30 }
+  scenario.agents = [agent_with([0], start: 200, end: 201)]
+  run = simulate_center(scenario)
+  expect run.talks().map(talk => (talk.call, talk.start, talk.end)) == [(0, 200, 230)]
+
+  calls = run.by_call(whole_run, 20)
+  expect (calls.missed_callbacks, calls.in_progress, calls.total_wait) == (1, 1, 1220)
+  expect line_figures(run).total_wait == 1190
+}
+
 test "a missed callback leaves its call's earlier wait in time, even in the same line" {
   var scenario = missing_callbacks([0, 50])
   scenario.profiles.push(Profile { ..scenario.profiles[0], accept_callback_chance: 0.0 })

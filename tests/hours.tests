@@ -241,6 +241,34 @@ test "a call after a failed fix moves too, and keeps its reason" {
   expect (call.dialed_at, call.reason) == (530, :after_no_fix)
 }
 
+test "a repeat call isn't moved for a later line on its route" {
+  var scenario = open_during([(300, 1000)], knowing_caller(0))
+  scenario.skills.insert(0, open_skill())
+  scenario.agents = [agent_with([0, 1])]
+  scenario.profiles[0].route = [0, 1].map(skill => Step { skill, talk: :fixed(100) })
+  scenario.profiles[0].after_no_service.delay = :fixed(10)
+
+  run = simulate_center(scenario)
+  expect dial_times(run) == [0, 110, 220]
+  expect waits_in(run, 1).map(wait => wait.status) == [:cut_off(100), :cut_off(210), :answered(320)]
+  expect run.histories()[0].fate == :resolved(420)
+}
+
+test "a callback in a line that never reopens waits until the horizon" {
+  var scenario = open_during([(0, 50)], one_desk([0, 40]))
+  scenario.skills[0].callback = CallbackRule { offer_after: 30, no_answer_seconds: 30 }
+  scenario.profiles[0].patience = :fixed(600)
+  scenario.profiles[0].accept_callback_chance = 1.0
+  run = simulate_center(scenario)
+
+  problems = run.by_problem(whole_run)
+  expect (problems.resolved, problems.still_open) == (1, 1)
+  expect (problems.gave_up, problems.ever_closed_out) == (0, 0)
+
+  line = line_figures(run, 0)
+  expect (line.still_waiting, line.total_wait, line.wait_while_closed) == (1, 960, 950)
+}
+
 test "callbacks keep their places through any number of closings" {
   scenario = with_callbacks([40, 41, 42, 43], accepting: [41, 42, 43])
   run = simulate_center(

@@ -48,6 +48,20 @@ test "a repeat call goes ahead of a first call" {
   expect run.by_problem(whole_run).resolved == 3
 }
 
+test "a call after a failed fix has priority too" {
+  var scenario = priority_desk()
+  scenario.problems[2].profile = 1
+  scenario.profiles[0].fix_chance = 0.0
+  scenario.profiles[0].after_no_fix = Comeback { chance: 1.0, delay: :fixed(10) }
+  scenario.profiles[0].max_calls = 2
+  expect answers(scenario) == [(0, 0), (1, 100), (0, 200), (2, 300)]
+
+  run = simulate_center(scenario)
+  expect run.by_call(whole_run, 20).total_wait == 460
+  problems = run.by_problem(whole_run)
+  expect (problems.resolved, problems.gave_up) == (2, 1)
+}
+
 test "without the setting, a repeat call starts at the back" {
   scenario = priority_desk(none)
   expect answers(scenario) == [(0, 0), (1, 100)]

@@ -70,3 +70,17 @@ test "a call is in time while it talks, but not while it waits or its missed cal
   calls = by_call(scenario, 500)
   expect (calls.served_in_time, calls.in_progress) == (in_time, Int(horizon < 231))
 }
+
+test "a call that takes a callback in each of two lines is one call, with two waits" {
+  var scenario = with_specialist(start: 500)
+  scenario.skills[0] = scenario.skills[1]
+  scenario.agents[0] = agent_with([0], start: 200)
+  scenario.profiles[0].patience = :fixed(60)
+  run = simulate_center(scenario)
+  expect run.talks().map(talk => (talk.start, talk.end)) == [(200, 300), (500, 600)]
+  expect run.by_line(each(0, 1), Period { from: 0, until: 1000 }, 20)?.callbacks_accepted == 1
+
+  calls = by_call(scenario, 200)
+  expect (calls.offered, calls.took_callback, calls.total_wait) == (1, 1, 200)
+  expect calls.served_in_time == 1 and by_call(scenario, 199).served_in_time == 0
+}

@@ -258,6 +258,23 @@ static void a_length_of_0_that_is_written_out_lasts_one_second() {
   EXPECT(answered.talks().size() == 1 && answered.talks()[0].end == 1);
 }
 
+static void an_empty_patience_and_a_talk_of_an_empty_spread_are_both_0() {
+  Scenario scenario = {.horizon = 1000,
+                       .skills = {Skill{}},
+                       .agents = {{.abilities = {{0, 1}}, .shifts = {{0, 1000}}}},
+                       .profiles = {{.route = {{.skill = 0, .talk = fixed(100)}}, .patience = {}}},
+                       .problems = {{0, 0}, {10, 0}}};
+  const Run impatient(scenario);
+  const Call second = impatient.calls()[1];
+  EXPECT(second.outcome == callcenter_Outcome_abandoned && second.ended_at.value == 10);
+
+  scenario.profiles = {{.route = {{.skill = 0, .talk = Spread{}}}, .patience = fixed(600)}};
+  const Run brief(scenario);
+  const auto talks = brief.talks();
+  EXPECT(talks.size() == 2 && talks[0].start == 0 && talks[0].end == 1);
+  EXPECT(talks[1].start == 10 && talks[1].end == 11);
+}
+
 // A spread that's left out, the zeros that could be mistaken for that, and an ordinary one.
 static const std::optional<Spread> lengths[] = {std::nullopt, fixed(0), uniform(0, 0),
                                                 exponential(0), fixed(10)};
@@ -419,6 +436,7 @@ int main() {
   a_forgotten_talk_delay_or_chance_is_refused();
   a_comeback_that_is_empty_or_has_a_chance_of_0_means_never();
   a_length_of_0_that_is_written_out_lasts_one_second();
+  an_empty_patience_and_a_talk_of_an_empty_spread_are_both_0();
   leaving_a_setting_out_never_silently_loses_customers();
   leaving_a_setting_out_never_adds_demand();
   an_empty_scenario_has_no_calls_and_no_lines();
