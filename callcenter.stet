@@ -87,12 +87,7 @@ export fn simulate_center(scenario: Scenario) -> Run fails Invalid {
   validate(scenario)
   var center = Center(scenario)
   while center.advance() {
-    invariant identical(center.scenario, scenario)
-    invariant center.is_on_schedule() and center.is_consistent() and center.follows_routes()
-    invariant center.is_watchful() and center.ends_talks_on_time()
-    invariant center.marks_missed_callbacks() and center.marks_priority()
-    invariant center.clears_closed_lines() and center.spares_open_lines()
-    invariant center.marks_dropped_calls()
+    invariant center.is_sound() and identical(center.scenario, scenario)
   }
 
   proof every_problem_is_counted(center.ledger.calls, scenario.problems)

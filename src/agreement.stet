@@ -52,17 +52,19 @@ pub spec fn cut_offs(line: Line) -> Int { line.waits.count(wait => wait.status i
 // A call that ended as a missed callback has a wait that says so. Any other call that has such a
 // wait is still in progress.
 pub spec fn missed_callbacks_are_marked(lines: [Line], calls: [Call]) -> Bool {
-  (every index, call in calls {
-    if call.outcome is :missed_callback { has_missed_callback(lines, index) }
-  })
-    and every line in lines {
-      every wait in line.waits {
-        if wait.missed_callback {
-          0 <= wait.call < calls.size
-            and calls[wait.call].outcome is :missed_callback | :in_progress
-        }
+  missed_callbacks_have_marked_waits(lines, calls) and every line in lines {
+    every wait in line.waits {
+      if wait.missed_callback {
+        0 <= wait.call < calls.size and calls[wait.call].outcome is :missed_callback | :in_progress
       }
     }
+  }
+}
+
+pub spec fn missed_callbacks_have_marked_waits(lines: [Line], calls: [Call]) -> Bool {
+  every index, call in calls {
+    if call.outcome is :missed_callback { has_missed_callback(lines, index) }
+  }
 }
 
 pub spec fn has_missed_callback(lines: [Line], call: Int) -> Bool {
@@ -78,7 +80,7 @@ pub spec fn dropped_calls_have_dropped_waits(lines: [Line], calls: [Call]) -> Bo
   }
 }
 
-spec fn has_dropped_wait(lines: [Line], call: Int) -> Bool {
+pub spec fn has_dropped_wait(lines: [Line], call: Int) -> Bool {
   any line in lines {
     any wait in line.waits {
       wait.call == call and wait.status is not :waiting | :answered(_)

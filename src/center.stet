@@ -1,11 +1,15 @@
 // Runs a scenario, jumping from each second when something happens to the next.
+//
+// Each event leaves the center sound, as invariants.stet defines that. A few end by proving a part
+// of `is_sound` alone, because the prover's search runs out when it's asked for all of it at once.
 
-part invariants
+part invariants, event_proofs
 
 import ./agreement {
   closed_waits_are_closed_calls, cut_offs, dropped_calls_have_dropped_waits,
-  first_calls_are_on_time, hang_ups, hang_ups_are_abandoned_calls, has_missed_callback,
-  has_one_talk_per_answer, has_one_wait_per_step, leaves_nobody_waiting, nobody_holds_while_closed,
+  first_calls_are_on_time, hang_ups, hang_ups_are_abandoned_calls, has_dropped_wait,
+  has_missed_callback, missed_callbacks_have_marked_waits, has_one_talk_per_answer,
+  has_one_wait_per_step, leaves_nobody_waiting, nobody_holds_while_closed,
   only_closed_lines_shut_out, priority_follows_attempts, talks_answer_waits,
   talks_have_needed_skills, talks_of, turn_aways, visits, waits_from_dialing, waits_of,
 }
@@ -35,24 +39,29 @@ pub type Center {
   openings: Heap<Opening> = Heap(),
   now: Int = 0,
 }
-  claim @hours.size == @scenario.skills.size
+  // These hold even partway through an event. The rules that an event may break and then restore
+  // are in `is_sound`.
+  claim @lines.size == @scenario.skills.size and @hours.size == @scenario.skills.size
+  claim @ledger.histories.size == @scenario.problems.size
+  claim @roster.agents == @scenario.agents and @roster.skills == @scenario.skills
+  claim is_heap(@timers.items(), is_sooner) and is_heap(@openings.items(), opens_sooner)
   claim every skill, hours in @hours {
     every second: Int {
       hours.has(second) == is_open(@scenario.skills, skill, second)
     }
   }
   claim every talk in @roster.talks { is_open(@scenario.skills, talk.skill, talk.start) }
-  claim every method except [caller, dial] {
-    if (old self).is_on_schedule() { @is_on_schedule() }
+  claim first_calls_are_on_time(@ledger.calls, @scenario.problems)
+  claim priority_follows_attempts(@lines, @ledger.calls, @scenario.skills)
+  claim only_closed_lines_shut_out(@lines, @scenario.skills)
+  claim dropped_calls_have_dropped_waits(@lines, @ledger.calls)
+  claim missed_callbacks_have_marked_waits(@lines, @ledger.calls)
+  // The helpers that do part of an event still keep these two parts of `is_sound`.
+  claim every method except [caller, set_timer] {
+    if (old self).timers_match_records() { @timers_match_records() }
   }
-  claim every method except [caller] {
-    if (old self).ends_talks_on_time() { @ends_talks_on_time() }
-  }
-  claim every method except [caller] {
-    if (old self).marks_priority() { @marks_priority() }
-  }
-  claim every method except [caller, end_call] {
-    if (old self).marks_dropped_calls() { @marks_dropped_calls() }
+  claim every method except [caller, dial, record_call] {
+    if (old self).will_dial_every_problem(:nothing) { @will_dial_every_problem(:nothing) }
   }
 
 // `step` is how far the call has come along its route, and `place` is its place in that step's
@@ -101,10 +110,7 @@ fn Timer.comes_after(self, opening: Opening) -> Bool {
 pub fn Center.new(scenario: Scenario) -> Center {
   proved require scenario.is_valid()
   claim identical(result.scenario, scenario)
-  claim result.is_on_schedule() and result.ends_talks_on_time()
-  claim result.is_consistent() and result.follows_routes() and result.is_watchful()
-  claim result.marks_missed_callbacks() and result.clears_closed_lines()
-  claim result.spares_open_lines() and result.marks_priority() and result.marks_dropped_calls()
+  claim result.is_sound()
 
   var first_calls = List<Timer>()
   for index, problem in scenario.problems {
@@ -145,13 +151,8 @@ pub fn Center.new(scenario: Scenario) -> Center {
 
 // Makes the next thing happen. Returns false if nothing more does before the horizon.
 pub fn Center.advance(edit self) -> Bool {
-  proved require @is_on_schedule() and @is_consistent() and @is_watchful()
-  proved require @ends_talks_on_time()
-  claim @is_consistent() and @is_watchful()
-  claim if (old self).spares_open_lines() and (old self).follows_routes() { @spares_open_lines() }
-  claim if (old self).clears_closed_lines() { @clears_closed_lines() }
-  claim if (old self).follows_routes() { @follows_routes() }
-  claim if (old self).marks_missed_callbacks() { @marks_missed_callbacks() }
+  proved require @is_sound()
+  claim @is_sound()
   claim identical(@scenario, old @scenario)
   claim result or every history in @ledger.histories { history.calls > 0 }
   claim result or identical(@lines, old @lines)
@@ -162,13 +163,11 @@ pub fn Center.advance(edit self) -> Bool {
   }
 
   // Nor does one go by with a caller holding in a closed line, even if they take a callback later.
-  claim if (old self).clears_closed_lines() {
-    nobody_holds_while_closed(
-      old @lines,
-      @scenario.skills,
-      if result { @now } else { @scenario.horizon },
-    )
-  }
+  claim nobody_holds_while_closed(
+    old @lines,
+    @scenario.skills,
+    if result { @now } else { @scenario.horizon },
+  )
 
   proof nobody_is_due_after_the_horizon(self)
   proof closed_lines_stay_clear_until_the_next_timer(self)
@@ -211,15 +210,11 @@ pub fn Center.advance(edit self) -> Bool {
 
 // Answers a caller in the next opening's line, or else sets the time to look again.
 fn Center.try_opening(edit self) {
-  proved require @is_consistent() and @is_watchful()
+  proved require @is_sound()
   proved require @openings.peek() is some(next)
     and every timer in @timers.items() { next.at <= timer.at }
-  claim @is_consistent()
-  claim if (old self).spares_open_lines() { @spares_open_lines() }
-  claim if (old self).clears_closed_lines() { @clears_closed_lines() }
-  claim if (old self).follows_routes() { @follows_routes() }
-  claim if (old self).marks_missed_callbacks() { @marks_missed_callbacks() }
-  claim @is_watchful()
+  claim @is_sound()
+  claim (old @openings).peek()?.at == @now
 
   opening = @openings.pop(opens_sooner) else panic("there's an opening to try")
   if opening.at < @now { panic("no opening is set in the past") }
@@ -260,7 +255,7 @@ fn Center.place_to_answer(edit self, skill: Int) -> Int {
 // Call this once each time that a line answers a call or gets a new first caller. A second call
 // would do no harm to the result, but it would double the work of watching them.
 fn Center.watch_front(edit self, skill: Int) {
-  claim if (old self).is_watchful_except(skill) { @is_watchful() }
+  claim if (old self).will_look_at_every_line(:line(skill)) { @will_look_at_every_line(:nothing) }
 
   wait = @lines[skill].first() else return
   @openings.push(
@@ -270,24 +265,32 @@ fn Center.watch_front(edit self, skill: Int) {
 }
 
 fn Center.dial(edit self, problem: Int) {
-  proved require @is_on_schedule_with(problem)
-    and @is_on_time(Timer { at: @now, event: :dials(problem) })
-  proved require @is_consistent()
-  claim @is_on_schedule()
-  claim if (old self).spares_open_lines() and (old self).follows_routes() { @spares_open_lines() }
-  claim if (old self).clears_closed_lines() { @clears_closed_lines() }
-  claim @is_consistent()
-  claim if (old self).follows_routes() { @follows_routes() }
-  claim if (old self).marks_missed_callbacks() { @marks_missed_callbacks() }
-  claim if (old self).is_watchful() { @is_watchful() }
+  proved require @is_sound_except(:dial(problem)) and @expects(:dials(problem), @now)
+  claim @is_sound()
 
-  prove every timer in @first_calls { timer.event is :dials(_) }
+  call = @record_call(problem)
+  profile = @scenario.profiles[@scenario.problems[problem].profile]
+  script = Script.draw(profile, @scenario.seed, problem, @ledger.calls[call].attempt)
+  stage = script.stages[0]
+  place = @join_line(Hold { call, step: 0 }, stage)
+  @callers[call] = Caller { script, step: 0, place }
+
+  proof one_call_moves(old self, self, call, stage.skill, place)
+  proof one_step_adds_one_wait(old self, self, call, stage.skill)
+  prove @records_agree()
+  prove @callers_match_records()
+  prove @timers_match_records()
+}
+
+// Returns the call's position in the ledger. A first call brings the next one among the timers.
+fn Center.record_call(edit self, problem: Int) -> Int {
+  proved require @will_dial_every_problem(:dial(problem)) and @expects(:dials(problem), @now)
+  claim @will_dial_every_problem(:nothing)
+  claim keeps_hold_timers((old @timers).items(), @timers.items())
+  claim have_same_endings((old @timers).items(), @timers.items())
+
   call = @ledger.dial(problem, @now)
-  attempt = @ledger.calls[call].attempt
-  prove (attempt == 1) == ((old @ledger).histories[problem].calls == 0)
-  prove (attempt == 1) == (@ledger.calls[call].reason is :new_problem)
-  prove first_calls_are_on_time(@ledger.calls, @scenario.problems)
-  if attempt == 1 and @first_calls.pop() is some(next) {
+  if @ledger.calls[call].attempt == 1 and @first_calls.pop() is some(next) {
     @timers.push(next, is_sooner)
     prove next.event is :dials(other)
       and dials_for(old @first_calls, other) == 1
@@ -295,46 +298,13 @@ fn Center.dial(edit self, problem: Int) {
       and @ledger.histories[other].calls == 0
   }
 
-  prove @is_on_schedule()
-  prove keeps_hold_timers((old @timers).items(), @timers.items())
-
-  profile = @scenario.profiles[@scenario.problems[problem].profile]
-  script = Script.draw(profile, @scenario.seed, problem, attempt)
-  place = @join_line(Hold { call, step: 0 }, script.stages[0])
-  @callers[call] = Caller { script, step: 0, place }
-
-  // The route's first step accounts for the new wait.
-  prove every line in old @lines { waits_of(line, call) == 0 }
-  prove every skill in 0..@lines.size {
-    visits(profile.route, 1, skill) == Int(skill == profile.route[0].skill)
-  }
-
-  prove if (old self).follows_routes() { has_one_wait_per_step(@lines, @ledger.calls, @scenario) }
-  prove if (old self).follows_routes() { waits_from_dialing(@lines, @ledger.calls, @scenario) }
-
-  prove callers_are_in_line(@callers, @lines, @ledger.calls)
-  prove only_callers_wait(@lines, @callers)
-  prove every other: Int {
-    other == call or @is_with_agent(other) == (old self).is_with_agent(other)
-  }
-
-  prove @ends_only_talks()
-  prove hang_ups_are_abandoned_calls(@lines, @ledger.calls)
-  prove closed_waits_are_closed_calls(@lines, @ledger.calls)
-  prove every other: Int { @is_ringing(other) == (old self).is_ringing(other) }
-  prove every timer in @timers.items() {
-    if timer.event is :talk_ends(_) | :rings_out(_) { (old @timers).items().has(timer) }
-  }
-
-  prove keeps_hold_timers((old @timers).items(), @timers.items())
-  prove if (old self).follows_routes() { talks_of(@roster.talks, call) == 0 }
-  prove if (old self).follows_routes() { @has_one_talk_per_step() }
+  call
 }
 
 fn Center.join_line(edit self, hold: Hold, stage: Stage) -> Int {
-  proved require 0 <= hold.call < @ledger.calls.size
+  proved require @skill_for(hold) == stage.skill
   claim @has_added_hold_timers((old @timers).items(), hold, stage.skill)
-  claim if (old self).is_watchful() { @is_watchful() }
+  claim if (old self).will_look_at_every_line(:nothing) { @will_look_at_every_line(:nothing) }
   claim have_same_losses(old @lines, @lines)
   claim 0 <= stage.skill < @lines.size and result == (old @lines)[stage.skill].waits.size
   claim identical(@lines, (old @lines).with_item_at(stage.skill, @lines[stage.skill]))
@@ -352,6 +322,7 @@ fn Center.join_line(edit self, hold: Hold, stage: Stage) -> Int {
 
 // A closing is timed for each caller and not for the line, so one that nobody meets costs nothing.
 fn Center.set_hold_timers(edit self, hold: Hold, stage: Stage) {
+  proved require @skill_for(hold) == stage.skill
   claim @has_added_hold_timers((old @timers).items(), hold, stage.skill)
 
   closing = @hours[stage.skill].next_closed(@now)
@@ -369,14 +340,9 @@ fn Center.set_hold_timers(edit self, hold: Hold, stage: Stage) {
 }
 
 fn Center.offer_callback(edit self, call: Int) {
-  proved require @is_consistent()
-  claim @is_consistent()
-  claim if (old self).spares_open_lines() { @spares_open_lines() }
-  claim if (old self).clears_closed_lines_except(call) { @clears_closed_lines_except(call) }
-  claim if (old self).clears_closed_lines() { @clears_closed_lines() }
-  claim if (old self).follows_routes() { @follows_routes() }
-  claim if (old self).marks_missed_callbacks() { @marks_missed_callbacks() }
-  claim if (old self).is_watchful() { @is_watchful() }
+  proved require @is_sound_except(:hold(call))
+  claim @is_sound_except(:hold(call))
+  claim if (old self).is_sound() { @is_sound() }
 
   caller = @caller(call)
   stage = caller.stage()
@@ -388,34 +354,18 @@ fn Center.offer_callback(edit self, call: Int) {
 }
 
 fn Center.answer(edit self, skill: Int, place: Int) {
-  proved require @is_consistent()
+  proved require @is_sound_except(:line(skill))
   proved require @lines.get(skill) is some(line) and line.may_be_answered(place)
   proved require is_open(@scenario.skills, skill, @now)
-  claim @is_consistent()
-  claim if (old self).spares_open_lines() { @spares_open_lines() }
-  claim if (old self).clears_closed_lines() { @clears_closed_lines() }
-  claim if (old self).follows_routes() { @follows_routes() }
-  claim if (old self).marks_missed_callbacks() { @marks_missed_callbacks() }
-  claim if (old self).is_watchful_except(skill) { @is_watchful() }
+  claim @is_sound()
 
   wait = @lines[skill].waits[place]
   prove wait.status is :waiting
-  proof no_timer_ends(@timers.items(), wait.call)
   stage = @caller(wait.call).stage()
   missed_callback = wait.offer is :accepted and stage.misses_callback
   @lines[skill].answer(place, @now, missed_callback)
   @watch_front(skill)
-  prove if (old self).is_watchful_except(skill) { @is_watchful() }
-  prove every other: Int {
-    @is_ringing(other)
-      == if other == wait.call { missed_callback } else { (old self).is_ringing(other) }
-  }
-
-  prove every other: Int {
-    @is_with_agent(other) == (other == wait.call or (old self).is_with_agent(other))
-  }
-
-  prove @is_consistent()
+  proof one_call_moves(old self, self, wait.call, skill, place)
 
   if missed_callback {
     rule = @scenario.skills[skill].callback else panic("only a line with a rule offers callbacks")
@@ -424,11 +374,23 @@ fn Center.answer(edit self, skill: Int, place: Int) {
     @ledger.record_answer(wait.call, @now)
     @occupy_agent(skill, wait, stage.talk, :talk_ends(wait.call))
   }
+
+  prove talks_have_needed_skills(@roster.talks, @ledger.calls, @scenario)
+  prove talks_answer_waits(@roster.talks, @lines, @scenario)
+  prove @records_agree()
+  prove @callers_match_records()
 }
 
 fn Center.occupy_agent(edit self, skill: Int, wait: Wait, seconds: Int, afterward: Event) {
-  proved require afterward is :talk_ends(call) | :rings_out(call) and call == wait.call
+  proved require @is_with_agent(wait.call) and endings_for(@timers.items(), wait.call) == 0
+  proved require afterward
+    == if @is_ringing(wait.call) { :rings_out(wait.call) } else { :talk_ends(wait.call) }
   proved require is_open(@scenario.skills, skill, @now)
+  claim if (old self).will_look_at_every_line(:nothing) { @will_look_at_every_line(:nothing) }
+  claim if (old self).ends_every_hold_by_closing(:nothing) { @ends_every_hold_by_closing(:nothing) }
+  claim every call: Int {
+    talks_of(@roster.talks, call) == talks_of((old @roster).talks, call) + Int(call == wait.call)
+  }
 
   talk = @roster.assign(wait.call, skill, wait.joined_at, @now, seconds)
   if talk is none { panic("an opening that has come has a free agent") }
@@ -436,17 +398,8 @@ fn Center.occupy_agent(edit self, skill: Int, wait: Wait, seconds: Int, afterwar
 }
 
 fn Center.finish_talk(edit self, call: Int) {
-  proved require has_talk_ending(@roster.talks, call, @now)
-  proved require @is_consistent() and @is_leaving_agent(call)
-  claim @is_consistent()
-  claim if (old self).spares_open_lines() and (old self).follows_routes() { @spares_open_lines() }
-  claim if (old self).clears_closed_lines() { @clears_closed_lines() }
-  claim if (old self).follows_routes() { @follows_routes() }
-  claim if (old self).marks_missed_callbacks() and not (old self).is_ringing(call) {
-    @marks_missed_callbacks()
-  }
-
-  claim if (old self).is_watchful() { @is_watchful() }
+  proved require @is_sound() and @is_leaving_agent(call) and not @is_ringing(call)
+  claim @is_sound()
 
   caller = @caller(call)
   step = caller.step + 1
@@ -458,71 +411,33 @@ fn Center.finish_talk(edit self, call: Int) {
   @caller(call).step = step
   @caller(call).place = place
 
-  prove callers_are_in_line(@callers, @lines, @ledger.calls)
-  prove only_callers_wait(@lines, @callers)
-  prove every other: Int {
-    other == call or @is_with_agent(other) == (old self).is_with_agent(other)
-  }
-
-  prove @ends_only_talks()
-
-  // The route's next step accounts for the new wait.
-  spec followed = (old self).follows_routes()
-  spec route = @scenario.route_for(@ledger.calls[call].problem)
-  prove every skill in 0..@lines.size {
-    if followed {
-      visits(route, step + 1, skill) == visits(route, step, skill) + Int(skill == stage.skill)
-    }
-  }
-
-  prove if followed { has_one_wait_per_step(@lines, @ledger.calls, @scenario) }
-  prove if followed { waits_from_dialing(@lines, @ledger.calls, @scenario) }
+  proof one_call_moves(old self, self, call, stage.skill, place)
+  proof one_step_adds_one_wait(old self, self, call, stage.skill)
+  prove @timers_match_records()
 }
 
 fn Center.give_up_callback(edit self, call: Int) {
-  proved require has_talk_ending(@roster.talks, call, @now)
-  proved require @is_consistent() and @is_leaving_agent(call)
-  claim @is_consistent()
-  claim if (old self).spares_open_lines() { @spares_open_lines() }
-  claim if (old self).clears_closed_lines() { @clears_closed_lines() }
-  claim if (old self).follows_routes() { @follows_routes() }
-  claim if (old self).marks_missed_callbacks() and (old self).is_ringing(call) {
-    @marks_missed_callbacks()
-  }
-
-  claim if (old self).is_watchful() { @is_watchful() }
+  proved require @is_sound() and @is_leaving_agent(call) and @is_ringing(call)
+  claim @is_sound()
 
   @end_call(call, :missed_callback)
 }
 
 fn Center.hang_up(edit self, call: Int) {
+  proved require @is_sound_except(:hold(call)) and @is_on_hold(call)
+
   // Nobody hangs up while an agent is free to answer them, or anyone else.
   proved require leaves_nobody_waiting(@roster, @lines, @scenario.skills, @now)
-  proved require @is_on_hold(call)
-  proved require @is_consistent()
-  claim @is_consistent()
-  claim if (old self).spares_open_lines() { @spares_open_lines() }
-  claim if (old self).clears_closed_lines_except(call) { @clears_closed_lines() }
-  claim if (old self).follows_routes() { @follows_routes() }
-  claim if (old self).marks_missed_callbacks() { @marks_missed_callbacks() }
-  claim if (old self).is_watchful() { @is_watchful() }
+  claim @is_sound()
 
   @lose_caller(call, :abandoned)
 }
 
 // Cuts off a caller who's holding in a closed line, unless they take its offer of a callback.
 fn Center.close_on(edit self, hold: Hold) {
+  proved require @is_sound_except(:hold(hold.call)) and @is_in_closed_line(hold.call)
   proved require @callers.get(hold.call)?.step == hold.step
-  proved require @is_consistent()
-  claim @is_consistent()
-  claim if (old self).spares_open_lines() and (old self).is_in_closed_line(hold.call) {
-    @spares_open_lines()
-  }
-
-  claim if (old self).clears_closed_lines_except(hold.call) { @clears_closed_lines() }
-  claim if (old self).follows_routes() { @follows_routes() }
-  claim if (old self).marks_missed_callbacks() { @marks_missed_callbacks() }
-  claim if (old self).is_watchful() { @is_watchful() }
+  claim @is_sound()
 
   caller = @caller(hold.call)
   skill = caller.stage().skill
@@ -535,45 +450,21 @@ fn Center.close_on(edit self, hold: Hold) {
 }
 
 fn Center.lose_caller(edit self, call: Int, loss: Loss) {
-  proved require @is_on_hold(call)
-  proved require @is_consistent()
-  claim @is_consistent()
-  claim if (old self).spares_open_lines()
-      and (loss is :abandoned or (old self).is_in_closed_line(call)) {
-    @spares_open_lines()
-  }
-
-  claim if (old self).clears_closed_lines_except(call) { @clears_closed_lines() }
-  claim if (old self).follows_routes() { @follows_routes() }
-  claim if (old self).marks_missed_callbacks() { @marks_missed_callbacks() }
-  claim if (old self).is_watchful() { @is_watchful() }
+  proved require @is_sound_except(:hold(call)) and @is_on_hold(call)
+  proved require loss is :abandoned or @is_in_closed_line(call)
+  claim @is_sound()
 
   caller = @caller(call)
-  skill = caller.stage().skill
-  was_first = @lines[skill].is_first(caller.place)
-  @lines[skill].lose(caller.place, loss, @now)
+  (skill, place) = (caller.stage().skill, caller.place)
+  was_first = @lines[skill].is_first(place)
+  @lines[skill].lose(place, loss, @now)
   if was_first { @watch_front(skill) }
   @end_call(call, outcome_of(loss))
 
-  prove callers_are_in_line(@callers, @lines, @ledger.calls)
-  prove only_callers_wait(@lines, @callers)
-  prove every other: Int {
-    other == call or @is_with_agent(other) == (old self).is_with_agent(other)
-  }
-
-  prove @ends_only_talks()
-  prove @lines.sum(line => hang_ups(line))
-    == (old @lines).sum(line => hang_ups(line)) + Int(loss is :abandoned)
-  prove hang_ups_are_abandoned_calls(@lines, @ledger.calls)
-  prove @lines.sum(line => turn_aways(line))
-    == (old @lines).sum(line => turn_aways(line)) + Int(loss is :turned_away)
-  prove @lines.sum(line => cut_offs(line))
-    == (old @lines).sum(line => cut_offs(line)) + Int(loss is :cut_off)
-  prove closed_waits_are_closed_calls(@lines, @ledger.calls)
-
-  // Without these steps, the claim about missed callbacks needs the longer search.
-  prove every other: Int { @is_ringing(other) == (old self).is_ringing(other) }
-  prove adds_no_ending((old @timers).items(), @timers.items())
+  proof one_call_moves(old self, self, call, skill, place)
+  proof one_loss_ends_one_call(old self, self, skill, place, loss)
+  prove @records_agree()
+  prove @callers_match_records()
 }
 
 table outcome_of(loss: Loss) -> Outcome {
@@ -583,8 +474,13 @@ table outcome_of(loss: Loss) -> Outcome {
 }
 
 fn Center.end_call(edit self, call: Int, outcome: Outcome) {
+  proved require endings_for(@timers.items(), call) == 0
+  proved require if outcome is :missed_callback { has_missed_callback(@lines, call) }
+  proved require if outcome is :abandoned | :turned_away | :cut_off {
+    has_dropped_wait(@lines, call)
+  }
+
   claim have_same_endings((old @timers).items(), @timers.items())
-  claim if (old self).spares_open_lines() { @spares_open_lines() }
   claim keeps_hold_timers((old @timers).items(), @timers.items())
   claim every other: Int {
     @callers.get(other) == if other == call { none } else { (old @callers).get(other) }
@@ -596,6 +492,7 @@ fn Center.end_call(edit self, call: Int, outcome: Outcome) {
     ended_at: @now,
   })
 
+  proof no_timer_ends(@timers.items(), call)
   caller = @callers.swap_remove(call) else panic("a call only ends once")
   delay = match outcome {
     :abandoned | :missed_callback | :turned_away | :cut_off => caller.script.delay_after_no_service
@@ -626,11 +523,9 @@ fn Center.caller(self, call: Int) -> edit Caller {
 }
 
 fn Center.set_timer(edit self, seconds: Int, event: Event) {
-  proved require if event is :talk_ends(call) | :rings_out(call) {
-    has_talk_ending(@roster.talks, call, @now + seconds)
-  }
-
+  proved require @expects(event, @now + seconds)
   proved require if event is :dials(problem) { @ledger.calls.any(call => call.problem == problem) }
+  claim keeps_hold_timers((old @timers).items(), @timers.items())
 
   @timers.push(Timer { at: @now + seconds, event }, is_sooner)
 }

@@ -2,202 +2,45 @@
 
 part of center
 
-// Every problem has called at its time, or else is still due to.
-pub spec fn Center.is_on_schedule(self) -> Bool { @is_on_schedule_with(none) }
+pub spec fn Center.is_sound(self) -> Bool { @is_sound_except(:nothing) }
 
-// `dialing` is a problem whose timer has gone off, and whose call isn't in the ledger yet.
-spec fn Center.is_on_schedule_with(self, dialing: Int?) -> Bool {
-  is_heap(@timers.items(), is_sooner)
-    and @scenario.starts_every_problem()
-    and @ledger.histories.size == @scenario.problems.size
-    and first_calls_are_on_time(@ledger.calls, @scenario.problems)
-    and (every timer in @timers.items() { @is_on_time(timer) })
-    and (every timer in @first_calls { timer.event is :dials(_) and @is_on_time(timer) })
-    and (every problem, history in @ledger.histories {
-      if history.calls > 0 {
-        dials_for(@first_calls, problem) == 0
-      } else {
-        dials_for(@first_calls, problem)
-            + dials_for(@timers.items(), problem)
-            + Int(dialing == problem)
-          == 1
-      }
-    })
-    and (@first_calls.is_empty() or any problem, history in @ledger.histories {
-      history.calls == 0 and dials_for(@first_calls, problem) == 0
-    })
+// What an event has yet to see to, once its timer or opening has been taken off the heap.
+spec type Pending =
+  | nothing
+  | dial(Int)  // This problem is due to call, and its call isn't in the ledger yet.
+  | line(Int)  // This skill's first caller may have no opening.
+  | hold(Int)  // This call may have no timer left to end its hold.
+
+// The first three say that all the center holds is true, and the others that it forgets nothing.
+// A new rule belongs in one of them, and every event then has to keep it.
+spec fn Center.is_sound_except(self, pending: Pending) -> Bool {
+  @records_agree()
+    and @callers_match_records()
+    and @timers_match_records()
+    and @will_dial_every_problem(pending)
+    and @will_look_at_every_line(pending)
+    and @ends_every_hold_by_closing(pending)
 }
 
-// If the timer is for a first call, it's set for the time that the scenario gives.
-spec fn Center.is_on_time(self, timer: Timer) -> Bool {
-  if timer.event is :dials(problem) {
-    0 <= problem < min(@scenario.problems.size, @ledger.histories.size)
-      and (@ledger.histories[problem].calls > 0
-        or timer.at == @scenario.problems[problem].first_call_at)
-  } else {
-    true
-  }
+// The lines, the ledger and the roster tell the same story, and it's the one that the scenario asks
+// for.
+spec fn Center.records_agree(self) -> Bool {
+  (calls, talks) = (@ledger.calls, @roster.talks)
+  hang_ups_are_abandoned_calls(@lines, calls)
+    and closed_waits_are_closed_calls(@lines, calls)
+    and has_one_wait_per_step(@lines, calls, @scenario)
+    and waits_from_dialing(@lines, calls, @scenario)
+    and talks_have_needed_skills(talks, calls, @scenario)
+    and talks_answer_waits(talks, @lines, @scenario)
+    and has_one_talk_per_answer(talks, @lines)
 }
 
-spec fn dials_for(timers: [Timer], problem: Int) -> Int {
-  timers.count(timer => timer.event is :dials(dialed) and dialed == problem)
-}
-
-// Every first call is before the horizon, so they've all been made once no timer is.
-proof fn nobody_is_due_after_the_horizon(center: Center) {
-  require center.is_on_schedule()
-  claim if center.timers.items().is_empty()
-      or center.timers.items()[0].at >= center.scenario.horizon {
-    every history in center.ledger.histories { history.calls > 0 }
-  }
-
-  if center.timers.items().is_empty() or center.timers.items()[0].at >= center.scenario.horizon {
-    prove every timer in center.timers.items() { timer.at >= center.scenario.horizon }
-  }
-}
-
-// The first caller in each line will be looked at by the time that anyone can answer them.
-pub spec fn Center.is_watchful(self) -> Bool { @is_watchful_except(none) }
-
-spec fn Center.is_watchful_except(self, excused: Int?) -> Bool {
-  is_heap(@openings.items(), opens_sooner) and every skill, line in @lines {
-    if skill != excused and line.first() is some(wait) {
-      watches(@openings.items(), skill, wait.call, wait.joined_at, @roster, @scenario.skills, @now)
-    }
-  }
-}
-
-// Nobody has held in a closed line so far, and each caller who's holding has a timer that will end
-// their hold by the time their line is closed.
-pub spec fn Center.clears_closed_lines(self) -> Bool { @clears_closed_lines_except(none) }
-
-// `excused` is a call whose timer has just gone off.
-spec fn Center.clears_closed_lines_except(self, excused: Int?) -> Bool {
-  every skill, line in @lines {
-    every wait in line.waits {
-      every second in wait.joined_at..@scenario.horizon {
-        if wait.offer is not :accepted and not is_open(@scenario.skills, skill, second) {
-          if wait.left_at() is some(left) {
-            left <= second
-          } else {
-            @now <= second
-              and (wait.call == excused
-                or (@callers.get(wait.call) is some(caller)
-                  and ends_hold_by(@timers.items(), wait.call, caller.step, second)))
-          }
-        }
-      }
-    }
-  }
-}
-
-// Whoever is holding has a timer by the time their line closes, so none is in a closed line until
-// the next timer goes off.
-proof fn closed_lines_stay_clear_until_the_next_timer(center: Center) {
-  require is_heap(center.timers.items(), is_sooner)
-  claim if center.clears_closed_lines() {
-    nobody_holds_while_closed(
-      center.lines,
-      center.scenario.skills,
-      min(center.scenario.horizon, center.timers.peek()?.at else center.scenario.horizon),
-    )
-  }
-}
-
-spec fn ends_hold_by(timers: [Timer], call: Int, step: Int, second: Int) -> Bool {
-  any timer in timers {
-    timer.event is :patience_ends(hold) | :finds_line_closed(hold) | :line_closes(hold)
-      and hold.call == call
-      and hold.step == step
-      and timer.at <= second
-  }
-}
-
-spec fn keeps_hold_timers(before: [Timer], after: [Timer]) -> Bool {
-  every call: Int {
-    every step: Int {
-      every second: Int {
-        if ends_hold_by(before, call, step, second) { ends_hold_by(after, call, step, second) }
-      }
-    }
-  }
-}
-
-// No open line has turned anyone away or cut them off, and no timer will make one do so.
-pub spec fn Center.spares_open_lines(self) -> Bool {
-  only_closed_lines_shut_out(@lines, @scenario.skills) and every timer in @timers.items() {
-    if timer.event is :finds_line_closed(hold) | :line_closes(hold) {
-      @ledger.calls.get(hold.call) is some(call)
-        and @scenario.route_for(call.problem).get(hold.step) is some(step)
-        and not is_open(@scenario.skills, step.skill, timer.at)
-    }
-  }
-}
-
-spec fn Center.is_in_closed_line(self, call: Int) -> Bool {
-  @callers.get(call) is some(caller)
-    and caller.script.stages.get(caller.step) is some(stage)
-    and not is_open(@scenario.skills, stage.skill, @now)
-}
-
-pub spec fn Center.marks_priority(self) -> Bool {
-  priority_follows_attempts(@lines, @ledger.calls, @scenario.skills)
-}
-
-pub spec fn Center.marks_dropped_calls(self) -> Bool {
-  dropped_calls_have_dropped_waits(@lines, @ledger.calls)
-}
-
-// The line lets this call go ahead, and the rings admit a free agent after the call's own wait.
-spec fn Center.can_go_ahead(self, skill: Int, place: Int) -> Bool {
-  @lines.get(skill) is some(line)
-    and line.may_go_ahead(place)
-    and any agent in 0..@roster.agents.size {
-      @roster.can_answer(agent, skill, line.waits[place].joined_at, @now)
-    }
-}
-
-// The callers, their timers, the lines, the ledger and the roster all tell the same story.
-pub spec fn Center.is_consistent(self) -> Bool {
-  @lines.size == @scenario.skills.size
-    and callers_are_in_line(@callers, @lines, @ledger.calls)
+spec fn Center.callers_match_records(self) -> Bool {
+  callers_are_in_line(@callers, @lines, @ledger.calls)
     and only_callers_wait(@lines, @callers)
-    and @ends_only_talks()
-    and hang_ups_are_abandoned_calls(@lines, @ledger.calls)
-    and closed_waits_are_closed_calls(@lines, @ledger.calls)
-}
-
-// Each call has had the waits and the talks that its route asks for, as far as it has come.
-pub spec fn Center.follows_routes(self) -> Bool {
-  scripts_follow_routes(@callers, @ledger.calls, @scenario)
-    and has_one_wait_per_step(@lines, @ledger.calls, @scenario)
-    and waits_from_dialing(@lines, @ledger.calls, @scenario)
+    and only_callers_ring(@lines, @callers, @ledger.calls)
+    and scripts_follow_routes(@callers, @ledger.calls, @scenario)
     and @has_one_talk_per_step()
-    and talks_have_needed_skills(@roster.talks, @ledger.calls, @scenario)
-    and @roster.agents == @scenario.agents
-    and @roster.skills == @scenario.skills
-    and talks_answer_waits(@roster.talks, @lines, @scenario)
-    and has_one_talk_per_answer(@roster.talks, @lines)
-}
-
-spec fn Center.has_one_talk_per_step(self) -> Bool {
-  every call: Int {
-    if @callers.get(call) is some(caller) {
-      talks_of(@roster.talks, call) == caller.step + Int(@is_with_agent(call))
-    }
-  }
-}
-
-spec fn scripts_follow_routes(
-  callers: Map<Int, Caller>,
-  calls: [Call],
-  scenario: Scenario,
-) -> Bool {
-  every call: Int {
-    if callers.get(call) is some(caller) {
-      0 <= call < calls.size and caller.script.follows(scenario.route_for(calls[call].problem))
-    }
-  }
 }
 
 spec fn callers_are_in_line(callers: Map<Int, Caller>, lines: [Line], calls: [Call]) -> Bool {
@@ -224,29 +67,64 @@ spec fn Caller.wait(self, lines: [Line]) -> Wait? {
 spec fn only_callers_wait(lines: [Line], callers: Map<Int, Caller>) -> Bool {
   every skill, line in lines {
     every place, wait in line.waits {
-      if wait.status is :waiting {
-        callers.get(wait.call) is some(caller)
-          and caller.place == place
-          and caller.script.stages.get(caller.step) is some(stage)
-          and stage.skill == skill
+      if wait.status is :waiting { stands_at(callers, wait.call, skill, place) }
+    }
+  }
+}
+
+// A wait that's marked as a missed callback is its caller's current one until the call rings out.
+spec fn only_callers_ring(lines: [Line], callers: Map<Int, Caller>, calls: [Call]) -> Bool {
+  every skill, line in lines {
+    every place, wait in line.waits {
+      if wait.missed_callback {
+        calls.get(wait.call)?.outcome == :missed_callback
+          or stands_at(callers, wait.call, skill, place)
       }
     }
   }
 }
 
-// A timer only ends a talk that's under way, and only once.
-spec fn Center.ends_only_talks(self) -> Bool {
+spec fn stands_at(callers: Map<Int, Caller>, call: Int, skill: Int, place: Int) -> Bool {
+  callers.get(call) is some(caller)
+    and caller.place == place
+    and caller.script.stages.get(caller.step) is some(stage)
+    and stage.skill == skill
+}
+
+spec fn scripts_follow_routes(
+  callers: Map<Int, Caller>,
+  calls: [Call],
+  scenario: Scenario,
+) -> Bool {
   every call: Int {
-    endings_for(@timers.items(), call) <= Int(@is_with_agent(call))
+    if callers.get(call) is some(caller) {
+      0 <= call < calls.size and caller.script.follows(scenario.route_for(calls[call].problem))
+    }
   }
 }
 
-// A call only leaves an agent at a second when the roster says that a talk of its ends.
-pub spec fn Center.ends_talks_on_time(self) -> Bool {
-  every timer in @timers.items() {
-    if timer.event is :talk_ends(call) | :rings_out(call) {
-      has_talk_ending(@roster.talks, call, timer.at)
+spec fn Center.has_one_talk_per_step(self) -> Bool {
+  every call: Int {
+    if @callers.get(call) is some(caller) {
+      talks_of(@roster.talks, call) == caller.step + Int(@is_with_agent(call))
     }
+  }
+}
+
+spec fn Center.timers_match_records(self) -> Bool {
+  (every timer in @timers.items() { @expects(timer.event, timer.at) }) and @ends_each_talk_once()
+}
+
+// The records and the scenario call for this event, at this time.
+spec fn Center.expects(self, event: Event, at: Int) -> Bool {
+  match event {
+    :talk_ends(call) | :rings_out(call) =>
+      has_talk_ending(@roster.talks, call, at) and @is_ringing(call) == (event is :rings_out(_))
+    :dials(problem) => 0 <= problem < @scenario.problems.size
+      and (@ledger.histories[problem].calls > 0 or at == @scenario.problems[problem].first_call_at)
+    :finds_line_closed(hold) | :line_closes(hold) =>
+      @skill_for(hold) is some(skill) and not is_open(@scenario.skills, skill, at)
+    :offer_due(_) | :patience_ends(_) => true
   }
 }
 
@@ -254,94 +132,124 @@ spec fn has_talk_ending(talks: [Talk], call: Int, second: Int) -> Bool {
   any talk in talks { talk.call == call and talk.end == second }
 }
 
-// A call with an agent will ring out exactly when its wait is marked. Any other marked wait belongs
-// to a call that has rung out, and each of those calls has one.
-pub spec fn Center.marks_missed_callbacks(self) -> Bool {
-  (every timer in @timers.items() {
-    if timer.event is :talk_ends(call) | :rings_out(call) {
-      @is_ringing(call) == (timer.event is :rings_out(_))
-    }
-  })
-    and (every index, call in @ledger.calls {
-      if call.outcome is :missed_callback { has_missed_callback(@lines, index) }
-    })
-    and every skill, line in @lines {
-      every place, wait in line.waits {
-        if wait.missed_callback {
-          @ledger.calls.get(wait.call)?.outcome == :missed_callback
-            or (@callers.get(wait.call) is some(caller)
-              and caller.place == place
-              and caller.script.stages.get(caller.step)?.skill == skill)
-        }
-      }
-    }
-}
-
-spec fn Center.is_ringing(self, call: Int) -> Bool {
-  @callers.get(call) is some(caller) and caller.wait(@lines) is some(wait) and wait.missed_callback
-}
-
-spec fn Center.is_on_hold(self, call: Int) -> Bool {
-  @callers.get(call) is some(caller)
-    and caller.wait(@lines) is some(wait)
-    and wait.status is :waiting
-    and wait.offer is not :accepted
-}
-
-// An agent is talking to them, or is calling them back.
-spec fn Center.is_with_agent(self, call: Int) -> Bool {
-  @callers.get(call) is some(caller)
-    and caller.wait(@lines) is some(wait)
-    and wait.status is :answered(_)
-}
-
-// The call's time with an agent is over, and no other timer will end it again.
-spec fn Center.is_leaving_agent(self, call: Int) -> Bool {
-  @is_with_agent(call) and endings_for(@timers.items(), call) == 0
+// A timer only ends a talk that's under way, and no other timer ends it again.
+spec fn Center.ends_each_talk_once(self) -> Bool {
+  every call: Int {
+    endings_for(@timers.items(), call) <= Int(@is_with_agent(call))
+  }
 }
 
 spec fn endings_for(timers: [Timer], call: Int) -> Int {
   timers.count(timer => timer.event is :talk_ends(ending) | :rings_out(ending) and ending == call)
 }
 
-proof fn no_timer_ends(timers: [Timer], call: Int) {
-  require endings_for(timers, call) == 0
-  claim every timer in timers {
-    if timer.event is :talk_ends(ending) | :rings_out(ending) { ending != call }
-  }
-}
-
-spec fn have_same_endings(before: [Timer], after: [Timer]) -> Bool {
-  every call: Int { endings_for(after, call) == endings_for(before, call) }
-}
-
-spec fn adds_no_ending(before: [Timer], after: [Timer]) -> Bool {
-  every timer in after {
-    if timer.event is :talk_ends(_) | :rings_out(_) { before.has(timer) }
-  }
-}
-
-// The timers added since `before` will end this hold by the time its line is closed. None of them
-// takes an open line for a closed one, or ends a talk.
-spec fn Center.has_added_hold_timers(self, before: [Timer], hold: Hold, skill: Int) -> Bool {
-  after = @timers.items()
-  have_same_endings(before, after)
-    and adds_no_ending(before, after)
-    and keeps_hold_timers(before, after)
-    and (every second: Int {
-      if @now <= second and not is_open(@scenario.skills, skill, second) {
-        ends_hold_by(after, hold.call, hold.step, second)
+// Every problem has called, or else is due to just once, at its time. Unless `first_calls` is
+// empty, a first call is on its way that will bring up the next.
+spec fn Center.will_dial_every_problem(self, pending: Pending) -> Bool {
+  @scenario.starts_every_problem()
+    and (every timer in @first_calls {
+      timer.event is :dials(_) and @expects(timer.event, timer.at)
+    })
+    and (every problem, history in @ledger.histories {
+      if history.calls > 0 {
+        dials_for(@first_calls, problem) == 0
+      } else {
+        dials_for(@first_calls, problem)
+            + dials_for(@timers.items(), problem)
+            + Int(pending == :dial(problem))
+          == 1
       }
     })
-    and every timer in after {
-      if timer.event is :finds_line_closed(closed) | :line_closes(closed) {
-        before.has(timer) or (closed == hold and not is_open(@scenario.skills, skill, timer.at))
-      }
-    }
+    and (@first_calls.is_empty() or any problem, history in @ledger.histories {
+      history.calls == 0 and dials_for(@first_calls, problem) == 0
+    })
 }
 
-spec fn have_same_losses(before: [Line], after: [Line]) -> Bool {
-  after.sum(line => hang_ups(line)) == before.sum(line => hang_ups(line))
-    and after.sum(line => turn_aways(line)) == before.sum(line => turn_aways(line))
-    and after.sum(line => cut_offs(line)) == before.sum(line => cut_offs(line))
+spec fn dials_for(timers: [Timer], problem: Int) -> Int {
+  timers.count(timer => timer.event is :dials(dialed) and dialed == problem)
+}
+
+// The first caller in each line will be looked at by the time that anyone can answer them.
+spec fn Center.will_look_at_every_line(self, pending: Pending) -> Bool {
+  every skill, line in @lines {
+    if pending != :line(skill) and line.first() is some(wait) {
+      watches(@openings.items(), skill, wait.call, wait.joined_at, @roster, @scenario.skills, @now)
+    }
+  }
+}
+
+// Nobody has held in a closed line so far, and each caller who's holding has a timer that will end
+// their hold by the time their line is closed.
+spec fn Center.ends_every_hold_by_closing(self, pending: Pending) -> Bool {
+  every skill, line in @lines {
+    every wait in line.waits { @ends_hold_by_closing(skill, wait, pending) }
+  }
+}
+
+spec fn Center.ends_hold_by_closing(self, skill: Int, wait: Wait, pending: Pending) -> Bool {
+  every second in wait.joined_at..@scenario.horizon {
+    if wait.offer is not :accepted and not is_open(@scenario.skills, skill, second) {
+      if wait.left_at() is some(left) {
+        left <= second
+      } else {
+        @now <= second
+          and (pending == :hold(wait.call)
+            or (@callers.get(wait.call) is some(caller)
+              and ends_hold_by(@timers.items(), wait.call, caller.step, second)))
+      }
+    }
+  }
+}
+
+spec fn ends_hold_by(timers: [Timer], call: Int, step: Int, second: Int) -> Bool {
+  any timer in timers {
+    timer.event is :patience_ends(hold) | :finds_line_closed(hold) | :line_closes(hold)
+      and hold.call == call
+      and hold.step == step
+      and timer.at <= second
+  }
+}
+
+// Where one call stands.
+
+spec fn Center.current_wait(self, call: Int) -> Wait? { (try @callers.get(call)).wait(@lines) }
+
+// The skill that the call's route needs at this step.
+spec fn Center.skill_for(self, hold: Hold) -> Int? {
+  @scenario.route_for((try @ledger.calls.get(hold.call)).problem).get(hold.step)?.skill
+}
+
+spec fn Center.is_on_hold(self, call: Int) -> Bool {
+  @current_wait(call) is some(wait) and wait.status is :waiting and wait.offer is not :accepted
+}
+
+// An agent is talking to them, or is calling them back.
+spec fn Center.is_with_agent(self, call: Int) -> Bool {
+  @current_wait(call) is some(wait) and wait.status is :answered(_)
+}
+
+spec fn Center.is_ringing(self, call: Int) -> Bool {
+  @current_wait(call) is some(wait) and wait.missed_callback
+}
+
+// The roster says that the call's talk ends at this second, and no timer will end it again.
+spec fn Center.is_leaving_agent(self, call: Int) -> Bool {
+  @is_with_agent(call)
+    and has_talk_ending(@roster.talks, call, @now)
+    and endings_for(@timers.items(), call) == 0
+}
+
+spec fn Center.is_in_closed_line(self, call: Int) -> Bool {
+  @callers.get(call) is some(caller)
+    and caller.script.stages.get(caller.step) is some(stage)
+    and not is_open(@scenario.skills, stage.skill, @now)
+}
+
+// The line lets this call go ahead, and the rings admit a free agent after the call's own wait.
+spec fn Center.can_go_ahead(self, skill: Int, place: Int) -> Bool {
+  @lines.get(skill) is some(line)
+    and line.may_go_ahead(place)
+    and any agent in 0..@roster.agents.size {
+      @roster.can_answer(agent, skill, line.waits[place].joined_at, @now)
+    }
 }
