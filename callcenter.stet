@@ -1,22 +1,22 @@
 // Simulates a call center whose unresolved customers call again.
 
 import ./src/agreement {
-  closed_waits_are_closed_calls, counts_every_problem, every_problem_is_counted,
-  first_calls_are_on_time, hang_ups_are_abandoned_calls, has_one_new_call_each,
-  has_one_talk_per_answer, has_one_wait_per_step, missed_callbacks_are_marked,
-  no_lost_call_is_in_time, nobody_holds_while_closed, only_closed_lines_shut_out,
-  priority_follows_attempts, talks_answer_waits, talks_have_needed_skills, waits_from_dialing,
+  counts_every_problem, every_problem_is_counted, first_calls_are_on_time,
+  lost_waits_end_their_calls, has_one_new_call_each, has_one_talk_per_answer, has_one_wait_per_step,
+  missed_callbacks_are_marked, no_unserved_call_is_in_time, nobody_holds_while_closed,
+  only_closed_lines_shut_out, priority_follows_attempts, talks_answer_waits,
+  talks_have_needed_skills, waits_from_dialing,
 }
 import ./src/center { Center }
 import ./src/figures {
   CallFigures, LineFigures, Period, ProblemFigures, are_slowest_answers, count_served_in_time,
-  dialed_in, has_every_wait_in_time, in_time_count, is_within, joined_in, leaves_out_lost_calls,
+  dialed_in, has_every_wait_in_time, in_time_count, is_within, joined_in, leaves_out_unserved_calls,
   slowest_answers_of,
 }
 import ./src/hours { Hours }
 import ./src/ledger { Call, History, Ledger, is_each_counted_once }
 import ./src/line {
-  Line, Wait, is_in_joining_order, is_served_in_turn, no_callback_is_dropped,
+  Line, Wait, is_in_joining_order, is_served_in_turn, no_callback_is_lost,
   only_dialed_callbacks_are_missed,
 }
 import ./src/roster { Roster, Talk, is_one_at_a_time, is_skilled_and_on_shift }
@@ -34,7 +34,7 @@ pub type Run {
   slowest_answers: List<Int?>,
 }
   claim are_slowest_answers(@slowest_answers, @lines)
-  claim leaves_out_lost_calls(@slowest_answers, @ledger.calls)
+  claim leaves_out_unserved_calls(@slowest_answers, @ledger.calls)
 
 // Runs the scenario up to its horizon.
 export fn simulate_center(scenario: Scenario) -> Run fails Invalid {
@@ -66,8 +66,7 @@ export fn simulate_center(scenario: Scenario) -> Run fails Invalid {
     result.lines.size == scenario.skills.size
       and has_one_wait_per_step(result.lines, result.calls(), scenario)
       and waits_from_dialing(result.lines, result.calls(), scenario)
-      and hang_ups_are_abandoned_calls(result.lines, result.calls())
-      and closed_waits_are_closed_calls(result.lines, result.calls())
+      and lost_waits_end_their_calls(result.lines, result.calls())
       and missed_callbacks_are_marked(result.lines, result.calls())
   }
 
@@ -92,7 +91,7 @@ export fn simulate_center(scenario: Scenario) -> Run fails Invalid {
 
   proof every_problem_is_counted(center.ledger.calls, scenario.problems)
   slowest_answers = slowest_answers_of(center.lines, center.ledger.calls.size)
-  proof no_lost_call_is_in_time(center.lines, center.ledger.calls, slowest_answers)
+  proof no_unserved_call_is_in_time(center.lines, center.ledger.calls, slowest_answers)
   Run {
     horizon: scenario.horizon,
     ledger: center.ledger,
@@ -218,7 +217,7 @@ export fn Run.waits(self, skill: Int) -> [Wait]? {
   claim if result is some(waits) { waits == @lines[skill].waits }
   claim if result is some(waits) { is_in_joining_order(waits) }
   claim if result is some(waits) {
-    is_served_in_turn(waits, @lines[skill].has_priority) and no_callback_is_dropped(waits)
+    is_served_in_turn(waits, @lines[skill].has_priority) and no_callback_is_lost(waits)
   }
 
   claim if result is some(waits) { only_dialed_callbacks_are_missed(waits) }

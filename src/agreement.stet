@@ -1,53 +1,53 @@
 // The rules that join a run's records to each other, and to its scenario.
 
-import ./figures { Period, are_slowest_answers, has_every_wait_in_time, leaves_out_lost_calls }
-import ./ledger { Call }
-import ./line { Line, Wait }
+import ./figures { Period, are_slowest_answers, has_every_wait_in_time, leaves_out_unserved_calls }
+import ./ledger { Call, Outcome }
+import ./line { Line, Loss, Wait }
 import ./roster { Roster, Talk }
 import ./routing { is_eligible }
 import ./scenario { Problem, Scenario, Skill, Step, is_open }
 
-// A hang-up in any line ends its call as abandoned at that second, and the two totals are equal.
-pub spec fn hang_ups_are_abandoned_calls(lines: [Line], calls: [Call]) -> Bool {
+// A wait that's lost in any line ends its call in the same way at that second, and each kind of
+// loss has as many calls as waits.
+pub spec fn lost_waits_end_their_calls(lines: [Line], calls: [Call]) -> Bool {
   (every line in lines {
     every wait in line.waits {
-      0 <= wait.call < calls.size
-        and if wait.status is :abandoned(at) {
-          calls[wait.call].outcome is :abandoned and calls[wait.call].ended_at == at
-        } else {
-          true
-        }
+      calls.get(wait.call) is some(call)
+        and (wait.loss() is none
+          or (loss_of(call.outcome) == wait.loss() and call.ended_at == wait.left_at()))
     }
-  }) and calls.count(call => call.outcome is :abandoned) == lines.sum(line => hang_ups(line))
+  }) and every loss: Loss { lost_calls(calls, loss) == lost_waits(lines, loss) }
 }
 
-pub spec fn hang_ups(line: Line) -> Int { line.waits.count(wait => wait.status is :abandoned(_)) }
-
-// A wait that's turned away or cut off ends its call in the same way at that second, and for each
-// ending the two totals are equal.
-pub spec fn closed_waits_are_closed_calls(lines: [Line], calls: [Call]) -> Bool {
-  (every line in lines {
-    every wait in line.waits {
-      if wait.status is :turned_away(at) | :cut_off(at) {
-        calls.get(wait.call) is some(call)
-          and call.ended_at == at
-          and if wait.status is :turned_away(_) {
-            call.outcome is :turned_away
-          } else {
-            call.outcome is :cut_off
-          }
-      }
-    }
-  })
-    and calls.count(call => call.outcome is :turned_away) == lines.sum(line => turn_aways(line))
-    and calls.count(call => call.outcome is :cut_off) == lines.sum(line => cut_offs(line))
+spec fn lost_calls(calls: [Call], loss: Loss) -> Int {
+  calls.count(call => loss_of(call.outcome) == loss)
 }
 
-pub spec fn turn_aways(line: Line) -> Int {
-  line.waits.count(wait => wait.status is :turned_away(_))
+pub spec fn lost_waits(lines: [Line], loss: Loss) -> Int {
+  lines.sum(line => line.waits.count(wait => wait.loss() == loss))
 }
 
-pub spec fn cut_offs(line: Line) -> Int { line.waits.count(wait => wait.status is :cut_off(_)) }
+pub spec fn loss_of(outcome: Outcome) -> Loss? {
+  match outcome {
+    :abandoned => :abandoned
+    :turned_away => :turned_away
+    :cut_off => :cut_off
+    :in_progress | :fixed | :not_fixed | :missed_callback => none
+  }
+}
+
+// Every call that ended in a loss has a wait that did.
+pub spec fn lost_calls_have_lost_waits(lines: [Line], calls: [Call]) -> Bool {
+  every index, call in calls {
+    if loss_of(call.outcome) is not none { has_lost_wait(lines, index) }
+  }
+}
+
+pub spec fn has_lost_wait(lines: [Line], call: Int) -> Bool {
+  any line in lines {
+    any wait in line.waits { wait.call == call and wait.loss() is not none }
+  }
+}
 
 // A call that ended as a missed callback has a wait that says so. Any other call that has such a
 // wait is still in progress.
@@ -73,26 +73,10 @@ pub spec fn has_missed_callback(lines: [Line], call: Int) -> Bool {
   }
 }
 
-// A call that was abandoned, turned away or cut off has a wait that ended without an answer.
-pub spec fn dropped_calls_have_dropped_waits(lines: [Line], calls: [Call]) -> Bool {
-  every index, call in calls {
-    if call.outcome is :abandoned | :turned_away | :cut_off { has_dropped_wait(lines, index) }
-  }
-}
-
-pub spec fn has_dropped_wait(lines: [Line], call: Int) -> Bool {
-  any line in lines {
-    any wait in line.waits {
-      wait.call == call and wait.status is not :waiting | :answered(_)
-    }
-  }
-}
-
-pub proof fn no_lost_call_is_in_time(lines: [Line], calls: [Call], slowest_answers: [Int?]) {
-  require dropped_calls_have_dropped_waits(lines, calls)
-    and missed_callbacks_are_marked(lines, calls)
+pub proof fn no_unserved_call_is_in_time(lines: [Line], calls: [Call], slowest_answers: [Int?]) {
+  require lost_calls_have_lost_waits(lines, calls) and missed_callbacks_are_marked(lines, calls)
   require slowest_answers.size == calls.size and are_slowest_answers(slowest_answers, lines)
-  claim leaves_out_lost_calls(slowest_answers, calls)
+  claim leaves_out_unserved_calls(slowest_answers, calls)
 
   prove every call, slowest in slowest_answers {
     if slowest is some(seconds) { has_every_wait_in_time(lines, call, seconds) }

@@ -6,12 +6,12 @@
 part invariants, event_proofs
 
 import ./agreement {
-  closed_waits_are_closed_calls, cut_offs, dropped_calls_have_dropped_waits,
-  first_calls_are_on_time, hang_ups, hang_ups_are_abandoned_calls, has_dropped_wait,
-  has_missed_callback, missed_callbacks_have_marked_waits, has_one_talk_per_answer,
-  has_one_wait_per_step, leaves_nobody_waiting, nobody_holds_while_closed,
-  only_closed_lines_shut_out, priority_follows_attempts, talks_answer_waits,
-  talks_have_needed_skills, talks_of, turn_aways, visits, waits_from_dialing, waits_of,
+  lost_calls_have_lost_waits, first_calls_are_on_time, loss_of, lost_waits,
+  lost_waits_end_their_calls, has_lost_wait, has_missed_callback,
+  missed_callbacks_have_marked_waits, has_one_talk_per_answer, has_one_wait_per_step,
+  leaves_nobody_waiting, nobody_holds_while_closed, only_closed_lines_shut_out,
+  priority_follows_attempts, talks_answer_waits, talks_have_needed_skills, talks_of, visits,
+  waits_from_dialing, waits_of,
 }
 import ./customer { Script, Stage }
 import ./hours { Hours }
@@ -54,7 +54,7 @@ pub type Center {
   claim first_calls_are_on_time(@ledger.calls, @scenario.problems)
   claim priority_follows_attempts(@lines, @ledger.calls, @scenario.skills)
   claim only_closed_lines_shut_out(@lines, @scenario.skills)
-  claim dropped_calls_have_dropped_waits(@lines, @ledger.calls)
+  claim lost_calls_have_lost_waits(@lines, @ledger.calls)
   claim missed_callbacks_have_marked_waits(@lines, @ledger.calls)
   // The helpers that do part of an event still keep these two parts of `is_sound`.
   claim every method except [caller, set_timer] {
@@ -476,10 +476,7 @@ table outcome_of(loss: Loss) -> Outcome {
 fn Center.end_call(edit self, call: Int, outcome: Outcome) {
   proved require endings_for(@timers.items(), call) == 0
   proved require if outcome is :missed_callback { has_missed_callback(@lines, call) }
-  proved require if outcome is :abandoned | :turned_away | :cut_off {
-    has_dropped_wait(@lines, call)
-  }
-
+  proved require if loss_of(outcome) is not none { has_lost_wait(@lines, call) }
   claim have_same_endings((old @timers).items(), @timers.items())
   claim keeps_hold_timers((old @timers).items(), @timers.items())
   claim every other: Int {

@@ -30,9 +30,7 @@ spec fn Center.has_added_hold_timers(self, before: [Timer], hold: Hold, skill: I
 }
 
 spec fn have_same_losses(before: [Line], after: [Line]) -> Bool {
-  after.sum(line => hang_ups(line)) == before.sum(line => hang_ups(line))
-    and after.sum(line => turn_aways(line)) == before.sum(line => turn_aways(line))
-    and after.sum(line => cut_offs(line)) == before.sum(line => cut_offs(line))
+  every loss: Loss { lost_waits(after, loss) == lost_waits(before, loss) }
 }
 
 // The wait at this place is the only one that was added or changed, and it's this call's.
@@ -175,8 +173,7 @@ proof fn one_step_adds_one_wait(before: Center, after: Center, call: Int, skill:
 
 // A wait and its call end in the same way, so each total goes up by one with the other.
 proof fn one_loss_ends_one_call(before: Center, after: Center, skill: Int, place: Int, loss: Loss) {
-  require hang_ups_are_abandoned_calls(before.lines, before.ledger.calls)
-  require closed_waits_are_closed_calls(before.lines, before.ledger.calls)
+  require lost_waits_end_their_calls(before.lines, before.ledger.calls)
   require 0 <= skill < before.lines.size and after.lines.size == before.lines.size
   require 0 <= place < before.lines[skill].waits.size
 
@@ -193,6 +190,5 @@ proof fn one_loss_ends_one_call(before: Center, after: Center, skill: Int, place
     ended_at: after.now,
   })
 
-  claim hang_ups_are_abandoned_calls(after.lines, after.ledger.calls)
-  claim closed_waits_are_closed_calls(after.lines, after.ledger.calls)
+  claim lost_waits_end_their_calls(after.lines, after.ledger.calls)
 }

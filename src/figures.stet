@@ -66,7 +66,7 @@ pub fn dialed_in(calls: [Call], period: Period) -> [Call] {
 }
 
 pub fn CallFigures.of(calls: [Call], served_in_time: Int, horizon: Int) -> CallFigures {
-  proved require served_in_time <= calls.count(call => not call.is_lost())
+  proved require served_in_time <= calls.count(call => not call.is_unserved())
   claim result.offered == calls.size
   claim result.abandoned == calls.count(call => call.outcome is :abandoned)
   claim result.turned_away == calls.count(call => call.outcome is :turned_away)
@@ -95,12 +95,12 @@ pub fn CallFigures.of(calls: [Call], served_in_time: Int, horizon: Int) -> CallF
   }
 }
 
-// Every call is in the totals, and no call that was lost passes for good service.
+// Every call is in the totals, and no call that ended unserved passes for good service.
 pub spec fn CallFigures.adds_up(self) -> Bool {
-  lost = @abandoned + @missed_callbacks + @turned_away + @cut_off
+  unserved = @abandoned + @missed_callbacks + @turned_away + @cut_off
   @offered == @first_calls + @repeat_calls
-    and @offered == @fixed + @not_fixed + lost + @in_progress
-    and @served_in_time + lost <= @offered
+    and @offered == @fixed + @not_fixed + unserved + @in_progress
+    and @served_in_time + unserved <= @offered
 }
 
 fn first_wait(call: Call, horizon: Int) -> Int {
@@ -142,9 +142,9 @@ pub spec fn are_slowest_answers(answers: [Int?], lines: [Line]) -> Bool {
   }
 }
 
-pub spec fn leaves_out_lost_calls(slowest_answers: [Int?], calls: [Call]) -> Bool {
+pub spec fn leaves_out_unserved_calls(slowest_answers: [Int?], calls: [Call]) -> Bool {
   slowest_answers.size == calls.size and every index, call in calls {
-    if call.is_lost() { slowest_answers[index] is none }
+    if call.is_unserved() { slowest_answers[index] is none }
   }
 }
 
@@ -154,11 +154,11 @@ pub fn count_served_in_time(
   period: Period,
   target_wait: Int,
 ) -> Int {
-  proved require is_in_dialing_order(calls) and leaves_out_lost_calls(slowest_answers, calls)
+  proved require is_in_dialing_order(calls) and leaves_out_unserved_calls(slowest_answers, calls)
   claim result == range_list(0, calls.size).count(
     call => period.has(calls[call].dialed_at) and is_within(slowest_answers[call], target_wait)
   )
-  claim result <= dialed_in(calls, period).count(call => not call.is_lost())
+  claim result <= dialed_in(calls, period).count(call => not call.is_unserved())
 
   start = calls.partition_point(call => call.dialed_at < period.from)
   end = start + dialed_in(calls, period).size
@@ -171,7 +171,7 @@ pub fn count_served_in_time(
     calls.size,
     slowest => is_within(slowest, target_wait),
   )
-  proof counts_by_position(calls, start, end, calls.size, call => not call.is_lost())
+  proof counts_by_position(calls, start, end, calls.size, call => not call.is_unserved())
   slowest_answers[start..end].count(slowest => is_within(slowest, target_wait))
 }
 

@@ -26,8 +26,7 @@ spec fn Center.is_sound_except(self, pending: Pending) -> Bool {
 // for.
 spec fn Center.records_agree(self) -> Bool {
   (calls, talks) = (@ledger.calls, @roster.talks)
-  hang_ups_are_abandoned_calls(@lines, calls)
-    and closed_waits_are_closed_calls(@lines, calls)
+  lost_waits_end_their_calls(@lines, calls)
     and has_one_wait_per_step(@lines, calls, @scenario)
     and waits_from_dialing(@lines, calls, @scenario)
     and talks_have_needed_skills(talks, calls, @scenario)

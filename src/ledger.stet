@@ -14,7 +14,8 @@ pub data Call {
   took_callback: Bool = false,
 }
 
-pub spec fn Call.is_lost(self) -> Bool {
+// It was lost in a line or missed its callback, so its customer follows `after_no_service`.
+pub spec fn Call.is_unserved(self) -> Bool {
   @outcome is :abandoned | :missed_callback | :turned_away | :cut_off
 }
 

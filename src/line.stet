@@ -19,7 +19,7 @@ pub type Offer = not_offered | declined | accepted
 // The number is when it happened. A callback is answered when an agent dials it, picked up or not.
 pub type WaitStatus = waiting | answered(Int) | abandoned(Int) | turned_away(Int) | cut_off(Int)
 
-// The ways to leave a line without being answered.
+// The ways to leave a line without being answered. Such a wait is lost, and so is its call.
 pub type Loss = abandoned | turned_away | cut_off
 
 pub fn Loss.at(self, second: Int) -> WaitStatus {
@@ -27,6 +27,15 @@ pub fn Loss.at(self, second: Int) -> WaitStatus {
     :abandoned => :abandoned(second)
     :turned_away => :turned_away(second)
     :cut_off => :cut_off(second)
+  }
+}
+
+pub spec fn Wait.loss(self) -> Loss? {
+  match @status {
+    :abandoned(_) => :abandoned
+    :turned_away(_) => :turned_away
+    :cut_off(_) => :cut_off
+    :waiting | :answered(_) => none
   }
 }
 
@@ -50,7 +59,7 @@ pub type Line {
   latest: Int = 0,
 }
   claim is_served_in_turn(@waits, @has_priority)
-  claim no_callback_is_dropped(@waits)
+  claim no_callback_is_lost(@waits)
   claim only_dialed_callbacks_are_missed(@waits)
   claim is_in_joining_order(@waits)
   claim every method { keeps_places(old @waits, @waits) }
@@ -94,7 +103,7 @@ pub spec fn is_served_in_turn(waits: [Wait], has_priority: [Bool]) -> Bool {
   }
 }
 
-pub spec fn no_callback_is_dropped(waits: [Wait]) -> Bool {
+pub spec fn no_callback_is_lost(waits: [Wait]) -> Bool {
   every wait in waits {
     if wait.offer is :accepted { wait.status is :waiting | :answered(_) }
   }
