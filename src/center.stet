@@ -17,7 +17,7 @@ import ./customer { Script, Stage }
 import ./hours { Hours }
 import ./ledger { Call, Ledger, Outcome }
 import ./line { Line, Loss, Wait }
-import ./openings { Opening, opens_sooner, watches }
+import ./rechecks { Recheck, is_due_sooner, watches }
 import ./roster { Roster, Talk }
 import ./scenario { Scenario, is_open }
 
@@ -35,8 +35,8 @@ pub type Center {
   // that heap small.
   first_calls: List<Timer>,
   // There's one for the first caller in each line, unless nobody will ever answer them. Those of
-  // callers who have left are dropped when they come up.
-  openings: Heap<Opening> = Heap(),
+  // callers who have left are discarded when they come up.
+  rechecks: Heap<Recheck> = Heap(),
   now: Int = 0,
 }
   // These hold even partway through an event. The rules that an event may break and then restore
@@ -44,7 +44,7 @@ pub type Center {
   claim @lines.size == @scenario.skills.size and @hours.size == @scenario.skills.size
   claim @ledger.histories.size == @scenario.problems.size
   claim @roster.agents == @scenario.agents and @roster.skills == @scenario.skills
-  claim is_heap(@timers.items(), is_sooner) and is_heap(@openings.items(), opens_sooner)
+  claim is_heap(@timers.items(), is_sooner) and is_heap(@rechecks.items(), is_due_sooner)
   claim every skill, hours in @hours {
     every second: Int {
       hours.has(second) == is_open(@scenario.skills, skill, second)
@@ -103,8 +103,8 @@ fn Timer.order(self) -> (Int, Int, Int) {
 
 fn is_sooner(a: Timer, b: Timer) -> Bool { a.order() < b.order() }
 
-fn Timer.comes_after(self, opening: Opening) -> Bool {
-  (opening.at, Int(Phase.answering), 0) < @order()
+fn Timer.comes_after(self, recheck: Recheck) -> Bool {
+  (recheck.at, Int(Phase.answering), 0) < @order()
 }
 
 pub fn Center.new(scenario: Scenario) -> Center {
@@ -171,10 +171,10 @@ pub fn Center.advance(edit self) -> Bool {
 
   proof nobody_is_due_after_the_horizon(self)
   proof closed_lines_stay_clear_until_the_next_timer(self)
-  if @openings.peek() is some(opening)
-      and (@timers.peek().map(timer => timer.comes_after(opening)) else true) {
-    if opening.at >= @scenario.horizon { return false }
-    @try_opening()
+  if @rechecks.peek() is some(recheck)
+      and (@timers.peek().map(timer => timer.comes_after(recheck)) else true) {
+    if recheck.at >= @scenario.horizon { return false }
+    @recheck_line()
     return true
   }
 
@@ -208,30 +208,30 @@ pub fn Center.advance(edit self) -> Bool {
   true
 }
 
-// Answers a caller in the next opening's line, or else sets the time to look again.
-fn Center.try_opening(edit self) {
+// Answers a caller in the next recheck's line, or else sets the time to look again.
+fn Center.recheck_line(edit self) {
   proved require @is_sound()
-  proved require @openings.peek() is some(next)
+  proved require @rechecks.peek() is some(next)
     and every timer in @timers.items() { next.at <= timer.at }
   claim @is_sound()
-  claim (old @openings).peek()?.at == @now
+  claim (old @rechecks).peek()?.at == @now
 
-  opening = @openings.pop(opens_sooner) else panic("there's an opening to try")
-  if opening.at < @now { panic("no opening is set in the past") }
-  @now = opening.at
+  recheck = @rechecks.pop(is_due_sooner) else panic("a recheck is due")
+  if recheck.at < @now { panic("no recheck is set in the past") }
+  @now = recheck.at
 
-  wait = @lines[opening.skill].first() else return
-  if not opening.is_for(wait) { return }
-  var at = @hours[opening.skill].next_open(@now) else return
+  wait = @lines[recheck.skill].first() else return
+  if not recheck.is_for(wait) { return }
+  var at = @hours[recheck.skill].next_open(@now) else return
   if at == @now {
-    at = @roster.next_opening(opening.skill, wait.joined_at, @now) else return
+    at = @roster.earliest_answer(recheck.skill, wait.joined_at, @now) else return
   }
 
   if at == @now {
-    place = @place_to_answer(opening.skill)
-    @answer(opening.skill, place)
+    place = @place_to_answer(recheck.skill)
+    @answer(recheck.skill, place)
   } else {
-    @openings.push(Opening { ..opening, at }, opens_sooner)
+    @rechecks.push(Recheck { ..recheck, at }, is_due_sooner)
   }
 }
 
@@ -248,19 +248,19 @@ fn Center.place_to_answer(edit self, skill: Int) -> Int {
 
   line = @lines[skill]
   place = line.next_with_priority() else return line.front
-  is_admitted = @roster.next_opening(skill, line.waits[place].joined_at, @now) == @now
+  is_admitted = @roster.earliest_answer(skill, line.waits[place].joined_at, @now) == @now
   if is_admitted { place } else { line.front }
 }
 
 // Call this once each time that a line answers a call or gets a new first caller. A second call
 // would do no harm to the result, but it would double the work of watching them.
 fn Center.watch_front(edit self, skill: Int) {
-  claim if (old self).will_look_at_every_line(:line(skill)) { @will_look_at_every_line(:nothing) }
+  claim if (old self).will_recheck_every_line(:line(skill)) { @will_recheck_every_line(:nothing) }
 
   wait = @lines[skill].first() else return
-  @openings.push(
-    Opening { at: @now, skill, call: wait.call, joined_at: wait.joined_at },
-    opens_sooner,
+  @rechecks.push(
+    Recheck { at: @now, skill, call: wait.call, joined_at: wait.joined_at },
+    is_due_sooner,
   )
 }
 
@@ -304,7 +304,7 @@ fn Center.record_call(edit self, problem: Int) -> Int {
 fn Center.join_line(edit self, hold: Hold, stage: Stage) -> Int {
   proved require @skill_for(hold) == stage.skill
   claim @has_added_hold_timers((old @timers).items(), hold, stage.skill)
-  claim if (old self).will_look_at_every_line(:nothing) { @will_look_at_every_line(:nothing) }
+  claim if (old self).will_recheck_every_line(:nothing) { @will_recheck_every_line(:nothing) }
   claim have_same_losses(old @lines, @lines)
   claim 0 <= stage.skill < @lines.size and result == (old @lines)[stage.skill].waits.size
   claim identical(@lines, (old @lines).with_item_at(stage.skill, @lines[stage.skill]))
@@ -386,14 +386,14 @@ fn Center.occupy_agent(edit self, skill: Int, wait: Wait, seconds: Int, afterwar
   proved require afterward
     == if @is_ringing(wait.call) { :rings_out(wait.call) } else { :talk_ends(wait.call) }
   proved require is_open(@scenario.skills, skill, @now)
-  claim if (old self).will_look_at_every_line(:nothing) { @will_look_at_every_line(:nothing) }
+  claim if (old self).will_recheck_every_line(:nothing) { @will_recheck_every_line(:nothing) }
   claim if (old self).ends_every_hold_by_closing(:nothing) { @ends_every_hold_by_closing(:nothing) }
   claim every call: Int {
     talks_of(@roster.talks, call) == talks_of((old @roster).talks, call) + Int(call == wait.call)
   }
 
   talk = @roster.assign(wait.call, skill, wait.joined_at, @now, seconds)
-  if talk is none { panic("an opening that has come has a free agent") }
+  if talk is none { panic("a caller is only answered when an agent is free") }
   @set_timer(seconds, afterward)
 }
 

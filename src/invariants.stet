@@ -4,11 +4,11 @@ part of center
 
 pub spec fn Center.is_sound(self) -> Bool { @is_sound_except(:nothing) }
 
-// What an event has yet to see to, once its timer or opening has been taken off the heap.
+// What an event has yet to see to, once its timer or recheck has been taken off the heap.
 spec type Pending =
   | nothing
   | dial(Int)  // This problem is due to call, and its call isn't in the ledger yet.
-  | line(Int)  // This skill's first caller may have no opening.
+  | line(Int)  // This skill's first caller may have no recheck.
   | hold(Int)  // This call may have no timer left to end its hold.
 
 // The first three say that all the center holds is true, and the others that it forgets nothing.
@@ -18,7 +18,7 @@ spec fn Center.is_sound_except(self, pending: Pending) -> Bool {
     and @callers_match_records()
     and @timers_match_records()
     and @will_dial_every_problem(pending)
-    and @will_look_at_every_line(pending)
+    and @will_recheck_every_line(pending)
     and @ends_every_hold_by_closing(pending)
 }
 
@@ -169,10 +169,10 @@ spec fn dials_for(timers: [Timer], problem: Int) -> Int {
 }
 
 // The first caller in each line will be looked at by the time that anyone can answer them.
-spec fn Center.will_look_at_every_line(self, pending: Pending) -> Bool {
+spec fn Center.will_recheck_every_line(self, pending: Pending) -> Bool {
   every skill, line in @lines {
     if pending != :line(skill) and line.first() is some(wait) {
-      watches(@openings.items(), skill, wait.call, wait.joined_at, @roster, @scenario.skills, @now)
+      watches(@rechecks.items(), skill, wait.call, wait.joined_at, @roster, @scenario.skills, @now)
     }
   }
 }

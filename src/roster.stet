@@ -2,11 +2,11 @@
 
 import ./desk { Desk }
 import ./routing {
-  Pool, admits, has_every_pool, has_skill, is_above, is_admitted_after, is_eligible, level_of,
-  opens_in_order, pools_for, teams_of,
+  Pool, admits, has_every_pool, has_skill, is_above, is_eligible, level_of, are_in_order_of_wait,
+  pools_for, teams_of,
 }
 import ./scenario { Agent, Skill }
-import ./stretches { are_apart, have_same_seconds }
+import ./stretches { are_apart, have_same_seconds, is_on_shift }
 
 // The time that an agent spent on one step of a call, or on a callback that nobody picked up.
 // It runs from `start` up to `end`, which may be after their shift or after the horizon.
@@ -35,7 +35,7 @@ pub type Roster {
       or any talk in @talks { talk.agent == agent and talk.end == desk.busy_until }
   }
   claim every skill, pools in @pools_by_skill {
-    opens_in_order(pools) and has_every_pool(pools, @agents, skill, @skills[skill].rings)
+    are_in_order_of_wait(pools) and has_every_pool(pools, @agents, skill, @skills[skill].rings)
   }
   claim every skill, pools in @pools_by_skill {
     every pool in pools {
@@ -57,8 +57,7 @@ pub spec fn is_one_at_a_time(talks: [Talk]) -> Bool {
 }
 
 pub spec fn is_skilled_and_on_shift(talk: Talk, agents: [Agent]) -> Bool {
-  has_skill(agents, talk.agent, talk.skill)
-    and any shift in agents[talk.agent].shifts { shift.start <= talk.start < shift.end }
+  has_skill(agents, talk.agent, talk.skill) and is_on_shift(agents[talk.agent].shifts, talk.start)
 }
 
 // The agent is on shift and done with their talks, and the rings admit them for this caller.
@@ -66,12 +65,11 @@ pub spec fn Roster.can_answer(self, agent: Int, skill: Int, joined_at: Int, seco
   0 <= agent < @agents.size
     and 0 <= skill < @skills.size
     and is_eligible(@agents[agent], skill, @skills[skill].rings, second - joined_at)
-    and (any shift in @agents[agent].shifts { shift.start <= second < shift.end })
+    and is_on_shift(@agents[agent].shifts, second)
     and every talk in @talks { talk.agent != agent or talk.end <= second }
 }
 
-// `assign` and `next_opening` each claim to follow `can_answer` exactly, so this holds for them
-// too.
+// `assign` and `earliest_answer` claim to follow `can_answer` exactly, so this holds for them too.
 pub proof fn waiting_longer_loses_no_agent(
   roster: Roster,
   agent: Int,
@@ -86,7 +84,7 @@ pub proof fn waiting_longer_loses_no_agent(
   }
 }
 
-// The agent is free, and a pool that this wait has opened expects them to be.
+// The agent is free, and a pool that this wait admits expects them to be.
 spec fn Roster.is_pooled(self, agent: Int, skill: Int, waited: Int, second: Int) -> Bool {
   @desks[agent].is_free(second)
     and any pool in @pools_by_skill[skill] { pool.wait <= waited and pool.expects(agent, second) }
@@ -130,7 +128,7 @@ pub fn Roster.new(skills: [Skill], agents: [Agent]) -> Roster {
 
 // Returns `now` if somebody can answer a caller who joined this skill's line at `joined_at`.
 // Otherwise it returns a later second before which nobody can, or none if nobody ever will.
-pub fn Roster.next_opening(edit self, skill: Int, joined_at: Int, now: Int) -> Int? {
+pub fn Roster.earliest_answer(edit self, skill: Int, joined_at: Int, now: Int) -> Int? {
   require now >= @latest
   claim if result is some(at) { at >= now }
   claim if result == now {
@@ -171,13 +169,13 @@ pub fn Roster.next_opening(edit self, skill: Int, joined_at: Int, now: Int) -> I
     }
 
     first = pool.first_free(@desks, now) else continue
-    opening = max(first.free_from, joined_at + pool.wait)
-    prove if opening <= now {
+    ready_at = max(first.free_from, joined_at + pool.wait)
+    prove if ready_at <= now {
       is_eligible(@agents[first.agent], skill, @skills[skill].rings, now - joined_at)
     }
 
-    if opening <= now { return now }
-    soonest = min(opening, soonest else opening)
+    if ready_at <= now { return now }
+    soonest = min(ready_at, soonest else ready_at)
   }
 
   soonest

@@ -9,7 +9,7 @@ fn Roster.offer(edit self, now: Int, skill: Int = 0) -> Int? {
 test "an agent with two skills is busy for both" {
   var roster = Roster([open_skill(), open_skill()], [agent_with([0, 1])])
   expect roster.offer(0, skill: 0) == 0
-  expect roster.next_opening(1, 0, 0) == 100
+  expect roster.earliest_answer(1, 0, 0) == 100
   expect roster.offer(99, skill: 1) is none
   expect roster.offer(100, skill: 1) == 0
 }
@@ -17,7 +17,7 @@ test "an agent with two skills is busy for both" {
 test "an idle agent without the skill never answers, however wide the ring" {
   anyone = Skill { rings: [Ring { after: 0, min_level: Int.min_value() }] }
   var roster = Roster([anyone, anyone], [agent_with([1])])
-  expect roster.next_opening(0, 0, 0) is none
+  expect roster.earliest_answer(0, 0, 0) is none
   expect roster.offer(500) is none
 }
 
@@ -29,7 +29,7 @@ test "the rings widen as the wait grows, in whatever order they're listed" {
   ]
   var roster = Roster([Skill { rings }], [1, 2, 3].map(level => agent_with([0], level)))
   expect roster.offer(0) == 2
-  expect roster.next_opening(0, 0, 0) == 30
+  expect roster.earliest_answer(0, 0, 0) == 30
   expect roster.offer(29) is none
   expect roster.offer(each(30, 50)) == 1
   expect roster.offer(99) is none

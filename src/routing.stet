@@ -67,7 +67,7 @@ pub spec fn Pool.has(self, agent: Int, level: Int) -> Bool {
     or any member in @away.items() { member.agent == agent and member.level == level }
 }
 
-// Each member has the skill at their level, and the rings admit them by the time the pool opens.
+// Each member has the skill at their level, and the rings admit them after the pool's wait.
 pub spec fn Pool.follows(self, agents: [Agent], skill: Int, rings: [Ring]) -> Bool {
   every agent: Int {
     every level: Int {
@@ -118,7 +118,7 @@ pub spec fn Pool.is_ordered(self) -> Bool {
   is_heap(@idle.items(), is_better) and is_heap(@away.items(), is_free_sooner)
 }
 
-// Each agent whom a ring admits belongs in a pool that opens no later than that ring.
+// Each agent whom a ring admits belongs in a pool whose wait is no longer than that ring's.
 pub spec fn has_every_pool(pools: [Pool], agents: [Agent], skill: Int, rings: [Ring]) -> Bool {
   every agent in agents {
     every ring in rings {
@@ -131,7 +131,7 @@ pub spec fn has_every_pool(pools: [Pool], agents: [Agent], skill: Int, rings: [R
   }
 }
 
-pub spec fn opens_in_order(pools: [Pool]) -> Bool {
+pub spec fn are_in_order_of_wait(pools: [Pool]) -> Bool {
   every later in 0..pools.size {
     every earlier in 0..later { pools[earlier].wait <= pools[later].wait }
   }
@@ -182,7 +182,7 @@ fn join_teams(edit teams: List<List<Member>>, index: Int, agent: Agent) {
   }
 }
 
-// Returns a skill's pools in the order that they open, which puts the highest levels first.
+// Returns a skill's pools in the order of their waits, which puts the highest levels first.
 pub fn pools_for(
   skill: Int,
   rings: [Ring],
@@ -191,7 +191,7 @@ pub fn pools_for(
 ) -> List<Pool> {
   proved require 0 <= skill < teams.size and is_team_for(teams[skill], agents, skill)
   claim every pool in result { pool.follows(agents, skill, rings) and pool.is_ordered() }
-  claim opens_in_order(result)
+  claim are_in_order_of_wait(result)
   claim has_every_pool(result, agents, skill, rings)
   claim every pool in result {
     every index, agent in agents {
