@@ -45,21 +45,12 @@ inline Spread exponential(int64_t mean) {
   return {.kind = callcenter_Spread_exponential, .exponential = mean};
 }
 
-struct Skill {
-  std::vector<Ring> rings = {{.after = 0, .min_level = INT64_MIN}};  // Anyone with the skill.
-  std::optional<CallbackRule> callback = {};
-  // Without hours, as after `.hours = {}`, the line is always open. With an empty vector it never is.
-  std::optional<std::vector<Shift>> hours = {};
-  std::optional<int64_t> priority_from_attempt = {};
-};
-
-struct Agent {
-  std::vector<Ability> abilities = {};
-  std::vector<Shift> shifts = {};
-};
-
-// These two are read and assigned as a Spread and a double are, which a std::optional wouldn't be,
-// but they can tell a setting that's left out from a 0 that's written out.
+// A setting that turns something on is a std::optional, and leaving it out leaves that off.
+//
+// A talk, a delay or a chance may be refused if it's left out or set to `{}`, so it has to tell that
+// from a 0 that's written out. Tools also read it as a plain value, as in `talk.fixed` or
+// `2 * chance`, which a std::optional doesn't allow. That takes two types, because a Spread's fields
+// have to be inherited, and a double can't be.
 struct SpreadSetting : Spread {
   bool is_given = false;
 
@@ -75,6 +66,19 @@ struct ChanceSetting {
   constexpr operator double() const { return given.value_or(0); }
 };
 
+struct Skill {
+  std::vector<Ring> rings = {{.after = 0, .min_level = INT64_MIN}};  // Anyone with the skill.
+  std::optional<CallbackRule> callback = {};
+  // Without hours, as after `.hours = {}`, the line is always open. With an empty vector it never is.
+  std::optional<std::vector<Shift>> hours = {};
+  std::optional<int64_t> priority_from_attempt = {};
+};
+
+struct Agent {
+  std::vector<Ability> abilities = {};
+  std::vector<Shift> shifts = {};
+};
+
 struct Step {
   int64_t skill = 0;
   SpreadSetting talk = {};  // Leaving this out is refused.
@@ -88,7 +92,9 @@ struct Comeback {
 
 struct Profile {
   std::vector<Step> route = {};
-  Spread patience = fixed(-1);  // This is refused, since no default would be a safe guess.
+  // This default is refused, since none would be a safe guess. It isn't a SpreadSetting, because
+  // `.patience = {}` is accepted as `fixed(0)`.
+  Spread patience = fixed(-1);
   double patience_loss = 0;
   double accept_callback_chance = 0;
   double miss_callback_chance = 0;
@@ -115,34 +121,102 @@ struct InvalidScenario : std::invalid_argument {
       : std::invalid_argument(message), details(invalid) {}
 };
 
+// A scenario in the generated C structs, for Run to pass to the library. It points into the Scenario,
+// which has to outlive it, and into its own lists, so it can't be copied.
+class LentScenario {
+ public:
+  explicit LentScenario(const Scenario &scenario) {
+    for (const Skill &skill : scenario.skills) skills_.push_back(lend(skill));
+    for (const Agent &agent : scenario.agents) agents_.push_back(lend(agent));
+    for (const Profile &profile : scenario.profiles) {
+      auto &route = routes_.emplace_back();
+      for (const Step &step : profile.route) route.push_back(lend(step));
+    }
+    for (size_t index = 0; index < routes_.size(); index++) {
+      profiles_.push_back(lend(scenario.profiles[index], routes_[index]));
+    }
+
+    scenario_ = {.seed = scenario.seed,
+                 .horizon = scenario.horizon,
+                 .skills = lend<callcenter_SkillList>(skills_),
+                 .agents = lend<callcenter_AgentList>(agents_),
+                 .profiles = lend<callcenter_ProfileList>(profiles_),
+                 .problems = lend<callcenter_ProblemList>(scenario.problems)};
+  }
+
+  LentScenario(const LentScenario &) = delete;
+  LentScenario &operator=(const LentScenario &) = delete;
+
+  const callcenter_Scenario *get() const { return &scenario_; }
+
+ private:
+  // A capacity of 0 tells the library that the list isn't its own, so it only reads it.
+  template <class List, class Item>
+  static List lend(const std::vector<Item> &items) {
+    return {.data = const_cast<Item *>(items.data()), .size = items.size(), .capacity = 0};
+  }
+
+  template <class OrNone, class Value>
+  static OrNone lend(const std::optional<Value> &setting) {
+    return {.is_some = setting.has_value(), .value = setting.value_or(Value{})};
+  }
+
+  static callcenter_SpreadOrNone lend(const SpreadSetting &spread) {
+    return {.is_some = spread.is_given, .value = spread};
+  }
+
+  static callcenter_Skill lend(const Skill &skill) {
+    return {.rings = lend<callcenter_RingList>(skill.rings),
+            .callback = lend<callcenter_CallbackRuleOrNone>(skill.callback),
+            .hours = {.is_some = skill.hours.has_value(),
+                      .value = skill.hours ? lend<callcenter_ShiftList>(*skill.hours)
+                                           : callcenter_ShiftList{}},
+            .priority_from_attempt = lend<callcenter_IntOrNone>(skill.priority_from_attempt)};
+  }
+
+  static callcenter_Agent lend(const Agent &agent) {
+    return {.abilities = lend<callcenter_AbilityList>(agent.abilities),
+            .shifts = lend<callcenter_ShiftList>(agent.shifts)};
+  }
+
+  static callcenter_Step lend(const Step &step) {
+    return {.skill = step.skill, .talk = lend(step.talk)};
+  }
+
+  static callcenter_Comeback lend(const Comeback &comeback) {
+    return {.chance = lend<callcenter_F64OrNone>(comeback.chance.given),
+            .delay = lend(comeback.delay)};
+  }
+
+  static callcenter_Profile lend(const Profile &profile, const std::vector<callcenter_Step> &route) {
+    return {.route = lend<callcenter_StepList>(route),
+            .patience = profile.patience,
+            .patience_loss = profile.patience_loss,
+            .accept_callback_chance = profile.accept_callback_chance,
+            .miss_callback_chance = profile.miss_callback_chance,
+            .fix_chance = profile.fix_chance,
+            .after_no_service = lend(profile.after_no_service),
+            .after_no_fix = lend(profile.after_no_fix),
+            .max_calls = profile.max_calls,
+            .after_opening = lend<callcenter_SpreadOrNone>(profile.after_opening)};
+  }
+
+  std::vector<callcenter_Skill> skills_;
+  std::vector<callcenter_Agent> agents_;
+  std::vector<std::vector<callcenter_Step>> routes_;
+  std::vector<callcenter_Profile> profiles_;
+  callcenter_Scenario scenario_;
+};
+
 // One finished simulation. Several threads may read it at once. It can be moved, and asking anything
 // of the one that was moved from throws std::logic_error.
 class Run {
  public:
   // Throws InvalidScenario, or std::bad_alloc if memory runs out. The scenario needn't outlive this.
   explicit Run(const Scenario &scenario) {
-    std::vector<callcenter_Skill> skills;
-    for (const Skill &skill : scenario.skills) skills.push_back(lend(skill));
-    std::vector<callcenter_Agent> agents;
-    for (const Agent &agent : scenario.agents) agents.push_back(lend(agent));
-    std::vector<std::vector<callcenter_Step>> routes;
-    for (const Profile &profile : scenario.profiles) routes.push_back(convert(profile.route));
-    std::vector<callcenter_Profile> profiles;
-    for (size_t index = 0; index < routes.size(); index++) {
-      profiles.push_back(lend(scenario.profiles[index], routes[index]));
-    }
-
-    const callcenter_Scenario lent = {
-        .seed = scenario.seed,
-        .horizon = scenario.horizon,
-        .skills = lend_list<callcenter_SkillList>(skills),
-        .agents = lend_list<callcenter_AgentList>(agents),
-        .profiles = lend_list<callcenter_ProfileList>(profiles),
-        .problems = lend_list<callcenter_ProblemList>(scenario.problems),
-    };
-
+    const LentScenario lent(scenario);
     callcenter_RunOrInvalid result;
-    check(callcenter_try_simulate_center(heap_.get(), &lent, &result));
+    check(callcenter_try_simulate_center(heap_.get(), lent.get(), &result));
     if (result.kind == callcenter_RunOrInvalid_failed) {
       callcenter_Text message;
       check(callcenter_try_Invalid_message(heap_.get(), &result.failed, &message));
@@ -195,57 +269,6 @@ class Run {
   const callcenter_Run *handle() const {
     if (!heap_) throw std::logic_error("this run was moved from");
     return &run_;
-  }
-
-  // A capacity of 0 tells the library that the list isn't its own, so it only reads it.
-  template <class List, class Item>
-  static List lend_list(const std::vector<Item> &items) {
-    return {.data = const_cast<Item *>(items.data()), .size = items.size(), .capacity = 0};
-  }
-
-  static callcenter_Skill lend(const Skill &skill) {
-    return {.rings = lend_list<callcenter_RingList>(skill.rings),
-            .callback = {.is_some = skill.callback.has_value(),
-                         .value = skill.callback.value_or(CallbackRule{})},
-            .hours = {.is_some = skill.hours.has_value(),
-                      .value = skill.hours ? lend_list<callcenter_ShiftList>(*skill.hours)
-                                           : callcenter_ShiftList{}},
-            .priority_from_attempt = {.is_some = skill.priority_from_attempt.has_value(),
-                                      .value = skill.priority_from_attempt.value_or(0)}};
-  }
-
-  static callcenter_Agent lend(const Agent &agent) {
-    return {.abilities = lend_list<callcenter_AbilityList>(agent.abilities),
-            .shifts = lend_list<callcenter_ShiftList>(agent.shifts)};
-  }
-
-  static callcenter_SpreadOrNone convert(const SpreadSetting &spread) {
-    return {.is_some = spread.is_given, .value = spread};
-  }
-
-  static std::vector<callcenter_Step> convert(const std::vector<Step> &route) {
-    std::vector<callcenter_Step> steps;
-    for (const Step &step : route) steps.push_back({.skill = step.skill, .talk = convert(step.talk)});
-    return steps;
-  }
-
-  static callcenter_Comeback convert(const Comeback &comeback) {
-    return {.chance = {.is_some = comeback.chance.given.has_value(), .value = comeback.chance},
-            .delay = convert(comeback.delay)};
-  }
-
-  static callcenter_Profile lend(const Profile &profile, const std::vector<callcenter_Step> &route) {
-    return {.route = lend_list<callcenter_StepList>(route),
-            .patience = profile.patience,
-            .patience_loss = profile.patience_loss,
-            .accept_callback_chance = profile.accept_callback_chance,
-            .miss_callback_chance = profile.miss_callback_chance,
-            .fix_chance = profile.fix_chance,
-            .after_no_service = convert(profile.after_no_service),
-            .after_no_fix = convert(profile.after_no_fix),
-            .max_calls = profile.max_calls,
-            .after_opening = {.is_some = profile.after_opening.has_value(),
-                              .value = profile.after_opening.value_or(Spread{})}};
   }
 
   template <class Item, class Slice>

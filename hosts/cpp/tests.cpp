@@ -347,6 +347,15 @@ static void leaving_a_setting_out_never_adds_demand() {
   EXPECT(profile.after_no_service.chance == 0 && profile.after_no_fix.chance == 0);
 }
 
+static void a_talk_a_delay_and_a_chance_are_read_as_plain_values() {
+  Profile profile = worked_example().profiles[1];
+  const Spread delay = profile.after_no_fix.delay;
+  EXPECT(delay.fixed == 300 && 2 * profile.after_no_fix.chance == 2);
+
+  profile.route[0].talk.fixed = -1;
+  EXPECT(!refusal_of(profile).empty());
+}
+
 static void an_empty_scenario_has_no_calls_and_no_lines() {
   const Run run(Scenario{});
   EXPECT(run.calls().empty() && run.by_call({INT64_MIN, INT64_MAX}, 20).offered == 0);
@@ -439,6 +448,7 @@ int main() {
   an_empty_patience_and_a_talk_of_an_empty_spread_are_both_0();
   leaving_a_setting_out_never_silently_loses_customers();
   leaving_a_setting_out_never_adds_demand();
+  a_talk_a_delay_and_a_chance_are_read_as_plain_values();
   an_empty_scenario_has_no_calls_and_no_lines();
   a_run_survives_being_moved();
   a_temporary_run_lends_no_records();
