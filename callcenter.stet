@@ -8,19 +8,20 @@ import ./src/agreement {
   talks_have_needed_skills, waits_from_dialing,
 }
 import ./src/center { Center }
-import ./src/figures {
-  CallFigures, LineFigures, Period, ProblemFigures, are_slowest_answers, count_served_in_time,
-  dialed_in, has_every_wait_in_time, in_time_count, is_within, joined_in, leaves_out_unserved_calls,
-  slowest_answers_of,
-}
+import ./src/figures { CallFigures, LineFigures, ProblemFigures }
 import ./src/hours { Hours }
 import ./src/ledger { Call, History, Ledger, is_each_counted_once }
 import ./src/line {
   Line, Wait, is_in_joining_order, is_served_in_turn, no_callback_is_lost,
   only_dialed_callbacks_are_missed,
 }
+import ./src/period { Period, counts_by_position, joined_in, positions_dialed_in }
 import ./src/roster { Roster, Talk, is_one_at_a_time, is_skilled_and_on_shift }
 import ./src/scenario { Scenario, is_open }
+import ./src/service_level {
+  are_slowest_answers, has_every_wait_in_time, in_time_count, is_within, leaves_out_unserved_calls,
+  slowest_answers_of,
+}
 import ./src/validation { Invalid, validate }
 
 // All that happened in one simulation. It never changes, and keeps nothing of the host's.
@@ -128,8 +129,15 @@ export fn Run.by_call(self, period: Period, target_wait: Int) -> CallFigures {
       and has_every_wait_in_time(@lines, call, target_wait),
   )
 
-  served_in_time = count_served_in_time(@ledger.calls, @slowest_answers, period, target_wait)
-  CallFigures.of(dialed_in(@ledger.calls, period), served_in_time, @horizon)
+  (start, end) = positions_dialed_in(@ledger.calls, period)
+  proof counts_by_position(
+    @slowest_answers,
+    start,
+    end,
+    @calls().size,
+    slowest => is_within(slowest, target_wait),
+  )
+  CallFigures.of(@ledger.calls[start..end], @slowest_answers[start..end], target_wait, @horizon)
 }
 
 // Returns the figures for the problems whose first call was dialed in the period.
@@ -169,7 +177,8 @@ export fn Run.by_problem(self, period: Period) -> ProblemFigures {
       == (@calls().count(call => call.problem == first.problem and call.outcome is :fixed) > 0)
   }
 
-  ProblemFigures.of(dialed_in(@ledger.calls, period), @ledger.histories)
+  (start, end) = positions_dialed_in(@ledger.calls, period)
+  ProblemFigures.of(@ledger.calls[start..end], @ledger.histories)
 }
 
 // Returns the figures for those who joined a skill's line in the period, or none if there's no such

@@ -1,11 +1,12 @@
 // The rules that join a run's records to each other, and to its scenario.
 
-import ./figures { Period, are_slowest_answers, has_every_wait_in_time, leaves_out_unserved_calls }
 import ./ledger { Call, Outcome }
 import ./line { Line, Loss, Wait }
+import ./period { Period }
 import ./roster { Roster, Talk }
 import ./routing { is_eligible }
 import ./scenario { Problem, Scenario, Skill, Step, is_open }
+import ./service_level { are_slowest_answers, has_every_wait_in_time, leaves_out_unserved_calls }
 
 // A wait that's lost in any line ends its call in the same way at that second, and each kind of
 // loss has as many calls as waits.

@@ -1,13 +1,11 @@
-// Adds up the service figures for a stretch of time, both by call and by problem.
+// Adds up a period's figures in three ways: by call, by problem and by line.
 
 import ./hours { Hours }
-import ./ledger { Call, History, is_in_dialing_order }
-import ./line { Line, Wait, is_in_joining_order }
-
-// The seconds from `from` up to, but not including, `until`.
-pub data Period { from: Int, until: Int }
-
-pub spec fn Period.has(self, second: Int) -> Bool { @from <= second < @until }
+import ./ledger { Call, History }
+import ./line { Wait }
+import ./service_level {
+  in_time_count, is_within, leaves_out_unserved_calls, only_served_calls_count, seconds_to_answer,
+}
 
 // The calls that were dialed in a period, with all that came of them by the horizon.
 pub data CallFigures {
@@ -38,42 +36,23 @@ pub data CallFigures {
   longest_wait: Int,
 }
 
-// The problems whose first call was in a period, with all that came of them by the horizon.
-pub data ProblemFigures {
-  opened: Int = 0,
-  // These three add up to `opened`.
-  resolved: Int = 0,
-  gave_up: Int = 0,
-  still_open: Int = 0,
-  resolved_on_first_call: Int = 0,
-  // The problems that caused more than one call, and those that had any call abandoned.
-  called_again: Int = 0,
-  ever_abandoned: Int = 0,
-  // The problems that had any call turned away or cut off.
-  ever_closed_out: Int = 0,
-  // All of these problems' calls, even those after the period.
-  calls: Int = 0,
-  // From the first call to the fix, over the resolved problems.
-  total_seconds_to_resolve: Int = 0,
-}
-
-pub fn dialed_in(calls: [Call], period: Period) -> [Call] {
-  proved require is_in_dialing_order(calls)
-  claim result == calls.filter(call => period.has(call.dialed_at))
-
-  rest = calls[calls.partition_point(call => call.dialed_at < period.from)..]
-  rest[..rest.partition_point(call => call.dialed_at < period.until)]
-}
-
-pub fn CallFigures.of(calls: [Call], served_in_time: Int, horizon: Int) -> CallFigures {
-  proved require served_in_time <= calls.count(call => not call.is_unserved())
+// `slowest_answers` has an item for each of these calls.
+pub fn CallFigures.of(
+  calls: [Call],
+  slowest_answers: [Int?],
+  target_wait: Int,
+  horizon: Int,
+) -> CallFigures {
+  proved require leaves_out_unserved_calls(slowest_answers, calls)
   claim result.offered == calls.size
   claim result.abandoned == calls.count(call => call.outcome is :abandoned)
   claim result.turned_away == calls.count(call => call.outcome is :turned_away)
   claim result.cut_off == calls.count(call => call.outcome is :cut_off)
   claim result.first_calls == calls.count(call => call.reason is :new_problem)
+  claim result.served_in_time == slowest_answers.count(slowest => is_within(slowest, target_wait))
   claim result.adds_up()
 
+  proof only_served_calls_count(slowest_answers, calls, target_wait)
   waits = calls.map(call => first_wait(call, horizon))
   CallFigures {
     offered: calls.size,
@@ -87,7 +66,7 @@ pub fn CallFigures.of(calls: [Call], served_in_time: Int, horizon: Int) -> CallF
     turned_away: calls.count(call => call.outcome is :turned_away),
     cut_off: calls.count(call => call.outcome is :cut_off),
     in_progress: calls.count(call => call.outcome is :in_progress),
-    served_in_time,
+    served_in_time: slowest_answers.count(slowest => is_within(slowest, target_wait)),
     transferred: calls.count(call => call.transfers > 0),
     took_callback: calls.count(call => call.took_callback),
     total_wait: waits.sum(),
@@ -107,88 +86,23 @@ fn first_wait(call: Call, horizon: Int) -> Int {
   (call.answered_at else call.ended_at else horizon) - call.dialed_at
 }
 
-// Returns, for each call, the longest that any of its waits took to be answered. It's none if one
-// of them wasn't answered, or was a callback that nobody picked up.
-pub fn slowest_answers_of(lines: [Line], call_count: Size) -> List<Int?> {
-  claim result.size == call_count and are_slowest_answers(result, lines)
-
-  var answers = List<Int?>.filled(call_count, Int.min_value())
-  for skill, line in lines {
-    for place, wait in line.waits {
-      invariant every call, slowest in answers {
-        every target: Int {
-          is_within(slowest, target)
-            == (has_every_wait_in_time(lines[..skill], call, target)
-              and every seen in line.waits[..place] {
-                seen.call != call or is_in_time(seen, target)
-              })
-        }
-      }
-
-      answers[wait.call] = slower_of(answers[wait.call], seconds_to_answer(wait))
-    }
-  }
-
-  answers
-}
-
-fn slower_of(a: Int?, b: Int?) -> Int? { max(try a, try b) }
-
-pub spec fn are_slowest_answers(answers: [Int?], lines: [Line]) -> Bool {
-  every call, slowest in answers {
-    every target: Int {
-      is_within(slowest, target) == has_every_wait_in_time(lines, call, target)
-    }
-  }
-}
-
-pub spec fn leaves_out_unserved_calls(slowest_answers: [Int?], calls: [Call]) -> Bool {
-  slowest_answers.size == calls.size and every index, call in calls {
-    if call.is_unserved() { slowest_answers[index] is none }
-  }
-}
-
-pub fn count_served_in_time(
-  calls: [Call],
-  slowest_answers: [Int?],
-  period: Period,
-  target_wait: Int,
-) -> Int {
-  proved require is_in_dialing_order(calls) and leaves_out_unserved_calls(slowest_answers, calls)
-  claim result == range_list(0, calls.size).count(
-    call => period.has(calls[call].dialed_at) and is_within(slowest_answers[call], target_wait)
-  )
-  claim result <= dialed_in(calls, period).count(call => not call.is_unserved())
-
-  start = calls.partition_point(call => call.dialed_at < period.from)
-  end = start + dialed_in(calls, period).size
-  prove every index, call in calls { period.has(call.dialed_at) == (start <= index < end) }
-  prove dialed_in(calls, period) == calls[start..end]
-  proof counts_by_position(
-    slowest_answers,
-    start,
-    end,
-    calls.size,
-    slowest => is_within(slowest, target_wait),
-  )
-  proof counts_by_position(calls, start, end, calls.size, call => not call.is_unserved())
-  slowest_answers[start..end].count(slowest => is_within(slowest, target_wait))
-}
-
-proof fn counts_by_position<T: Exact>(
-  items: [T],
-  start: Int,
-  end: Int,
-  size: Int,
-  passes: fn(T) -> Bool,
-) {
-  require 0 <= start <= end <= size <= items.size
-  claim items[start..end].count(passes)
-    == range_list(0, size).count(at => start <= at < end and passes(items[at]))
-
-  if size > 0 {
-    counts_by_position(items, min(start, size - 1), min(end, size - 1), size - 1, passes)
-  }
+// The problems whose first call was in a period, with all that came of them by the horizon.
+pub data ProblemFigures {
+  opened: Int = 0,
+  // These three add up to `opened`.
+  resolved: Int = 0,
+  gave_up: Int = 0,
+  still_open: Int = 0,
+  resolved_on_first_call: Int = 0,
+  // The problems that caused more than one call, and those that had any call abandoned.
+  called_again: Int = 0,
+  ever_abandoned: Int = 0,
+  // The problems that had any call turned away or cut off.
+  ever_closed_out: Int = 0,
+  // All of these problems' calls, even those after the period.
+  calls: Int = 0,
+  // From the first call to the fix, over the resolved problems.
+  total_seconds_to_resolve: Int = 0,
 }
 
 pub fn ProblemFigures.of(calls: [Call], histories: [History]) -> ProblemFigures {
@@ -260,14 +174,6 @@ pub data LineFigures {
   wait_while_closed: Int,
 }
 
-pub fn joined_in(waits: [Wait], period: Period) -> [Wait] {
-  proved require is_in_joining_order(waits)
-  claim result == waits.filter(wait => period.has(wait.joined_at))
-
-  rest = waits[waits.partition_point(wait => wait.joined_at < period.from)..]
-  rest[..rest.partition_point(wait => wait.joined_at < period.until)]
-}
-
 pub fn LineFigures.of(waits: [Wait], hours: Hours, target_wait: Int, horizon: Int) -> LineFigures {
   claim result.accounts_for(waits)
   claim result.answered_in_time == in_time_count(waits, target_wait)
@@ -299,28 +205,4 @@ pub spec fn LineFigures.accounts_for(self, waits: [Wait]) -> Bool {
     and @joined == @answered + @abandoned + @turned_away + @cut_off + @still_waiting
     and @answered_in_time <= @answered
     and @callbacks_accepted <= @callbacks_offered <= @joined
-}
-
-pub spec fn in_time_count(waits: [Wait], target_wait: Int) -> Int {
-  waits.count(wait => is_in_time(wait, target_wait))
-}
-
-spec fn is_in_time(wait: Wait, target_wait: Int) -> Bool {
-  wait.status is :answered(at) and at <= wait.joined_at + target_wait and not wait.missed_callback
-}
-
-// Each of the call's waits counts in its line's `answered_in_time`.
-pub spec fn has_every_wait_in_time(lines: [Line], call: Int, target_wait: Int) -> Bool {
-  every line in lines {
-    every wait in line.waits { wait.call != call or is_in_time(wait, target_wait) }
-  }
-}
-
-pub fn is_within(answer: Int?, target_wait: Int) -> Bool {
-  answer is some(seconds) and seconds <= target_wait
-}
-
-// It's none if the wait hasn't brought its customer to an agent.
-fn seconds_to_answer(wait: Wait) -> Int? {
-  if wait.status is :answered(at) and not wait.missed_callback { at - wait.joined_at } else { none }
 }

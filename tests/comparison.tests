@@ -1,7 +1,7 @@
 import random
 import /callcenter { Run, simulate_center }
 import /src/customer { Script }
-import /src/figures { Period }
+import /src/period { Period }
 import /src/scenario { Scenario, Shift }
 import ./model { Model, certain_script }
 import ./tally { tally_calls, tally_line, tally_problems }

@@ -1,5 +1,6 @@
 import /callcenter { Run, simulate_center }
-import /src/figures { CallFigures, LineFigures, Period, ProblemFigures }
+import /src/figures { CallFigures, LineFigures, ProblemFigures }
+import /src/period { Period }
 import /src/samples { agent_with, one_desk, open_skill }
 import /src/scenario { CallbackRule, Comeback, Profile, Scenario, Step }
 import ./worlds { small_world }

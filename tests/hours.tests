@@ -1,7 +1,8 @@
 import /callcenter { Run, simulate_center }
-import /src/figures { LineFigures, Period }
+import /src/figures { LineFigures }
 import /src/ledger { History }
 import /src/line { Wait }
+import /src/period { Period }
 import /src/samples { agent_with, one_desk, open_skill }
 import /src/scenario {
   CallbackRule, Comeback, Problem, Profile, Ring, Scenario, Shift, Step, max_seconds,

@@ -1,5 +1,5 @@
 import /callcenter { simulate_center }
-import /src/figures { Period }
+import /src/period { Period }
 import /src/samples { agent_with, one_desk, open_skill }
 import /src/scenario { CallbackRule, Comeback, Problem, Profile, Ring, Scenario, Shift, Step }
 import ./shifts { expect_same_run }

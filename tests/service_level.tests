@@ -1,7 +1,8 @@
 // Which transferred calls count as served in time.
 
 import /callcenter { simulate_center }
-import /src/figures { CallFigures, Period }
+import /src/figures { CallFigures }
+import /src/period { Period }
 import /src/samples { agent_with, one_desk, open_skill }
 import /src/scenario { CallbackRule, Scenario, Skill, Step }
 

@@ -1,9 +1,10 @@
 // Works out every figure the slow way, one record at a time, from what the plain model recorded.
 // It shares no code with src/figures.stet, and doesn't use the problems' histories.
 
-import /src/figures { CallFigures, LineFigures, Period, ProblemFigures }
+import /src/figures { CallFigures, LineFigures, ProblemFigures }
 import /src/ledger { Call }
 import /src/line { Wait }
+import /src/period { Period }
 import ./model { Model }
 
 fn is_within(period: Period, second: Int) -> Bool {
