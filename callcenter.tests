@@ -1,4 +1,4 @@
-import ./src/samples { agent_with, one_desk, open_skill }
+import ./src/samples { agent_with, one_desk, plain_skill }
 import ./src/scenario {
   Bounds, CallbackRule, Comeback, Profile, Ring, Shift, Spread, Step, max_seconds,
 }
@@ -8,7 +8,7 @@ fn Run.answer_times(self) -> List<Int?> { @calls().map(call => call.answered_at)
 // Each call needs skill 0 and then skill 1, and each skill has one agent.
 fn with_transfer(first_calls: [Int]) -> Scenario {
   var scenario = one_desk(first_calls)
-  scenario.skills.push(open_skill())
+  scenario.skills.push(plain_skill())
   scenario.agents.push(agent_with([1]))
   scenario.profiles[0].route.push(Step { skill: 1, talk: :fixed(300) })
   scenario
@@ -37,7 +37,7 @@ test "a novice who goes home before the ring widens leaves the call to the next 
 
 test "an agent with two skills takes whoever has waited the longest" {
   var scenario = one_desk([0, 60, 50])
-  scenario.skills.push(open_skill())
+  scenario.skills.push(plain_skill())
   scenario.agents = [agent_with([0, 1])]
   scenario.profiles.push(Profile {
     ..scenario.profiles[0],
@@ -111,7 +111,7 @@ test "another seed doesn't just move the same customers up by one" {
 }
 
 // Customers of profile 0 accept a callback. Those of profile 1 decline, and hold for a long time.
-fn with_callbacks(first_calls: [Int], offer_after: Int) -> Scenario {
+fn callback_desk(first_calls: [Int], offer_after: Int) -> Scenario {
   var scenario = one_desk(first_calls)
   scenario.skills[0].callback = CallbackRule { offer_after, no_answer_seconds: 20 }
   scenario.profiles.push(Profile { ..scenario.profiles[0], patience: :fixed(900) })
@@ -120,7 +120,7 @@ fn with_callbacks(first_calls: [Int], offer_after: Int) -> Scenario {
 }
 
 test "a callback keeps its place between two callers who hold" {
-  var scenario = with_callbacks([0, 1, 2, 3], 30)
+  var scenario = callback_desk([0, 1, 2, 3], 30)
   scenario.problems[1].profile = 1
   scenario.problems[3].profile = 1
   run = simulate_center(scenario)
@@ -130,12 +130,12 @@ test "a callback keeps its place between two callers who hold" {
 }
 
 test "an offer saves a caller at the last second of their patience, and no later" {
-  expect simulate_center(with_callbacks([0, 1], 60)).calls()[1].outcome is :fixed
-  expect simulate_center(with_callbacks([0, 1], 61)).calls()[1].outcome is :abandoned
+  expect simulate_center(callback_desk([0, 1], 60)).calls()[1].outcome is :fixed
+  expect simulate_center(callback_desk([0, 1], 61)).calls()[1].outcome is :abandoned
 }
 
 test "a missed callback costs the agent time, and the customer calls again" {
-  var scenario = with_callbacks([0, 1], 30)
+  var scenario = callback_desk([0, 1], 30)
   scenario.profiles[0].miss_callback_chance = 1.0
   scenario.profiles[0].after_no_service = Comeback { chance: 1.0, delay: :fixed(50) }
   scenario.profiles[0].max_calls = 2
@@ -145,7 +145,7 @@ test "a missed callback costs the agent time, and the customer calls again" {
   expect run.calls()[2].reason is :after_missed_callback
 }
 
-test "calls that the horizon cuts off stay in progress" {
+test "calls that are unfinished at the horizon stay in progress" {
   run = simulate_center(one_desk([900, 940]))
   expect run.calls().map(call => call.outcome) == [:in_progress, :in_progress]
   expect run.answer_times() == [900, none]

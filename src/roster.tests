@@ -1,4 +1,4 @@
-import ./samples { agent_with, open_skill }
+import ./samples { agent_with, plain_skill }
 import ./scenario { Ring }
 
 // Offers a call of 100 seconds, and returns who took it.
@@ -7,7 +7,7 @@ fn Roster.offer(edit self, now: Int, skill: Int = 0) -> Int? {
 }
 
 test "an agent with two skills is busy for both" {
-  var roster = Roster([open_skill(), open_skill()], [agent_with([0, 1])])
+  var roster = Roster([plain_skill(), plain_skill()], [agent_with([0, 1])])
   expect roster.offer(0, skill: 0) == 0
   expect roster.earliest_answer(1, 0, 0) == 100
   expect roster.offer(99, skill: 1) is none
@@ -37,14 +37,14 @@ test "the rings widen as the wait grows, in whatever order they're listed" {
 
 test "the highest level answers first, and then whoever has been free the longest" {
   agents = [agent_with([0], start: 5), agent_with([0]), agent_with([0], level: 2, start: 9)]
-  var roster = Roster([open_skill()], agents)
+  var roster = Roster([plain_skill()], agents)
   expect roster.offer(10) == 2
   expect roster.offer(10) == 1
   expect roster.offer(10) == 0
 }
 
 test "a call may run past the shift, but can't start outside it" {
-  var roster = Roster([open_skill()], List.filled(2, agent_with([0], start: 10, end: 20)))
+  var roster = Roster([plain_skill()], List.filled(2, agent_with([0], start: 10, end: 20)))
   expect roster.offer(9) is none
   expect roster.offer(19) == 0
   expect roster.offer(20) is none

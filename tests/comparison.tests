@@ -4,6 +4,7 @@ import /src/customer { Script }
 import /src/period { Period }
 import /src/scenario { Scenario, Shift }
 import ./model { Model, certain_script }
+import ./runs { waits_in }
 import ./tally { tally_calls, tally_line, tally_problems }
 import ./worlds { left_to_chance, outage_world, small_world, with_hours, with_priority }
 
@@ -14,8 +15,8 @@ fn expect_agreement(model: Model) {
   expect run.calls() == model.calls
   expect run.histories() == model.histories
   for skill in 0..scenario.skills.size {
-    waits = run.waits(skill) else panic("every skill has a line")
-    expect waits == model.waits.filter(entry => entry.0 == skill).map(entry => entry.1)
+    expect waits_in(run, skill)
+      == model.waits.filter(entry => entry.0 == skill).map(entry => entry.1)
   }
 
   // The second period may be empty or reversed, or reach outside the run.
@@ -35,44 +36,35 @@ fn expect_same_figures(run: Run, model: Model, period: Period, target_wait: Int)
   }
 }
 
+table Rules | has_hours: Bool | has_priority: Bool {
+  neither   | false           | false
+  hours     | true            | false
+  priority  | false           | true
+  both      | true            | true
+}
+
+// Chance comes after the hours, so that it varies `after_opening`, and before priority, which makes
+// more customers sure to come back.
+fn under(rules: Rules, take scenario: Scenario, adds_chance: Bool = false) -> Scenario {
+  if rules.has_hours { scenario = with_hours(scenario) }
+  if adds_chance { scenario = left_to_chance(scenario) }
+  if rules.has_priority { scenario = with_priority(scenario) }
+  scenario
+}
+
 test "the library agrees with the plain model" {
-  expect_agreement(Model.of(small_world(u64(each(0..1000))), certain_script))
+  scenario = under(each(Rules.neither, :hours, :priority), small_world(u64(each(0..1000))))
+  expect_agreement(Model.of(scenario, certain_script))
 }
 
 test "the library agrees with the plain model, when customers leave things to chance" {
-  expect_agreement(Model.of(left_to_chance(small_world(u64(each(0..500)))), Script.draw))
+  rules = each(Rules.neither, :hours, :both)
+  scenario = under(rules, small_world(u64(each(0..500))), adds_chance: true)
+  expect_agreement(Model.of(scenario, Script.draw))
 }
 
 test "the library agrees with the plain model, through a longer run with an outage" {
-  expect_agreement(Model.of(outage_world(u64(each(0..4))), Script.draw))
-}
-
-test "the library agrees with the plain model, when lines close" {
-  expect_agreement(Model.of(with_hours(small_world(u64(each(0..1000)))), certain_script))
-}
-
-test "the library agrees with the plain model, when lines close and things are left to chance" {
-  expect_agreement(
-    Model.of(left_to_chance(with_hours(small_world(u64(each(0..500))))), Script.draw)
-  )
-}
-
-test "the library agrees with the plain model, when lines close during a longer run" {
-  expect_agreement(Model.of(with_hours(outage_world(u64(each(0..4)))), Script.draw))
-}
-
-test "the library agrees with the plain model, when repeat calls have priority" {
-  expect_agreement(Model.of(with_priority(small_world(u64(each(0..1000)))), certain_script))
-}
-
-test "the library agrees with the plain model, with priority, hours and chance together" {
-  scenario = left_to_chance(with_hours(small_world(u64(each(0..500)))))
-  expect_agreement(Model.of(with_priority(scenario), Script.draw))
-}
-
-test "the library agrees with the plain model, with priority during a longer run" {
-  var scenario = with_priority(outage_world(u64(each(0..2))))
-  if each(false, true) { scenario = with_hours(scenario) }
+  scenario = under(each(Rules.all), outage_world(u64(each(0..4))))
   expect_agreement(Model.of(scenario, Script.draw))
 }
 
@@ -146,7 +138,7 @@ test "customers are the same when the staffing, the hours or the priority change
 }
 
 // The model borrows the library's draws, so it wouldn't notice if a new draw displaced the others.
-test "a seed gives the run that it always has" {
+test "a seed gives the run that's pinned here" {
   run = simulate_center(outage_world(1))
   dial_checksum = run.calls().sum(call => (call.problem + 1) * call.dialed_at)
   talk_checksum = run.talks().sum(talk => (talk.agent + 1) * talk.end)

@@ -1,11 +1,10 @@
 import /callcenter { Run, simulate_center }
 import /src/figures { CallFigures, LineFigures, ProblemFigures }
 import /src/period { Period }
-import /src/samples { agent_with, one_desk, open_skill }
+import /src/samples { agent_with, one_desk, plain_skill }
 import /src/scenario { CallbackRule, Comeback, Profile, Scenario, Step }
+import ./runs { line_figures, waits_in, whole_run }
 import ./worlds { small_world }
-
-const whole_run = Period { from: 0, until: 1000 }
 
 // Problem 0 is answered at once, and fixed at 100.
 // Problem 1 hangs up at 70, calls again at 570, and is fixed at 670.
@@ -15,7 +14,7 @@ const whole_run = Period { from: 0, until: 1000 }
 fn worked_example() -> Scenario {
   var scenario = one_desk([0, 10, 20, 300, 950, 990])
   scenario.skills[0].callback = CallbackRule { offer_after: 30, no_answer_seconds: 5 }
-  scenario.skills.push(open_skill())
+  scenario.skills.push(plain_skill())
 
   plain = scenario.profiles[0]
   comeback = Comeback { chance: 1.0, delay: :fixed(500) }
@@ -102,8 +101,7 @@ test "wherever a run is cut in two, each problem and each hang-up is in just one
 
   var hang_ups = 0
   for skill in 0..scenario.skills.size {
-    waits = run.waits(skill) else panic("every skill has a line")
-    hang_ups += waits.count(wait => wait.status is :abandoned(_))
+    hang_ups += waits_in(run, skill).count(wait => wait.status is :abandoned(_))
   }
 
   expect halves.sum(half => run.by_call(half, 20).abandoned) == hang_ups
@@ -144,20 +142,14 @@ fn missing_callbacks(first_calls: [Int]) -> Scenario {
   scenario
 }
 
-fn marks(run: Run) -> List<Bool> {
-  (run.waits(0) else panic("every skill has a line")).map(wait => wait.missed_callback)
-}
-
-fn line_figures(run: Run) -> LineFigures {
-  run.by_line(0, whole_run, 120) else panic("every skill has a line")
-}
+fn marks(run: Run) -> List<Bool> { waits_in(run, 0).map(wait => wait.missed_callback) }
 
 test "a callback that nobody picks up is answered, but not in time" {
   run = simulate_center(missing_callbacks([0, 0]))
   expect run.waits(0)?.map(wait => wait.status) == [:answered(0), :answered(100)]
   expect marks(run) == [false, true]
 
-  line = line_figures(run)
+  line = line_figures(run, 0, target_wait: 120)
   expect (line.joined, line.answered, line.answered_in_time, line.total_wait) == (2, 2, 1, 100)
 
   calls = run.by_call(whole_run, 120)
@@ -169,14 +161,14 @@ test "a callback that's picked up may be in time" {
   scenario.profiles[0].miss_callback_chance = 0.0
   run = simulate_center(scenario)
   expect marks(run) == [false, false]
-  expect line_figures(run).answered_in_time == 2
+  expect line_figures(run, 0, target_wait: 120).answered_in_time == 2
 }
 
 test "a callback that's still ringing at the horizon isn't in time" {
   run = simulate_center(Scenario { ..missing_callbacks([0, 0]), horizon: 110 })
   expect marks(run) == [false, true]
 
-  line = line_figures(run)
+  line = line_figures(run, 0, target_wait: 120)
   expect (line.answered, line.answered_in_time) == (2, 1)
 
   calls = run.by_call(whole_run, 120)
@@ -186,7 +178,7 @@ test "a callback that's still ringing at the horizon isn't in time" {
 test "a callback that hasn't been dialed by the horizon hasn't been missed" {
   run = simulate_center(Scenario { ..missing_callbacks([0, 0]), horizon: 100 })
   expect marks(run) == [false, false]
-  expect line_figures(run).still_waiting == 1
+  expect line_figures(run, 0, target_wait: 120).still_waiting == 1
 }
 
 test "ringing counts as waiting by call, but not by line" {
@@ -198,7 +190,7 @@ test "ringing counts as waiting by call, but not by line" {
 
   calls = run.by_call(whole_run, 20)
   expect (calls.missed_callbacks, calls.in_progress, calls.total_wait) == (1, 1, 1220)
-  expect line_figures(run).total_wait == 1190
+  expect line_figures(run, 0).total_wait == 1190
 }
 
 test "a missed callback leaves its call's earlier wait in time, even in the same line" {
@@ -212,7 +204,7 @@ test "a missed callback leaves its call's earlier wait in time, even in the same
     == [(0, :answered(0)), (50, :answered(100)), (100, :answered(200))]
   expect marks(run) == [false, false, true]
 
-  line = line_figures(run)
+  line = line_figures(run, 0, target_wait: 120)
   expect (line.joined, line.answered, line.answered_in_time, line.total_wait) == (3, 3, 2, 150)
 }
 

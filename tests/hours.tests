@@ -1,16 +1,14 @@
+import random
 import /callcenter { Run, simulate_center }
-import /src/figures { LineFigures }
 import /src/ledger { History }
 import /src/line { Wait }
-import /src/period { Period }
-import /src/samples { agent_with, one_desk, open_skill }
+import /src/samples { agent_with, one_desk, plain_skill }
 import /src/scenario {
   CallbackRule, Comeback, Problem, Profile, Ring, Scenario, Shift, Step, max_seconds,
 }
 import /src/validation { Invalid }
-import ./shifts { expect_same_run }
-
-const whole_run = Period { from: 0, until: 1000 }
+import ./runs { expect_same_run, line_figures, talk_times, waits_in, whole_run }
+import ./worlds { left_to_chance, recut, small_world, with_hours }
 
 fn periods(spans: [(Int, Int)]) -> List<Shift> { spans.map(((start, end)) => Shift { start, end }) }
 
@@ -28,7 +26,7 @@ fn open_during(spans: [(Int, Int)], take scenario: Scenario) -> Scenario {
 }
 
 // A callback is offered after 20 seconds, and only those who first call at these times accept it.
-fn with_callbacks(first_calls: [Int], accepting: [Int]) -> Scenario {
+fn callbacks_overnight(first_calls: [Int], accepting: [Int]) -> Scenario {
   var scenario = closing_desk(first_calls)
   scenario.skills[0].callback = CallbackRule { offer_after: 20, no_answer_seconds: 30 }
   scenario.profiles.push(Profile { ..scenario.profiles[0], accept_callback_chance: 1.0 })
@@ -37,16 +35,6 @@ fn with_callbacks(first_calls: [Int], accepting: [Int]) -> Scenario {
   }
 
   scenario
-}
-
-fn talk_times(run: Run) -> List<(Int, Int)> { run.talks().map(talk => (talk.start, talk.end)) }
-
-fn waits_in(run: Run, skill: Int) -> [Wait] {
-  run.waits(skill) else panic("every skill has a line")
-}
-
-fn line_figures(run: Run, skill: Int) -> LineFigures {
-  run.by_line(skill, whole_run, 20) else panic("every skill has a line")
 }
 
 test "a call is turned away from the second that its line closes until the second that it opens" {
@@ -75,7 +63,7 @@ test "a line with an empty list of hours turns everyone away" {
 }
 
 test "a call that's turned away is offered no callback, and doesn't hang up" {
-  var scenario = with_callbacks([100], accepting: [100])
+  var scenario = callbacks_overnight([100], accepting: [100])
   scenario.skills[0].callback = CallbackRule { offer_after: 0, no_answer_seconds: 30 }
   scenario.profiles[1].patience = :fixed(0)
   expect waits_in(simulate_center(scenario), 0)
@@ -112,7 +100,7 @@ test "a closing at the horizon cuts nobody off" {
 }
 
 test "a closing line offers a callback to those who haven't had the offer" {
-  scenario = with_callbacks([60, 70, 75, 90, 95, 500], accepting: [70, 90])
+  scenario = callbacks_overnight([60, 70, 75, 90, 95, 500], accepting: [70, 90])
   run = simulate_center(scenario)
   expect waits_in(run, 0).map(wait => wait.status)
     == [:answered(60), :answered(500), :cut_off(100), :answered(560), :cut_off(100), :answered(620)]
@@ -133,7 +121,7 @@ test "a closing line offers a callback to those who haven't had the offer" {
 }
 
 test "callbacks are still waiting at a horizon that comes overnight" {
-  scenario = with_callbacks([60, 70, 75, 90, 95], accepting: [70, 90])
+  scenario = callbacks_overnight([60, 70, 75, 90, 95], accepting: [70, 90])
   run = simulate_center(Scenario { ..scenario, horizon: 300 })
   line = line_figures(run, 0)
   expect (line.joined, line.answered, line.cut_off, line.still_waiting) == (5, 1, 2, 2)
@@ -146,7 +134,7 @@ test "callbacks are still waiting at a horizon that comes overnight" {
 // One agent has both skills. The call needs skill 0, which is always open, and then skill 1.
 fn transfer_to_closing_line(first_call: Int) -> Scenario {
   var scenario = closing_desk([first_call])
-  scenario.skills.insert(0, open_skill())
+  scenario.skills.insert(0, plain_skill())
   scenario.agents = [agent_with([0, 1])]
   scenario.profiles[0].route.push(Step { skill: 1, talk: :fixed(60) })
   scenario
@@ -244,7 +232,7 @@ test "a call after a failed fix moves too, and keeps its reason" {
 
 test "a repeat call isn't moved for a later line on its route" {
   var scenario = open_during([(300, 1000)], knowing_caller(0))
-  scenario.skills.insert(0, open_skill())
+  scenario.skills.insert(0, plain_skill())
   scenario.agents = [agent_with([0, 1])]
   scenario.profiles[0].route = [0, 1].map(skill => Step { skill, talk: :fixed(100) })
   scenario.profiles[0].after_no_service.delay = :fixed(10)
@@ -271,7 +259,7 @@ test "a callback in a line that never reopens waits until the horizon" {
 }
 
 test "callbacks keep their places through any number of closings" {
-  scenario = with_callbacks([40, 41, 42, 43], accepting: [41, 42, 43])
+  scenario = callbacks_overnight([40, 41, 42, 43], accepting: [41, 42, 43])
   run = simulate_center(
     open_during([(0, 100), (200, 201), (230, 260), (300, 360), (900, 901)], scenario)
   )
@@ -279,13 +267,13 @@ test "callbacks keep their places through any number of closings" {
 }
 
 test "the rings widen while a line is closed" {
-  var scenario = with_callbacks([70], accepting: [70])
+  var scenario = callbacks_overnight([70], accepting: [70])
   scenario.skills[0].rings = [Ring { after: 440, min_level: 1 }]
   expect talk_times(simulate_center(scenario)) == [(510, 570)]
 }
 
 test "a callback that's ringing when its line closes rings out" {
-  var scenario = with_callbacks([30, 31], accepting: [31])
+  var scenario = callbacks_overnight([30, 31], accepting: [31])
   scenario.profiles[1].miss_callback_chance = 1.0
   call = simulate_center(scenario).calls()[1]
   expect (call.outcome, call.ended_at) == (:missed_callback, 120)
@@ -304,4 +292,23 @@ test "a bad after_opening is refused, even if no skill has hours" {
   var scenario = one_desk([])
   scenario.profiles.push(Profile { ..scenario.profiles[0], after_opening: :fixed(-1) })
   expect simulate_center(scenario) fails Invalid { part: :profile, index: 1, fault: :bad_seconds }
+}
+
+test "however the same open seconds are cut into periods, the run is the same" {
+  scenario = left_to_chance(with_hours(small_world(u64(each(0..300)))))
+  var rng = random.stream(scenario.seed, 3)
+  var cut_up = copy scenario
+  for edit skill in cut_up.skills {
+    if skill.hours is some(periods) { skill.hours = recut(periods, edit rng) }
+  }
+
+  expect_same_run(cut_up, scenario)
+}
+
+test "hours that cover the whole run change nothing" {
+  scenario = left_to_chance(small_world(u64(each(0..300))))
+  var covered = copy scenario
+  for edit skill in covered.skills { skill.hours = [Shift { start: 0, end: scenario.horizon }] }
+
+  expect_same_run(covered, scenario)
 }

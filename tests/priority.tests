@@ -1,10 +1,7 @@
 import /callcenter { simulate_center }
-import /src/period { Period }
-import /src/samples { agent_with, one_desk, open_skill }
+import /src/samples { agent_with, one_desk, plain_skill }
 import /src/scenario { CallbackRule, Comeback, Problem, Profile, Ring, Scenario, Shift, Step }
-import ./shifts { expect_same_run }
-
-const whole_run = Period { from: 0, until: 1000 }
+import ./runs { expect_same_run, whole_run }
 
 // A and B call at 0 and 10, and hold for 600. R calls at 20, holds for 40, and tries again 10
 // later. They're problems 0, 1 and 2, and each has a profile of its own.
@@ -99,7 +96,7 @@ test "the rings go by the wait of the call with priority" {
 
 test "whoever has waited longest settles which line is served" {
   var scenario = priority_desk()
-  scenario.skills.push(open_skill())
+  scenario.skills.push(plain_skill())
   scenario.agents = [agent_with([0, 1])]
   scenario.profiles.push(Profile {
     ..scenario.profiles[1],
@@ -115,7 +112,7 @@ test "whoever has waited longest settles which line is served" {
 
 test "a repeat call has priority in a line that it's transferred into" {
   var scenario = priority_desk()
-  scenario.skills.push(open_skill())
+  scenario.skills.push(plain_skill())
   scenario.agents.push(agent_with([1]))
   scenario.profiles[2].route.insert(0, Step { skill: 1, talk: :fixed(10) })
   expect answers(scenario) == [(0, 0), (2, 20), (2, 80), (2, 100), (1, 200)]
@@ -140,7 +137,7 @@ test "a call after a closed line has priority, but that doesn't get it into one"
 }
 
 // Only B accepts the offer.
-fn with_callbacks(offer_after: Int) -> Scenario {
+fn callback_for_b(offer_after: Int) -> Scenario {
   var scenario = priority_desk()
   scenario.skills[0].callback = CallbackRule { offer_after, no_answer_seconds: 20 }
   scenario.profiles[1].accept_callback_chance = 1.0
@@ -148,21 +145,21 @@ fn with_callbacks(offer_after: Int) -> Scenario {
 }
 
 test "a call with priority doesn't go ahead of an accepted callback" {
-  expect answers(with_callbacks(offer_after: each(0, 89))) == [(0, 0), (1, 100)]
+  expect answers(callback_for_b(offer_after: each(0, 89))) == [(0, 0), (1, 100)]
 }
 
 test "a caller is passed over until they've accepted a callback" {
-  expect answers(with_callbacks(offer_after: 90)) == [(0, 0), (2, 100), (1, 200)]
+  expect answers(callback_for_b(offer_after: 90)) == [(0, 0), (2, 100), (1, 200)]
 }
 
 test "a caller who holds ahead of a callback isn't passed over either" {
-  var scenario = with_callbacks(offer_after: 30)
+  var scenario = callback_for_b(offer_after: 30)
   scenario.problems.push(Problem { first_call_at: 5, profile: 0 })
   expect answers(scenario) == [(0, 0), (3, 100), (1, 200)]
 }
 
 test "a callback from before a closing is dialed before the morning's repeat calls" {
-  var scenario = with_callbacks(offer_after: 900)
+  var scenario = callback_for_b(offer_after: 900)
   scenario.skills[0].hours = [Shift { start: 0, end: 50 }, Shift { start: 500, end: 1000 }]
   scenario.profiles[2].patience = :fixed(600)
   scenario.profiles[2].after_opening = :fixed(0)

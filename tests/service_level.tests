@@ -3,14 +3,15 @@
 import /callcenter { simulate_center }
 import /src/figures { CallFigures }
 import /src/period { Period }
-import /src/samples { agent_with, one_desk, open_skill }
+import /src/samples { agent_with, one_desk, plain_skill }
 import /src/scenario { CallbackRule, Scenario, Skill, Step }
+import ./runs { line_figures, talk_times }
 
 // Each call needs skill 0 and then skill 1, where it accepts a callback. Nobody has skill 1.
 fn without_specialist(first_calls: [Int]) -> Scenario {
   var scenario = one_desk(first_calls)
   callback = CallbackRule { offer_after: 30, no_answer_seconds: 30 }
-  scenario.skills.push(Skill { ..open_skill(), callback })
+  scenario.skills.push(Skill { ..plain_skill(), callback })
   scenario.profiles[0].route.push(Step { skill: 1, talk: :fixed(100) })
   scenario.profiles[0].patience = :fixed(600)
   scenario.profiles[0].accept_callback_chance = 1.0
@@ -78,8 +79,8 @@ test "a call that takes a callback in each of two lines is one call, with two wa
   scenario.agents[0] = agent_with([0], start: 200)
   scenario.profiles[0].patience = :fixed(60)
   run = simulate_center(scenario)
-  expect run.talks().map(talk => (talk.start, talk.end)) == [(200, 300), (500, 600)]
-  expect run.by_line(each(0, 1), Period { from: 0, until: 1000 }, 20)?.callbacks_accepted == 1
+  expect talk_times(run) == [(200, 300), (500, 600)]
+  expect line_figures(run, each(0, 1)).callbacks_accepted == 1
 
   calls = by_call(scenario, 200)
   expect (calls.offered, calls.took_callback, calls.total_wait) == (1, 1, 200)

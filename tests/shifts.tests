@@ -1,16 +1,9 @@
-import random { Rng }
+import random
 import /callcenter { simulate_center }
 import /src/samples { agent_with, one_desk }
 import /src/scenario { Agent, Scenario, Shift }
-import ./worlds { left_to_chance, small_world, with_hours }
-
-pub fn expect_same_run(a: Scenario, b: Scenario) {
-  (first, second) = (simulate_center(a), simulate_center(b))
-  expect first.talks() == second.talks()
-  expect first.calls() == second.calls()
-  expect first.histories() == second.histories()
-  for skill in 0..a.skills.size { expect first.waits(skill) == second.waits(skill) }
-}
+import ./runs { expect_same_run }
+import ./worlds { left_to_chance, recut, small_world }
 
 fn agent_working(spans: [(Int, Int)]) -> Agent {
   Agent { ..agent_with([0]), shifts: spans.map(((start, end)) => Shift { start, end }) }
@@ -71,23 +64,6 @@ test "a bad shift is refused, even if another touches or covers it" {
   expect refusal(rivals([(0, 100), bad])) == "agent 1: a shift doesn't end after it starts"
 }
 
-// Gives the same seconds as pieces in any order, which may touch, overlap or repeat.
-fn recut(shifts: [Shift], edit rng: Rng) -> List<Shift> {
-  var pieces = List<Shift>()
-  for shift in shifts {
-    var covered = shift.start
-    while covered < shift.end {
-      start = if rng.chance(0.7) { covered } else { rng.between(shift.start, covered) }
-      end = rng.between(start + 1, min(shift.end, covered + 6))
-      pieces.push(Shift { start, end })
-      covered = max(covered, end)
-    }
-  }
-
-  rng.shuffle(edit pieces)
-  pieces
-}
-
 test "however the same working seconds are cut into shifts, the run is the same" {
   scenario = left_to_chance(small_world(u64(each(0..300))))
   var rng = random.stream(scenario.seed, 3)
@@ -95,23 +71,4 @@ test "however the same working seconds are cut into shifts, the run is the same"
   for edit agent in cut_up.agents { agent.shifts = recut(agent.shifts, edit rng) }
 
   expect_same_run(cut_up, scenario)
-}
-
-test "however the same open seconds are cut into periods, the run is the same" {
-  scenario = left_to_chance(with_hours(small_world(u64(each(0..300)))))
-  var rng = random.stream(scenario.seed, 3)
-  var cut_up = copy scenario
-  for edit skill in cut_up.skills {
-    if skill.hours is some(periods) { skill.hours = recut(periods, edit rng) }
-  }
-
-  expect_same_run(cut_up, scenario)
-}
-
-test "hours that cover the whole run change nothing" {
-  scenario = left_to_chance(small_world(u64(each(0..300))))
-  var covered = copy scenario
-  for edit skill in covered.skills { skill.hours = [Shift { start: 0, end: scenario.horizon }] }
-
-  expect_same_run(covered, scenario)
 }

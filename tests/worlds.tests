@@ -102,6 +102,23 @@ pub fn outage_world(seed: u64) -> Scenario {
   })
 }
 
+// Gives the same seconds as pieces in any order, which may touch, overlap or repeat.
+pub fn recut(shifts: [Shift], edit rng: Rng) -> List<Shift> {
+  var pieces = List<Shift>()
+  for shift in shifts {
+    var covered = shift.start
+    while covered < shift.end {
+      start = if rng.chance(0.7) { covered } else { rng.between(shift.start, covered) }
+      end = rng.between(start + 1, min(shift.end, covered + 6))
+      pieces.push(Shift { start, end })
+      covered = max(covered, end)
+    }
+  }
+
+  rng.shuffle(edit pieces)
+  pieces
+}
+
 fn some_spread(mean: Int, edit rng: Rng) -> Spread {
   if rng.chance(0.5) { :exponential(mean) } else { :uniform(Bounds { low: 0, high: 2 * mean }) }
 }
