@@ -107,12 +107,7 @@ static void refusing_a_scenario_may_run_out_of_memory_too() {
   scenario.problems[7].profile = 1;
 
   const int64_t failures = fail_each_allocation([&] {
-    try {
-      Run run(scenario);
-      EXPECT(!"it was accepted");
-    } catch (const InvalidScenario &invalid) {
-      EXPECT(std::string(invalid.what()) == "problem 7: it names a profile that doesn't exist");
-    }
+    EXPECT(verdict_on(scenario) == "problem 7: it names a profile that doesn't exist");
   });
   EXPECT(failures >= 1);
 }

@@ -163,35 +163,16 @@ static void a_failed_check_throws_and_spares_the_other_runs() {
 static void a_bad_scenario_throws_and_names_the_item() {
   Scenario scenario = worked_example();
   scenario.agents[1].abilities[0].skill = 9;
-  try {
-    Run run(scenario);
-    EXPECT(!"it was accepted");
-  } catch (const InvalidScenario &invalid) {
-    EXPECT(std::string(invalid.what()) == "agent 1: it names a skill that doesn't exist");
-    EXPECT(invalid.details.fault == callcenter_Fault_unknown_skill);
-  }
+  EXPECT(verdict_on(scenario) == "agent 1: it names a skill that doesn't exist");
+  EXPECT(refusal_of(scenario)->details.fault == callcenter_Fault_unknown_skill);
 }
 
 static void priority_from_an_attempt_below_2_is_refused() {
   Scenario scenario = worked_example();
   for (int64_t attempt : {1, 0, -1}) {
     scenario.skills[0].priority_from_attempt = attempt;
-    try {
-      Run run(scenario);
-      EXPECT(!"it was accepted");
-    } catch (const InvalidScenario &invalid) {
-      EXPECT(std::string(invalid.what()) == "skill 0: priority_from_attempt is less than 2");
-    }
+    EXPECT(verdict_on(scenario) == "skill 0: priority_from_attempt is less than 2");
   }
-}
-
-static void a_profile_has_to_give_its_patience() {
-  Scenario scenario = worked_example();
-  scenario.profiles[3] = {.route = {{.skill = 0, .talk = fixed(1)}}};
-  EXPECT(throws<InvalidScenario>([&] { Run run(scenario); }));
-
-  scenario.profiles[3].patience = fixed(0);
-  EXPECT(Run(scenario).by_call({0, 1000}, 20).abandoned == 1);
 }
 
 static Profile sound_profile() {
@@ -206,28 +187,69 @@ static Scenario one_customer(const Profile &profile) {
           .problems = {{.first_call_at = 0, .profile = 1}}};
 }
 
-// It's empty if the profile is accepted.
-static std::string refusal_of(const Profile &profile) {
-  try {
-    Run run(one_customer(profile));
-    return "";
-  } catch (const InvalidScenario &invalid) {
-    return invalid.what();
+// The verdict doesn't depend on whether the customer could call again.
+static void expect_verdict(Profile profile, const std::string &verdict) {
+  for (int64_t max_calls : {1, 2, 9}) {
+    profile.max_calls = max_calls;
+    EXPECT(verdict_on(one_customer(profile)) == verdict);
   }
 }
 
-static void a_forgotten_talk_delay_or_chance_is_refused() {
-  const std::string no_duration = refusal_of({.route = sound_profile().route});
-  EXPECT(no_duration.starts_with("profile 1: a time or a duration is missing"));
-  EXPECT(refusal_of({.route = {{.skill = 0}}, .patience = fixed(50)}) == no_duration);
-  EXPECT(refusal_of({.route = {{0, fixed(9)}, {.skill = 0}}, .patience = fixed(50)}) == no_duration);
+static const std::string no_duration =
+    "profile 1: a time or a duration is missing, negative or over max_seconds";
+static const std::string no_chance = "profile 1: a comeback has a delay but no chance";
 
-  for (auto comeback : {&Profile::after_no_service, &Profile::after_no_fix}) {
-    Profile profile = sound_profile();
-    profile.*comeback = {.chance = 1};
-    EXPECT(refusal_of(profile) == no_duration);
-    profile.*comeback = {.delay = fixed(10)};
-    EXPECT(refusal_of(profile) == "profile 1: a comeback has a delay but no chance");
+// The zeros that could be mistaken for a spread that's left out, and an ordinary one.
+static const Spread lengths[] = {fixed(0), uniform(0, 0), exponential(0), fixed(10)};
+
+static void a_profile_has_to_give_its_patience() {
+  Profile profile = {.route = sound_profile().route};
+  expect_verdict(profile, no_duration);
+
+  for (Spread patience : lengths) {
+    profile.patience = patience;
+    EXPECT(Run(one_customer(profile)).by_call({0, 1000}, 20).abandoned == 1);
+  }
+}
+
+static void every_step_has_to_give_its_talk() {
+  for (int steps : {1, 2, 3}) {
+    for (int step = 0; step < steps; step++) {
+      Profile profile = sound_profile();
+      profile.route.assign(steps, {.skill = 0, .talk = fixed(100)});
+      profile.route[step] = {.skill = 0};
+      expect_verdict(profile, no_duration);
+
+      for (Spread talk : lengths) {
+        profile.route[step].talk = talk;
+        expect_verdict(profile, "accepted");
+      }
+
+      profile.route[step].talk = {};
+      expect_verdict(profile, no_duration);
+    }
+  }
+}
+
+static void a_comeback_is_accepted_exactly_when_it_leaves_nothing_to_guess() {
+  const auto expect_of = [](Comeback comeback, const std::string &verdict) {
+    for (auto setting : {&Profile::after_no_service, &Profile::after_no_fix}) {
+      Profile profile = sound_profile();
+      profile.*setting = comeback;
+      expect_verdict(profile, verdict);
+    }
+  };
+
+  expect_of({}, "accepted");
+  for (Spread delay : lengths) expect_of({.delay = delay}, no_chance);
+  for (double chance : {0.0, -0.0, 1e-300, 0.5, 1.0}) {
+    Comeback comeback;
+    comeback.chance = chance;
+    expect_of(comeback, chance == 0 ? "accepted" : no_duration);
+    for (Spread delay : lengths) {
+      comeback.delay = delay;
+      expect_of(comeback, "accepted");
+    }
   }
 }
 
@@ -275,44 +297,6 @@ static void an_empty_patience_and_a_talk_of_an_empty_spread_are_both_0() {
   EXPECT(talks[1].start == 10 && talks[1].end == 11);
 }
 
-// A spread that's left out, the zeros that could be mistaken for that, and an ordinary one.
-static const std::optional<Spread> lengths[] = {std::nullopt, fixed(0), uniform(0, 0),
-                                                exponential(0), fixed(10)};
-
-static void expect_accepted_only_if(bool is_complete, Profile profile) {
-  for (int64_t max_calls : {1, 2, 9}) {
-    profile.max_calls = max_calls;
-    const std::string refusal = refusal_of(profile);
-    EXPECT(is_complete ? refusal.empty() : refusal.starts_with("profile 1: "));
-  }
-}
-
-static void a_route_is_accepted_exactly_when_every_step_has_its_talk() {
-  for (int step = 0; step < 3; step++) {
-    for (const auto &talk : lengths) {
-      Profile profile = sound_profile();
-      profile.route.assign(3, {.skill = 0, .talk = fixed(100)});
-      profile.route[step].talk = {};
-      if (talk) profile.route[step].talk = *talk;
-      expect_accepted_only_if(talk.has_value(), profile);
-    }
-  }
-}
-
-static void a_comeback_is_accepted_exactly_when_it_leaves_nothing_to_guess() {
-  const std::optional<double> chances[] = {std::nullopt, 0.0, -0.0, 1e-300, 0.5, 1.0};
-  for (auto comeback : {&Profile::after_no_service, &Profile::after_no_fix}) {
-    for (const auto &chance : chances) {
-      for (const auto &delay : lengths) {
-        Profile profile = sound_profile();
-        if (chance) (profile.*comeback).chance = *chance;
-        if (delay) (profile.*comeback).delay = *delay;
-        expect_accepted_only_if(chance == 0.0 || chance.has_value() == delay.has_value(), profile);
-      }
-    }
-  }
-}
-
 // Says whether all of these customers are served. They queue for one agent, of the lowest level.
 static bool serves_everyone(const Profile &profile) {
   const Run run({
@@ -353,17 +337,13 @@ static void a_talk_a_delay_and_a_chance_are_read_as_plain_values() {
   EXPECT(delay.fixed == 300 && 2 * profile.after_no_fix.chance == 2);
 
   profile.route[0].talk.fixed = -1;
-  EXPECT(!refusal_of(profile).empty());
+  expect_verdict(profile, no_duration);
 }
 
 static void an_empty_scenario_has_no_calls_and_no_lines() {
   const Run run(Scenario{});
   EXPECT(run.calls().empty() && run.by_call({INT64_MIN, INT64_MAX}, 20).offered == 0);
-  try {
-    run.waits(0);
-    EXPECT(!"it found a line");
-  } catch (const std::out_of_range &) {
-  }
+  EXPECT(throws<std::out_of_range>([&] { run.waits(0); }));
 }
 
 static void a_run_survives_being_moved() {
@@ -440,9 +420,8 @@ int main() {
   a_bad_scenario_throws_and_names_the_item();
   priority_from_an_attempt_below_2_is_refused();
   a_profile_has_to_give_its_patience();
-  a_route_is_accepted_exactly_when_every_step_has_its_talk();
+  every_step_has_to_give_its_talk();
   a_comeback_is_accepted_exactly_when_it_leaves_nothing_to_guess();
-  a_forgotten_talk_delay_or_chance_is_refused();
   a_comeback_that_is_empty_or_has_a_chance_of_0_means_never();
   a_length_of_0_that_is_written_out_lasts_one_second();
   an_empty_patience_and_a_talk_of_an_empty_spread_are_both_0();
