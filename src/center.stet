@@ -1,7 +1,7 @@
 // Runs a scenario, jumping from each second when something happens to the next.
 //
 // Each event leaves the center sound, as invariants.stet defines that. A few end by proving a part
-// of `is_sound` alone, because the prover's search runs out when it's asked for all of it at once.
+// of `is_sound` alone, because the prover is slow, or gives up, when it's asked for all at once.
 
 part invariants, event_proofs
 
@@ -185,9 +185,6 @@ pub fn Center.advance(edit self) -> Bool {
     leaves_nobody_waiting(old @roster, @lines, @scenario.skills, timer.at)
   }
 
-  prove @roster.agents == (old @roster).agents
-    and @roster.skills == (old @roster).skills
-    and @roster.talks == (old @roster).talks
   prove if timer.event is :patience_ends(_) {
     leaves_nobody_waiting(@roster, @lines, @scenario.skills, timer.at)
   }
@@ -278,8 +275,6 @@ fn Center.dial(edit self, problem: Int) {
   proof one_call_moves(old self, self, call, stage.skill, place)
   proof one_step_adds_one_wait(old self, self, call, stage.skill)
   prove @records_agree()
-  prove @callers_match_records()
-  prove @timers_match_records()
 }
 
 // Returns the call's position in the ledger. A first call brings the next one among the timers.
@@ -360,7 +355,6 @@ fn Center.answer(edit self, skill: Int, place: Int) {
   claim @is_sound()
 
   wait = @lines[skill].waits[place]
-  prove wait.status is :waiting
   stage = @caller(wait.call).stage()
   missed_callback = wait.offer is :accepted and stage.misses_callback
   @lines[skill].answer(place, @now, missed_callback)
@@ -463,8 +457,6 @@ fn Center.lose_caller(edit self, call: Int, loss: Loss) {
 
   proof one_call_moves(old self, self, call, skill, place)
   proof one_loss_ends_one_call(old self, self, skill, place, loss)
-  prove @records_agree()
-  prove @callers_match_records()
 }
 
 table outcome_of(loss: Loss) -> Outcome {

@@ -20,13 +20,11 @@ spec fn have_same_endings(before: [Timer], after: [Timer]) -> Bool {
 // talk.
 spec fn Center.has_added_hold_timers(self, before: [Timer], hold: Hold, skill: Int) -> Bool {
   after = @timers.items()
-  have_same_endings(before, after)
-    and keeps_hold_timers(before, after)
-    and (every second: Int {
-      if @now <= second and not is_open(@scenario.skills, skill, second) {
-        ends_hold_by(after, hold.call, hold.step, second)
-      }
-    })
+  have_same_endings(before, after) and keeps_hold_timers(before, after) and every second: Int {
+    if @now <= second and not is_open(@scenario.skills, skill, second) {
+      ends_hold_by(after, hold.call, hold.step, second)
+    }
+  }
 }
 
 spec fn have_same_losses(before: [Line], after: [Line]) -> Bool {
@@ -126,11 +124,6 @@ proof fn one_call_moves(before: Center, after: Center, call: Int, skill: Int, pl
     if timer.event is :talk_ends(other) | :rings_out(other) {
       after.is_ringing(other) == before.is_ringing(other)
     }
-  }
-
-  no_timer_ends(before.timers.items(), call)
-  prove every other: Int {
-    other == call or after.current_wait(other) == before.current_wait(other)
   }
 }
 

@@ -22,8 +22,7 @@ spec fn Center.is_sound_except(self, pending: Pending) -> Bool {
     and @ends_every_hold_by_closing(pending)
 }
 
-// The lines, the ledger and the roster tell the same story, and it's the one that the scenario asks
-// for.
+// The lines, the ledger and the roster agree with each other, and with the calls' routes.
 spec fn Center.records_agree(self) -> Bool {
   (calls, talks) = (@ledger.calls, @roster.talks)
   lost_waits_end_their_calls(@lines, calls)
@@ -34,6 +33,7 @@ spec fn Center.records_agree(self) -> Bool {
     and has_one_talk_per_answer(talks, @lines)
 }
 
+// Each call in progress is where the records say that it is, and no other is waiting or ringing.
 spec fn Center.callers_match_records(self) -> Bool {
   callers_are_in_line(@callers, @lines, @ledger.calls)
     and only_callers_wait(@lines, @callers)
@@ -209,7 +209,7 @@ spec fn ends_hold_by(timers: [Timer], call: Int, step: Int, second: Int) -> Bool
   }
 }
 
-// Where one call stands.
+// The rest say where one call stands, for what each event requires.
 
 spec fn Center.current_wait(self, call: Int) -> Wait? { (try @callers.get(call)).wait(@lines) }
 
