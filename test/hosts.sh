@@ -7,27 +7,27 @@ for part in rt try; do
   cc -O2 -c "dist/c/callcenter_$part.c" -o "dist/c/callcenter_$part.o"
 done
 
-# Compiles hosts/cpp/NAME.cpp, with any further flags.
+# Compiles FOLDER/NAME.cpp as dist/NAME, with any further flags.
 compile() {
-  name=$1
+  source=$1
   shift
-  c++ -std=c++20 -Wall -Wextra -Werror -Idist/c "$@" "hosts/cpp/$name.cpp" \
-    dist/c/*.o dist/c/libcallcenter.a -pthread -o "dist/$name"
+  c++ -std=c++20 -Wall -Wextra -Werror -Idist/c -Ihosts/cpp "$@" "$source" \
+    dist/c/*.o dist/c/libcallcenter.a -pthread -o "dist/$(basename "$source" .cpp)"
 }
 
-compile tests -O1
+compile hosts/cpp/tests.cpp -O1
 dist/tests
 
-compile out_of_memory -O1
+compile hosts/cpp/out_of_memory.cpp -O1
 dist/out_of_memory
 
-compile large_runs -O2
+compile hosts/cpp/large_runs.cpp -O2
 dist/large_runs
 
-compile growth -O2
+compile hosts/cpp/growth.cpp -O2
 dist/growth
 
-compile outage -O1
+compile hosts/cpp/outage.cpp -O1
 dist/outage > dist/outage.txt
 
 # Each of the four plans counts the same 10,650 problems, however many calls they cause.
@@ -35,3 +35,8 @@ test "$(grep -c "^Week.*| *10650 " dist/outage.txt)" = 4
 
 # The plan that closes at night both turns calls away and cuts them off.
 test "$(awk '$1 == "Week" && $8 == "|" && $5 > 0 && $6 > 0' dist/outage.txt | wc -l)" -eq 1
+
+# README.md's example prints the line in the block of text that follows it.
+sed -n '/^```cpp$/,/^```$/p' README.md | grep -v '^```' > dist/example.cpp
+compile dist/example.cpp
+test "$(dist/example)" = "$(sed -n '/^```text$/{n;p;q;}' README.md)"
