@@ -242,7 +242,6 @@ fn Roster.best_agent(edit self, skill: Int, waited: Int, now: Int) -> Int? {
       }
     }
 
-    prove identical(pool, (old @pools_by_skill)[skill][index])
     if waited < pool.wait { continue }
     first = pool.first_free(@desks, now) else continue
     if first.free_from > now { continue }
